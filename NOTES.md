@@ -1,0 +1,19 @@
+# Notes
+
+## Open questions
+- **Should times and places have a margin of error?** The spec gives none, so they're taken as exact.
+  Two reports in the same minute, 30 m apart, are two birds. Give one site's reports the same
+  coordinates.
+- **Does the lower bound use anything but travel times?** The spec saves one "based on travel times",
+  but also tracks "the fewest individuals", which markings and answers can raise. Both are shown and
+  saved, each under its own name.
+- **Is "closest" in space or in time?** It's taken as the shortest distance, and then the shortest time.
+
+## Rules that must always hold
+1. Two sightings are never one bird if it would have had to fly faster than the speed I set.
+2. Two sightings are never one bird if any of their definite markings conflict.
+3. Birds that I called different never become one, even through other reports.
+4. Each report is in exactly one journey.
+5. Reports are joined only because I said so, and stay joined until I take it back.
+6. The lower bound never claims more birds than there must have been.
+7. An answer that the screen has accepted is never lost.
