@@ -1,0 +1,18 @@
+fn at(latitude: Latitude, longitude: Longitude) -> Position { Position { latitude, longitude } }
+
+test "known distances" {
+  expect distance(at(0, 0), at(1, 0)) == 111_196
+  expect distance(at(60, 0), at(60, 1)) == 55_598
+  expect distance(at(51.5074, -0.1278), at(48.8566, 2.3522)) / 1000 == 343  // London to Paris
+  expect distance(at(0, 0), at(0, 180)) == 20_015_115
+}
+
+test "the date line and the poles are no barrier" {
+  expect distance(at(0, 179.5), at(0, -179.5)) == 111_196
+  expect distance(at(10, 180), at(10, -180)) == 0
+  expect distance(at(90, 0), at(90, 120)) == 0
+}
+
+test "a detour is never shorter" (a: Position, b: Position, c: Position) {
+  expect distance(a, c) <= distance(a, b) + distance(b, c)
+}

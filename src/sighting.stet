@@ -1,0 +1,66 @@
+// One report of a bird, and what keeps two reports from being of the same one.
+import ./position { Position, distance }
+
+// In km/h, so its `units` are metres an hour.
+pub type Speed = Decimal(3) where it > 0
+
+pub data Sighting {
+  id: Text,
+  time: Moment,
+  position: Position,
+  // What the observer was sure of, by feature, such as "adult" for "age".
+  definite: Map<Text, Text> = Map(),
+  // The rest is only shown to the recorder, as it was written.
+  written_time: Text = "",
+  written_markings: Text = "",
+  place: Text = "",
+  notes: Text = "",
+}
+
+pub fn time_between(a: Sighting, b: Sighting) -> Duration {
+  if a.time < b.time { b.time - a.time } else { a.time - b.time }
+}
+
+const micros_per_hour = 3_600_000_000
+
+// A flight at exactly the given speed is allowed.
+pub fn is_too_fast(a: Sighting, b: Sighting, speed: Speed) -> Bool {
+  claim result
+    == (distance(a.position, b.position) * 1h.micros()
+      > speed.units * (a.time.micros() - b.time.micros()).abs())
+
+  metres = i128(distance(a.position, b.position))
+  metres * micros_per_hour > i128(speed.units) * time_between(a, b).micros()
+}
+
+// Returns a feature that both observers were sure of, and described differently.
+pub fn conflicting_feature(a: Sighting, b: Sighting) -> Text? {
+  claim (result is none) == markings_agree(a, b)
+
+  for feature, value in a.definite {
+    if b.definite.get(feature) is some(other) and other != value { return feature }
+  }
+
+  none
+}
+
+pub spec fn markings_agree(a: Sighting, b: Sighting) -> Bool {
+  every feature, value in a.definite {
+    if b.definite.get(feature) is some(other) { other == value }
+  }
+}
+
+pub spec fn could_be_one_bird(a: Sighting, b: Sighting, speed: Speed) -> Bool {
+  not is_too_fast(a, b, speed) and markings_agree(a, b)
+}
+
+pub proof fn order_is_ignored(a: Sighting, b: Sighting, speed: Speed) {
+  claim is_too_fast(a, b, speed) == is_too_fast(b, a, speed)
+  claim markings_agree(a, b) == markings_agree(b, a)
+}
+
+// At any speed, a bird can stay where it is, and can't be in two places at once.
+pub proof fn no_speed_is_absurd(a: Sighting, b: Sighting, speed: Speed) {
+  claim if a.position == b.position { not is_too_fast(a, b, speed) }
+  claim if a.time == b.time and distance(a.position, b.position) > 0 { is_too_fast(a, b, speed) }
+}

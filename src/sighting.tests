@@ -1,0 +1,19 @@
+import ./samples { seen }
+
+test "a flight at exactly the speed is allowed, either way round" {
+  expect not is_too_fast(seen("a", 0, 0), seen("b", 60, 30), 30)
+  expect not is_too_fast(seen("b", 60, 30), seen("a", 0, 0), 30)
+  expect is_too_fast(seen("a", 0, 0), seen("b", 60, 30), 29.999)
+  expect is_too_fast(seen("a", 0, 0), seen("b", 59, 30), 30)
+}
+
+test "a huge speed over thousands of years doesn't overflow" {
+  expect not is_too_fast(seen("a", 0, 0), seen("b", 4_000_000_000, 9000), 9_000_000_000_000_000)
+}
+
+test "markings conflict only where both reports are definite" {
+  adult = seen("a", 0, 0, "adult")
+  expect conflicting_feature(adult, seen("b", 0, 0, "juvenile")) == "age"
+  expect conflicting_feature(adult, seen("b", 0, 0, "adult")) is none
+  expect conflicting_feature(adult, seen("b", 0, 0)) is none
+}
