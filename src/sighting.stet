@@ -51,6 +51,7 @@ pub spec fn markings_agree(a: Sighting, b: Sighting) -> Bool {
 }
 
 pub spec fn could_be_one_bird(a: Sighting, b: Sighting, speed: Speed) -> Bool {
+  opaque
   not is_too_fast(a, b, speed) and markings_agree(a, b)
 }
 
@@ -63,4 +64,16 @@ pub proof fn order_is_ignored(a: Sighting, b: Sighting, speed: Speed) {
 pub proof fn no_speed_is_absurd(a: Sighting, b: Sighting, speed: Speed) {
   claim if a.position == b.position { not is_too_fast(a, b, speed) }
   claim if a.time == b.time and distance(a.position, b.position) > 0 { is_too_fast(a, b, speed) }
+}
+
+pub proof fn each_could_be_itself(sightings: [Sighting], speed: Speed) {
+  claim every a in sightings { could_be_one_bird(a, a, speed) }
+}
+
+pub proof fn order_is_ignored_in(sightings: [Sighting], speed: Speed) {
+  claim every a in sightings {
+    every b in sightings {
+      could_be_one_bird(a, b, speed) == could_be_one_bird(b, a, speed)
+    }
+  }
 }

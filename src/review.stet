@@ -1,0 +1,184 @@
+// The recorder's answers, and the journeys that follow from them. A report is named by its index in
+// `sightings`.
+import ./sighting { Sighting, Speed, conflicting_feature, could_be_one_bird, is_too_fast }
+
+pub data Link { a: Size, b: Size }
+pub type Verdict = same | different | unknown
+pub data Answer { link: Link, verdict: Verdict }
+
+// Each case has the two reports that are in the way, which needn't be the two that were asked
+// about.
+pub type Refusal =
+  | too_fast(Link)
+  | markings_conflict(Link, feature: Text)
+  | declared_different(Link)
+  | already_joined(Link)
+
+pub type Review {
+  pub readonly sightings: List<Sighting>,
+  pub readonly speed: Speed,
+  // The oldest comes first.
+  pub readonly answers: List<Answer>,
+  // A label for each report. Reports with the same label are one journey.
+  pub readonly journey_of: List<Int>,
+}
+  claim @journey_of.size == @sightings.size
+  claim every answer in @answers { answer.link.is_within(@sightings.size) }
+  // No journey has two reports that are too far apart for the time, or whose markings conflict.
+  claim every a in 0..@sightings.size {
+    every b in 0..@sightings.size {
+      if @journey_of[a] == @journey_of[b] {
+        could_be_one_bird(@sightings[a], @sightings[b], @speed)
+      }
+    }
+  }
+  claim keeps_together(@journey_of, @answers)
+  claim keeps_apart(@journey_of, @answers)
+  // Two reports share a journey only if the answers of "same" leave no other way.
+  claim every birds: List<Int> {
+    if birds.size == @sightings.size and keeps_together(birds, @answers) {
+      is_no_coarser(@journey_of, birds)
+    }
+  }
+
+pub spec fn keeps_together(labels: [Int], answers: [Answer]) -> Bool {
+  every answer in answers {
+    if answer.verdict is :same { labels.get(answer.link.a) == labels.get(answer.link.b) }
+  }
+}
+
+pub spec fn keeps_apart(labels: [Int], answers: [Answer]) -> Bool {
+  every answer in answers {
+    if answer.verdict is :different { labels.get(answer.link.a) != labels.get(answer.link.b) }
+  }
+}
+
+// Whether reports that share one of `labels` always share one of `others`.
+pub spec fn is_no_coarser(labels: [Int], others: [Int]) -> Bool {
+  every a in 0..labels.size {
+    every b in 0..labels.size {
+      if labels[a] == labels[b] { others.get(a) == others.get(b) }
+    }
+  }
+}
+
+pub fn Link.is_within(self, count: Size) -> Bool { @a < count and @b < count }
+
+// Each report starts as a journey by itself.
+pub fn Review.new(take sightings: List<Sighting>, speed: Speed) -> Review {
+  journey_of = List.filled_by(sightings.size, report => Int(report))
+  proof sighting.each_could_be_itself(sightings, speed)
+  Review { sightings, speed, answers: [], journey_of }
+}
+
+pub fn Review.is_joined(self, a: Size, b: Size) -> Bool { @journey_of[a] == @journey_of[b] }
+
+// The reports that are in the same journey as this one, including itself.
+pub fn Review.journey_with(self, report: Size) -> List<Size> {
+  require report < @sightings.size
+  claim every other in result { other < @sightings.size and @is_joined(report, other) }
+  claim every other in 0..@sightings.size {
+    if @is_joined(report, other) { result.has(other) }
+  }
+
+  var journey = List<Size>()
+  for other in 0..@sightings.size {
+    if @is_joined(report, other) { journey.push(other) }
+  }
+
+  journey
+}
+
+// Whether the two links run between the same two journeys.
+pub fn Review.is_parallel(self, link: Link, other: Link) -> Bool {
+  (@is_joined(link.a, other.a) and @is_joined(link.b, other.b))
+    or (@is_joined(link.a, other.b) and @is_joined(link.b, other.a))
+}
+
+pub spec fn Review.could_match(self, a: Int, b: Int) -> Bool {
+  0 <= a < @sightings.size
+    and 0 <= b < @sightings.size
+    and could_be_one_bird(@sightings[a], @sightings[b], @speed)
+}
+
+pub spec fn Review.could_join(self, link: Link) -> Bool {
+  require link.is_within(@sightings.size)
+
+  is_possible = every a in 0..@sightings.size {
+    every b in 0..@sightings.size {
+      if @is_joined(link.a, a) and @is_joined(link.b, b) { @could_match(a, b) }
+    }
+  }
+
+  is_possible and every answer in @answers {
+    not (answer.verdict is :different and @is_parallel(link, answer.link))
+  }
+}
+
+// Why these two reports can't be one bird, going by nothing but themselves.
+fn Review.clash(self, link: Link) -> Refusal? {
+  require link.is_within(@sightings.size)
+  claim (result is none) == @could_match(link.a, link.b)
+
+  a = @sightings[link.a]
+  b = @sightings[link.b]
+  if is_too_fast(a, b, @speed) { return :too_fast(link) }
+  :markings_conflict(link, try conflicting_feature(a, b))
+}
+
+// Why the journeys at the two ends of this link can't be one bird, or none if they can.
+pub fn Review.obstacle(self, link: Link) -> Refusal? {
+  require link.is_within(@sightings.size)
+  claim (result is none) == @could_join(link)
+
+  (first, second) = (@journey_with(link.a), @journey_with(link.b))
+  for done, a in first {
+    invariant every one in first[..done] {
+      every other in second { @could_match(one, other) }
+    }
+
+    for tried, b in second {
+      invariant every other in second[..tried] { @could_match(a, other) }
+
+      if @clash(Link { a, b }) is some(refusal) { return refusal }
+    }
+  }
+
+  prove every a in first {
+    every b in second { @could_match(a, b) }
+  }
+
+  for answer in @answers {
+    if answer.verdict is :different and @is_parallel(link, answer.link) {
+      return :declared_different(answer.link)
+    }
+  }
+
+  none
+}
+
+pub fn Review.record(edit self, answer: Answer) {
+  require answer.link.is_within(@sightings.size)
+  claim succeeds == match answer.verdict {
+    :same => (old self).could_join(answer.link)
+    :different => not (old self).is_joined(answer.link.a, answer.link.b)
+    :unknown => true
+  }
+
+  claim if succeeds { @answers == old @answers + [answer] } else { identical(self, old self) }
+  claim identical(@sightings, old @sightings) and @speed == old @speed
+
+  link = answer.link
+  match answer.verdict {
+    :same => {
+      if @obstacle(link) is some(refusal) { fail refusal }
+      (kept, merged) = (@journey_of[link.a], @journey_of[link.b])
+      proof sighting.order_is_ignored_in(@sightings, @speed)
+      @journey_of = @journey_of.map(label => if label == merged { kept } else { label })
+    }
+    :different => if @is_joined(link.a, link.b) { fail Refusal.already_joined(link) }
+    :unknown => {}
+  }
+
+  @answers.push(answer)
+}

@@ -1,0 +1,38 @@
+import ./samples { seen }
+
+fn Review.say(edit self, a: Size, b: Size, verdict: Verdict) {
+  @record(Answer { link: Link { a, b }, verdict })
+}
+
+fn three_at_one_pond() -> Review {
+  Review.new([seen("a", 0, 0), seen("b", 60, 0), seen("c", 120, 0)], 30)
+}
+
+test "same joins whole journeys, and unknown joins nothing" {
+  var review = three_at_one_pond()
+  review.say(0, 1, :same)
+  review.say(1, 2, :unknown)
+  expect review.journey_with(0) == [0, 1] and review.journey_with(2) == [2]
+  review.say(2, 1, :same)
+  expect review.journey_with(0) == [0, 1, 2]
+  expect review.say(0, 2, :different) fails :already_joined(_)
+}
+
+test "birds declared different can't be joined through a third report" {
+  var review = three_at_one_pond()
+  review.say(0, 2, :different)
+  review.say(0, 1, :same)
+  expect review.say(1, 2, :same) fails :declared_different(Link { a: 0, b: 2 })
+}
+
+test "conflicting markings can't be joined through a report that has none" {
+  var review = Review.new([seen("a", 0, 0, "adult"), seen("b", 1, 0), seen("c", 2, 0, "young")], 30)
+  review.say(0, 1, :same)
+  expect review.say(1, 2, :same) fails :markings_conflict(Link { a: 0, b: 2 }, "age")
+}
+
+test "a slow link is refused if another leg of the journey would be too fast" {
+  var review = Review.new([seen("a", 0, 0), seen("b", 600, 20), seen("c", 601, -20)], 30)
+  review.say(0, 1, :same)
+  expect review.say(0, 2, :same) fails :too_fast(Link { a: 1, b: 2 })
+}
