@@ -77,6 +77,7 @@ pub fn Review.is_joined(self, a: Size, b: Size) -> Bool { @journey_of[a] == @jou
 pub fn Review.journey_with(self, report: Size) -> List<Size> {
   require report < @sightings.size
   claim every other in result { other < @sightings.size and @is_joined(report, other) }
+  claim result.all_distinct(other => other)
   claim every other in 0..@sightings.size {
     if @is_joined(report, other) { result.has(other) }
   }
@@ -181,4 +182,69 @@ pub fn Review.record(edit self, answer: Answer) {
   }
 
   @answers.push(answer)
+}
+
+// Takes back one answer, and works out the journeys again from the rest.
+pub fn Review.withdraw(edit self, index: Size) {
+  require index < @answers.size
+  claim @answers == (old @answers)[..index] + (old @answers)[index + 1..]
+  claim identical(@sightings, old @sightings) and @speed == old @speed
+
+  var remaining = copy @answers
+  _ = remaining.remove(index)
+  var rebuilt = Review.new(@sightings, @speed)
+  for done, answer in remaining {
+    invariant rebuilt.answers == remaining[..done]
+    invariant identical(rebuilt.sightings, @sightings) and rebuilt.speed == @speed
+
+    rebuilt.record(answer) catch _ { panic("answers that held together still do with one fewer") }
+  }
+
+  self = rebuilt
+}
+
+// A speed that a confirmed journey would exceed is refused, so that no answer is silently undone.
+pub fn Review.set_speed(edit self, speed: Speed) {
+  claim if succeeds { @speed == speed } else { @speed == old @speed }
+  claim if speed >= old @speed { succeeds }
+  claim @answers == old @answers and identical(@sightings, old @sightings)
+
+  for a in 0..@sightings.size {
+    for b in 0..@sightings.size {
+      if @is_joined(a, b) and is_too_fast(@sightings[a], @sightings[b], speed) {
+        fail Refusal.too_fast(Link { a, b })
+      }
+    }
+  }
+
+  @speed = speed
+}
+
+// Lists the reports of each journey. Journeys and their reports are both in the order of
+// `sightings`.
+pub fn Review.journeys(self) -> List<List<Size>> {
+  claim every report in 0..@sightings.size { result.count(journey => journey.has(report)) == 1 }
+  claim every journey in result { @is_whole_journey(journey) }
+
+  var journeys = List<List<Size>>()
+  for report in 0..@sightings.size {
+    invariant every journey in journeys { @is_whole_journey(journey) }
+    invariant every other in 0..@sightings.size {
+      journeys.count(journey => journey.has(other)) <= 1
+    }
+
+    invariant every other in 0..report { journeys.any(journey => journey.has(other)) }
+
+    if not journeys.any(journey => journey.has(report)) { journeys.push(@journey_with(report)) }
+  }
+
+  journeys
+}
+
+// Whether these are all the reports of one journey, each listed once.
+pub spec fn Review.is_whole_journey(self, reports: [Size]) -> Bool {
+  reports.size > 0
+    and reports.all_distinct(report => report)
+    and reports.all(report => report < @sightings.size)
+    and every other in 0..@sightings.size { reports.has(other) == @is_joined(reports[0], other) }
 }

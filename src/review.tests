@@ -36,3 +36,31 @@ test "a slow link is refused if another leg of the journey would be too fast" {
   review.say(0, 1, :same)
   expect review.say(0, 2, :same) fails :too_fast(Link { a: 1, b: 2 })
 }
+
+test "withdrawing an answer splits only what depended on it" {
+  var review = three_at_one_pond()
+  review.say(0, 1, :same)
+  review.say(1, 2, :same)
+  review.withdraw(0)
+  expect review.journeys() == [[0], [1, 2]]
+}
+
+test "the speed can't be lowered below a confirmed journey's" {
+  var review = Review.new([seen("a", 0, 0), seen("b", 60, 20)], 30)
+  review.say(0, 1, :same)
+  expect review.set_speed(19) fails :too_fast(Link { a: 0, b: 1 })
+  review.set_speed(20)
+  expect review.speed == 20 and review.journeys() == [[0, 1]]
+}
+
+test "no reports make no journeys" { expect Review.new([], 30).journeys().is_empty() }
+
+test "any answer can be withdrawn, and then given again" (sample: samples.Sample) {
+  review = sample.review()
+  for index, answer in review.answers {
+    var changed = copy review
+    changed.withdraw(index)
+    changed.record(answer)
+    expect changed.journeys() == review.journeys()
+  }
+}
