@@ -1,0 +1,113 @@
+// Reads the recorder's reports from CSV.
+import csv
+import unicode
+import zone
+import ./position { Degrees, Latitude, Longitude, Position }
+import ./sighting { Sighting }
+
+pub data BadReports { message: Text }
+
+// Markings are required so that a misspelled heading can't turn off the rule about them.
+const required_columns: [Str] = ["id", "time", "latitude", "longitude", "markings"]
+
+// Returns the sightings in order of time.
+pub fn parse(text: Str) -> List<Sighting> fails BadReports {
+  var sightings = parse_rows(text) catch csv.ParseError(e) {
+    fail BadReports { message: "line {e.line}: {e.kind.message()}" }
+  }
+
+  sightings.sort_by(report => report.time)
+  sightings
+}
+
+fn parse_rows(text: Str) -> List<Sighting> {
+  var reader = csv.named_reader(text, csv.guess_separator(text))
+  reader.rename_columns(name => name.trim().lower_ascii())
+  for name in required_columns {
+    if not reader.names.has(name) {
+      fail BadReports { message: "there's no column named {name}" }
+    }
+  }
+
+  var sightings = List<Sighting>(), ids = Set<Text>(), uses_offsets: Bool? = none
+  while reader.next() {
+    // Spreadsheets often end with rows of empty cells.
+    if reader.row.all(value => value.is_blank()) { continue }
+
+    id = cell(reader, "id")
+    if id.is_empty() { fail bad_row(reader, "the id is blank") }
+    if not ids.add(id) { fail bad_row(reader, "the id {id} is used twice") }
+
+    (time, has_offset) = parse_time(cell(reader, "time"))
+      else fail bad_row(reader, "write the time like 2026-10-17 08:30")
+    if uses_offsets is some(expected) and has_offset != expected {
+      fail bad_row(reader, "give a UTC offset for every time, or for none")
+    }
+
+    uses_offsets = has_offset
+    sightings.push(Sighting {
+      id,
+      time,
+      position: read_position(reader),
+      definite: read_definite_markings(reader),
+      written_time: cell(reader, "time"),
+      written_markings: cell(reader, "markings"),
+      place: cell(reader, "place"),
+      notes: cell(reader, "notes"),
+    })
+  }
+
+  sightings
+}
+
+// An optional column that isn't there reads as blank.
+fn cell(reader: csv.Reader, column: Str) -> Text { unicode.trim(reader.get(column) else "") }
+
+fn bad_row(reader: csv.Reader, problem: Str) -> BadReports {
+  BadReports { message: "line {reader.line}: {problem}" }
+}
+
+// Also says whether the time has an offset. Those that don't are all read on one clock.
+fn parse_time(text: Str) -> (Moment, Bool)? {
+  // A date alone would be read as midnight, and put a day's birds in many places at once.
+  if not text.contains(":") { return none }
+  parsed = try zone.parse_iso8601(text)
+  if parsed.offset is not none { return (try parsed.moment(), true) }
+  local = parsed.local_time()
+  (local.date.at(local.time), false)
+}
+
+fn read_position(reader: csv.Reader) -> Position {
+  latitude = parse_degrees(cell(reader, "latitude"), 90.0)
+    else fail bad_row(reader, "the latitude must be a number from -90 to 90")
+  longitude = parse_degrees(cell(reader, "longitude"), 180.0)
+    else fail bad_row(reader, "the longitude must be a number from -180 to 180")
+  Position { latitude, longitude }
+}
+
+fn parse_degrees(text: Str, limit: F64) -> Degrees? {
+  number = try text.to_float()
+  if number.abs() <= limit { Degrees.from_float(number, :half_even) } else { none }
+}
+
+// Markings look like "age=adult; sex=male?". Those that are in doubt are left out.
+fn read_definite_markings(reader: csv.Reader) -> Map<Text, Text> {
+  var definite = Map<Text, Text>()
+  for marking in cell(reader, "markings").split(';') {
+    if marking.is_blank() { continue }
+    (feature, value) = parse_marking(marking)
+      else fail bad_row(reader, "write the markings like age=adult; sex=male?")
+    if marking.contains("?") or value.is_empty() or value == "unknown" { continue }
+    if definite.get_or_insert(feature, value) != value {
+      fail bad_row(reader, "the markings give {feature} two values")
+    }
+  }
+
+  definite
+}
+
+fn parse_marking(text: Str) -> (Text, Text)? {
+  [feature, value] =
+    text.split('=').map(part => unicode.name_key(part.words().list().join(" "))) else return none
+  if feature.is_empty() { none } else { (feature, value) }
+}

@@ -1,0 +1,71 @@
+const header = "id,time,latitude,longitude,markings\n"
+
+fn problem_with(rows: Str) -> Text {
+  _ = parse(header + rows) catch e { return e.message }
+  "none"
+}
+
+fn definite_in(markings: Str) -> Map<Text, Text> {
+  parse("{header}a,2026-10-17 08:00,0,0,{markings}")[0].definite
+}
+
+test "columns are found by name, and reports are sorted by time" {
+  sightings = parse("""
+    \u{feff}Notes, ID ,Place,Time,Longitude,Latitude,Markings,Observer
+    "flew west, calling",late,Cley,2026-10-17 09:30,1.04312345,52.96,,Ann
+    ,early,,2026-10-17T08:00:00,-0.5,-3,Age=Adult,Bo
+    ,,,,,,,
+    """)
+  expect sightings.map(report => report.id) == ["early", "late"]
+  expect sightings[1].time - sightings[0].time == 90m
+  expect sightings[1].position == Position { latitude: 52.96, longitude: 1.043123 }
+  expect sightings[1].place == "Cley" and sightings[1].notes == "flew west, calling"
+  expect sightings[0].written_markings == "Age=Adult"
+}
+
+test "offsets count when the clocks go back" {
+  sightings = parse(header + "b,2026-10-25 01:10Z,0,0,\na,2026-10-25 01:50+01:00,0,0,")
+  expect sightings[0].id == "a" and sightings[1].time - sightings[0].time == 20m
+}
+
+test "case and spacing don't matter in markings, and doubtful ones aren't definite" {
+  expect definite_in(" Left  Leg = RED ring; age=adult;")
+    == Map.of_pairs([("left leg", "red ring"), ("age", "adult")])
+  expect definite_in("sex=male?; age=?adult; ring=Unknown; tail=").is_empty()
+}
+
+test "a mistake is reported with its line" {
+  expect problem_with(",2026-10-17 08:00,0,0,") == "line 2: the id is blank"
+  expect problem_with("a,2026-10-17 08:00,0,0,\na,2026-10-17 09:00,0,0,")
+    == "line 3: the id a is used twice"
+  expect problem_with("a,2026-10-17 08:00,0,0,\nb,2026-10-17 09:00Z,0,0,")
+    == "line 3: give a UTC offset for every time, or for none"
+  expect problem_with("a,2026-10-17 08:00,0,0,age=adult;age=juvenile")
+    == "line 2: the markings give age two values"
+  expect problem_with("a,b").starts_with("line 2")
+  expect parse("id,time,latitude,longitude,marks\n") fails BadReports {
+    message: "there's no column named markings",
+  }
+}
+
+test "a time needs a real date and a time of day" {
+  time = each("", "2026-10-17", "2026-02-30 08:00", "08:00", "17/10/2026 08:00")
+  expect problem_with("a,{time},0,0,") == "line 2: write the time like 2026-10-17 08:30"
+}
+
+test "a position has to be on the Earth" {
+  number = each("", "180.1", "-181", "nan", "inf", "1e300", "52N")
+  expect problem_with("a,2026-10-17 08:00,{number},0,").contains("latitude")
+  expect problem_with("a,2026-10-17 08:00,0,{number},").contains("longitude")
+}
+
+test "markings that aren't a feature and a value are refused" {
+  markings = each("adult", "=adult", `"age=adult, sex=male"`)
+  expect problem_with("a,2026-10-17 08:00,0,0,{markings}").contains("write the markings like")
+}
+
+test "a damaged file is read or refused without a panic" (at: u8, inserted: Text) {
+  var text = header + "a,2026-10-17 08:00+01:00,52.9,1.1,age=adult; sex=male?\n"
+  text.insert(at % text.size, inserted)
+  _ = parse(text) catch _ { return }
+}
