@@ -117,7 +117,7 @@ pub spec fn Review.could_join(self, link: Link) -> Bool {
 }
 
 // Why these two reports can't be one bird, going by nothing but themselves.
-fn Review.clash(self, link: Link) -> Refusal? {
+pub fn Review.clash(self, link: Link) -> Refusal? {
   require link.is_within(@sightings.size)
   claim (result is none) == @could_match(link.a, link.b)
 
