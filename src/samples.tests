@@ -39,3 +39,33 @@ pub fn Sample.review(self) -> Review {
 
   made
 }
+
+// A slow model, which tries every way of sharing the reports among birds.
+pub fn fewest_birds(report_count: Size, can_share: fn(Size, Size) -> Bool) -> Int {
+  fewest_birds_after([], 0, report_count, can_share)
+}
+
+fn fewest_birds_after(
+  birds: [Int],
+  used: Int,
+  report_count: Size,
+  can_share: fn(Size, Size) -> Bool,
+) -> Int {
+  if birds.size == report_count { return used }
+  var fewest = Int(report_count)
+  for bird in 0..=used {
+    var fits = true
+    for earlier, its_bird in birds {
+      if its_bird == bird and not can_share(earlier, birds.size) { fits = false }
+    }
+
+    if fits {
+      fewest = min(
+        fewest,
+        fewest_birds_after(birds + [bird], max(used, bird + 1), report_count, can_share),
+      )
+    }
+  }
+
+  fewest
+}

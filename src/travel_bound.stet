@@ -1,0 +1,87 @@
+// The fewest birds that travel times allow.
+//
+// "A bird could get from this report to that later one" is a partial order. So by Dilworth's
+// theorem, the fewest birds equals the most reports of which no two are in reach of each other.
+// Those reports are the witnesses, and are evidence that the recorder can check by hand.
+import graph
+import ./sighting { Sighting, Speed, is_too_fast }
+
+// Whether `birds` gives each report one of `count` birds, none of which has to fly too fast.
+pub spec fn explains_travel(birds: [Int], count: Int, sightings: [Sighting], speed: Speed) -> Bool {
+  birds.size == sightings.size
+    and count >= 0
+    and birds.all(bird => 0 <= bird < count)
+    and every a in 0..birds.size {
+      every b in 0..birds.size {
+        if birds[a] == birds[b] { not is_too_fast(sightings[a], sightings[b], speed) }
+      }
+    }
+}
+
+pub fn witnesses(sightings: [Sighting], speed: Speed) -> List<Size> {
+  claim every report in result { report < sightings.size }
+  claim every birds: List<Int>, count: Int {
+    if explains_travel(birds, count, sightings, speed) { result.size <= count }
+  } by {
+    pigeonhole_in_range(result, report => birds[report], 0, count)
+  }
+
+  // The theorem says that every candidate passes. Checking them means that the bound doesn't rest
+  // on the matching, or on how distances are rounded.
+  var kept = List<Size>()
+  for report in largest_antichain(sightings, speed) {
+    invariant every other in kept { other < sightings.size }
+    invariant every i in 0..kept.size {
+      every j in 0..i { is_too_fast(sightings[kept[j]], sightings[kept[i]], speed) }
+    }
+
+    if kept.all(other => is_too_fast(sightings[other], sightings[report], speed)) {
+      kept.push(report)
+    }
+  }
+
+  kept
+}
+
+// Report r is two nodes: r for leaving it, and count + r for arriving at it. A maximum matching
+// strings the reports into the fewest flights, and König's construction finds a witness in each.
+fn largest_antichain(sightings: [Sighting], speed: Speed) -> List<Size> {
+  claim every report in result { report < sightings.size }
+
+  count = sightings.size
+  var edges = possible_flights(sightings, speed)
+  network = graph.Network.from_edges(2 * count, edges) else panic("the flights fit in a graph")
+  partners = network.maximum_matching()
+
+  var unmatched = List<Int>()
+  for report in 0..count {
+    if partners[report] is some(arrival) {
+      edges.push((arrival, report))
+    } else {
+      unmatched.push(report)
+    }
+  }
+
+  alternating = graph.Graph.from_edges(2 * count, edges) else panic("the flights fit in a graph")
+  is_reached = alternating.reached(unmatched)
+
+  var antichain = List<Size>()
+  for report in 0..count {
+    if is_reached[report] and not is_reached[count + report] { antichain.push(report) }
+  }
+
+  antichain
+}
+
+fn possible_flights(sightings: [Sighting], speed: Speed) -> List<(Int, Int)> {
+  var flights = List<(Int, Int)>()
+  for a, from in sightings {
+    for b, to in sightings {
+      // The index breaks ties, or two reports of one time and place would make a loop.
+      is_later = from.time < to.time or (from.time == to.time and a < b)
+      if is_later and not is_too_fast(from, to, speed) { flights.push((a, sightings.size + b)) }
+    }
+  }
+
+  flights
+}
