@@ -132,6 +132,9 @@ pub fn Review.obstacle(self, link: Link) -> Refusal? {
   require link.is_within(@sightings.size)
   claim (result is none) == @could_join(link)
 
+  // The two reports themselves give the plainest reason, and the quickest.
+  if @clash(link) is some(refusal) { return refusal }
+
   (first, second) = (@journey_with(link.a), @journey_with(link.b))
   for done, a in first {
     invariant every one in first[..done] {

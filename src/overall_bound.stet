@@ -1,0 +1,90 @@
+// A lower bound on the number of birds that counts markings and answers as well as travel times.
+import bitset { BitSet }
+import ./clique
+import ./questions { Question }
+import ./review { Link, Review, keeps_apart, keeps_together }
+
+// This keeps the screen responsive. Dozens of reports need a small part of it.
+const max_search_steps = 1_000_000
+
+// Whether `birds` gives each report one of `count` birds, in a way that fits all that's known.
+pub spec fn explains(birds: List<Int>, count: Int, review: Review) -> Bool {
+  birds.size == review.sightings.size
+    and count >= 0
+    and birds.all(bird => 0 <= bird < count)
+    and keeps_together(birds, review.answers)
+    and keeps_apart(birds, review.answers)
+    and every a in 0..birds.size {
+      every b in 0..birds.size {
+        if birds[a] == birds[b] { review.could_match(a, b) }
+      }
+    }
+}
+
+// Returns a report from each of several journeys, no two of which can be joined. Passing the travel
+// bound's witnesses keeps this from falling below that bound if the search is cut short.
+pub fn witnesses(review: Review, queue: [Question], by_travel: [Size]) -> List<Size> {
+  claim every birds: List<Int>, count: Int {
+    if explains(birds, count, review) { result.size <= count }
+  } by {
+    needs_a_bird_each(review, result, birds, count)
+  }
+
+  found = journeys_apart(review, queue)
+  candidates = if found.size > by_travel.size { found[..] } else { by_travel }
+
+  // Checking the candidates means that the bound doesn't rest on the queue or on the search.
+  var kept = List<Size>()
+  for report in candidates {
+    invariant are_apart(review, kept)
+
+    if report >= review.sightings.size { panic("a witness is one of this review's reports") }
+    if kept.all(other => review.obstacle(Link { a: other, b: report }) is not none) {
+      kept.push(report)
+    }
+  }
+
+  kept
+}
+
+// Two journeys that have no question between them can't be joined.
+fn journeys_apart(review: Review, queue: [Question]) -> List<Size> {
+  journeys = review.journeys()
+  var node_of = Map<Size, Size>(), neighbours = List<BitSet>()
+  for node, journey in journeys {
+    for report in journey { node_of[report] = node }
+    neighbours.push(BitSet.of([node]).complement(journeys.size))
+  }
+
+  for question in queue {
+    (a, b) = (node_of[question.link.a], node_of[question.link.b])
+    neighbours[a].remove(b)
+    neighbours[b].remove(a)
+  }
+
+  clique.largest(neighbours, max_search_steps).sorted().map(node => journeys[node][0])
+}
+
+spec fn are_apart(review: Review, reports: [Size]) -> Bool {
+  reports.all(report => report < review.sightings.size) and every i in 0..reports.size {
+    every j in 0..i { not review.could_join(Link { a: reports[j], b: reports[i] }) }
+  }
+}
+
+proof fn needs_a_bird_each(review: Review, reports: [Size], birds: List<Int>, count: Int) {
+  require are_apart(review, reports), explains(birds, count, review)
+  claim reports.size <= count
+
+  prove every i in 0..reports.size {
+    every j in 0..i { birds[reports[j]] != birds[reports[i]] }
+  } by {
+    one_bird_could_join(review, Link { a: reports[j], b: reports[i] }, birds, count)
+  }
+
+  pigeonhole_in_range(reports, report => birds[report], 0, count)
+}
+
+proof fn one_bird_could_join(review: Review, link: Link, birds: List<Int>, count: Int) {
+  require link.is_within(review.sightings.size), explains(birds, count, review)
+  claim if birds[link.a] == birds[link.b] { review.could_join(link) }
+}

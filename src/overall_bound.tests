@@ -1,0 +1,49 @@
+import ./review { Answer }
+import ./samples { Sample, fewest_birds, seen }
+import ./travel_bound
+
+fn bound(review: Review) -> Int {
+  by_travel = travel_bound.witnesses(review.sightings, review.speed)
+  witnesses(review, questions.open_questions(review), by_travel).size
+}
+
+test "markings and answers raise the bound" {
+  var review = Review.new(
+    [seen("a", 0, 0, "adult"), seen("b", 1, 0, "juvenile"), seen("c", 2, 0, "adult")],
+    30,
+  )
+  expect bound(review) == 2
+  review.record(Answer { link: Link { a: 0, b: 2 }, verdict: :different })
+  expect bound(review) == 3
+}
+
+test "an answer of same can raise it too" {
+  // Once the unaged bird is the adult, it can't be the juvenile. Neither can be the far one.
+  var review = Review.new(
+    [
+      seen("adult", 0, 0, "adult"),
+      seen("unaged", 600, 0),
+      seen("far", 600, 90),
+      seen("juvenile", 601, 0, "juvenile"),
+    ],
+    30,
+  )
+  expect bound(review) == 2
+  review.record(Answer { link: Link { a: 0, b: 1 }, verdict: :same })
+  expect bound(review) == 3
+}
+
+test "it's between the travel bound and the true fewest" (sample: Sample) {
+  review = sample.review()
+  fewest = fewest_birds(review.sightings.size, (a, b) => review.obstacle(Link { a, b }) is none)
+  expect travel_bound.witnesses(review.sightings, review.speed).size <= bound(review) <= fewest
+}
+
+test "when no question is left, it's the number of journeys" (sample: Sample) {
+  var review = sample.review()
+  while questions.open_questions(review).first() is some(question) {
+    review.record(Answer { link: question.link, verdict: :same })
+  }
+
+  expect bound(review) == review.journeys().size
+}
