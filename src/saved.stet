@@ -1,0 +1,75 @@
+// The saved form of a review. It names reports by id, so that more can be added to the CSV later.
+import json { Json }
+import ./findings { Findings }
+import ./review { Answer, Link, Review, Verdict }
+import ./sighting { Sighting, Speed }
+import ./wording
+
+// Only the speed and the answers are used when it's read back. The rest is worked out again.
+pub data SavedReview {
+  speed_kmh: Speed,
+  lower_bound_by_travel: SavedBound,
+  lower_bound_overall: SavedBound,
+  journeys: List<List<Text>>,
+  answers: List<SavedAnswer>,
+}
+
+pub data SavedBound { birds: Size, witnesses: List<Text> }
+pub data SavedAnswer { a: Text, b: Text, verdict: Verdict }
+SavedReview is Json { is_saved = true }
+
+pub fn encode(findings: Findings) -> Text {
+  sightings = findings.review.sightings
+  saved = SavedReview {
+    speed_kmh: findings.review.speed,
+    lower_bound_by_travel: saved_bound(sightings, findings.travel_witnesses),
+    lower_bound_overall: saved_bound(sightings, findings.witnesses),
+    journeys: findings.journeys.map(journey => ids(sightings, journey)),
+    answers: findings.review.answers.map(answer => SavedAnswer {
+      a: sightings[answer.link.a].id,
+      b: sightings[answer.link.b].id,
+      verdict: answer.verdict,
+    }),
+  }
+
+  json.pretty(json.encode(saved)) + "\n"
+}
+
+fn saved_bound(sightings: [Sighting], witnesses: [Size]) -> SavedBound {
+  SavedBound { birds: witnesses.size, witnesses: ids(sightings, witnesses) }
+}
+
+fn ids(sightings: [Sighting], reports: [Size]) -> List<Text> {
+  reports.map(report => copy sightings[report].id)
+}
+
+pub fn decode(contents: [u8]) -> SavedReview { json.decode_saved<SavedReview>(contents) }
+
+// `stale` has a line for each saved answer that was left out, with the reason.
+pub data Restored { review: Review, stale: List<Text> }
+
+// Each answer has to pass the rules again, since the reports or the speed may have changed.
+pub fn restore(answers: [SavedAnswer], take sightings: List<Sighting>, speed: Speed) -> Restored {
+  var restored = Restored { review: Review.new(sightings, speed), stale: [] }
+  for answer in answers {
+    replay(edit restored.review, answer) catch e {
+      restored.stale.push("{answer.a} and {answer.b} ({answer.verdict.name}): {e.reason}")
+    }
+  }
+
+  restored
+}
+
+type Stale { reason: Text }
+
+fn replay(edit review: Review, answer: SavedAnswer) {
+  link = Link { a: find_report(review, answer.a), b: find_report(review, answer.b) }
+  review.record(Answer { link, verdict: answer.verdict }) catch refusal {
+    fail Stale { reason: wording.refusal(review, refusal) }
+  }
+}
+
+fn find_report(review: Review, id: Str) -> Size {
+  review.sightings.find_where(report => report.id == id)
+    else fail Stale { reason: "there's no report {id}" }
+}

@@ -1,0 +1,36 @@
+import ./samples { Sample, seen }
+
+test "the file has the journeys, both bounds and the answers" {
+  var review =
+    Review.new([seen("a", 0, 0, "adult"), seen("b", 5, 0), seen("c", 9, 0, "young")], 12.5)
+  review.record(Answer { link: Link { a: 0, b: 1 }, verdict: :same })
+  expect encode(Findings.new(review)).words().list().join("")
+    == `{"speed_kmh":12.500,"lower_bound_by_travel":{"birds":1,"witnesses":["c"]},`
+      + `"lower_bound_overall":{"birds":2,"witnesses":["a","c"]},"journeys":[["a","b"],["c"]],`
+      + `"answers":[{"a":"a","b":"b","verdict":"same"}]}`
+}
+
+test "a review reads back as it was" (sample: Sample) {
+  review = sample.review()
+  saved = decode(encode(Findings.new(review)))
+  restored = restore(saved.answers, review.sightings, saved.speed_kmh)
+  expect restored.stale.is_empty() and restored.review == review
+}
+
+test "answers follow their ids, and those that no longer hold are listed" {
+  answers = ["b", "c", "d", "gone"].map(id => SavedAnswer { a: "a", b: id, verdict: :same })
+  sightings: List<Sighting> = [
+    seen("new", 0, 0),
+    seen("a", 1, 0, "adult"),
+    seen("b", 2, 0),
+    seen("c", 3, 0, "young"),
+    seen("d", 4, 50),
+  ]
+  restored = restore(answers, sightings, 30)
+  expect restored.review.journeys() == [[0], [1, 2], [3], [4]]
+  expect restored.stale == [
+    "a and c (same): a and c differ in age",
+    "a and d (same): the flight between a and d would be too fast",
+    "a and gone (same): there's no report gone",
+  ]
+}
