@@ -1,0 +1,64 @@
+// An open review, and what the recorder can do to it. A change is saved before it takes effect, so
+// the screen never shows an answer that a crash could lose.
+import ./findings { Findings }
+import ./review { Answer, Review }
+import ./review_file { ReviewFile }
+import ./saved
+import ./sighting { Speed }
+import ./wording
+
+// The findings are frozen because the screen copies its state for every key.
+pub type Desk { pub readonly findings: Frozen<Findings>, file: ReviewFile }
+
+// Each case has a sentence for the recorder.
+pub type Outcome = done(Text) | refused(Text)
+
+// This saves at once, so that a file that can't be written is noticed before any work is done.
+pub fn Desk.open(take review: Review, take file: ReviewFile) -> Desk {
+  findings = Findings.new(review)
+  file.save(saved.encode(findings))
+  Desk { findings: Frozen.of(findings), file }
+}
+
+pub fn Desk.answer(edit self, answer: Answer) -> Outcome {
+  var review = copy @findings.review
+  review.record(answer) catch reason {
+    return :refused("Refused: {wording.refusal(review, reason)}.")
+  }
+
+  @commit(review, "Saved: {wording.answer(review, answer)}.")
+}
+
+pub fn Desk.withdraw(edit self, index: Size) -> Outcome {
+  var review = copy @findings.review
+  message = "Withdrawn: {wording.answer(review, review.answers[index])}."
+  review.withdraw(index)
+  @commit(review, message)
+}
+
+pub fn Desk.undo(edit self) -> Outcome {
+  count = @findings.review.answers.size
+  if count == 0 { :refused("There's no answer to undo.") } else { @withdraw(count - 1) }
+}
+
+pub fn Desk.set_speed(edit self, speed: Speed) -> Outcome {
+  var review = copy @findings.review
+  review.set_speed(speed) catch reason {
+    return :refused("Refused: {wording.refusal(review, reason)}. Split that journey first.")
+  }
+
+  @commit(review, "Saved: the speed is {wording.speed(speed)}.")
+}
+
+fn Desk.commit(edit self, review: Review, message: Str) -> Outcome {
+  claim if result is :done(_) {
+    ReviewFile.save returned _
+  } else {
+    identical(@findings, old @findings)
+  }
+
+  findings = Findings.new(review)
+  @file.save(saved.encode(findings)) catch e { return :refused("Not saved: {e}.") }
+  @findings = Frozen.of(findings)
+  :done(message)
+}

@@ -1,0 +1,49 @@
+import io
+import system { FakeDisk }
+import ./review { Link }
+import ./samples { seen }
+
+with Fs, Disk, FileInfo, FileControl = FakeDisk.new()
+
+fn open_desk() -> Desk {
+  (file, _) = review_file.open("review.json")
+  Desk.open(Review.new([seen("a", 0, 0), seen("b", 60, 20), seen("c", 90, 20)], 30), file)
+}
+
+fn same(a: Size, b: Size) -> Answer { Answer { link: Link { a, b }, verdict: :same } }
+
+fn on_disk() -> saved.SavedReview { saved.decode(io.read("review.json")) }
+
+test "each change is saved as it's made" {
+  var desk = open_desk()
+  expect desk.answer(same(0, 1)) == :done("Saved: a and b are the same bird.")
+  expect on_disk().journeys == [["a", "b"], ["c"]]
+  expect desk.set_speed(10) is :refused(_)
+  expect desk.undo() == :done("Withdrawn: a and b are the same bird.")
+  expect desk.undo() is :refused(_)
+  expect desk.set_speed(10) == :done("Saved: the speed is 10 km/h.")
+  expect on_disk().journeys.size == 3 and on_disk().lower_bound_by_travel.birds == 2
+}
+
+test "an answer that can't be saved isn't taken" {
+  var desk = open_desk()
+  Fs.free_bytes = 0
+  expect desk.answer(same(0, 1)) is :refused(message) and message.starts_with("Not saved")
+  expect desk.findings.review.answers.is_empty() and on_disk().answers.is_empty()
+}
+
+test "work goes on after a save fails at any step" {
+  var desk = open_desk()
+  Fs.failing_changes = [each(0..20)]
+  _ = desk.answer(same(0, 1))
+  Fs.failing_changes = []
+  expect desk.answer(same(1, 2)) is :done(_)
+  expect on_disk().answers.size == desk.findings.review.answers.size
+}
+
+test "a second copy can't erase the first one's answers" {
+  var first = open_desk(), second = open_desk()
+  expect first.answer(same(0, 1)) is :done(_)
+  expect second.answer(same(1, 2)) is :refused(message) and message.contains("another program")
+  expect on_disk().journeys == [["a", "b"], ["c"]]
+}
