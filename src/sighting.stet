@@ -1,8 +1,11 @@
 // One report of a bird, and what keeps two reports from being of the same one.
 import ./position { Position, distance }
 
-// In km/h, so its `units` are metres an hour.
-pub type Speed = Decimal(3) where it > 0
+// With three places, its `units` are metres an hour.
+pub type KilometresPerHour = Decimal(3)
+pub type Speed = KilometresPerHour where it > 0, "must be above 0"
+
+pub fn parse_speed(text: Str) -> Speed? { Speed.of(try KilometresPerHour.read(text.trim())) }
 
 pub data Sighting {
   id: Text,

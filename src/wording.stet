@@ -1,4 +1,5 @@
 // How things are put to the recorder.
+import ./position { Metres }
 import ./review { Answer, Link, Refusal, Review }
 import ./sighting { Speed }
 
@@ -24,4 +25,17 @@ pub fn answer(review: Review, given: Answer) -> Text {
     :different => "{reports} are different birds"
     :unknown => "{reports} may or may not be one bird"
   }
+}
+
+pub fn distance(metres: Metres) -> Text {
+  if metres < 1000 { return "{metres} m" }
+  "{(F64(metres) / 1000.0).to_fixed(1).without_trailing_zeros()} km"
+}
+
+pub fn duration(time: Duration) -> Text {
+  minutes = time.seconds() / 60
+  if time < 1m { return "{time.seconds()} s" }
+  if time < 1h { return "{minutes} min" }
+  if time < 48h { return "{minutes / 60} h {(minutes % 60).zero_pad(2)}" }
+  "{minutes / (24 * 60)} days"
 }
