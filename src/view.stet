@@ -1,8 +1,9 @@
 // What the screen shows, and what each key does.
 import extra/term_ui as ui
-import extra/tui { Run, Style }
+import extra/tui { Style }
 import ./desk { Desk, Outcome }
 import ./findings { Findings }
+import ./map { Line, Overlay, Pin }
 import ./questions { Question }
 import ./review { Answer, Link, Review, Verdict }
 import ./sighting { parse_speed }
@@ -11,6 +12,7 @@ import ./wording
 pub data App {
   desk: Desk,
   selected: Size = 0,
+  is_zoomed: Bool = false,
   last_outcome: Outcome? = none,
   // This is none unless the speed dialog is open.
   typed_speed: Text? = none,
@@ -18,6 +20,8 @@ pub data App {
 
 const first_style = Style { color: :cyan, bold: true }
 const second_style = Style { color: :magenta, bold: true }
+const journey_style = Style { color: :green }
+const link_style = Style { color: :yellow, bold: true }
 const muted = Style { dim: true }
 const details_height = 7
 
@@ -28,6 +32,7 @@ pub fn show(edit app: App) {
 
   if ui.is_pressed(:char('z'), help: "undo") { app.last_outcome = app.desk.undo() }
   if ui.is_pressed(:char('v'), help: "speed") { app.typed_speed = "" }
+  if ui.is_pressed(:char('m'), help: "zoom map") { app.is_zoomed = not app.is_zoomed }
   if ui.is_pressed(:char('q'), help: "quit") { ui.quit() }
   ui.key_help()
   speed_dialog(edit app)
@@ -64,13 +69,17 @@ fn queue_page(edit app: App) {
   findings = app.desk.findings
   if findings.queue.is_empty() { return empty_page("No uncertain links are left.") }
 
-  app.selected = ui.table_list(
-    "queue",
-    queue_columns,
-    findings.queue.size,
-    app.selected,
-    (row, column) => { question_cell(findings.review, findings.queue[row], column) },
-  )
+  ui.row(height: :fill, gap: 1, () => {
+    app.selected = ui.table_list(
+      "queue",
+      queue_columns,
+      findings.queue.size,
+      app.selected,
+      (row, column) => { question_cell(findings.review, findings.queue[row], column) },
+    )
+    map_panel(app, link_overlay(findings.queue[app.selected].link))
+  })
+
   question = findings.queue[app.selected]
   link_cards(findings.review, question.link)
 
@@ -102,6 +111,31 @@ fn empty_page(message: Str) {
   ui.spacer()
   ui.text(message, align: :center)
   ui.spacer()
+}
+
+// Confirmed journeys are always drawn, under the page's own overlay.
+fn map_panel(app: App, overlay: Overlay) {
+  findings = app.desk.findings
+  ui.panel(if app.is_zoomed { "Map, zoomed" } else { "Map" }, width: :percent(58), () => {
+    ui.canvas((edit frame) => {
+      lines = findings.journeys.flat_map(journey => legs(journey, journey_style)) + overlay.lines
+      map.draw(edit frame, findings.review.sightings, Overlay { ..overlay, lines }, app.is_zoomed)
+    })
+  })
+}
+
+fn legs(journey: [Size], style: Style) -> List<Line> {
+  List.filled_by(journey.size - 1, leg => Line {
+    link: Link { a: journey[leg], b: journey[leg + 1] },
+    style,
+  })
+}
+
+fn link_overlay(link: Link) -> Overlay {
+  Overlay {
+    pins: [Pin { report: link.a, style: first_style }, Pin { report: link.b, style: second_style }],
+    lines: [Line { link, style: link_style, is_dashed: true }],
+  }
 }
 
 fn link_cards(review: Review, link: Link) {

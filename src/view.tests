@@ -53,3 +53,10 @@ test "v sets the speed" {
   expect screen.after("v{each("0", "-4", "quick", "")}\r").contains("must be a number above 0")
   expect screen.after("v7\x1b").contains("12 reports · 1000 km/h")
 }
+
+test "m zooms the map to the selected link, and back" {
+  var screen = Screen.new()
+  expect screen.after("").contains("━ 20 km")
+  expect screen.after("m").contains("━ 200 m")
+  expect screen.after("m").contains("━ 20 km")
+}
