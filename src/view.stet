@@ -9,8 +9,17 @@ import ./review { Answer, Link, Review, Verdict }
 import ./sighting { parse_speed }
 import ./wording
 
+pub table Page | key: Char | title: Str {
+  queue        | '1'       | "Queue"
+  journeys     | '2'       | "Journeys"
+  answers      | '3'       | "Answers"
+  birds        | '4'       | "Birds"
+}
+
 pub data App {
   desk: Desk,
+  page: Page = :queue,
+  // A row of the page's list.
   selected: Size = 0,
   is_zoomed: Bool = false,
   last_outcome: Outcome? = none,
@@ -27,7 +36,14 @@ const details_height = 7
 
 pub fn show(edit app: App) {
   summary(app.desk.findings)
-  queue_page(edit app)
+  page_tabs(edit app)
+  match app.page {
+    :queue => queue_page(edit app)
+    :journeys => journeys_page(edit app)
+    :answers => answers_page(edit app)
+    :birds => birds_page(edit app)
+  }
+
   status_line(app.last_outcome)
 
   if ui.is_pressed(:char('z'), help: "undo") { app.last_outcome = app.desk.undo() }
@@ -49,6 +65,22 @@ fn summary(findings: Findings) {
     reports = findings.review.sightings.size.with_noun("report", "reports")
     ui.label("{reports} · {wording.speed(findings.review.speed)}")
   })
+}
+
+fn page_tabs(edit app: App) {
+  ui.row(
+    () => for page in Page.all {
+      count = match page {
+        :queue => app.desk.findings.queue.size
+        :journeys => app.desk.findings.journeys.size
+        :answers => app.desk.findings.review.answers.size
+        :birds => app.desk.findings.witnesses.size
+      }
+
+      ui.label(" {page.key} {page.title} ({count}) ", Style { reverse: page == app.page })
+      if ui.is_pressed(:char(page.key)) { (app.page, app.selected) = (page, 0) }
+    }
+  )
 }
 
 fn status_line(outcome: Outcome?) {
@@ -107,6 +139,114 @@ fn App.answer(edit self, question: Question, verdict: Verdict) {
   }
 }
 
+const journey_columns = [
+  ui.TableColumn { title: "#", width: :fit, align: :right },
+  ui.TableColumn { title: "Report" },
+]
+
+// Has a row for each report, grouped by journey.
+fn journeys_page(edit app: App) {
+  findings = app.desk.findings
+  var stops = List<(Size, Size)>()
+  for number, journey in findings.journeys {
+    for report in journey { stops.push((number, report)) }
+  }
+
+  if stops.is_empty() { return empty_page("There are no reports.") }
+
+  ui.row(height: :fill, gap: 1, () => {
+    app.selected = ui.table_list(
+      "journeys",
+      journey_columns,
+      stops.size,
+      app.selected,
+      (row, column) => {
+        (number, report) = stops[row]
+        if column == 1 { return ui.label(wording.report(findings.review, report)) }
+        ui.label(
+          if findings.journeys[number][0] == report { "{number + 1}" } else { "↳" },
+          align: :right,
+        )
+      },
+    )
+
+    (number, report) = stops[app.selected]
+    map_panel(app, group_overlay(findings.journeys[number], report))
+  })
+
+  ui.row(
+    height: :fixed(details_height),
+    () => card(findings.review, stops[app.selected].1, first_style),
+  )
+}
+
+const answer_columns = [
+  ui.TableColumn { title: "Newest first" },
+  ui.TableColumn { title: "Answer", width: :fit },
+]
+
+fn answers_page(edit app: App) {
+  findings = app.desk.findings
+  answers = findings.review.answers.reversed()
+  if answers.is_empty() { return empty_page("Nothing has been answered yet.") }
+
+  ui.row(height: :fill, gap: 1, () => {
+    app.selected = ui.table_list(
+      "answers",
+      answer_columns,
+      answers.size,
+      app.selected,
+      (row, column) => {
+        answer = answers[row]
+        if column == 1 { return ui.label(answer.verdict.name) }
+        ui.label(wording.pair(findings.review, answer.link))
+      },
+    )
+    map_panel(app, link_overlay(answers[app.selected].link))
+  })
+
+  link_cards(findings.review, answers[app.selected].link)
+  if ui.is_pressed(:char('x'), help: "withdraw this answer") {
+    app.last_outcome = app.desk.withdraw(answers.size - 1 - app.selected)
+  }
+}
+
+// Shows the evidence for the lower bound: a report of each bird, and why it's none of the others.
+fn birds_page(edit app: App) {
+  findings = copy app.desk.findings
+  review = findings.review
+  witnesses = findings.witnesses
+  if witnesses.is_empty() { return empty_page("There are no reports.") }
+
+  ui.row(height: :fill, gap: 1, () => {
+    columns = [ui.TableColumn { title: "A report of each separate bird" }]
+    app.selected = ui.table_list(
+      "birds",
+      columns,
+      witnesses.size,
+      app.selected,
+      (row, _) => ui.label(wording.report(review, witnesses[row])),
+    )
+    map_panel(app, group_overlay(witnesses, witnesses[app.selected]))
+  })
+
+  chosen = witnesses[app.selected]
+  others = witnesses.filter(other => other != chosen)
+  ui.panel(
+    "Why {review.sightings[chosen].id} is a separate bird",
+    height: :fixed(details_height),
+    () => {
+      if others.is_empty() { return ui.text("One bird could explain every report.") }
+      ui.scroll_list("reasons", others.size, row => {
+        other = others[row]
+        reason =
+          review.obstacle(Link { a: chosen, b: other }) else panic("witnesses can't be joined")
+        ui.text("It isn't {review.sightings[other].id}: {wording.refusal(review, reason)}.")
+      })
+    },
+  )
+}
+
 fn empty_page(message: Str) {
   ui.spacer()
   ui.text(message, align: :center)
@@ -118,16 +258,16 @@ fn map_panel(app: App, overlay: Overlay) {
   findings = app.desk.findings
   ui.panel(if app.is_zoomed { "Map, zoomed" } else { "Map" }, width: :percent(58), () => {
     ui.canvas((edit frame) => {
-      lines = findings.journeys.flat_map(journey => legs(journey, journey_style)) + overlay.lines
+      lines = findings.journeys.flat_map(journey => legs(journey)) + overlay.lines
       map.draw(edit frame, findings.review.sightings, Overlay { ..overlay, lines }, app.is_zoomed)
     })
   })
 }
 
-fn legs(journey: [Size], style: Style) -> List<Line> {
+fn legs(journey: [Size]) -> List<Line> {
   List.filled_by(journey.size - 1, leg => Line {
     link: Link { a: journey[leg], b: journey[leg + 1] },
-    style,
+    style: journey_style,
   })
 }
 
@@ -136,6 +276,16 @@ fn link_overlay(link: Link) -> Overlay {
     pins: [Pin { report: link.a, style: first_style }, Pin { report: link.b, style: second_style }],
     lines: [Line { link, style: link_style, is_dashed: true }],
   }
+}
+
+// The selected report comes first, so that it has first choice of a spot for its label.
+fn group_overlay(reports: [Size], selected: Size) -> Overlay {
+  var pins: List<Pin> = [Pin { report: selected, style: first_style }]
+  for report in reports {
+    if report != selected { pins.push(Pin { report, style: journey_style }) }
+  }
+
+  Overlay { pins }
 }
 
 fn link_cards(review: Review, link: Link) {
@@ -147,7 +297,7 @@ fn link_cards(review: Review, link: Link) {
 
 fn card(review: Review, report: Size, style: Style) {
   seen = review.sightings[report]
-  ui.panel("{seen.id} {seen.place}".trim(), width: :fill, border_style: style, () => {
+  ui.panel(wording.report(review, report), width: :fill, border_style: style, () => {
     ui.label(seen.written_time)
     if not seen.written_markings.is_empty() { ui.text(seen.written_markings) }
     if not seen.notes.is_empty() { ui.text(seen.notes, style: Style { italic: true }) }

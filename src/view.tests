@@ -2,6 +2,7 @@
 import system { FakeDisk }
 import ./reports
 import ./review_file
+import ./saved
 
 with Fs, Disk, FileInfo, FileControl = FakeDisk.new()
 
@@ -59,4 +60,45 @@ test "m zooms the map to the selected link, and back" {
   expect screen.after("").contains("━ 20 km")
   expect screen.after("m").contains("━ 200 m")
   expect screen.after("m").contains("━ 20 km")
+}
+
+test "the journeys page groups the reports" {
+  var screen = Screen.new()
+  text = screen.after("ss2")
+  expect text.contains("Journeys (10)") and text.contains("1 H1 Holme dunes")
+  expect text.contains("↳ H4 Titchwell") and text.contains("2 H3 Winterton dunes")
+}
+
+test "an earlier answer can be withdrawn by itself" {
+  var screen = Screen.new()
+  expect screen.after("ss3\x1b[Bx").contains("Withdrawn: H1 and H2 are the same bird.")
+  expect screen.after("").contains("Joined to H4")
+}
+
+test "the birds page says why each is separate" {
+  var screen = Screen.new()
+  text = screen.after("4")
+  expect text.contains("Birds (3)") and text.count("It isn't") == 2
+}
+
+test "every page copes with no reports" {
+  var screen = Screen.new("id,time,latitude,longitude,markings\n")
+  expect screen.after("{each(Page.all).key}sduxzm").contains("At least 0 birds")
+}
+
+test "whatever is pressed at any size, the file matches the screen" (
+  choices: List<u8>,
+  columns: u8,
+  rows: u8,
+) {
+  var screen = Screen.new()
+  screen.session.resize((columns % 100, rows % 30))
+  _ = screen.after("")
+  for choice in choices.first_items(15) {
+    events = screen.session.active_events()
+    screen.session.send_event(events[choice % events.size])
+    _ = screen.after("")
+  }
+
+  expect Fs.files["review.json"] == saved.encode(screen.app.desk.findings)
 }

@@ -5,6 +5,10 @@ import ./sighting { Speed }
 
 pub fn speed(value: Speed) -> Text { "{value.text().without_trailing_zeros()} km/h" }
 
+pub fn report(review: Review, index: Size) -> Text {
+  "{review.sightings[index].id} {review.sightings[index].place}".trim()
+}
+
 pub fn pair(review: Review, link: Link) -> Text {
   "{review.sightings[link.a].id} and {review.sightings[link.b].id}"
 }
