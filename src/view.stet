@@ -6,7 +6,7 @@ import ./findings { Findings }
 import ./map { Line, Overlay, Pin }
 import ./questions { Question }
 import ./review { Answer, Link, Review, Verdict }
-import ./sighting { parse_speed }
+import ./sighting { Sighting, parse_speed }
 import ./wording
 
 pub table Page | key: Char | title: Str {
@@ -25,6 +25,8 @@ pub data App {
   last_outcome: Outcome? = none,
   // This is none unless the speed dialog is open.
   typed_speed: Text? = none,
+  // The reports whose journeys are open to be read in full.
+  reading: List<Size> = [],
 }
 
 const first_style = Style { color: :cyan, bold: true }
@@ -52,6 +54,7 @@ pub fn show(edit app: App) {
   if ui.is_pressed(:char('q'), help: "quit") { ui.quit() }
   ui.key_help()
   speed_dialog(edit app)
+  if not app.reading.is_empty() { reading_dialog(edit app) }
 }
 
 fn summary(findings: Findings) {
@@ -113,7 +116,7 @@ fn queue_page(edit app: App) {
   })
 
   question = findings.queue[app.selected]
-  link_cards(findings.review, question.link)
+  link_cards(edit app, question.link)
 
   if ui.is_pressed(:char('s'), help: "same") { app.answer(question, :same) }
   if ui.is_pressed(:char('d'), help: "different") { app.answer(question, :different) }
@@ -174,10 +177,7 @@ fn journeys_page(edit app: App) {
     map_panel(app, group_overlay(findings.journeys[number], report))
   })
 
-  ui.row(
-    height: :fixed(details_height),
-    () => card(findings.review, stops[app.selected].1, first_style),
-  )
+  cards(edit app, [stops[app.selected].1])
 }
 
 const answer_columns = [
@@ -205,7 +205,7 @@ fn answers_page(edit app: App) {
     map_panel(app, link_overlay(answers[app.selected].link))
   })
 
-  link_cards(findings.review, answers[app.selected].link)
+  link_cards(edit app, answers[app.selected].link)
   if ui.is_pressed(:char('x'), help: "withdraw this answer") {
     app.last_outcome = app.desk.withdraw(answers.size - 1 - app.selected)
   }
@@ -288,23 +288,53 @@ fn group_overlay(reports: [Size], selected: Size) -> Overlay {
   Overlay { pins }
 }
 
-fn link_cards(review: Review, link: Link) {
-  ui.row(height: :fixed(details_height), () => {
-    card(review, link.a, first_style)
-    card(review, link.b, second_style)
-  })
+fn link_cards(edit app: App, link: Link) { cards(edit app, [link.a, link.b]) }
+
+fn cards(edit app: App, reports: [Size]) {
+  ui.row(
+    height: :fixed(details_height),
+    () => for index, report in reports {
+      card(app.desk.findings.review, report, if index == 0 { first_style } else { second_style })
+    },
+  )
+  if ui.is_pressed(:char('r'), help: "read") { app.reading = copy reports }
 }
 
 fn card(review: Review, report: Size, style: Style) {
-  seen = review.sightings[report]
   ui.panel(wording.report(review, report), width: :fill, border_style: style, () => {
-    ui.label(seen.written_time)
-    if not seen.written_markings.is_empty() { ui.text(seen.written_markings) }
-    if not seen.notes.is_empty() { ui.text(seen.notes, style: Style { italic: true }) }
+    description(review.sightings[report])
     others = review.journey_with(report).filter(other => other != report)
     if not others.is_empty() {
       ui.label("Joined to {others.map(other => review.sightings[other].id).join(", ")}", muted)
     }
+  })
+}
+
+fn description(seen: Sighting) {
+  ui.label(seen.written_time)
+  if not seen.written_markings.is_empty() { ui.text(seen.written_markings) }
+  if not seen.notes.is_empty() { ui.text(seen.notes, style: Style { italic: true }) }
+}
+
+// A card has no room for long notes, or for the rest of its journey.
+fn reading_dialog(edit app: App) {
+  ui.dialog("reading", "In full", width: :percent(90), height: :percent(90), () => {
+    review = app.desk.findings.review
+    ui.scroll(
+      "reports",
+      () => for index, chosen in app.reading {
+        for report in review.journey_with(chosen) {
+          ui.text(
+            wording.report(review, report),
+            if index == 0 { first_style } else { second_style },
+          )
+          description(review.sightings[report])
+          ui.label("")
+        }
+      },
+    )
+    if ui.is_pressed(:escape, help: "close") { app.reading.clear() }
+    ui.key_help()
   })
 }
 

@@ -102,3 +102,19 @@ test "whatever is pressed at any size, the file matches the screen" (
 
   expect Fs.files["review.json"] == saved.encode(screen.app.desk.findings)
 }
+
+test "r shows both journeys in full, and no answer can be given behind it" {
+  var screen = Screen.new()
+  expect not screen.after("s").contains("Came in off the sea")
+  text = screen.after("rs")
+  expect text.contains("Came in off the sea") and text.contains("Photographed in the car park")
+  expect screen.after("\x1b").contains("Answers (1)")
+}
+
+test "the end of a long note can be read" {
+  var screen = Screen.new(
+    "id,time,latitude,longitude,markings,notes\na,2026-10-17 08:00,0,0,,{"buff ".repeat(900)}rump"
+  )
+  expect not screen.after("2r").contains("rump")
+  expect screen.after("\x1b[F").contains("rump")
+}
