@@ -77,3 +77,37 @@ test "mistakes on the command line are explained, and overwrite nothing" with sc
     expect run_command("in.csv out.json --speed 9").stderr.contains("can't use the terminal")
   })
 }
+
+test "an accepted answer survives a kill, a power cut or a failing disk" with scenarios {
+  with_reports(() => {
+    app = open("--speed 30")
+    press(app, "s", "Saved: a and b")
+    simulate(() => {
+      app.type_text("s")
+      scenarios.wait(2s)
+    })
+
+    was_accepted = screen(app).contains("Saved: b and c")
+    scenarios.power_loss()
+    journeys = saved_journeys()
+    expect journeys == [["a", "b", "c"]] or (not was_accepted and journeys == [["a", "b"], ["c"]])
+  })
+}
+
+test "when two copies answer at once, one is saved and the other is told" with scenarios {
+  with_reports(() => {
+    first = open("--speed 30")
+    press(first, "", "Queue")
+    second = open()
+    press(second, "", "Queue")
+    simulate(only: [], () => {
+      first.type_text("s")
+      second.type_text("d")
+      scenarios.wait(10s)
+    })
+
+    (winner, loser) = if saved_journeys().size == 2 { (first, second) } else { (second, first) }
+    expect screen(winner).contains("Saved: a and b")
+    expect screen(loser).contains("another program has changed the review")
+  })
+}
