@@ -17,3 +17,17 @@
 5. Reports are joined only because I said so, and stay joined until I take it back.
 6. The lower bound never claims more birds than there must have been.
 7. An answer that the screen has accepted is never lost.
+
+## Other rules
+- A flight at exactly the speed is allowed. Distances are great circles, rounded up to a metre.
+- An answer is about two whole journeys, so the queue has one link for each pair that could be joined.
+- An unknown link stays at the back of the queue, marked `?`, and can be answered later.
+- A speed that's too low for a confirmed journey is refused. Undo doesn't cover the speed.
+- A change that can't be saved doesn't take effect. If the disk failed late in the save, the next run
+  may still find it.
+- A review file that another program has changed since it was opened isn't overwritten.
+- One bad row stops the whole CSV from loading, and so does a date with no time of day.
+- The search for the overall bound has a limit on its work. With hundreds of reports it may settle
+  for less than the best, but never for less than the travel bound.
+- The exit code is 0 after `q`, 130 after Ctrl-C, 2 for a command line that can't be parsed, and 1 if
+  the review can't be opened.
