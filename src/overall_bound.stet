@@ -75,6 +75,7 @@ proof fn needs_a_bird_each(review: Review, reports: [Size], birds: List<Int>, co
   require are_apart(review, reports), explains(birds, count, review)
   claim reports.size <= count
 
+  // No explanation gives two witnesses the same bird.
   prove every i in 0..reports.size {
     every j in 0..i { birds[reports[j]] != birds[reports[i]] }
   } by {
@@ -84,6 +85,7 @@ proof fn needs_a_bird_each(review: Review, reports: [Size], birds: List<Int>, co
   pigeonhole_in_range(reports, report => birds[report], 0, count)
 }
 
+// A join is never refused if some explanation of the evidence makes it.
 proof fn one_bird_could_join(review: Review, link: Link, birds: List<Int>, count: Int) {
   require link.is_within(review.sightings.size), explains(birds, count, review)
   claim if birds[link.a] == birds[link.b] { review.could_join(link) }

@@ -69,10 +69,6 @@ pub proof fn no_speed_is_absurd(a: Sighting, b: Sighting, speed: Speed) {
   claim if a.time == b.time and distance(a.position, b.position) > 0 { is_too_fast(a, b, speed) }
 }
 
-pub proof fn each_could_be_itself(sightings: [Sighting], speed: Speed) {
-  claim every a in sightings { could_be_one_bird(a, a, speed) }
-}
-
 pub proof fn order_is_ignored_in(sightings: [Sighting], speed: Speed) {
   claim every a in sightings {
     every b in sightings {
