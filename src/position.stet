@@ -17,22 +17,33 @@ pub fn radians(angle: Degrees) -> F64 { (F64(angle.units) / 1e6).to_radians() }
 // The great-circle distance. It's rounded up, so that a detour is never shorter than the direct
 // way.
 pub fn distance(a: Position, b: Position) -> Metres {
-  if a == b { return 0 }
+  if is_same_place(a, b) { return 0 }
 
   // A fixed order keeps floating-point rounding from making the way back a different length.
   is_in_order = a.latitude < b.latitude or (a.latitude == b.latitude and a.longitude < b.longitude)
-  if is_in_order { haversine(a, b) } else { haversine(b, a) }
+  if is_in_order { arc_length(a, b) } else { arc_length(b, a) }
 }
 
-fn haversine(from: Position, to: Position) -> Metres {
-  north = (radians(to.latitude - from.latitude) / 2.0).sin()
-  east = (radians(to.longitude - from.longitude) / 2.0).sin()
-  narrowing = radians(from.latitude).cos() * radians(to.latitude).cos()
+// A pole has every longitude, and the date line has two.
+fn is_same_place(a: Position, b: Position) -> Bool {
+  turn = a.longitude - b.longitude
+  is_pole = a.latitude == 90 or a.latitude == -90
+  a.latitude == b.latitude and (is_pole or turn == 0 or turn == 360 or turn == -360)
+}
 
-  // Rounding can take this just past 1 for places on opposite sides of the Earth.
-  half_chord = min((north * north + narrowing * east * east).sqrt(), 1.0)
-  metres = 2.0 * earth_radius_metres * half_chord.asin()
+fn arc_length(from: Position, to: Position) -> Metres {
+  // Using the chord to the antipode too keeps this precise for places on opposite sides of the
+  // Earth, where the usual arcsine is out by centimetres.
+  turn = to.longitude - from.longitude
+  to_place = half_chord(from.latitude, to.latitude, turn)
+  to_antipode = half_chord(from.latitude, -to.latitude, turn + 180)
+  metres = 2.0 * earth_radius_metres * to_place.atan2(to_antipode)
+  metres.ceil().to_int(0, max_metres) else panic("an arc is at most half of a circle")
+}
 
-  // Rounding also leaves nanometres between two names for one place, such as 180° east and west.
-  (metres - 1e-8).ceil().to_int(0, max_metres) else panic("an arc is at most half of a circle")
+// The haversine formula, on a sphere of radius 1. `turn` is the difference in longitude.
+fn half_chord(from: Latitude, to: Latitude, turn: Degrees) -> F64 {
+  north = (radians(to - from) / 2.0).sin()
+  east = (radians(turn) / 2.0).sin()
+  (north * north + radians(from).cos() * radians(to).cos() * east * east).sqrt()
 }

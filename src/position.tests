@@ -16,3 +16,14 @@ test "the date line and the poles are no barrier" {
 test "a detour is never shorter" (a: Position, b: Position, c: Position) {
   expect distance(a, c) <= distance(a, b) + distance(b, c)
 }
+
+test "nor is one over the pole, to the far side of the Earth" {
+  (a, b, c) = (at(0.000003, -179.999998), at(89.999999, 0), at(0.000001, 0.000001))
+  expect distance(a, c) <= distance(a, b) + distance(b, c)
+}
+
+test "nor is one made of steps of a few nanometres" {
+  (a, b, c) =
+    (at(-89.999995, -115.402919), at(-89.999995, -115.402918), at(-89.999995, -115.402917))
+  expect distance(a, c) <= distance(a, b) + distance(b, c)
+}
