@@ -31,15 +31,29 @@ fn press(app: HostProcess, keys: Str, expected: Str) {
   expect becomes_true(5s, () => screen(app).contains(expected))
 }
 
-fn saved_journeys() -> List<List<Text>> {
-  saved.decode(read_file("out.json") else panic("nothing was saved")).journeys
+fn on_disk() -> saved.SavedReview {
+  saved.decode(read_file("out.json") else panic("nothing was saved"))
+}
+
+fn saved_journeys() -> List<List<Text>> { on_disk().journeys }
+
+fn quit(app: HostProcess) {
+  app.type_text("q")
+  expect app.wait_for_exit(5s) == 0
 }
 
 fn join_a_and_b() {
   app = open("--speed 30")
   press(app, "s", "Saved: a and b")
-  app.type_text("q")
-  expect app.wait_for_exit(5s) == 0
+  quit(app)
+}
+
+// It's 11.12 km from b to c, with an hour to fly it.
+fn join_all_three() {
+  join_a_and_b()
+  app = open()
+  press(app, "s", "Saved: b and c")
+  quit(app)
 }
 
 test "a review carries on where it was, with any new reports" with scenarios {
@@ -63,6 +77,82 @@ test "an answer that a correction rules out is dropped only on request" with sce
     expect saved_journeys() == [["a", "b"], ["c"]]
     press(open("--drop-stale"), "", "At least 2 birds")
     expect saved_journeys() == [["a"], ["b"], ["c"]]
+  })
+}
+
+test "reopening at a higher speed opens links, and is remembered" with scenarios {
+  with_reports(() => {
+    slow = open("--speed 5")
+    press(slow, "s", "No uncertain links are left.")
+    quit(slow)
+    expect on_disk().speed_kmh == 5 and on_disk().lower_bound_by_travel.birds == 2
+
+    for options in ["--speed 30", ""] {
+      app = open(options)
+      press(app, "", "3 reports · 30 km/h")
+      expect screen(app).contains("At least 1 bird ") and screen(app).contains("Queue (1)")
+      quit(app)
+      expect on_disk().speed_kmh == 30 and on_disk().lower_bound_by_travel.birds == 1
+      expect saved_journeys() == [["a", "b"], ["c"]]
+    }
+  })
+}
+
+test "reopening at a lower speed keeps the answers that it allows" with scenarios {
+  with_reports(() => {
+    join_all_three()
+    press(open("--speed 11.12"), "", "3 reports · 11.12 km/h")
+    expect on_disk().speed_kmh == 11.12 and saved_journeys() == [["a", "b", "c"]]
+  })
+}
+
+test "reopening at a speed that rules out an answer lists it, and stops" with scenarios {
+  with_reports(() => {
+    join_all_three()
+    earlier = read_file("out.json")
+    listing = """
+      These saved answers no longer hold:
+        b and c (same): the flight between b and c would be too fast
+
+      """
+    advice = "birds: correct the reports or the speed, or pass --drop-stale to forget them\n"
+    expect run_command("in.csv out.json --speed 11.119")
+      == CommandResult { exit_code: 1, stderr: listing + advice }
+    expect read_file("out.json") == earlier
+
+    app = open("--speed 11.119 --drop-stale")
+    press(app, "", "3 reports · 11.119 km/h")
+    expect app.terminal_output().contains("b and c (same): the flight between b and c")
+    expect on_disk().speed_kmh == 11.119 and saved_journeys() == [["a", "b"], ["c"]]
+    expect on_disk().answers == [saved.SavedAnswer { a: "a", b: "b", verdict: :same }]
+  })
+}
+
+test "birds marked different stay apart after reopening" with scenarios {
+  with_reports(() => {
+    first = open("--speed 30")
+    press(first, "d", "Saved: a and b are different birds.")
+    quit(first)
+
+    app = open(each("", "--speed 900", "--drop-stale"))
+    press(app, "s", "Saved: b and c are the same bird.")
+    press(app, "s", "No uncertain links are left.")
+    expect saved_journeys() == [["a"], ["b", "c"]] and on_disk().lower_bound_overall.birds == 2
+  })
+}
+
+test "an answer isn't dropped because its report was renamed" with scenarios {
+  with_reports(() => {
+    first = open("--speed 30")
+    press(first, "d", "Saved: a and b are different birds.")
+    quit(first)
+    earlier = read_file("out.json")
+
+    write_file("in.csv", three_reports.replace("\nb,", "\nB,"))
+    result = run_command("in.csv out.json")
+    expect result.exit_code == 1
+    expect result.stderr.contains("a and b (different): there's no report b\n")
+    expect read_file("out.json") == earlier
   })
 }
 
