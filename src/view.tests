@@ -30,6 +30,30 @@ test "the first screen has the bounds, and both reports of the closest link" {
   expect text.contains("Came in off the sea") and text.contains("Feeding on the golf course")
 }
 
+// Returns the words on each row of the list that's to the left of the map.
+fn list_rows(text: Str) -> List<Text> {
+  rows = text.lines().filter(line => line.contains("│") and not line.starts_with("│"))
+  rows.map(row => row.cut_text("│").0.words().list().join(" ")).filter(row => not row.is_empty())
+}
+
+test "each row of the queue has its link's distance and time" {
+  var screen = Screen.new("""
+    id,time,latitude,longitude,markings
+    a,2026-10-17 08:00,52,1,
+    b,2026-10-17 08:25,52.004,1,
+    c,2026-10-18 09:05,52.1,1,
+    d,2026-10-20 08:00,53,1,
+    """)
+  expect list_rows(screen.after("")) == [
+    "a and b 445 m 25 min",
+    "b and c 10.7 km 24 h 40",
+    "a and c 11.1 km 25 h 05",
+    "c and d 100.1 km 46 h 55",
+    "b and d 110.8 km 2 days",
+    "a and d 111.2 km 3 days",
+  ]
+}
+
 test "s, d and u answer the selected question, and z takes it back" {
   var screen = Screen.new()
   expect screen.after("s").contains("Saved: H1 and H2 are the same bird.")

@@ -32,14 +32,39 @@ pub fn answer(review: Review, given: Answer) -> Text {
 }
 
 pub fn distance(metres: Metres) -> Text {
+  claim if metres < 1000 { result == "{metres} m" }
+
+  // From 1 km, it's to the nearest 100 m.
+  claim every km in 0..=metres, tenths in 0..10 {
+    if metres >= 1000 and -50 <= metres - (1000 * km + 100 * tenths) < 50 {
+      if tenths == 0 { result == "{km} km" } else { result == "{km}.{tenths} km" }
+    }
+  }
+
   if metres < 1000 { return "{metres} m" }
-  "{(F64(metres) / 1000.0).to_fixed(1).without_trailing_zeros()} km"
+  rounded = (metres + 50) / 100
+  if rounded % 10 == 0 { "{rounded / 10} km" } else { "{rounded / 10}.{rounded % 10} km" }
 }
 
 pub fn duration(time: Duration) -> Text {
+  claim if time < 1m { result == "{whole(time, 1s)} s" }
+  claim if 1m <= time < 1h { result == "{whole(time, 1m)} min" }
+  claim if 1h <= time < 48h {
+    result == "{whole(time, 1h)} h {(whole(time, 1m) - 60 * whole(time, 1h)).zero_pad(2)}"
+  }
+
+  claim if time >= 48h { result == "{whole(time, 24h)} days" }
+
   minutes = time.seconds() / 60
   if time < 1m { return "{time.seconds()} s" }
   if time < 1h { return "{minutes} min" }
   if time < 48h { return "{minutes / 60} h {(minutes % 60).zero_pad(2)}" }
   "{minutes / (24 * 60)} days"
+}
+
+// How many whole units fit in the time.
+spec fn whole(time: Duration, unit: Duration) -> Int {
+  require unit.micros() > 0
+
+  time.micros().floor_div(unit.micros())
 }
