@@ -108,6 +108,6 @@ fn read_definite_markings(reader: csv.Reader) -> Map<Text, Text> {
 
 fn parse_marking(text: Str) -> (Text, Text)? {
   [feature, value] =
-    text.split('=').map(part => unicode.name_key(part.words().list().join(" "))) else return none
+    text.split('=').map(part => unicode.name_key(unicode.words(part).join(" "))) else return none
   if feature.is_empty() { none } else { (feature, value) }
 }

@@ -34,6 +34,93 @@ test "case and spacing don't matter in markings, and doubtful ones aren't defini
   expect definite_in("sex=male?; age=?adult; ring=Unknown; tail=").is_empty()
 }
 
+test "a no-break space doesn't hide a conflict, or make one" {
+  expect definite_in("left\u{a0}leg=red\u{a0}ring") == Map.of_pairs([("left leg", "red ring")])
+}
+
+table Feature | text: Str {
+  age         | "age"
+  leg         | "left leg"
+  shoulder    | "épaule"
+}
+
+table Value | text: Str      | is_known: Bool {
+  red       | "red ring"     | true
+  blue      | "blue"         | true
+  absent    | "none"         | true
+  unread    | "unknown code" | true
+  unknown   | "unknown"      | false
+  blank     | ""             | false
+}
+
+table Space | text: Str {
+  single    | " "
+  double    | "  "
+  tab       | "\t"
+  no_break  | "\u{a0}"
+}
+
+type Doubt = sure | on_feature | before_value | after_value
+
+// How an observer happened to type some words.
+data Typing { is_upper: Bool, is_padded: Bool, space: Space }
+data Marking { feature: Feature, value: Value, doubt: Doubt, typing: Typing }
+type Markings = List<Marking> where it.size <= 5
+
+fn Typing.apply(self, words: Str) -> Text {
+  padded = if @is_padded { " {words} " } else { "{words}" }
+  spaced = padded.replace(" ", @space.text)
+  if @is_upper { unicode.upper(spaced) } else { spaced }
+}
+
+fn Marking.text(self) -> Text {
+  (feature, value) = (@typing.apply(@feature.text), @typing.apply(@value.text))
+  match @doubt {
+    :sure => "{feature}={value}"
+    :on_feature => "{feature}?={value}"
+    :before_value => "{feature}=?{value}"
+    :after_value => "{feature}={value}?"
+  }
+}
+
+fn written(markings: [Marking]) -> Text { markings.map(marking => marking.text()).join(";") }
+
+fn Marking.is_sure(self) -> Bool { @doubt is :sure and @value.is_known }
+
+fn contradict(first: [Marking], second: [Marking]) -> Bool {
+  first.any(a => second.any(b => {
+    a.is_sure() and b.is_sure() and a.feature == b.feature and a.value != b.value
+  }))
+}
+
+test "the definite markings are those the observer was sure of, however they're typed" (
+  markings: Markings,
+) {
+  if contradict(markings, markings) {
+    expect problem_with("a,2026-10-17 08:00,0,0,{written(markings)}").ends_with("two values")
+    return
+  }
+
+  sure = markings.filter(marking => marking.is_sure())
+  expect definite_in(written(markings))
+    == Map.of(sure, marking => ("{marking.feature.text}", "{marking.value.text}"))
+}
+
+test "two rows conflict only if both are sure of one feature, and differ" (a: Typing, b: Typing) {
+  first = Marking { feature: :leg, value: :red, doubt: :sure, typing: a }
+  second = Marking {
+    feature: each(Feature.all),
+    value: each(Value.all),
+    doubt: each(Doubt.all),
+    typing: b,
+  }
+
+  rows =
+    parse("{header}a,2026-10-17 08:00,0,0,{first.text()}\nb,2026-10-17 09:00,0,0,{second.text()}")
+  expect (sighting.conflicting_feature(rows[0], rows[1]) is not none)
+    == contradict([first], [second])
+}
+
 test "a mistake is reported with its line" {
   expect problem_with(",2026-10-17 08:00,0,0,") == "line 2: the id is blank"
   expect problem_with("a,2026-10-17 08:00,0,0,\na,2026-10-17 09:00,0,0,")
