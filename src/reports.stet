@@ -12,6 +12,17 @@ const required_columns: [Str] = ["id", "time", "latitude", "longitude", "marking
 
 // Returns the sightings in order of time.
 pub fn parse(text: Str) -> List<Sighting> fails BadReports {
+  claim if succeeds { result.all_distinct(report => report.id) }
+  claim if succeeds {
+    every i in 1..result.size { result[i - 1].time <= result[i].time }
+  }
+
+  claim if succeeds {
+    every report in result {
+      has_definite_markings(report.definite, report.written_markings)
+    }
+  }
+
   var sightings = parse_rows(text) catch csv.ParseError(e) {
     fail BadReports { message: "line {e.line}: {e.kind.message()}" }
   }
@@ -21,6 +32,13 @@ pub fn parse(text: Str) -> List<Sighting> fails BadReports {
 }
 
 fn parse_rows(text: Str) -> List<Sighting> {
+  claim if succeeds { result.all_distinct(report => report.id) }
+  claim if succeeds {
+    every report in result {
+      has_definite_markings(report.definite, report.written_markings)
+    }
+  }
+
   var reader = csv.named_reader(text, csv.guess_separator(text))
   reader.rename_columns(name => name.trim().lower_ascii())
   for name in required_columns {
@@ -31,6 +49,12 @@ fn parse_rows(text: Str) -> List<Sighting> {
 
   var sightings = List<Sighting>(), ids = Set<Text>(), uses_offsets: Bool? = none
   while reader.next() {
+    invariant every report in sightings { ids.has(report.id) }
+    invariant sightings.all_distinct(report => report.id)
+    invariant every report in sightings {
+      has_definite_markings(report.definite, report.written_markings)
+    }
+
     // Spreadsheets often end with rows of empty cells.
     if reader.row.all(value => value.is_blank()) { continue }
 
@@ -45,13 +69,16 @@ fn parse_rows(text: Str) -> List<Sighting> {
     }
 
     uses_offsets = has_offset
+    position = read_position(reader)
+    written_markings = cell(reader, "markings")
+    definite = definite_markings(written_markings) catch e { fail bad_row(reader, e.problem) }
     sightings.push(Sighting {
       id,
       time,
-      position: read_position(reader),
-      definite: read_definite_markings(reader),
+      position,
+      definite,
       written_time: cell(reader, "time"),
-      written_markings: cell(reader, "markings"),
+      written_markings,
       place: cell(reader, "place"),
       notes: cell(reader, "notes"),
     })
@@ -91,19 +118,52 @@ fn parse_degrees(text: Str, limit: F64) -> Degrees? {
 }
 
 // Markings look like "age=adult; sex=male?". Those that are in doubt are left out.
-fn read_definite_markings(reader: csv.Reader) -> Map<Text, Text> {
+fn definite_markings(written: Str) -> Map<Text, Text> fails BadMarkings {
+  claim if succeeds { has_definite_markings(result, written) }
+
   var definite = Map<Text, Text>()
-  for marking in cell(reader, "markings").split(';') {
+  spec var done = List<Str>()
+  for marking in written.split(';') {
+    invariant written.parts(';') == done + _rest.remaining()
+    invariant every earlier in done {
+      if sure_of(earlier) is some((feature, value)) { definite.get(feature) == value }
+    }
+
+    invariant every feature, value in definite {
+      any earlier in done { sure_of(earlier) == (feature, value) }
+    }
+
+    spec done = done + [marking]
     if marking.is_blank() { continue }
     (feature, value) = parse_marking(marking)
-      else fail bad_row(reader, "write the markings like age=adult; sex=male?")
+      else fail BadMarkings { problem: "write the markings like age=adult; sex=male?" }
     if marking.contains("?") or value.is_empty() or value == "unknown" { continue }
     if definite.get_or_insert(feature, value) != value {
-      fail bad_row(reader, "the markings give {feature} two values")
+      fail BadMarkings { problem: "the markings give {feature} two values" }
     }
   }
 
   definite
+}
+
+type BadMarkings { problem: Text }
+
+// Whether `definite` has every marking that the observer was sure of, and no other.
+spec fn has_definite_markings(definite: Map<Text, Text>, written: Str) -> Bool {
+  has_all = every marking in written.split(';') {
+    if sure_of(marking) is some((feature, value)) { definite.get(feature) == value }
+  }
+
+  has_all and every feature, value in definite {
+    any marking in written.split(';') { sure_of(marking) == (feature, value) }
+  }
+}
+
+spec fn sure_of(marking: Str) -> (Text, Text)? {
+  opaque
+  if marking.is_blank() or marking.contains("?") { return none }
+  (feature, value) = try parse_marking(marking)
+  if value == "" or value == "unknown" { none } else { (feature, value) }
 }
 
 fn parse_marking(text: Str) -> (Text, Text)? {
