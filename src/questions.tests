@@ -42,3 +42,56 @@ test "two journeys are asked about exactly when they could be joined" (sample: S
     }
   }
 }
+
+test "the closest reports of two journeys are found, wherever they come in them" {
+  // b and d are at one spot, and so are b and e, which are further apart in time.
+  var review = Review.new(
+    [seen("a", 0, 0), seen("b", 60, 5), seen("c", 70, 6), seen("d", 120, 5), seen("e", 200, 5)],
+    30,
+  )
+  for (a, b) in [(0, 1), (2, 3), (3, 4)] {
+    review.record(Answer { link: Link { a, b }, verdict: :same })
+  }
+
+  expect open_questions(review)
+    == [Question { link: Link { a: 1, b: 3 }, metres: 0, gap: 1h, is_unknown: false }]
+}
+
+// The distance and then the time, which compare as the queue should.
+fn separation(review: Review, a: Size, b: Size) -> (Int, Int) {
+  (from, to) = (review.sightings[a], review.sightings[b])
+  (distance(from.position, to.position), (from.time.micros() - to.time.micros()).abs())
+}
+
+test "the queue is every open link, closest first, with one kept for each two journeys" (
+  sample: Sample,
+) {
+  review = sample.review()
+  var links = List<(Bool, (Int, Int), Link)>()
+  for b in 0..review.sightings.size {
+    for a in 0..b {
+      link = Link { a, b }
+      if review.is_joined(a, b) or review.obstacle(link) is not none { continue }
+      is_unknown = review.answers.any(answer => {
+        answer.verdict is :unknown and review.is_parallel(answer.link, link)
+      })
+
+      links.push((is_unknown, separation(review, a, b), link))
+    }
+  }
+
+  var model = List<(Bool, (Int, Int), Link)>()
+  for entry in links.sorted_by(entry => (entry.0, entry.1)) {
+    if not model.any(kept => review.is_parallel(kept.2, entry.2)) { model.push(entry) }
+  }
+
+  // Links that tie may come in any order, so this compares what they measure.
+  queue = open_questions(review)
+  expect queue.map(question => (question.is_unknown, (Int(question.metres), question.gap.micros())))
+    == model.map(entry => (entry.0, entry.1))
+  for question in queue {
+    expect separation(review, question.link.a, question.link.b)
+      == (question.metres, question.gap.micros())
+    expect question.link.a < question.link.b
+  }
+}

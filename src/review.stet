@@ -115,6 +115,14 @@ pub spec fn Review.could_join(self, link: Link) -> Bool {
   }
 }
 
+// Whether two journeys can be joined doesn't depend on which of their reports are asked about.
+pub proof fn Review.parallel_links_agree(self, link: Link, other: Link) {
+  require link.is_within(@sightings.size), other.is_within(@sightings.size)
+  claim if @is_parallel(link, other) { @could_join(link) == @could_join(other) }
+
+  sighting.order_is_ignored_in(@sightings, @speed)
+}
+
 // Why these two reports can't be one bird, going by nothing but themselves.
 pub fn Review.clash(self, link: Link) -> Refusal? {
   require link.is_within(@sightings.size)
@@ -224,6 +232,9 @@ pub fn Review.set_speed(edit self, speed: Speed) {
 pub fn Review.journeys(self) -> List<List<Size>> {
   claim every report in 0..@sightings.size { result.count(journey => journey.has(report)) == 1 }
   claim every journey in result { @is_whole_journey(journey) }
+  claim every j in 0..result.size {
+    every i in 0..j { not @is_joined(result[i][0], result[j][0]) }
+  }
 
   var journeys = List<List<Size>>()
   for report in 0..@sightings.size {
@@ -233,6 +244,9 @@ pub fn Review.journeys(self) -> List<List<Size>> {
     }
 
     invariant every other in 0..report { journeys.any(journey => journey.has(other)) }
+    invariant every j in 0..journeys.size {
+      every i in 0..j { not @is_joined(journeys[i][0], journeys[j][0]) }
+    }
 
     if not journeys.any(journey => journey.has(report)) { journeys.push(@journey_with(report)) }
   }
