@@ -12,8 +12,28 @@ pub type Findings {
   pub readonly travel_witnesses: List<Size>,
   pub readonly witnesses: List<Size>,
 }
+  // Each report is in exactly one journey, and the journeys are the review's.
+  claim every report in 0..@review.sightings.size {
+    @journeys.count(journey => journey.has(report)) == 1
+  }
+  claim every journey in @journeys { @review.is_whole_journey(journey) and journey.is_sorted() }
+  claim every question in @queue { questions.is_fair(@review, question) }
+  claim questions.is_in_order(@queue) and questions.is_complete(@review, @queue)
+  // No two witnesses can be one bird, so neither bound claims more birds than there must have been.
+  claim travel_bound.are_out_of_reach(@review.sightings, @review.speed, @travel_witnesses)
+  claim overall_bound.are_apart(@review, @witnesses)
+  claim every birds: List<Int>, count: Int {
+    if travel_bound.explains_travel(birds, count, @review.sightings, @review.speed) {
+      @travel_witnesses.size <= count
+    }
+  }
+  claim every birds: List<Int>, count: Int {
+    if overall_bound.explains(birds, count, @review) { @witnesses.size <= count }
+  }
 
 pub fn Findings.new(take review: Review) -> Findings {
+  claim identical(result.review, old review)
+
   queue = open_questions(review)
   travel_witnesses = travel_bound.witnesses(review.sightings, review.speed)
   witnesses = overall_bound.witnesses(review, queue, travel_witnesses)

@@ -24,6 +24,7 @@ pub spec fn explains(birds: List<Int>, count: Int, review: Review) -> Bool {
 // Returns a report from each of several journeys, no two of which can be joined. Passing the travel
 // bound's witnesses keeps this from falling below that bound if the search is cut short.
 pub fn witnesses(review: Review, queue: [Question], by_travel: [Size]) -> List<Size> {
+  claim are_apart(review, result)
   claim every birds: List<Int>, count: Int {
     if explains(birds, count, review) { result.size <= count }
   } by {
@@ -65,7 +66,8 @@ fn journeys_apart(review: Review, queue: [Question]) -> List<Size> {
   clique.largest(neighbours, max_search_steps).sorted().map(node => journeys[node][0])
 }
 
-spec fn are_apart(review: Review, reports: [Size]) -> Bool {
+// Whether no two of these reports' journeys can be joined.
+pub spec fn are_apart(review: Review, reports: [Size]) -> Bool {
   reports.all(report => report < review.sightings.size) and every i in 0..reports.size {
     every j in 0..i { not review.could_join(Link { a: reports[j], b: reports[i] }) }
   }

@@ -66,6 +66,9 @@ pub fn Link.is_within(self, count: Size) -> Bool { @a < count and @b < count }
 
 // Each report starts as a journey by itself.
 pub fn Review.new(take sightings: List<Sighting>, speed: Speed) -> Review {
+  claim identical(result.sightings, old sightings) and result.speed == speed
+  claim result.answers.is_empty()
+
   journey_of = List.filled_by(sightings.size, report => Int(report))
   Review { sightings, speed, answers: [], journey_of }
 }
@@ -76,7 +79,7 @@ pub fn Review.is_joined(self, a: Size, b: Size) -> Bool { @journey_of[a] == @jou
 pub fn Review.journey_with(self, report: Size) -> List<Size> {
   require report < @sightings.size
   claim every other in result { other < @sightings.size and @is_joined(report, other) }
-  claim result.all_distinct(other => other)
+  claim result.all_distinct(other => other) and result.is_sorted()
   claim every other in 0..@sightings.size {
     if @is_joined(report, other) { result.has(other) }
   }
@@ -231,14 +234,14 @@ pub fn Review.set_speed(edit self, speed: Speed) {
 // `sightings`.
 pub fn Review.journeys(self) -> List<List<Size>> {
   claim every report in 0..@sightings.size { result.count(journey => journey.has(report)) == 1 }
-  claim every journey in result { @is_whole_journey(journey) }
+  claim every journey in result { @is_whole_journey(journey) and journey.is_sorted() }
   claim every j in 0..result.size {
     every i in 0..j { not @is_joined(result[i][0], result[j][0]) }
   }
 
   var journeys = List<List<Size>>()
   for report in 0..@sightings.size {
-    invariant every journey in journeys { @is_whole_journey(journey) }
+    invariant every journey in journeys { @is_whole_journey(journey) and journey.is_sorted() }
     invariant every other in 0..@sightings.size {
       journeys.count(journey => journey.has(other)) <= 1
     }

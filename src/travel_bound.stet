@@ -18,8 +18,17 @@ pub spec fn explains_travel(birds: [Int], count: Int, sightings: [Sighting], spe
     }
 }
 
+// Whether no bird could have flown between any two of these reports.
+pub spec fn are_out_of_reach(sightings: [Sighting], speed: Speed, reports: [Size]) -> Bool {
+  reports.all(report => report < sightings.size) and every i in 0..reports.size {
+    every j in 0..i {
+      is_too_fast(sightings[reports[j]], sightings[reports[i]], speed)
+    }
+  }
+}
+
 pub fn witnesses(sightings: [Sighting], speed: Speed) -> List<Size> {
-  claim every report in result { report < sightings.size }
+  claim are_out_of_reach(sightings, speed, result)
   claim every birds: List<Int>, count: Int {
     if explains_travel(birds, count, sightings, speed) { result.size <= count }
   } by {
@@ -30,10 +39,7 @@ pub fn witnesses(sightings: [Sighting], speed: Speed) -> List<Size> {
   // on the matching, or on how distances are rounded.
   var kept = List<Size>()
   for report in largest_antichain(sightings, speed) {
-    invariant every other in kept { other < sightings.size }
-    invariant every i in 0..kept.size {
-      every j in 0..i { is_too_fast(sightings[kept[j]], sightings[kept[i]], speed) }
-    }
+    invariant are_out_of_reach(sightings, speed, kept)
 
     if kept.all(other => is_too_fast(sightings[other], sightings[report], speed)) {
       kept.push(report)
