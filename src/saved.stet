@@ -18,7 +18,50 @@ pub data SavedBound { birds: Size, witnesses: List<Text> }
 pub data SavedAnswer { a: Text, b: Text, verdict: Verdict }
 SavedReview is Json { is_saved = true }
 
+// Whether these bytes are a saved review with exactly these findings.
+pub spec fn holds(contents: [u8], findings: Findings) -> Bool {
+  opaque
+  any saved: SavedReview {
+    json.means_as_saved(contents, saved) and saved.matches(findings)
+  }
+}
+
+pub spec fn SavedReview.matches(self, findings: Findings) -> Bool {
+  sightings = findings.review.sightings
+  @speed_kmh == findings.review.speed
+    and @lower_bound_by_travel.birds == findings.travel_witnesses.size
+    and are_ids_of(@lower_bound_by_travel.witnesses, sightings, findings.travel_witnesses)
+    and @lower_bound_overall.birds == findings.witnesses.size
+    and are_ids_of(@lower_bound_overall.witnesses, sightings, findings.witnesses)
+    and are_answers_of(@answers, findings.review)
+    and @journeys.size == findings.journeys.size
+    and every i, journey in @journeys { are_ids_of(journey, sightings, findings.journeys[i]) }
+}
+
+pub spec fn is_id_of(id: Text, sightings: [Sighting], report: Int) -> Bool {
+  0 <= report < sightings.size and sightings[report].id == id
+}
+
+pub spec fn are_ids_of(ids: [Text], sightings: [Sighting], reports: [Size]) -> Bool {
+  ids.size == reports.size and every i, id in ids { is_id_of(id, sightings, reports[i]) }
+}
+
+pub spec fn SavedAnswer.stands_for(self, answer: Answer, sightings: [Sighting]) -> Bool {
+  is_id_of(@a, sightings, answer.link.a)
+    and is_id_of(@b, sightings, answer.link.b)
+    and @verdict == answer.verdict
+}
+
+// Whether these are all of the review's answers, in order.
+pub spec fn are_answers_of(answers: [SavedAnswer], review: Review) -> Bool {
+  answers.size == review.answers.size
+    and every i, answer in answers { answer.stands_for(review.answers[i], review.sightings) }
+}
+
 pub fn encode(findings: Findings) -> Text {
+  claim holds(result, findings)
+  claim decode(result).matches(findings)
+
   sightings = findings.review.sightings
   saved = SavedReview {
     speed_kmh: findings.review.speed,
@@ -32,7 +75,10 @@ pub fn encode(findings: Findings) -> Text {
     }),
   }
 
-  json.pretty(json.encode(saved)) + "\n"
+  prove saved.matches(findings)
+  text = json.pretty(json.encode(saved)) + "\n"
+  prove json.means_as_saved(text, saved)
+  text
 }
 
 fn saved_bound(sightings: [Sighting], witnesses: [Size]) -> SavedBound {
@@ -40,6 +86,8 @@ fn saved_bound(sightings: [Sighting], witnesses: [Size]) -> SavedBound {
 }
 
 fn ids(sightings: [Sighting], reports: [Size]) -> List<Text> {
+  claim are_ids_of(result, sightings, reports)
+
   reports.map(report => copy sightings[report].id)
 }
 
