@@ -9,18 +9,33 @@ import ./wording
 
 // The findings are frozen because the screen copies its state for every key.
 pub type Desk { pub readonly findings: Frozen<Findings>, file: ReviewFile }
+  // What the screen is drawn from is what was last saved.
+  claim saved.holds(@file.last_saved, @findings)
 
 // Each case has a sentence for the recorder.
 pub type Outcome = done(Text) | refused(Text)
 
 // This saves at once, so that a file that can't be written is noticed before any work is done.
 pub fn Desk.open(take review: Review, take file: ReviewFile) -> Desk {
+  claim if succeeds { identical(result.findings.review, old review) }
+
   findings = Findings.new(review)
   file.save(saved.encode(findings))
   Desk { findings: Frozen.of(findings), file }
 }
 
 pub fn Desk.answer(edit self, answer: Answer) -> Outcome {
+  spec was = (old @findings).review
+  claim if result is :done(_) {
+    @findings.review.answers == was.answers + [answer]
+  } else {
+    identical(@findings, old @findings)
+  }
+
+  claim identical(@findings.review.sightings, was.sightings) and @findings.review.speed == was.speed
+  claim (result is :done(_)) == (ReviewFile.save returned _)
+  claim if was.allows(answer) { ReviewFile.save called }
+
   var review = copy @findings.review
   review.record(answer) catch reason {
     return :refused("Refused: {wording.refusal(review, reason)}.")
@@ -30,6 +45,17 @@ pub fn Desk.answer(edit self, answer: Answer) -> Outcome {
 }
 
 pub fn Desk.withdraw(edit self, index: Size) -> Outcome {
+  require index < @findings.review.answers.size
+  spec was = (old @findings).review
+  claim if result is :done(_) {
+    @findings.review.answers == was.answers.without(index)
+  } else {
+    identical(@findings, old @findings)
+  }
+
+  claim identical(@findings.review.sightings, was.sightings) and @findings.review.speed == was.speed
+  claim ReviewFile.save called and (result is :done(_)) == (ReviewFile.save returned _)
+
   var review = copy @findings.review
   message = "Withdrawn: {wording.answer(review, review.answers[index])}."
   review.withdraw(index)
@@ -37,11 +63,30 @@ pub fn Desk.withdraw(edit self, index: Size) -> Outcome {
 }
 
 pub fn Desk.undo(edit self) -> Outcome {
+  spec was = (old @findings).review
+  claim if result is :done(_) {
+    was.answers.size > 0 and @findings.review.answers == was.answers[..was.answers.size - 1]
+  } else {
+    identical(@findings, old @findings)
+  }
+
   count = @findings.review.answers.size
   if count == 0 { :refused("There's no answer to undo.") } else { @withdraw(count - 1) }
 }
 
 pub fn Desk.set_speed(edit self, speed: Speed) -> Outcome {
+  spec was = (old @findings).review
+  claim if result is :done(_) {
+    @findings.review.speed == speed
+  } else {
+    identical(@findings, old @findings)
+  }
+
+  claim identical(@findings.review.sightings, was.sightings)
+    and @findings.review.answers == was.answers
+  claim (result is :done(_)) == (ReviewFile.save returned _)
+  claim if speed >= was.speed { ReviewFile.save called }
+
   var review = copy @findings.review
   review.set_speed(speed) catch reason {
     return :refused("Refused: {wording.refusal(review, reason)}. Split that journey first.")
@@ -51,8 +96,9 @@ pub fn Desk.set_speed(edit self, speed: Speed) -> Outcome {
 }
 
 fn Desk.commit(edit self, review: Review, message: Str) -> Outcome {
+  claim ReviewFile.save called and (result is :done(_)) == (ReviewFile.save returned _)
   claim if result is :done(_) {
-    ReviewFile.save returned _
+    identical(@findings.review, review)
   } else {
     identical(@findings, old @findings)
   }

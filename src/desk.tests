@@ -25,6 +25,15 @@ test "each change is saved as it's made" {
   expect on_disk().journeys.size == 3 and on_disk().lower_bound_by_travel.birds == 2
 }
 
+test "an answer that the rules refuse is explained, and changes nothing" {
+  var desk = open_desk()
+  expect desk.answer(Answer { link: Link { a: 0, b: 1 }, verdict: :different }) is :done(_)
+  expect desk.answer(same(1, 2)) is :done(_)
+  earlier = on_disk()
+  expect desk.answer(same(0, 2)) == :refused("Refused: a and b are marked as different birds.")
+  expect on_disk() == earlier and desk.findings.review.answers.size == 2
+}
+
 test "an answer that can't be saved isn't taken" {
   var desk = open_desk()
   Fs.free_bytes = 0

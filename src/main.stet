@@ -24,6 +24,10 @@ Options is cli.Cli {
   reports as "REPORTS", review as "REVIEW", speed as "--speed KMH"
 }
 
+// Only a desk writes a file, so its claim covers all that's saved.
+claim never uses files except [files.read, review_file.ReviewFile.save]
+claim never uses review_file.ReviewFile.save except [Desk.open, Desk.commit]
+
 // How long the program has to finish after a signal such as SIGTERM.
 const time_to_stop = 5s
 

@@ -171,14 +171,17 @@ pub fn Review.obstacle(self, link: Link) -> Refusal? {
   none
 }
 
-pub fn Review.record(edit self, answer: Answer) {
-  require answer.link.is_within(@sightings.size)
-  claim succeeds == match answer.verdict {
-    :same => (old self).could_join(answer.link)
-    :different => not (old self).is_joined(answer.link.a, answer.link.b)
+pub spec fn Review.allows(self, answer: Answer) -> Bool {
+  answer.link.is_within(@sightings.size) and match answer.verdict {
+    :same => @could_join(answer.link)
+    :different => not @is_joined(answer.link.a, answer.link.b)
     :unknown => true
   }
+}
 
+pub fn Review.record(edit self, answer: Answer) {
+  require answer.link.is_within(@sightings.size)
+  claim succeeds == (old self).allows(answer)
   claim if succeeds { @answers == old @answers + [answer] } else { identical(self, old self) }
   claim identical(@sightings, old @sightings) and @speed == old @speed
 

@@ -6,6 +6,8 @@ pub type ReviewFile {
   // What this run has read or written there. A save that failed may still have reached the disk, so
   // there can be several.
   expected: List<List<u8>>,
+  // What the latest save that succeeded wrote.
+  pub readonly last_saved: ProofOnly<List<u8>> = proof_only([]),
 }
 
 pub data ChangedElsewhere {}
@@ -18,6 +20,15 @@ ChangedElsewhere is Shown {
 
 // Also returns the contents, unless the file is new.
 pub fn open(take path: Path) -> (ReviewFile, List<u8>?) {
+  // A review is only taken as new if its file is missing, and not because it can't be read.
+  claim if succeeds {
+    if result.1 is some(found) {
+      any io.read(_, _) returned contents { contents == found }
+    } else {
+      io.read failed io.Error { reason: :missing, .. }
+    }
+  }
+
   contents = io.read(path) catch io.Error { reason: :missing, .. } {
     return (ReviewFile { path, expected: [] }, none)
   }
@@ -27,10 +38,16 @@ pub fn open(take path: Path) -> (ReviewFile, List<u8>?) {
 
 // Replaces the whole file, unless that would erase someone else's changes.
 pub fn ReviewFile.save(edit self, contents: [u8]) {
-  claim if succeeds { io.update returned _ }
+  claim if succeeds {
+    any io.update(path, _, _, _) returned _ { path == @path }
+  }
+
+  claim @last_saved == if succeeds { contents } else { old @last_saved }
 
   @expected.push_unique(copy contents)
   io.update(@path, wait: 5s, found => {
+    claim if succeeds { result == contents }
+
     if found is some(bytes) and not @expected.any(known => known == bytes) {
       fail ChangedElsewhere {}
     }
@@ -39,4 +56,5 @@ pub fn ReviewFile.save(edit self, contents: [u8]) {
   })
 
   @expected = [copy contents]
+  @last_saved = proof_only(contents)
 }
