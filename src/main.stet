@@ -8,7 +8,7 @@ import ./desk { Desk }
 import ./reports
 import ./review { Review }
 import ./review_file
-import ./saved
+import ./saved { SavedReview, StaleAnswer }
 import ./sighting { Sighting, Speed }
 import ./view { App }
 
@@ -34,6 +34,10 @@ const time_to_stop = 5s
 type Failure { message: Text }
 
 fn read_sightings(file: cli.File) -> List<Sighting> {
+  claim if succeeds {
+    any io.read_text(_, _) returned text { identical(result, reports.parse(text)) }
+  }
+
   text = io.read_text(file.path()) catch e {
     fail Failure { message: "can't read the reports: {e}" }
   }
@@ -41,14 +45,41 @@ fn read_sightings(file: cli.File) -> List<Sighting> {
   reports.parse(text) catch e { fail Failure { message: "{file.text()}: {e.message}" } }
 }
 
+// Whether the review has the speed that was asked for, or else the saved one, and has all of the
+// saved answers unless some may be dropped.
+spec fn is_resumed(review: Review, earlier: SavedReview, options: Options) -> Bool {
+  has_speed = if options.speed is some(asked) {
+    review.speed == asked
+  } else {
+    review.speed == earlier.speed_kmh
+  }
+
+  has_speed and (options.drop_stale or saved.are_answers_of(earlier.answers, review))
+}
+
+fn list_stale(answers: [StaleAnswer]) {
+  lines = answers.map(stale => "\n  {stale.text()}")
+  io.print_error("These saved answers no longer hold:{lines.join("")}")
+}
+
 fn resume(contents: [u8], take sightings: List<Sighting>, options: Options) -> Review {
+  claim if succeeds { identical(result.sightings, old sightings) }
+  claim if succeeds { is_resumed(result, saved.decode(contents), options) }
+
+  // An answer is only forgotten once it has been listed.
+  claim if succeeds and not saved.are_answers_of(saved.decode(contents).answers, result) {
+    any list_stale(listed) returned _ {
+      saved.are_accounted_for(saved.decode(contents).answers, result, listed)
+    }
+  }
+
   earlier = saved.decode(contents) catch e {
     fail Failure { message: "{options.review.text()} isn't a saved review: {e}" }
   }
 
   restored = saved.restore(earlier.answers, sightings, options.speed else earlier.speed_kmh)
   if not restored.stale.is_empty() {
-    io.print_error("These saved answers no longer hold:\n  {restored.stale.join("\n  ")}")
+    list_stale(restored.stale)
     if not options.drop_stale {
       fail Failure {
         message: "correct the reports or the speed, or pass --drop-stale to forget them",
@@ -60,6 +91,23 @@ fn resume(contents: [u8], take sightings: List<Sighting>, options: Options) -> R
 }
 
 fn open_desk(options: Options) -> Desk {
+  claim if succeeds {
+    any read_sightings(_) returned sightings {
+      identical(result.findings.review.sightings, sightings)
+    }
+  }
+
+  claim if succeeds { review_file.open returned _ }
+  claim if succeeds {
+    every review_file.open(_) returned opened {
+      if opened.1 is some(contents) {
+        is_resumed(result.findings.review, saved.decode(contents), options)
+      } else {
+        options.speed == result.findings.review.speed and result.findings.review.answers.is_empty()
+      }
+    }
+  }
+
   sightings = read_sightings(options.reports)
   (file, contents) = review_file.open(options.review.path()) catch e {
     fail Failure { message: "can't read the review: {e}" }

@@ -93,24 +93,77 @@ fn ids(sightings: [Sighting], reports: [Size]) -> List<Text> {
 
 pub fn decode(contents: [u8]) -> SavedReview { json.decode_saved<SavedReview>(contents) }
 
-// `stale` has a line for each saved answer that was left out, with the reason.
-pub data Restored { review: Review, stale: List<Text> }
+// `stale` has the saved answers that were left out.
+pub data Restored { review: Review, stale: List<StaleAnswer> }
+pub data StaleAnswer { answer: SavedAnswer, reason: Text }
+
+pub fn StaleAnswer.text(self) -> Text {
+  "{@answer.a} and {@answer.b} ({@answer.verdict.name}): {@reason}"
+}
+
+pub spec fn SavedAnswer.is_kept_in(self, review: Review) -> Bool {
+  any answer in review.answers { @stands_for(answer, review.sightings) }
+}
 
 // Each answer has to pass the rules again, since the reports or the speed may have changed.
 pub fn restore(answers: [SavedAnswer], take sightings: List<Sighting>, speed: Speed) -> Restored {
+  claim identical(result.review.sightings, old sightings) and result.review.speed == speed
+  claim are_accounted_for(answers, result.review, result.stale)
+
   var restored = Restored { review: Review.new(sightings, speed), stale: [] }
-  for answer in answers {
+  for done, answer in answers {
+    invariant identical(restored.review.sightings, old sightings) and restored.review.speed == speed
+    invariant are_accounted_for(answers[..done], restored.review, restored.stale)
+
     replay(edit restored.review, answer) catch e {
-      restored.stale.push("{answer.a} and {answer.b} ({answer.verdict.name}): {e.reason}")
+      restored.stale.push(StaleAnswer { answer, reason: e.reason })
     }
   }
 
   restored
 }
 
+// Whether each of these answers is either kept or listed, and the review has no others.
+pub spec fn are_accounted_for(
+  answers: [SavedAnswer],
+  review: Review,
+  stale: [StaleAnswer],
+) -> Bool {
+  loses_none = every answer in answers {
+    answer.is_kept_in(review) or stale.any(listed => listed.answer == answer)
+  }
+
+  invents_none = every kept in review.answers {
+    any answer in answers { answer.stands_for(kept, review.sightings) }
+  }
+
+  loses_none
+    and invents_none
+    and review.answers.size + stale.size == answers.size
+    and if stale.is_empty() { are_answers_of(answers, review) } else { true }
+}
+
+// Birds that were saved as different are apart once that answer is kept, wherever their reports now
+// come in the list.
+pub proof fn kept_answers_bind(answer: SavedAnswer, review: Review, a: Size, b: Size) {
+  require review.sightings.all_distinct(report => report.id), answer.is_kept_in(review)
+  require is_id_of(answer.a, review.sightings, a), is_id_of(answer.b, review.sightings, b)
+  claim if answer.verdict is :different { not review.is_joined(a, b) }
+  claim if answer.verdict is :same { review.is_joined(a, b) }
+}
+
 type Stale { reason: Text }
 
 fn replay(edit review: Review, answer: SavedAnswer) {
+  claim identical(review.sightings, old review.sightings) and review.speed == old review.speed
+  claim if succeeds {
+    review.answers.last() is some(kept)
+      and review.answers == old review.answers + [kept]
+      and answer.stands_for(kept, review.sightings)
+  } else {
+    identical(review, old review)
+  }
+
   link = Link { a: find_report(review, answer.a), b: find_report(review, answer.b) }
   review.record(Answer { link, verdict: answer.verdict }) catch refusal {
     fail Stale { reason: wording.refusal(review, refusal) }

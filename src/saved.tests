@@ -17,6 +17,33 @@ test "a review reads back as it was" (sample: Sample) {
   expect restored.stale.is_empty() and restored.review == review
 }
 
+test "after the reports or the speed change, each answer is kept or listed" (
+  sample: Sample,
+  removed: u8,
+  is_reversed: Bool,
+) {
+  review = sample.review()
+  answers = decode(encode(Findings.new(review))).answers
+  var sightings = review.sightings.filter(report => report.id != "r{removed % 12}")
+  if is_reversed { sightings.reverse() }
+  restored = restore(answers, sightings, each(10, 40, 90))
+
+  found = decode(encode(Findings.new(restored.review)))
+  listed = restored.stale.map(stale => copy stale.answer)
+  for answer in answers {
+    copies = [found.answers, listed].sum(part => part.count(other => other == answer))
+    expect copies == answers.count(other => other == answer)
+
+    are_joined = found.journeys.any(journey => journey.has(answer.a) and journey.has(answer.b))
+    if answer.verdict is :different { expect not are_joined }
+    if answer.verdict is :same and not listed.has(answer) { expect are_joined }
+  }
+
+  if sightings.size == review.sightings.size and found.speed_kmh >= review.speed {
+    expect found.answers == answers
+  }
+}
+
 test "answers follow their ids, and those that no longer hold are listed" {
   answers = ["b", "c", "d", "gone"].map(id => SavedAnswer { a: "a", b: id, verdict: :same })
   sightings: List<Sighting> = [
@@ -28,7 +55,7 @@ test "answers follow their ids, and those that no longer hold are listed" {
   ]
   restored = restore(answers, sightings, 30)
   expect restored.review.journeys() == [[0], [1, 2], [3], [4]]
-  expect restored.stale == [
+  expect restored.stale.map(stale => stale.text()) == [
     "a and c (same): a and c differ in age",
     "a and d (same): the flight between a and d would be too fast",
     "a and gone (same): there's no report gone",
