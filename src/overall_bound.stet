@@ -2,23 +2,14 @@
 import bitset { BitSet }
 import ./clique
 import ./questions { Question }
-import ./review { Link, Review, keeps_apart, keeps_together }
+import ./review { Link, Review }
 
 // This keeps the screen responsive. Dozens of reports need a small part of it.
 const max_search_steps = 1_000_000
 
 // Whether `birds` gives each report one of `count` birds, in a way that fits all that's known.
 pub spec fn explains(birds: List<Int>, count: Int, review: Review) -> Bool {
-  birds.size == review.sightings.size
-    and count >= 0
-    and birds.all(bird => 0 <= bird < count)
-    and keeps_together(birds, review.answers)
-    and keeps_apart(birds, review.answers)
-    and every a in 0..birds.size {
-      every b in 0..birds.size {
-        if birds[a] == birds[b] { review.could_match(a, b) }
-      }
-    }
+  review.fits(birds) and count >= 0 and birds.all(bird => 0 <= bird < count)
 }
 
 // Returns a report from each of several journeys, no two of which can be joined. Passing the travel
@@ -81,14 +72,8 @@ proof fn needs_a_bird_each(review: Review, reports: [Size], birds: List<Int>, co
   prove every i in 0..reports.size {
     every j in 0..i { birds[reports[j]] != birds[reports[i]] }
   } by {
-    one_bird_could_join(review, Link { a: reports[j], b: reports[i] }, birds, count)
+    review.allows_what_fits(Link { a: reports[j], b: reports[i] }, birds)
   }
 
   pigeonhole_in_range(reports, report => birds[report], 0, count)
-}
-
-// A join is never refused if some explanation of the evidence makes it.
-proof fn one_bird_could_join(review: Review, link: Link, birds: List<Int>, count: Int) {
-  require link.is_within(review.sightings.size), explains(birds, count, review)
-  claim if birds[link.a] == birds[link.b] { review.could_join(link) }
 }

@@ -179,6 +179,30 @@ pub spec fn Review.allows(self, answer: Answer) -> Bool {
   }
 }
 
+// Whether `birds` gives each report a bird, in a way that fits all that's known.
+pub spec fn Review.fits(self, birds: List<Int>) -> Bool {
+  birds.size == @sightings.size
+    and keeps_together(birds, @answers)
+    and keeps_apart(birds, @answers)
+    and every a in 0..birds.size {
+      every b in 0..birds.size {
+        if birds[a] == birds[b] { @could_match(a, b) }
+      }
+    }
+}
+
+// An answer is never refused if it's true of some birds that fit all that's known.
+pub proof fn Review.allows_what_fits(self, link: Link, birds: List<Int>) {
+  require link.is_within(@sightings.size), @fits(birds)
+  claim if birds[link.a] == birds[link.b] {
+    @could_join(link)
+  } else {
+    not @is_joined(link.a, link.b)
+  }
+
+  prove is_no_coarser(@journey_of, birds)
+}
+
 pub fn Review.record(edit self, answer: Answer) {
   require answer.link.is_within(@sightings.size)
   claim succeeds == (old self).allows(answer)

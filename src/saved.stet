@@ -105,15 +105,40 @@ pub spec fn SavedAnswer.is_kept_in(self, review: Review) -> Bool {
   any answer in review.answers { @stands_for(answer, review.sightings) }
 }
 
+// Whether both of its reports are there, and `birds` gives them birds that agree with its verdict.
+pub spec fn SavedAnswer.is_true_of(self, birds: [Int], sightings: [Sighting]) -> Bool {
+  a = sightings.find_where(report => report.id == @a) else return false
+  b = sightings.find_where(report => report.id == @b) else return false
+  match @verdict {
+    :same => birds.get(a) == birds.get(b)
+    :different => birds.get(a) != birds.get(b)
+    :unknown => true
+  }
+}
+
 // Each answer has to pass the rules again, since the reports or the speed may have changed.
 pub fn restore(answers: [SavedAnswer], take sightings: List<Sighting>, speed: Speed) -> Restored {
   claim identical(result.review.sightings, old sightings) and result.review.speed == speed
   claim are_accounted_for(answers, result.review, result.stale)
 
+  // Nothing is left out if the answers could all still be true.
+  claim every birds: List<Int> {
+    if Review.new(old sightings, speed).fits(birds)
+        and answers.all(answer => answer.is_true_of(birds, old sightings)) {
+      result.stale.is_empty()
+    }
+  }
+
   var restored = Restored { review: Review.new(sightings, speed), stale: [] }
   for done, answer in answers {
     invariant identical(restored.review.sightings, old sightings) and restored.review.speed == speed
     invariant are_accounted_for(answers[..done], restored.review, restored.stale)
+    invariant every birds: List<Int> {
+      if Review.new(old sightings, speed).fits(birds)
+          and answers.all(other => other.is_true_of(birds, old sightings)) {
+        restored.stale.is_empty() and restored.review.fits(birds)
+      }
+    }
 
     replay(edit restored.review, answer) catch e {
       restored.stale.push(StaleAnswer { answer, reason: e.reason })
@@ -164,7 +189,21 @@ fn replay(edit review: Review, answer: SavedAnswer) {
     identical(review, old review)
   }
 
+  claim every birds: List<Int> {
+    if (old review).fits(birds) and answer.is_true_of(birds, old review.sightings) {
+      succeeds and review.fits(birds)
+    }
+  }
+
   link = Link { a: find_report(review, answer.a), b: find_report(review, answer.b) }
+  prove every birds: List<Int> {
+    if review.fits(birds) and answer.is_true_of(birds, review.sightings) {
+      review.allows(Answer { link, verdict: answer.verdict })
+    }
+  } by {
+    review.allows_what_fits(link, birds)
+  }
+
   review.record(Answer { link, verdict: answer.verdict }) catch refusal {
     fail Stale { reason: wording.refusal(review, refusal) }
   }
