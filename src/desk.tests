@@ -56,3 +56,52 @@ test "a second copy can't erase the first one's answers" {
   expect second.answer(same(1, 2)) is :refused(message) and message.contains("another program")
   expect on_disk().journeys == [["a", "b"], ["c"]]
 }
+
+test "a copy that was refused can't erase the same answer from the other copy" {
+  var first = open_desk(), second = open_desk()
+  expect first.answer(same(0, 1)) is :done(_)
+  expect second.answer(same(1, 2)) is :refused(_)
+  expect first.undo() is :done(_) and first.answer(same(1, 2)) is :done(_)
+  expect second.answer(same(0, 1)) is :refused(_)
+  expect on_disk().journeys == [["a"], ["b", "c"]]
+}
+
+test "nor can a copy whose save failed" {
+  var first = open_desk(), second = open_desk()
+  room = Fs.free_bytes
+  Fs.free_bytes = 0
+  expect second.answer(same(1, 2)) is :refused(_)
+  Fs.free_bytes = room
+  expect first.answer(same(1, 2)) is :done(_)
+  expect second.answer(same(0, 1)) is :refused(_)
+  expect on_disk().journeys == [["a"], ["b", "c"]]
+}
+
+type Action = join_early | join_late | undo
+data Turn { is_second: Bool, action: Action, is_disk_full: Bool }
+
+test "however two copies take turns, neither replaces answers that it hasn't seen" (
+  turns: List<Turn>,
+) {
+  var desks = [open_desk(), open_desk()]
+  room = Fs.free_bytes
+  for turn in turns.first_items(12) {
+    edit desk = desks[if turn.is_second { 1 } else { 0 }]
+    earlier = io.read("review.json")
+    is_up_to_date = earlier == saved.encode(desk.findings)
+    if turn.is_disk_full { Fs.free_bytes = 0 }
+    outcome = match turn.action {
+      :join_early => desk.answer(same(0, 1))
+      :join_late => desk.answer(same(1, 2))
+      :undo => desk.undo()
+    }
+
+    Fs.free_bytes = room
+    if outcome is :done(_) { expect io.read("review.json") == saved.encode(desk.findings) }
+    if is_up_to_date and not turn.is_disk_full and turn.action is not :undo {
+      expect outcome is :done(_)
+    }
+
+    if outcome is :refused(_) or not is_up_to_date { expect io.read("review.json") == earlier }
+  }
+}

@@ -44,17 +44,29 @@ pub fn ReviewFile.save(edit self, contents: [u8]) {
 
   claim @last_saved == if succeeds { contents } else { old @last_saved }
 
-  @expected.push_unique(copy contents)
+  var has_begun = false
   io.update(@path, wait: 5s, found => {
     claim if succeeds { result == contents }
 
-    if found is some(bytes) and not @expected.any(known => known == bytes) {
+    is_there = found is some(bytes) and bytes == contents
+    if not is_there and found is some(bytes) and not @expected.any(known => known == bytes) {
       fail ChangedElsewhere {}
     }
 
+    has_begun = not is_there
     copy contents
-  })
+  }) catch e {
+    // If this run didn't write them, the same bytes could only be another copy's accepted answer.
+    if has_begun and may_hold(@path, contents) { @expected.push_unique(copy contents) }
+    fail e
+  }
 
   @expected = [copy contents]
   @last_saved = proof_only(contents)
+}
+
+// This is true if the file can't be read, so that work can go on once the disk has recovered.
+fn may_hold(path: Path, contents: [u8]) -> Bool {
+  found = io.read(path) catch e { return e.reason is not :missing }
+  found == contents
 }
