@@ -7,6 +7,7 @@ import ./saved
 with Fs, Disk, FileInfo, FileControl = FakeDisk.new()
 
 const hoopoe: [u8] = embed "../examples/hoopoe.csv"
+const down = "\x1b[B"
 
 type Screen { app: App, session: ui.Session }
 
@@ -67,6 +68,54 @@ test "s, d and u answer the selected question, and z takes it back" {
   expect screen.app.desk.findings.review.answers.size == 2
 }
 
+// Returns the ids that are labelled on the map, sorted.
+fn pinned(text: Str) -> List<Text> {
+  rows = text.lines().filter(line => line.contains("│") and not line.starts_with("│"))
+  drawing = rows.map(row => row.cut_text("│").1 else "").join(" ")
+  ascii = drawing.char_list().map(char => if Int(char) < 128 { "{char}" } else { " " }).join("")
+  ascii.words().list().filter(word => word.starts_with("H")).map(word => "{word}").sorted()
+}
+
+// Returns the ids in the titles of the cards, from left to right.
+fn carded(text: Str) -> List<Text> {
+  titles = text.lines().first_where(line => line.starts_with("╭ H")) else return []
+  titles.split_text("╭ ").list()[1..].map(title => "{title.cut(' ').0}")
+}
+
+fn on_disk() -> saved.SavedReview { saved.decode(Fs.files["review.json"]) }
+
+test "the answer that's saved is about the link that the list, the cards and the map show" {
+  var screen = Screen.new()
+  row = each(0..4)
+  text = screen.after("sm{down.repeat(row)}")
+  [a, b] = carded(text) else panic("a link has two cards")
+  expect list_rows(text)[row].starts_with("{a} and {b} ")
+  expect pinned(text) == [a, b].sorted()
+
+  verdict = each(Verdict.all)
+  _ = screen.after(verdict.name[..1])
+  expect on_disk().answers[1..] == [saved.SavedAnswer { a, b, verdict }]
+}
+
+test "a card has the time and all of the markings as they were written" {
+  var screen = Screen.new()
+  text = screen.after("2{down.repeat(2)}")
+  expect carded(text) == ["H3"]
+  expect text.contains("2026-10-17 08:10") and text.contains("age=first-year?")
+}
+
+test "u moves on from a link that's already unknown, which can still be answered" {
+  var screen = Screen.new("""
+    id,time,latitude,longitude,markings
+    H1,2026-10-17 08:00,52,1,
+    H2,2026-10-17 09:00,52,1,
+    H3,2026-10-17 11:00,52,1,
+    """)
+  expect carded(screen.after("uuu")) == ["H1", "H2"]
+  expect carded(screen.after("u")) == ["H2", "H3"]
+  expect screen.after("s").contains("Saved: H2 and H3 are the same bird.")
+}
+
 test "the queue runs out" {
   var screen = Screen.new()
   expect screen.after("s".repeat(20)).contains("No uncertain links are left.")
@@ -75,6 +124,7 @@ test "the queue runs out" {
 test "v sets the speed" {
   var screen = Screen.new()
   expect screen.after("v1000\r").contains("(1 by travel alone)")
+  expect screen.after("v 1000 \r").contains("Saved: the speed is 1000 km/h.")
   expect screen.after("v{each("0", "-4", "quick", "")}\r").contains("must be a number above 0")
   expect screen.after("v7\x1b").contains("12 reports · 1000 km/h")
 }
@@ -91,6 +141,32 @@ test "the journeys page groups the reports" {
   text = screen.after("ss2")
   expect text.contains("Journeys (10)") and text.contains("1 H1 Holme dunes")
   expect text.contains("↳ H4 Titchwell") and text.contains("2 H3 Winterton dunes")
+  expect carded(screen.after(down.repeat(2))) == ["H4"]
+}
+
+test "the map draws a journey once it's confirmed" {
+  var screen = Screen.new("""
+    id,time,latitude,longitude,markings
+    H1,2026-10-17 08:00,52,1,
+    H2,2026-10-17 09:00,52,1.2,
+    """)
+  expect not has_line(screen.after("2"))
+  expect has_line(screen.after("1s2"))
+}
+
+fn has_line(text: Str) -> Bool { text.char_list().any(char => char is '⠁'..='⣿') }
+
+test "the answers page lists them newest first, and x withdraws the one that's shown" {
+  var screen = Screen.new()
+  expect list_rows(screen.after("sdu3"))
+    == ["H6 and H8 unknown", "H2 and H4 different", "H1 and H2 same"]
+
+  row = each(0..3)
+  var answers = on_disk().answers
+  shown = carded(screen.after(down.repeat(row)))
+  withdrawn = answers.remove(2 - row)
+  _ = screen.after("x")
+  expect shown == [withdrawn.a, withdrawn.b] and on_disk().answers == answers
 }
 
 test "an earlier answer can be withdrawn by itself" {
@@ -103,6 +179,20 @@ test "the birds page says why each is separate" {
   var screen = Screen.new()
   text = screen.after("4")
   expect text.contains("Birds (3)") and text.count("It isn't") == 2
+}
+
+test "the reasons are about the selected bird" {
+  var screen = Screen.new("""
+    id,time,latitude,longitude,markings
+    a,2026-10-17 08:00,52,1,age=adult
+    b,2026-10-17 08:01,52,1,age=juvenile
+    c,2026-10-17 08:02,53,1,
+    """)
+  text = screen.after("4{down}")
+  expect text.contains("At least 3 birds (2 by travel alone)")
+  expect text.contains("Why b is a separate bird")
+  expect text.contains("It isn't a: b and a differ in age.")
+  expect text.contains("It isn't c: the flight between b and c would be too fast.")
 }
 
 test "every page copes with no reports" {
