@@ -14,7 +14,12 @@ pub spec fn explains(birds: List<Int>, count: Int, review: Review) -> Bool {
 
 // Returns a report from each of several journeys, no two of which can be joined. Passing the travel
 // bound's witnesses keeps this from falling below that bound if the search is cut short.
-pub fn witnesses(review: Review, queue: [Question], by_travel: [Size]) -> List<Size> {
+pub fn witnesses(
+  review: Review,
+  queue: [Question],
+  by_travel: [Size],
+  max_steps: Size = max_search_steps,
+) -> List<Size> {
   claim are_apart(review, result)
   claim every birds: List<Int>, count: Int {
     if explains(birds, count, review) { result.size <= count }
@@ -22,7 +27,7 @@ pub fn witnesses(review: Review, queue: [Question], by_travel: [Size]) -> List<S
     needs_a_bird_each(review, result, birds, count)
   }
 
-  found = journeys_apart(review, queue)
+  found = journeys_apart(review, queue, max_steps)
   candidates = if found.size > by_travel.size { found[..] } else { by_travel }
 
   // Checking the candidates means that the bound doesn't rest on the queue or on the search.
@@ -40,7 +45,7 @@ pub fn witnesses(review: Review, queue: [Question], by_travel: [Size]) -> List<S
 }
 
 // Two journeys that have no question between them can't be joined.
-fn journeys_apart(review: Review, queue: [Question]) -> List<Size> {
+fn journeys_apart(review: Review, queue: [Question], max_steps: Size) -> List<Size> {
   journeys = review.journeys()
   var node_of = Map<Size, Size>(), neighbours = List<BitSet>()
   for node, journey in journeys {
@@ -54,7 +59,7 @@ fn journeys_apart(review: Review, queue: [Question]) -> List<Size> {
     neighbours[b].remove(a)
   }
 
-  clique.largest(neighbours, max_search_steps).sorted().map(node => journeys[node][0])
+  clique.largest(neighbours, max_steps).sorted().map(node => journeys[node][0])
 }
 
 // Whether no two of these reports' journeys can be joined.

@@ -1,3 +1,4 @@
+import random
 import ./review { Answer }
 import ./samples { Sample, fewest_birds, seen }
 import ./travel_bound
@@ -46,4 +47,32 @@ test "when no question is left, it's the number of journeys" (sample: Sample) {
   }
 
   expect bound(review) == review.journeys().size
+}
+
+// Tries every set of reports, for the largest of which no two can be joined.
+fn most_apart(review: Review) -> Int {
+  count = review.sightings.size
+  var most = 0
+  for set in 0..(1 << count) {
+    chosen = List.filled_by(count, report => report).filter(report => ((set >> report) & 1) == 1)
+    if chosen.all(a => chosen.all(b => a >= b or review.obstacle(Link { a, b }) is not none)) {
+      most = max(most, chosen.size)
+    }
+  }
+
+  most
+}
+
+test "it finds the most journeys of which no two can be joined" (sample: Sample) {
+  review = sample.review()
+  expect bound(review) == most_apart(review)
+}
+
+test "a search that's cut short doesn't fall below the travel bound" (seed: u8) {
+  var rng = random.new(seed)
+  sightings = List.filled_by(30, index => seen("r{index}", rng.below(240), rng.below(100)))
+  review = Review.new(sightings, 40)
+  by_travel = travel_bound.witnesses(review.sightings, review.speed)
+  queue = questions.open_questions(review)
+  expect witnesses(review, queue, by_travel, max_steps: 0).size == by_travel.size
 }

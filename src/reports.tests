@@ -146,6 +146,18 @@ test "a position has to be on the Earth" {
   expect problem_with("a,2026-10-17 08:00,0,{number},").contains("longitude")
 }
 
+test "any place on the Earth is read exactly, but no latitude past a pole" (position: Position) {
+  row = "a,2026-10-17 08:00,{position.latitude},{position.longitude},"
+  expect parse(header + row)[0].position == position
+  expect problem_with("a,2026-10-17 08:00,{each("90.1", "-90.1")},0,").contains("latitude")
+}
+
+test "cells can be separated by semicolons or tabs" {
+  rows = (header + `a,2026-10-17 08:00,52.5,1,"age=adult; sex=male"`).replace(",", each(";", "\t"))
+  [report] = parse(rows) else panic("there's one row")
+  expect report.definite.size == 2 and report.position.latitude == 52.5
+}
+
 test "markings that aren't a feature and a value are refused" {
   markings = each("adult", "=adult", `"age=adult, sex=male"`)
   expect problem_with("a,2026-10-17 08:00,0,0,{markings}").contains("write the markings like")
