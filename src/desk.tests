@@ -77,6 +77,24 @@ test "nor can a copy whose save failed" {
   expect on_disk().journeys == [["a"], ["b", "c"]]
 }
 
+test "nor can one that failed to save the answer that's already there" {
+  var first = open_desk(), second = open_desk()
+  expect first.answer(same(1, 2)) is :done(_)
+  Fs.failing_syncs = 1
+  expect second.answer(same(1, 2)) is :refused(_)
+  expect second.answer(same(0, 1)) is :refused(_)
+  expect on_disk().journeys == [["a"], ["b", "c"]]
+}
+
+test "work goes on after the disk stops reading and writing at any step of a save" {
+  var desk = open_desk()
+  first_failure = each(0..50)
+  Fs.failing_calls = List.filled_by(100, later => first_failure + later)
+  _ = desk.answer(same(0, 1))
+  Fs.failing_calls = []
+  expect desk.answer(same(1, 2)) is :done(_)
+}
+
 type Action = join_early | join_late | undo
 data Turn { is_second: Bool, action: Action, is_disk_full: Bool }
 

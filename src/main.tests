@@ -168,6 +168,36 @@ test "mistakes on the command line are explained, and overwrite nothing" with sc
   })
 }
 
+test "a review that's cut short or can't be read isn't taken for a new one" with scenarios {
+  with_reports(() => {
+    join_a_and_b()
+    whole = read_file("out.json") else panic("it was saved")
+    scenarios.main_host().edit_disk((edit disk) => disk.denied = ["out.json"])
+    expect run_command("in.csv out.json --speed 30").stderr.contains("can't read the review")
+    scenarios.main_host().edit_disk((edit disk) => disk.denied = [])
+    expect read_file("out.json") == whole
+
+    part = whole[..each(0, whole.size / 2, whole.size - 2)]
+    write_file("out.json", part)
+    result = run_command("in.csv out.json --speed 30 --drop-stale")
+    expect result.exit_code == 1 and result.stderr.contains("isn't a saved review")
+    expect read_file("out.json") == part
+  })
+}
+
+test "a bad row stops the program before it touches the review" with scenarios {
+  with_reports(() => {
+    join_a_and_b()
+    write_file("in.csv", three_reports.replace("09:00", "9 am"))
+    expect run_command("in.csv out.json --drop-stale") == CommandResult {
+      exit_code: 1,
+      stderr: "birds: in.csv: line 3: write the time like 2026-10-17 08:30\n",
+    }
+
+    expect saved_journeys() == [["a", "b"], ["c"]]
+  })
+}
+
 test "an accepted answer survives a kill, a power cut or a failing disk" with scenarios {
   with_reports(() => {
     app = open("--speed 30")
