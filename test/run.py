@@ -1,7 +1,11 @@
 #!/usr/bin/env python3
 """Types into the built program on a pseudo-terminal, with a small and a very large set of reports."""
+import csv
+import datetime
 import fcntl
+import itertools
 import json
+import math
 import os
 import pty
 import random
@@ -20,6 +24,46 @@ def write_reports(count):
             when = f"2026-10-{rng.randint(10, 20)} {rng.randint(7, 17):02}:{rng.randrange(60):02}"
             markings = ";".join(f"{part}={rng.choice('ab????')}" for part in ("age", "sex", "ring"))
             print(f"r{number},{when},{52 + rng.random()},{rng.random()},{markings}", file=file)
+
+
+def radians(row):
+    return [math.radians(round(float(row[name]), 6)) for name in ("latitude", "longitude")]
+
+
+def is_too_fast(a, b):
+    (lat_a, lon_a), (lat_b, lon_b) = radians(a), radians(b)
+    east = math.cos(lat_a) * math.cos(lat_b) * math.sin((lon_b - lon_a) / 2) ** 2
+    metres = 2 * 6_371_008.8 * math.asin(math.sqrt(math.sin((lat_b - lat_a) / 2) ** 2 + east))
+    gap = datetime.datetime.fromisoformat(a["time"]) - datetime.datetime.fromisoformat(b["time"])
+    return math.ceil(metres) * 3600 > 40_000 * abs(gap.total_seconds())
+
+
+def cannot_be_one_bird(a, b):
+    markings = zip(a["markings"].split(";"), b["markings"].split(";"))
+    return is_too_fast(a, b) or any(one != other and "?" not in one + other for one, other in markings)
+
+
+def check_rules(saved):
+    """Checks the saved review against the CSV, with none of the program's own code."""
+    with open("reports.csv") as file:
+        rows = {row["id"]: row for row in csv.DictReader(file)}
+
+    def pairs(ids):
+        return itertools.combinations([rows[name] for name in ids], 2)
+
+    assert sorted(sum(saved["journeys"], [])) == sorted(rows)
+    for journey in saved["journeys"]:
+        assert all(a["time"] <= b["time"] and not cannot_be_one_bird(a, b) for a, b in pairs(journey))
+
+    by_travel, overall = saved["lower_bound_by_travel"], saved["lower_bound_overall"]
+    assert 1 < by_travel["birds"] == len(by_travel["witnesses"])
+    assert by_travel["birds"] <= overall["birds"] == len(overall["witnesses"])
+    assert all(is_too_fast(a, b) for a, b in pairs(by_travel["witnesses"]))
+
+    journey_of = {name: journey for journey in saved["journeys"] for name in journey}
+    for first, second in itertools.combinations(overall["witnesses"], 2):
+        links = itertools.product(journey_of[first], journey_of[second])
+        assert any(cannot_be_one_bird(rows[a], rows[b]) for a, b in links)
 
 
 def wait_for(terminal, text):
@@ -49,9 +93,9 @@ def review(count):
 
     assert termios.tcgetattr(device) == mode, "the terminal wasn't put back"
     with open(f"{count}.json") as file:
-        journeys = json.load(file)["journeys"]
-    assert len(journeys) == count - 1
-    assert sorted(sum(journeys, [])) == sorted(f"r{number}" for number in range(count))
+        saved = json.load(file)
+    assert len(saved["journeys"]) == count - 1
+    check_rules(saved)
     print(f"{count} reports: {opening:.2f} s to open, {answering:.2f} s to answer")
 
 
