@@ -88,8 +88,10 @@ test "nor can one that failed to save the answer that's already there" {
 
 test "work goes on after the disk stops reading and writing at any step of a save" {
   var desk = open_desk()
-  first_failure = each(0..50)
-  Fs.failing_calls = List.filled_by(100, later => first_failure + later)
+
+  // After this many calls have worked, every one fails.
+  Fs.failing_calls = [each(0..40)]
+  Fs.failing_calls.grow_by(100, 0)
   _ = desk.answer(same(0, 1))
   Fs.failing_calls = []
   expect desk.answer(same(1, 2)) is :done(_)
