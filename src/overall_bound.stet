@@ -77,6 +77,7 @@ proof fn needs_a_bird_each(review: Review, reports: [Size], birds: List<Int>, co
   prove every i in 0..reports.size {
     every j in 0..i { birds[reports[j]] != birds[reports[i]] }
   } by {
+    // If one did, their journeys could be joined.
     review.allows_what_fits(Link { a: reports[j], b: reports[i] }, birds)
   }
 

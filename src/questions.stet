@@ -100,7 +100,6 @@ pub fn open_questions(review: Review) -> List<Question> {
   var queue = List<Question>()
   for i, first in journeys {
     invariant every question in queue { is_fair(review, question) }
-    invariant covers_journeys(review, queue, journeys, i)
 
     for j in i + 1..journeys.size {
       invariant every question in queue { is_fair(review, question) }

@@ -50,10 +50,6 @@ fn parse_rows(text: Str) -> List<Sighting> {
   var sightings = List<Sighting>(), ids = Set<Text>(), uses_offsets: Bool? = none
   while reader.next() {
     invariant every report in sightings { ids.has(report.id) }
-    invariant sightings.all_distinct(report => report.id)
-    invariant every report in sightings {
-      has_definite_markings(report.definite, report.written_markings)
-    }
 
     // Spreadsheets often end with rows of empty cells.
     if reader.row.all(value => value.is_blank()) { continue }

@@ -199,8 +199,6 @@ pub proof fn Review.allows_what_fits(self, link: Link, birds: List<Int>) {
   } else {
     not @is_joined(link.a, link.b)
   }
-
-  prove is_no_coarser(@journey_of, birds)
 }
 
 pub fn Review.record(edit self, answer: Answer) {

@@ -56,10 +56,7 @@ proof fn closest_is_fair(review: Review, first: [Size], second: [Size], question
   require question.is_unknown == is_marked(review, between(first, second), :unknown)
   claim is_fair(review, question)
 
-  prove review.is_parallel(between(first, second), question.link)
-
   review.parallel_links_agree(between(first, second), question.link)
-  prove question.is_unknown == is_marked(review, question.link, :unknown)
   prove every a in first {
     every b in second { question.is_as_close_as_pair(review, b, a) }
   }
@@ -79,7 +76,6 @@ proof fn covers_every_link(review: Review, journeys: [List<Size>], queue: [Quest
   } by {
     if journeys.find_where(journey => journey.has(a)) is some(i)
         and journeys.find_where(journey => journey.has(b)) is some(j) {
-      prove review.is_joined(journeys[i][0], a) and review.is_joined(journeys[j][0], b)
       link = between(journeys[min(i, j)], journeys[max(i, j)])
       review.parallel_links_agree(Link { a, b }, link)
       prove covers(review, queue, link)
