@@ -22,10 +22,14 @@
 - A flight at exactly the speed is allowed. Distances are great circles, rounded up to a metre.
 - An answer is about two whole journeys, so the queue has one link for each pair that could be joined.
 - An unknown link stays at the back of the queue, marked `?`, and can be answered later.
+- The queue rounds a distance of 1 km or more to the nearest 100 m. It rounds a time down to seconds,
+  to minutes from a minute, and to days from 48 hours, so 71 hours is "2 days".
+- In markings, a tab or a no-break space counts as an ordinary space.
 - A speed that's too low for a confirmed journey is refused. Undo doesn't cover the speed.
 - A change that can't be saved doesn't take effect. If the disk failed late in the save, the next run
   may still find it.
-- A review file that another program has changed since it was opened isn't overwritten.
+- A review file that another program has changed since it was opened isn't overwritten. The one
+  exception is a file that's exactly what a failed save of this run may have left there.
 - One bad row stops the whole CSV from loading, and so does a date with no time of day.
 - The search for the overall bound has a limit on its work. With hundreds of reports it may settle
   for less than the best, but never for less than the travel bound.
