@@ -1,4 +1,5 @@
 // These tests run the real main on a simulated machine.
+import sim
 import extra/tui
 import server/scenarios {
   CommandResult, HostProcess, becomes_true, read_file, run_command, start_command, write_file,
@@ -220,6 +221,9 @@ test "when two copies answer at once, one is saved and the other is told" with s
     press(first, "", "Queue")
     second = open()
     press(second, "", "Queue")
+
+    // A copy that's held up for seconds gives up on its turn instead, as the next test shows.
+    sim.set_max_delay(20ms)
     simulate(only: [], () => {
       first.type_text("s")
       second.type_text("d")
@@ -229,5 +233,24 @@ test "when two copies answer at once, one is saved and the other is told" with s
     (winner, loser) = if saved_journeys().size == 2 { (first, second) } else { (second, first) }
     expect screen(winner).contains("Saved: a and b")
     expect screen(loser).contains("another program has changed the review")
+  })
+}
+
+test "a copy that waits too long for its turn gives up, and erases nothing" with scenarios {
+  with_reports(() => {
+    first = open("--speed 30")
+    press(first, "", "Queue")
+    second = open()
+    press(second, "", "Queue")
+    simulate(replay: "slow(Disk.sync_yielding, 1, 8s)", () => {
+      first.type_text("s")
+      scenarios.wait(1s)
+      second.type_text("d")
+      scenarios.wait(10s)
+    })
+
+    expect screen(first).contains("Saved: a and b are the same bird.")
+    expect screen(second).contains(`Not saved: "out.json": it's busy.`)
+    expect saved_journeys() == [["a", "b"], ["c"]]
   })
 }
