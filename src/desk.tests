@@ -86,6 +86,16 @@ test "nor can one that failed to save the answer that's already there" {
   expect on_disk().journeys == [["a"], ["b", "c"]]
 }
 
+test "nor can one whose save failed at any step, even after it reached the disk" {
+  var first = open_desk(), second = open_desk()
+  Fs.failing_changes = [each(0..20)]
+  _ = second.answer(same(1, 2))
+  Fs.failing_changes = []
+  expect first.answer(same(1, 2)) is :done(_)
+  _ = second.answer(same(0, 1))
+  expect on_disk().answers.has(saved.SavedAnswer { a: "b", b: "c", verdict: :same })
+}
+
 test "work goes on after the disk stops reading and writing at any step of a save" {
   var desk = open_desk()
 
