@@ -108,18 +108,21 @@ test "work goes on after the disk stops reading and writing at any step of a sav
 }
 
 type Action = join_early | join_late | undo
-data Turn { is_second: Bool, action: Action, is_disk_full: Bool }
+type Fault = sound | disk_full | step_fails
+data Turn { is_second: Bool, action: Action, fault: Fault }
 
 test "however two copies take turns, neither replaces answers that it hasn't seen" (
   turns: List<Turn>,
 ) {
   var desks = [open_desk(), open_desk()]
   room = Fs.free_bytes
+  failing_step = each(0..8)
   for turn in turns.first_items(12) {
     edit desk = desks[if turn.is_second { 1 } else { 0 }]
     earlier = io.read("review.json")
     is_up_to_date = earlier == saved.encode(desk.findings)
-    if turn.is_disk_full { Fs.free_bytes = 0 }
+    if turn.fault is :disk_full { Fs.free_bytes = 0 }
+    if turn.fault is :step_fails { Fs.failing_changes = [failing_step] }
     outcome = match turn.action {
       :join_early => desk.answer(same(0, 1))
       :join_late => desk.answer(same(1, 2))
@@ -127,11 +130,14 @@ test "however two copies take turns, neither replaces answers that it hasn't see
     }
 
     Fs.free_bytes = room
+    Fs.failing_changes = []
     if outcome is :done(_) { expect io.read("review.json") == saved.encode(desk.findings) }
-    if is_up_to_date and not turn.is_disk_full and turn.action is not :undo {
+    if is_up_to_date and turn.fault is :sound and turn.action is not :undo {
       expect outcome is :done(_)
     }
 
-    if outcome is :refused(_) or not is_up_to_date { expect io.read("review.json") == earlier }
+    // Only a save that fails partway can be refused and still reach the file.
+    wrote_nothing = outcome is :refused(_) and turn.fault is not :step_fails
+    if wrote_nothing or not is_up_to_date { expect io.read("review.json") == earlier }
   }
 }
