@@ -27,9 +27,8 @@
 - In markings, a tab or a no-break space counts as an ordinary space.
 - A speed that's too low for a confirmed journey is refused. Undo doesn't cover the speed.
 - A change that can't be saved doesn't take effect. If the disk failed late in the save, the next run
-  may still find it.
-- A review file that another program has changed since it was opened isn't overwritten. The one
-  exception is a file that's exactly what a failed save of this run may have left there.
+  may still find it, and this run takes no other change until that one is made again.
+- A review file that another program has changed since it was opened isn't overwritten.
 - One bad row stops the whole CSV from loading, and so does a date with no time of day.
 - The search for the overall bound has a limit on its work. With hundreds of reports it may settle
   for less than the best, but never for less than the travel bound.

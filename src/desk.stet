@@ -10,7 +10,7 @@ import ./wording
 // The findings are frozen because the screen copies its state for every key.
 pub type Desk { pub readonly findings: Frozen<Findings>, file: ReviewFile }
   // What the screen is drawn from is what was last saved.
-  claim saved.holds(@file.last_saved, @findings)
+  claim saved.holds(@file.last_seen, @findings)
 
 // Each case has a sentence for the recorder.
 pub type Outcome = done(Text) | refused(Text)

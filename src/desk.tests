@@ -41,13 +41,25 @@ test "an answer that can't be saved isn't taken" {
   expect desk.findings.review.answers.is_empty() and on_disk().answers.is_empty()
 }
 
+// If the failed save reached the file, its answer has to be given again before any other.
+fn expect_work_goes_on(edit desk: Desk, failed: Answer) {
+  if on_disk().answers.size > desk.findings.review.answers.size {
+    expect desk.answer(same(1, 2)) is :refused(message) and message.contains("a failed save")
+    expect desk.answer(failed) is :done(_)
+    Disk.restart(each(0..4))
+    expect on_disk().answers.size == 1
+  }
+
+  expect desk.answer(same(1, 2)) is :done(_)
+  expect on_disk().answers.size == desk.findings.review.answers.size
+}
+
 test "work goes on after a save fails at any step" {
   var desk = open_desk()
   Fs.failing_changes = [each(0..20)]
   _ = desk.answer(same(0, 1))
   Fs.failing_changes = []
-  expect desk.answer(same(1, 2)) is :done(_)
-  expect on_disk().answers.size == desk.findings.review.answers.size
+  expect_work_goes_on(edit desk, same(0, 1))
 }
 
 test "a second copy can't erase the first one's answers" {
@@ -104,7 +116,7 @@ test "work goes on after the disk stops reading and writing at any step of a sav
   Fs.failing_calls.grow_by(100, 0)
   _ = desk.answer(same(0, 1))
   Fs.failing_calls = []
-  expect desk.answer(same(1, 2)) is :done(_)
+  expect_work_goes_on(edit desk, same(0, 1))
 }
 
 type Action = join_early | join_late | undo

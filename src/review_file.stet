@@ -3,18 +3,15 @@ import io
 
 pub type ReviewFile {
   path: Path,
-  // What this run has read or written there. A save that failed may still have reached the disk, so
-  // there can be several.
-  expected: List<List<u8>>,
-  // What the latest save that succeeded wrote.
-  pub readonly last_saved: ProofOnly<List<u8>> = proof_only([]),
+  // What the latest save that succeeded wrote, or else what the file held when it was opened.
+  pub readonly last_seen: List<u8>,
 }
 
 pub data ChangedElsewhere {}
 
 ChangedElsewhere is Shown {
   fn text(self) -> LogLine {
-    "another program has changed the review, so quit and open it again"
+    "another program has changed the review, or a failed save did, so quit and open it again"
   }
 }
 
@@ -30,43 +27,31 @@ pub fn open(take path: Path) -> (ReviewFile, List<u8>?) {
   }
 
   contents = io.read(path) catch io.Error { reason: :missing, .. } {
-    return (ReviewFile { path, expected: [] }, none)
+    return (ReviewFile { path, last_seen: [] }, none)
   }
 
-  (ReviewFile { path, expected: [contents] }, contents)
+  (ReviewFile { path, last_seen: contents }, contents)
 }
 
-// Replaces the whole file, unless that would erase someone else's changes.
+// Replaces the whole file, unless that would erase someone else's changes. What a failed save left
+// behind counts as theirs, since another copy may have accepted the same answer.
 pub fn ReviewFile.save(edit self, contents: [u8]) {
   claim if succeeds {
     any io.update(path, _, _, _) returned _ { path == @path }
   }
 
-  claim @last_saved == if succeeds { contents } else { old @last_saved }
+  claim @last_seen == if succeeds { contents } else { old @last_seen }
 
-  var has_begun = false
   io.update(@path, wait: 5s, found => {
     claim if succeeds { result == contents }
+    claim if succeeds and found is some(bytes) and bytes != result { bytes == @last_seen }
 
-    is_there = found is some(bytes) and bytes == contents
-    if not is_there and found is some(bytes) and not @expected.any(known => known == bytes) {
+    if found is some(bytes) and bytes != @last_seen and bytes != contents {
       fail ChangedElsewhere {}
     }
 
-    has_begun = not is_there
     copy contents
-  }) catch e {
-    // If this run didn't write them, the same bytes could only be another copy's accepted answer.
-    if has_begun and may_hold(@path, contents) { @expected.push_unique(copy contents) }
-    fail e
-  }
+  })
 
-  @expected = [copy contents]
-  @last_saved = proof_only(contents)
-}
-
-// This is true if the file can't be read, so that work can go on once the disk has recovered.
-fn may_hold(path: Path, contents: [u8]) -> Bool {
-  found = io.read(path) catch e { return e.reason is not :missing }
-  found == contents
+  @last_seen = copy contents
 }
