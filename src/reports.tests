@@ -158,6 +158,16 @@ test "cells can be separated by semicolons or tabs" {
   expect report.definite.size == 2 and report.position.latitude == 52.5
 }
 
+test "semicolons in markings and notes aren't taken for the separator" {
+  sightings = parse("""
+    id,time,latitude,longitude,markings,notes
+    a,2026-10-17 08:00,52,1,age=adult; tail=full,"On a lawn
+    Seen well; flew west
+    Back at noon; calling"
+    """)
+  expect sightings.size == 1 and sightings[0].definite.size == 2
+}
+
 test "markings that aren't a feature and a value are refused" {
   markings = each("adult", "=adult", `"age=adult, sex=male"`)
   expect problem_with("a,2026-10-17 08:00,0,0,{markings}").contains("write the markings like")
