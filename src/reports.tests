@@ -168,6 +168,28 @@ test "semicolons in markings and notes aren't taken for the separator" {
   expect sightings.size == 1 and sightings[0].definite.size == 2
 }
 
+table Remark | text: Str {
+  plain      | "On a lawn"
+  comma      | "buff, barred"
+  semicolon  | "Seen well; flew west"
+  tab        | "left\tright"
+  bar        | "red|white"
+  quote      | `called "hoop"`
+}
+
+test "each row of a good file is one report, whatever its notes and its separator" (
+  remarks: List<List<Remark>>,
+) {
+  notes = remarks.map(lines => lines.map(line => line.text).join("\n"))
+  var file = csv.Writer.for_programs(each(',', ';', '\t', '|'))
+  file.write_row(["id", "time", "latitude", "longitude", "markings", "notes"])
+  for row, note in notes {
+    file.write_row(["r{row}", "2026-10-17 08:00", "52", "1", "age=adult; tail=full", note])
+  }
+
+  expect parse(file.take_text()).map(report => report.notes) == notes
+}
+
 test "markings that aren't a feature and a value are refused" {
   markings = each("adult", "=adult", `"age=adult, sex=male"`)
   expect problem_with("a,2026-10-17 08:00,0,0,{markings}").contains("write the markings like")
