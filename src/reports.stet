@@ -39,8 +39,8 @@ fn parse_rows(text: Str) -> List<Sighting> {
     }
   }
 
-  var reader = csv.named_reader(text, csv.guess_separator(text))
-  reader.rename_columns(name => name.trim().lower_ascii())
+  var reader = csv.named_reader(text, separator_of(text))
+  reader.rename_columns(column_name)
   for name in required_columns {
     if not reader.names.has(name) {
       fail BadReports { message: "there's no column named {name}" }
@@ -82,6 +82,22 @@ fn parse_rows(text: Str) -> List<Sighting> {
 
   sightings
 }
+
+const separators: [csv.Separator] = [',', ';', '\t', '|']
+
+// This goes by the headings alone, since markings and notes are full of commas and semicolons.
+fn separator_of(text: Str) -> csv.Separator {
+  separators.max_by(separator => required_columns_found(text, separator))
+    else panic("there are separators to choose from")
+}
+
+fn required_columns_found(text: Str, separator: csv.Separator) -> Int {
+  var reader = csv.reader(text, separator)
+  _ = reader.next() catch _ { return 0 }  // The wrong separator can put a quote inside a cell.
+  reader.row.count(heading => required_columns.has(column_name(heading)))
+}
+
+fn column_name(heading: Str) -> Text { heading.trim().lower_ascii() }
 
 // An optional column that isn't there reads as blank.
 fn cell(reader: csv.Reader, column: Str) -> Text { unicode.trim(reader.get(column) else "") }

@@ -158,6 +158,12 @@ test "cells can be separated by semicolons or tabs" {
   expect report.definite.size == 2 and report.position.latitude == 52.5
 }
 
+test "a missing column is named, whatever the separator" {
+  expect parse(
+    `"id","time","lat","longitude","markings"`.replace(",", each(",", ";", "\t", "|"))
+  ) fails BadReports { message: "there's no column named latitude" }
+}
+
 test "semicolons in markings and notes aren't taken for the separator" {
   sightings = parse("""
     id,time,latitude,longitude,markings,notes
