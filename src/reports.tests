@@ -38,6 +38,16 @@ test "a no-break space doesn't hide a conflict, or make one" {
   expect definite_in("left\u{a0}leg=red\u{a0}ring") == Map.of_pairs([("left leg", "red ring")])
 }
 
+test "nor does a character that can't be seen, or another kind of dash" {
+  expect definite_in("age\u{200b}=adult\u{200e}") == Map.of_pairs([("age", "adult")])
+  expect definite_in("wing\u{2011}bar=off–white") == Map.of_pairs([("wing-bar", "off-white")])
+}
+
+test "a no-break space in a heading doesn't hide the notes" {
+  rows = "id,time,latitude,longitude,markings,Notes\u{a0}\na,2026-10-17 08:00,0,0,,buff"
+  expect parse(rows)[0].notes == "buff"
+}
+
 table Feature | text: Str {
   age         | "age"
   leg         | "left leg"
