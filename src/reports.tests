@@ -50,13 +50,13 @@ test "a no-break space in a heading doesn't hide the notes" {
 
 table Feature | text: Str {
   age         | "age"
-  leg         | "left leg"
+  leg         | "left leg-flag"
   shoulder    | "épaule"
 }
 
 table Value | text: Str      | is_known: Bool {
   red       | "red ring"     | true
-  blue      | "blue"         | true
+  blue      | "blue-grey"    | true
   absent    | "none"         | true
   unread    | "unknown code" | true
   unknown   | "unknown"      | false
@@ -70,17 +70,32 @@ table Space | text: Str {
   no_break  | "\u{a0}"
 }
 
+table Dash | text: Str {
+  hyphen   | "-"
+  no_break | "\u{2011}"
+  en       | "–"
+}
+
+table Invisible    | text: Str {
+  absent           | ""
+  zero_width_space | "\u{200b}"
+  soft_hyphen      | "\u{ad}"
+  direction_mark   | "\u{200e}"
+  byte_order_mark  | "\u{feff}"
+}
+
 type Doubt = sure | on_feature | before_value | after_value
 
 // How an observer happened to type some words.
-data Typing { is_upper: Bool, is_padded: Bool, space: Space }
+data Typing { is_upper: Bool, is_padded: Bool, space: Space, dash: Dash, invisible: Invisible }
 data Marking { feature: Feature, value: Value, doubt: Doubt, typing: Typing }
 type Markings = List<Marking> where it.size <= 5
 
 fn Typing.apply(self, words: Str) -> Text {
   padded = if @is_padded { " {words} " } else { "{words}" }
-  spaced = padded.replace(" ", @space.text)
-  if @is_upper { unicode.upper(spaced) } else { spaced }
+  spaced = padded.replace(" ", @space.text).replace("-", @dash.text)
+  typed = spaced.char_list().map(char => "{char}{@invisible.text}").join("")
+  if @is_upper { unicode.upper(typed) } else { typed }
 }
 
 fn Marking.text(self) -> Text {
@@ -129,6 +144,13 @@ test "two rows conflict only if both are sure of one feature, and differ" (a: Ty
     parse("{header}a,2026-10-17 08:00,0,0,{first.text()}\nb,2026-10-17 09:00,0,0,{second.text()}")
   expect (sighting.conflicting_feature(rows[0], rows[1]) is not none)
     == contradict([first], [second])
+}
+
+test "a column is found however its heading is typed" (typing: Typing) {
+  headings = ["id", "time", "latitude", "longitude", "markings", "place", "notes"]
+  row = "\na,2026-10-17 08:00,52,1,age=adult,Cley,buff"
+  expect parse(headings.map(heading => typing.apply(heading)).join(",") + row)
+    == parse(headings.join(",") + row)
 }
 
 test "a mistake is reported with its line" {
