@@ -24,7 +24,8 @@
 - An unknown link stays at the back of the queue, marked `?`, and can be answered later.
 - The queue rounds a distance of 1 km or more to the nearest 100 m. It rounds a time down to seconds,
   to minutes from a minute, and to days from 48 hours, so 71 hours is "2 days".
-- In markings, a tab or a no-break space counts as an ordinary space.
+- In markings and headings, a tab or a no-break space counts as an ordinary space, any dash counts as
+  a hyphen, and an invisible character such as a zero-width space doesn't count.
 - A speed that's too low for a confirmed journey is refused. Undo doesn't cover the speed.
 - A change that can't be saved doesn't take effect. If the disk failed late in the save, the next run
   may still find it, and this run takes no other change until that one is made again.

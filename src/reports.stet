@@ -40,7 +40,7 @@ fn parse_rows(text: Str) -> List<Sighting> {
   }
 
   var reader = csv.named_reader(text, separator_of(text))
-  reader.rename_columns(column_name)
+  reader.rename_columns(spelling)
   for name in required_columns {
     if not reader.names.has(name) {
       fail BadReports { message: "there's no column named {name}" }
@@ -94,10 +94,19 @@ fn separator_of(text: Str) -> csv.Separator {
 fn required_columns_found(text: Str, separator: csv.Separator) -> Int {
   var reader = csv.reader(text, separator)
   _ = reader.next() catch _ { return 0 }  // The wrong separator can put a quote inside a cell.
-  reader.row.count(heading => required_columns.has(column_name(heading)))
+  reader.row.count(heading => required_columns.has(spelling(heading)))
 }
 
-fn column_name(heading: Str) -> Text { heading.trim().lower_ascii() }
+// Headings and markings are compared in this form, which leaves out how they happened to be typed.
+fn spelling(words: Str) -> Text {
+  var visible = ""
+  for char in words.chars {
+    if unicode.is_default_ignorable(char) { continue }
+    visible.push_char(if unicode.category(char) is :dash_punctuation { '-' } else { char })
+  }
+
+  unicode.name_key(unicode.words(visible).join(" "))
+}
 
 // An optional column that isn't there reads as blank.
 fn cell(reader: csv.Reader, column: Str) -> Text { unicode.trim(reader.get(column) else "") }
@@ -179,7 +188,6 @@ spec fn sure_of(marking: Str) -> (Text, Text)? {
 }
 
 fn parse_marking(text: Str) -> (Text, Text)? {
-  [feature, value] =
-    text.split('=').map(part => unicode.name_key(unicode.words(part).join(" "))) else return none
+  [feature, value] = text.split('=').map(part => spelling(part)) else return none
   if feature.is_empty() { none } else { (feature, value) }
 }
