@@ -172,6 +172,11 @@ test "a time needs a real date and a time of day" {
   expect problem_with("a,{time},0,0,") == "line 2: write the time like 2026-10-17 08:30"
 }
 
+test "a span of time isn't read as an offset that no place has" {
+  expect problem_with("a,2026-10-17 14:00-16:30,0,0,")
+    == "line 2: write the time like 2026-10-17 08:30"
+}
+
 test "a position has to be on the Earth" {
   number = each("", "180.1", "-181", "nan", "inf", "1e300", "52N")
   expect problem_with("a,2026-10-17 08:00,{number},0,").contains("latitude")
