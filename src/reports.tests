@@ -177,6 +177,18 @@ test "a span of time isn't read as an offset that no place has" {
     == "line 2: write the time like 2026-10-17 08:30"
 }
 
+test "an offset counts exactly if some clock could have it, and is otherwise refused" {
+  minutes = 15 * each(-95..=95)
+  sign = if minutes < 0 { "-" } else { "+" }
+  offset = "{sign}{(minutes.abs() / 60).zero_pad(2)}:{(minutes.abs() % 60).zero_pad(2)}"
+  row = "a,1970-01-02 00:00{offset},0,0,"
+  if -12 * 60 <= minutes <= 14 * 60 {
+    expect parse(header + row)[0].time == Moment.epoch() + 24h - 1m * minutes
+  } else {
+    expect problem_with(row) == "line 2: write the time like 2026-10-17 08:30"
+  }
+}
+
 test "a position has to be on the Earth" {
   number = each("", "180.1", "-181", "nan", "inf", "1e300", "52N")
   expect problem_with("a,2026-10-17 08:00,{number},0,").contains("latitude")
