@@ -8,6 +8,9 @@
   but also tracks "the fewest individuals", which markings and answers can raise. Both are shown and
   saved, each under its own name.
 - **Is "closest" in space or in time?** It's taken as the shortest distance, and then the shortest time.
+- **May a report give a span of time?** Each is taken as one moment. `14:00-16:30` is refused, but
+  `08:00-09:30` is also how an offset is written, and is read as one if every row has such an ending.
+  Spans would need a column of their own.
 
 ## Rules that must always hold
 1. Two sightings are never one bird if it would have had to fly faster than the speed I set.
@@ -30,7 +33,8 @@
 - A change that can't be saved doesn't take effect. If the disk failed late in the save, the next run
   may still find it, and this run takes no other change until that one is made again.
 - A review file that another program has changed since it was opened isn't overwritten.
-- One bad row stops the whole CSV from loading, and so does a date with no time of day.
+- One bad row stops the whole CSV from loading, and so does a date with no time of day, or an offset
+  outside -12:00 to +14:00.
 - The search for the overall bound has a limit on its work. With hundreds of reports it may settle
   for less than the best, but never for less than the travel bound.
 - The exit code is 0 after `q`, 130 after Ctrl-C, 2 for a command line that can't be parsed, and 1 if

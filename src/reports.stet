@@ -120,7 +120,12 @@ fn parse_time(text: Str) -> (Moment, Bool)? {
   // A date alone would be read as midnight, and put a day's birds in many places at once.
   if not text.contains(":") { return none }
   parsed = try zone.parse_iso8601(text)
-  if parsed.offset is not none { return (try parsed.moment(), true) }
+  if parsed.offset is some(seconds) {
+    // No clock is further from UTC than this, so "14:00-16:30" can only be a span of time.
+    if not (-12h <= Duration.from_seconds(seconds) <= 14h) { return none }
+    return (try parsed.moment(), true)
+  }
+
   local = parsed.local_time()
   (local.date.at(local.time), false)
 }
