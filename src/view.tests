@@ -232,3 +232,8 @@ test "the end of a long note can be read" {
   expect not screen.after("2r").contains("rump")
   expect screen.after("\x1b[F").contains("rump")
 }
+
+test "r shows the journey of a bird on the birds page" {
+  var screen = Screen.new()
+  expect screen.after("4\x1b[Fr").contains("In a garden; ring on the left leg")
+}
