@@ -237,3 +237,11 @@ test "r shows the journey of a bird on the birds page" {
   var screen = Screen.new()
   expect screen.after("4\x1b[Fr").contains("In a garden; ring on the left leg")
 }
+
+test "the keys that aren't for one page work on all of them" {
+  var screen = Screen.new()
+  (key, effect) =
+    each(("r", "In full"), ("z", "Withdrawn"), ("v", "Fastest plausible"), ("m", "Map, zoomed"))
+  expect not screen.after("ss{each(Page.all).key}").contains(effect)
+  expect screen.after(key).contains(effect)
+}
