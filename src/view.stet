@@ -245,6 +245,7 @@ fn birds_page(edit app: App) {
       })
     },
   )
+  read_key(edit app, [chosen])
 }
 
 fn empty_page(message: Str) {
@@ -297,6 +298,10 @@ fn cards(edit app: App, reports: [Size]) {
       card(app.desk.findings.review, report, if index == 0 { first_style } else { second_style })
     },
   )
+  read_key(edit app, reports)
+}
+
+fn read_key(edit app: App, reports: [Size]) {
   if ui.is_pressed(:char('r'), help: "read") { app.reading = copy reports }
 }
 
