@@ -70,6 +70,10 @@ pub fn Desk.undo(edit self) -> Outcome {
     identical(@findings, old @findings)
   }
 
+  claim identical(@findings.review.sightings, was.sightings) and @findings.review.speed == was.speed
+  claim (result is :done(_)) == (ReviewFile.save returned _)
+  claim if was.answers.size > 0 { ReviewFile.save called }
+
   count = @findings.review.answers.size
   if count == 0 { :refused("There's no answer to undo.") } else { @withdraw(count - 1) }
 }
@@ -85,7 +89,7 @@ pub fn Desk.set_speed(edit self, speed: Speed) -> Outcome {
   claim identical(@findings.review.sightings, was.sightings)
     and @findings.review.answers == was.answers
   claim (result is :done(_)) == (ReviewFile.save returned _)
-  claim if speed >= was.speed { ReviewFile.save called }
+  claim if speed >= was.speed or was.allows_speed(speed) { ReviewFile.save called }
 
   var review = copy @findings.review
   review.set_speed(speed) catch reason {

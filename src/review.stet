@@ -238,9 +238,18 @@ pub fn Review.withdraw(edit self, index: Size) {
   self = rebuilt
 }
 
+pub spec fn Review.allows_speed(self, speed: Speed) -> Bool {
+  every a in 0..@sightings.size {
+    every b in 0..@sightings.size {
+      if @is_joined(a, b) { not is_too_fast(@sightings[a], @sightings[b], speed) }
+    }
+  }
+}
+
 // A speed that a confirmed journey would exceed is refused, so that no answer is silently undone.
 pub fn Review.set_speed(edit self, speed: Speed) {
   claim if succeeds { @speed == speed } else { @speed == old @speed }
+  claim succeeds == (old self).allows_speed(speed)
   claim if speed >= old @speed { succeeds }
   claim @answers == old @answers and identical(@sightings, old @sightings)
 
