@@ -126,10 +126,30 @@ pub proof fn Review.parallel_links_agree(self, link: Link, other: Link) {
   sighting.order_is_ignored_in(@sightings, @speed)
 }
 
+// Whether the reason is true, and names a report from the journey at each end of this link.
+pub spec fn Review.justifies(self, refusal: Refusal, link: Link) -> Bool {
+  require link.is_within(@sightings.size)
+
+  named = match refusal {
+    :too_fast(pair) | :markings_conflict(pair, _) => pair
+    :declared_different(pair) | :already_joined(pair) => pair
+  }
+
+  if not named.is_within(@sightings.size) { return false }
+  (a, b) = (@sightings[named.a], @sightings[named.b])
+  @is_parallel(link, named) and match refusal {
+    :too_fast(_) => is_too_fast(a, b, @speed)
+    :markings_conflict(_, feature) => sighting.differ_in(a, b, feature)
+    :declared_different(_) => @answers.has(Answer { link: named, verdict: :different })
+    :already_joined(_) => @is_joined(named.a, named.b)
+  }
+}
+
 // Why these two reports can't be one bird, going by nothing but themselves.
 pub fn Review.clash(self, link: Link) -> Refusal? {
   require link.is_within(@sightings.size)
   claim (result is none) == @could_match(link.a, link.b)
+  claim if result is some(refusal) { @justifies(refusal, link) }
 
   a = @sightings[link.a]
   b = @sightings[link.b]
@@ -141,6 +161,7 @@ pub fn Review.clash(self, link: Link) -> Refusal? {
 pub fn Review.obstacle(self, link: Link) -> Refusal? {
   require link.is_within(@sightings.size)
   claim (result is none) == @could_join(link)
+  claim if result is some(refusal) { @justifies(refusal, link) }
 
   // The two reports themselves give the plainest reason, and the quickest.
   if @clash(link) is some(refusal) { return refusal }

@@ -39,12 +39,19 @@ pub fn is_too_fast(a: Sighting, b: Sighting, speed: Speed) -> Bool {
 // Returns a feature that both observers were sure of, and described differently.
 pub fn conflicting_feature(a: Sighting, b: Sighting) -> Text? {
   claim (result is none) == markings_agree(a, b)
+  claim if result is some(feature) { differ_in(a, b, feature) }
 
   for feature, value in a.definite {
     if b.definite.get(feature) is some(other) and other != value { return feature }
   }
 
   none
+}
+
+pub spec fn differ_in(a: Sighting, b: Sighting, feature: Text) -> Bool {
+  a.definite.get(feature) is some(value)
+    and b.definite.get(feature) is some(other)
+    and value != other
 }
 
 pub spec fn markings_agree(a: Sighting, b: Sighting) -> Bool {
