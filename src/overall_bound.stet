@@ -36,9 +36,11 @@ pub fn witnesses(
     invariant are_apart(review, kept)
 
     if report >= review.sightings.size { panic("a witness is one of this review's reports") }
-    if kept.all(other => review.obstacle(Link { a: other, b: report }) is not none) {
-      kept.push(report)
+    if kept.any(other => review.obstacle(Link { a: other, b: report }) is none) {
+      panic("no two witnesses can be joined")
     }
+
+    kept.push(report)
   }
 
   kept
