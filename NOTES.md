@@ -11,6 +11,16 @@
 - **May a report give a span of time?** Each is taken as one moment. `14:00-16:30` is refused, but
   `08:00-09:30` is also how an offset is written, and is read as one if every row has such an ending.
   Spans would need a column of their own.
+- **Should the count be the exact fewest?** While links are open it's a lower bound, which can be too
+  low. Five reports that each conflict with the next, in a ring, need three birds, and it says "at
+  least 2". An exact count would need a search, and would have no witnesses to check by hand.
+- **Should markings come from a fixed list?** They're free text, compared by spelling. So `1st-year` or
+  `n/a` conflicts with `first-year`, which can count a bird too many, and `ring=red` doesn't conflict
+  with `rings=blue`. A list of features and values would refuse those rows.
+- **Should an answer be asked again if its report is edited?** It follows the id, and is kept while the
+  rules allow it. So if ids are renumbered, or another CSV has the same ones, old answers apply to
+  other reports with no warning. Saving each report's time and place would catch that, but would also
+  stop at every small correction.
 
 ## Rules that must always hold
 1. Two sightings are never one bird if it would have had to fly faster than the speed I set.
@@ -35,6 +45,8 @@
 - A review file that another program has changed since it was opened isn't overwritten.
 - One bad row stops the whole CSV from loading, and so does a date with no time of day, or an offset
   outside -12:00 to +14:00.
+- `--speed` and `--drop-stale` are saved as the review opens, even if there then turns out to be no
+  terminal.
 - The search for the overall bound has a limit on its work. With hundreds of reports it may settle
   for less than the best, but never for less than the travel bound.
 - The exit code is 0 after `q`, 130 after Ctrl-C, 2 for a command line that can't be parsed, and 1 if
