@@ -1,27 +1,5 @@
 # Notes
 
-## Open questions
-- **Should times and places have a margin of error?** The spec gives none, so they're taken as exact.
-  Two reports in the same minute, 30 m apart, are two birds. Give one site's reports the same
-  coordinates.
-- **Does the lower bound use anything but travel times?** The spec saves one "based on travel times",
-  but also tracks "the fewest individuals", which markings and answers can raise. Both are shown and
-  saved, each under its own name.
-- **Is "closest" in space or in time?** It's taken as the shortest distance, and then the shortest time.
-- **May a report give a span of time?** Each is taken as one moment. `14:00-16:30` is refused, but
-  `08:00-09:30` is also how an offset is written, and is read as one if every row has such an ending.
-  Spans would need a column of their own.
-- **Should the count be the exact fewest?** While links are open it's a lower bound, which can be too
-  low. Five reports that each conflict with the next, in a ring, need three birds, and it says "at
-  least 2". An exact count would need a search, and would have no witnesses to check by hand.
-- **Should markings come from a fixed list?** They're free text, compared by spelling. So `1st-year` or
-  `n/a` conflicts with `first-year`, which can count a bird too many, and `ring=red` doesn't conflict
-  with `rings=blue`. A list of features and values would refuse those rows.
-- **Should an answer be asked again if its report is edited?** It follows the id, and is kept while the
-  rules allow it. So if ids are renumbered, or another CSV has the same ones, old answers apply to
-  other reports with no warning. Saving each report's time and place would catch that, but would also
-  stop at every small correction.
-
 ## Rules that must always hold
 1. Two sightings are never one bird if it would have had to fly faster than the speed I set.
 2. Two sightings are never one bird if any of their definite markings conflict.
@@ -32,6 +10,13 @@
 7. An answer that the screen has accepted is never lost.
 
 ## Other rules
+- A report is one exact moment at one exact place, with no span or margin of error. Two reports in the
+  same minute, 30 m apart, are two birds, so give one site's reports the same coordinates.
+- There are two bounds, by travel alone and overall. Both are shown and saved, each under its own name.
+- The count is a lower bound with witnesses, and not the exact fewest. Five reports that each conflict
+  with the next, in a ring, need three birds, and it says "at least 2".
+- "Closest" means the shortest distance, and then the shortest time.
+- Markings are free text, compared by spelling, so `ring=red` doesn't conflict with `rings=blue`.
 - A flight at exactly the speed is allowed. Distances are great circles, rounded up to a metre.
 - An answer is about two whole journeys, so the queue has one link for each pair that could be joined.
 - An unknown link stays at the back of the queue, marked `?`, and can be answered later.
