@@ -254,3 +254,58 @@ test "a copy that waits too long for its turn gives up, and erases nothing" with
     expect saved_journeys() == [["a", "b"], ["c"]]
   })
 }
+
+// These are 29.9 km apart.
+const titchwell = "52.963,0.604"
+const cley = "52.955,1.050"
+
+fn row(id: Int, time: Str, site: Str, markings: Str = "", notes: Str = "") -> Text {
+  "{id},2026-10-17 {time},{site},{markings},{notes}"
+}
+
+fn write_reports(rows: [Text]) {
+  write_file("in.csv", "id,time,latitude,longitude,markings,notes\n" + rows.join("\n"))
+}
+
+const coast: List<Text> = [
+  row(1, "08:00", titchwell),
+  row(2, "10:00", titchwell),
+  row(3, "14:00", cley),
+]
+
+const renumbered_coast: List<Text> = [
+  row(1, "14:00", cley),
+  row(2, "08:00", titchwell),
+  row(3, "10:00", titchwell),
+]
+
+const one_is_two = saved.SavedAnswer { a: "1", b: "2", verdict: :same }
+const two_is_not_three = saved.SavedAnswer { a: "2", b: "3", verdict: :different }
+
+// Starts from a review of `coast` that has those two answers.
+fn with_coast_review(scene: fn()) {
+  with_reports(() => {
+    write_reports(coast)
+    app = open("--speed 40")
+    press(app, "s", "Saved: 1 and 2 are the same bird.")
+    press(app, "d", "Saved: 2 and 3 are different birds.")
+    quit(app)
+    scene()
+  })
+}
+
+// Expects the run to stop with the review untouched, and returns what it said.
+fn refusal(options: Str = "") -> Text {
+  earlier = read_file("out.json")
+  result = run_command("in.csv out.json {options}")
+  expect read_file("out.json") == earlier
+  expect result.exit_code == 1 and result.stdout == ""
+  result.stderr
+}
+
+test "renumbering the reports doesn't move their answers" with scenarios {
+  with_coast_review(() => {
+    write_reports(renumbered_coast)
+    expect refusal(each("", "--drop-stale --speed 50")).contains("edited")
+  })
+}
