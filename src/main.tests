@@ -4,6 +4,7 @@ import extra/tui
 import server/scenarios {
   CommandResult, HostProcess, becomes_true, read_file, run_command, start_command, write_file,
 }
+import ./samples { Age }
 
 const three_reports = """
   id,time,latitude,longitude,markings
@@ -307,5 +308,84 @@ test "renumbering the reports doesn't move their answers" with scenarios {
   with_coast_review(() => {
     write_reports(renumbered_coast)
     expect refusal(each("", "--drop-stale --speed 50")).contains("edited")
+  })
+}
+
+// A row of the recorder's spreadsheet. A retyped row has the same values, written another way.
+data Entry { id: Int, seen: Seen, is_retyped: Bool = false }
+data Seen { hour: Int, second: Int = 0, north: Int = 0, east: Int = 0, age: Age = :unseen }
+
+fn Entry.text(self) -> Text {
+  Seen { hour, second, north, east, age } = @seen
+  if @is_retyped {
+    markings = "tail=gap?; AGE = {age.text.upper_ascii()}; Ring=Red"
+    site = "52.00000{north}0,+1.00000{east}"
+    row(@id, "{hour + 1}:00:0{second}+01:00", site, markings, "On a lawn")
+  } else {
+    row(@id, "{hour}:00:0{second}Z", "52.00000{north},1.00000{east}", "ring=red;age={age.text}")
+  }
+}
+
+type RowIndex = Int where 0 <= it < 4
+
+type Change =
+  | delay(RowIndex)
+  | move_north(RowIndex)
+  | move_east(RowIndex)
+  | set_age(RowIndex, Age)
+  | retype(RowIndex)
+  | swap_ids(RowIndex, RowIndex)
+  | swap_rows(RowIndex, RowIndex)
+
+type Changes = List<Change> where it.size <= 4
+
+// Reports 1 and 2 are alike, and report 4 will have no answer.
+const sheet: List<Entry> = [
+  Entry { id: 1, seen: Seen { hour: 10 } },
+  Entry { id: 2, seen: Seen { hour: 10 } },
+  Entry { id: 3, seen: Seen { hour: 12, age: :adult } },
+  Entry { id: 4, seen: Seen { hour: 14, north: 5 } },
+]
+
+fn sheet_after(changes: [Change]) -> List<Entry> {
+  var rows = copy sheet
+  for change in changes {
+    match change {
+      :delay(at) => rows[at].seen.second += 1
+      :move_north(at) => rows[at].seen.north += 1
+      :move_east(at) => rows[at].seen.east += 1
+      :set_age(at, age) => rows[at].seen.age = age
+      :retype(at) => rows[at].is_retyped = true
+      :swap_ids(a, b) => (rows[a].id, rows[b].id) = (rows[b].id, rows[a].id)
+      :swap_rows(a, b) => rows.swap(a, b)
+    }
+  }
+
+  rows
+}
+
+test "however the sheet changes, a run stops just if an answered id now names something else" (
+  changes: Changes,
+  is_unsure: Bool,
+) with scenarios {
+  with_reports(() => {
+    write_reports(sheet.map(entry => entry.text()))
+    app = open("--speed 40")
+    press(app, if is_unsure { "su" } else { "sd" }, "Answers (2)")
+    quit(app)
+    answers = on_disk().answers
+
+    rows = sheet_after(changes)
+    write_reports(rows.map(entry => entry.text()))
+    edited = rows.filter(entry => entry.id != 4 and entry.seen != sheet[entry.id - 1].seen)
+    if edited.is_empty() {
+      press(open(), "", "Answers (2)")
+      expect on_disk().answers == answers
+    } else {
+      said = refusal("--drop-stale")
+      for entry in rows {
+        expect said.contains("report {entry.id}:") == edited.has(entry)
+      }
+    }
   })
 }
