@@ -1,21 +1,35 @@
 // The saved form of a review. It names reports by id, so that more can be added to the CSV later.
 import json { Json }
 import ./findings { Findings }
+import ./position { Position }
 import ./review { Answer, Link, Review, Verdict }
 import ./sighting { Sighting, Speed }
 import ./wording
 
-// Only the speed and the answers are used when it's read back. The rest is worked out again.
+// The bounds and the journeys aren't used when it's read back. They're worked out again.
 pub data SavedReview {
   speed_kmh: Speed,
   lower_bound_by_travel: SavedBound,
   lower_bound_overall: SavedBound,
   journeys: List<List<Text>>,
   answers: List<SavedAnswer>,
+  // What each id stood for. Reviews from older versions of the program don't say.
+  reports: List<SavedReport> = [],
 }
 
 pub data SavedBound { birds: Size, witnesses: List<Text> }
 pub data SavedAnswer { a: Text, b: Text, verdict: Verdict }
+
+pub data SavedReport {
+  id: Text,
+  // Since 1970. JSON would clamp a Moment to the year 9999, so it might not read back the same.
+  time_micros: Int,
+  // This is only shown to the recorder.
+  written_time: Text,
+  position: Position,
+  definite: Map<Text, Text>,
+}
+
 SavedReview is Json { is_saved = true }
 
 // Whether these bytes are a saved review with exactly these findings.
@@ -34,6 +48,7 @@ pub spec fn SavedReview.matches(self, findings: Findings) -> Bool {
     and @lower_bound_overall.birds == findings.witnesses.size
     and are_ids_of(@lower_bound_overall.witnesses, sightings, findings.witnesses)
     and are_answers_of(@answers, findings.review)
+    and are_reports_of(@reports, sightings)
     and @journeys.size == findings.journeys.size
     and every i, journey in @journeys { are_ids_of(journey, sightings, findings.journeys[i]) }
 }
@@ -58,6 +73,15 @@ pub spec fn are_answers_of(answers: [SavedAnswer], review: Review) -> Bool {
     and every i, answer in answers { answer.stands_for(review.answers[i], review.sightings) }
 }
 
+pub spec fn are_reports_of(reports: [SavedReport], sightings: [Sighting]) -> Bool {
+  reports.size == sightings.size and every i, report in reports {
+    report.id == sightings[i].id
+      and report.time_micros == sightings[i].time.micros()
+      and report.position == sightings[i].position
+      and report.definite == sightings[i].definite
+  }
+}
+
 pub fn encode(findings: Findings) -> Text {
   claim holds(result, findings)
   claim decode(result).matches(findings)
@@ -72,6 +96,13 @@ pub fn encode(findings: Findings) -> Text {
       a: sightings[answer.link.a].id,
       b: sightings[answer.link.b].id,
       verdict: answer.verdict,
+    }),
+    reports: sightings.map(report => SavedReport {
+      id: report.id,
+      time_micros: report.time.micros(),
+      written_time: report.written_time,
+      position: report.position,
+      definite: report.definite,
     }),
   }
 

@@ -1,13 +1,19 @@
 import ./samples { Sample, seen }
 
-test "the file has the journeys, both bounds and the answers" {
+test "the file has the journeys, both bounds, the answers and the reports" {
   var review =
     Review.new([seen("a", 0, 0, "adult"), seen("b", 5, 0), seen("c", 9, 0, "young")], 12.5)
   review.record(Answer { link: Link { a: 0, b: 1 }, verdict: :same })
   expect encode(Findings.new(review)).words().list().join("")
     == `{"speed_kmh":12.500,"lower_bound_by_travel":{"birds":1,"witnesses":["c"]},`
       + `"lower_bound_overall":{"birds":2,"witnesses":["a","c"]},"journeys":[["a","b"],["c"]],`
-      + `"answers":[{"a":"a","b":"b","verdict":"same"}]}`
+      + `"answers":[{"a":"a","b":"b","verdict":"same"}],"reports":[`
+      + `{"id":"a","time_micros":0,"written_time":"",`
+      + `"position":{"latitude":0.000000,"longitude":0.000000},"definite":{"age":"adult"}},`
+      + `{"id":"b","time_micros":300000000,"written_time":"",`
+      + `"position":{"latitude":0.000000,"longitude":0.000000},"definite":{}},`
+      + `{"id":"c","time_micros":540000000,"written_time":"",`
+      + `"position":{"latitude":0.000000,"longitude":0.000000},"definite":{"age":"young"}}]}`
 }
 
 test "a review reads back as it was" (sample: Sample) {
