@@ -1,10 +1,11 @@
-// birds REPORTS REVIEW [--speed KMH] [--drop-stale]
+// birds REPORTS REVIEW [--speed KMH] [--drop-stale] [--edited keep]
 import cli
 import io
 import screen_io { ScreenIo }
 import terminal
 import extra/term_ui as ui
 import ./desk { Desk }
+import ./edits { EditedReport }
 import ./reports
 import ./review { Review }
 import ./review_file
@@ -16,12 +17,15 @@ import ./view { App }
 data Options {
   reports: cli.File,
   review: cli.File,
-  speed: Speed?,     // the fastest plausible travel in km/h, which a new review needs
-  drop_stale: Bool,  // forget saved answers that the reports or the speed no longer allow
+  speed: Speed?,        // the fastest plausible travel in km/h, which a new review needs
+  drop_stale: Bool,     // forget saved answers that the reports or the speed no longer allow
+  edited: EditChoice?,  // what to do with saved answers whose reports have been edited
 }
 
+type EditChoice = | keep
+
 Options is cli.Cli {
-  reports as "REPORTS", review as "REVIEW", speed as "--speed KMH"
+  reports as "REPORTS", review as "REVIEW", speed as "--speed KMH", edited as "--edited"
 }
 
 // Only a desk writes a file, so its claim covers all that's saved.
@@ -57,6 +61,11 @@ spec fn is_resumed(review: Review, earlier: SavedReview, options: Options) -> Bo
   has_speed and (options.drop_stale or saved.are_answers_of(earlier.answers, review))
 }
 
+fn list_edited(edited: [EditedReport]) {
+  lines = edited.map(report => "\n  {report.text()}")
+  io.print_error("These reports have been edited since the review was saved:{lines.join("")}")
+}
+
 fn list_stale(answers: [StaleAnswer]) {
   lines = answers.map(stale => "\n  {stale.text()}")
   io.print_error("These saved answers no longer hold:{lines.join("")}")
@@ -75,6 +84,14 @@ fn resume(contents: [u8], take sightings: List<Sighting>, options: Options) -> R
 
   earlier = saved.decode(contents) catch e {
     fail Failure { message: "{options.review.text()} isn't a saved review: {e}" }
+  }
+
+  edited = edits.find(earlier, sightings)
+  if not edited.is_empty() {
+    list_edited(edited)
+    if options.edited is none {
+      fail Failure { message: "pass --edited keep if these are corrections" }
+    }
   }
 
   restored = saved.restore(earlier.answers, sightings, options.speed else earlier.speed_kmh)

@@ -74,10 +74,10 @@ test "an answer that a correction rules out is dropped only on request" with sce
   with_reports(() => {
     join_a_and_b()
     write_file("in.csv", three_reports.replace("09:00,52,1,", "09:00,52,1,age=juvenile"))
-    result = run_command("in.csv out.json")
+    result = run_command("in.csv out.json --edited keep")
     expect result.exit_code == 1 and result.stderr.contains("a and b differ in age")
     expect saved_journeys() == [["a", "b"], ["c"]]
-    press(open("--drop-stale"), "", "At least 2 birds")
+    press(open("--edited keep --drop-stale"), "", "At least 2 birds")
     expect saved_journeys() == [["a"], ["b"], ["c"]]
   })
 }
@@ -304,10 +304,105 @@ fn refusal(options: Str = "") -> Text {
   result.stderr
 }
 
+const edited_heading = "These reports have been edited since the review was saved:\n"
+const edited_advice = "birds: pass --edited keep if these are corrections\n"
+
+// Opens the review and quits at once. Returns the screen, and all that the terminal was sent.
+fn visit(options: Str = "") -> (Text, Text) {
+  app = open(options)
+  press(app, "", "q quit")
+  shown = screen(app)
+  quit(app)
+  (shown, app.terminal_output())
+}
+
 test "renumbering the reports doesn't move their answers" with scenarios {
   with_coast_review(() => {
     write_reports(renumbered_coast)
-    expect refusal(each("", "--drop-stale --speed 50")).contains("edited")
+    expect refusal(each("", "--drop-stale --speed 50"))
+      == edited_heading
+        + "  report 1: the time was 2026-10-17 08:00 and is 2026-10-17 14:00; "
+        + "the position was (52.963000, 0.604000) and is (52.955000, 1.050000)\n"
+        + "  report 2: the time was 2026-10-17 10:00 and is 2026-10-17 08:00\n"
+        + "  report 3: the time was 2026-10-17 14:00 and is 2026-10-17 10:00; "
+        + "the position was (52.955000, 1.050000) and is (52.963000, 0.604000)\n"
+        + edited_advice
+  })
+}
+
+test "a correction keeps its answers on request, and isn't asked about again" with scenarios {
+  with_coast_review(() => {
+    write_reports([coast[0], coast[1], row(3, "14:30", cley)])
+    listing = "  report 3: the time was 2026-10-17 14:00 and is 2026-10-17 14:30"
+    expect refusal() == "{edited_heading}{listing}\n{edited_advice}"
+
+    (shown, said) = visit("--edited keep")
+    expect shown.contains("At least 2 birds (1 by travel alone)") and said.contains(listing)
+    expect not visit().1.contains("edited")
+    expect on_disk().answers == [one_is_two, two_is_not_three]
+  })
+}
+
+test "answers that are kept still have to pass the rules" with scenarios {
+  with_coast_review(() => {
+    write_reports([row(1, "09:50", cley), coast[1], coast[2]])
+    expect refusal("--edited keep").contains("no longer hold:\n  1 and 2 (same): the flight")
+    expect refusal("--drop-stale").ends_with(edited_advice)
+    expect visit("--edited keep --drop-stale").1.contains("1 and 2 (same): the flight")
+    expect on_disk().answers == [two_is_not_three]
+  })
+}
+
+test "retyping, reordering, notes, doubts and unanswered reports aren't edits" with scenarios {
+  with_coast_review(() => {
+    var rows: List<Text> = [
+      coast[2],
+      row(2, "10:00", titchwell, "age=adult?", "On a lawn"),
+      "1,2026-10-17T08:00:00,52.9630,0.604,,",
+      "",
+    ]
+    for time in ["16:00", "17:00"] {
+      rows[3] = row(4, time, cley)
+      write_reports(rows)
+      expect visit().0.contains("4 reports")
+      expect on_disk().answers == [one_is_two, two_is_not_three]
+    }
+
+    rows[1] = row(2, "10:00", titchwell, "age=adult", "On a lawn")
+    write_reports(rows)
+    listing = "  report 2: the definite markings were blank and are (age=adult)\n"
+    expect refusal() == edited_heading + listing + edited_advice
+  })
+}
+
+test "a review saved without its reports opens, and is protected from then on" with scenarios {
+  with_reports(() => {
+    write_reports(coast)
+    write_file(
+      "out.json",
+      `{"speed_kmh":40.000,"lower_bound_by_travel":{"birds":1,"witnesses":["3"]},`
+        + `"lower_bound_overall":{"birds":2,"witnesses":["1","3"]},"journeys":[["1","2"],["3"]],`
+        + `"answers":[{"a":"1","b":"2","verdict":"same"},{"a":"2","b":"3","verdict":"different"}]}`,
+    )
+    _ = visit()
+    expect on_disk().answers == [one_is_two, two_is_not_three]
+    write_reports([coast[0], coast[1], row(3, "14:30", cley)])
+    expect refusal().contains("report 3: the time was")
+  })
+}
+
+test "a copy that was open during an edit can't answer for the edited report" with scenarios {
+  with_reports(() => {
+    write_reports(coast)
+    app = open("--speed 40")
+    press(app, "", "Queue")
+    write_reports([coast[0], row(2, "10:30", titchwell), coast[2]])
+    press(app, "s", "Saved: 1 and 2")
+    expect refusal().contains("report 2: the time was")
+
+    _ = visit("--edited keep")
+    press(app, "d", "another program has changed the review")
+    expect on_disk().answers == [one_is_two]
   })
 }
 

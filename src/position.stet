@@ -25,7 +25,7 @@ pub fn distance(a: Position, b: Position) -> Metres {
 }
 
 // A pole has every longitude, and the date line has two.
-fn is_same_place(a: Position, b: Position) -> Bool {
+pub fn is_same_place(a: Position, b: Position) -> Bool {
   turn = a.longitude - b.longitude
   is_pole = a.latitude == 90 or a.latitude == -90
   a.latitude == b.latitude and (is_pole or turn == 0 or turn == 360 or turn == -360)

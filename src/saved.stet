@@ -32,6 +32,8 @@ pub data SavedReport {
 
 SavedReview is Json { is_saved = true }
 
+pub fn SavedAnswer.names(self, id: Text) -> Bool { @a == id or @b == id }
+
 // Whether these bytes are a saved review with exactly these findings.
 pub spec fn holds(contents: [u8], findings: Findings) -> Bool {
   opaque
