@@ -1,7 +1,7 @@
 // Finds the reports that have been edited since a review was saved. Answers name reports by id, so
 // they would otherwise pass to whichever sighting has that id now.
 import ./position { Position, is_same_place }
-import ./saved { SavedReport, SavedReview }
+import ./saved { SavedAnswer, SavedReport, SavedReview }
 import ./sighting { Sighting }
 
 // Each change is a phrase for the recorder.
@@ -19,6 +19,10 @@ pub spec fn is_edited(id: Text, earlier: SavedReview, sightings: [Sighting]) -> 
   earlier.answers.any(answer => answer.a == id or answer.b == id) and any was in earlier.reports {
     any now in sightings { was.id == id and now.id == id and not is_unchanged(was, now) }
   }
+}
+
+pub spec fn names_edited(answer: SavedAnswer, earlier: SavedReview, sightings: [Sighting]) -> Bool {
+  is_edited(answer.a, earlier, sightings) or is_edited(answer.b, earlier, sightings)
 }
 
 pub spec fn are_all_edits(
@@ -45,6 +49,10 @@ pub fn find(earlier: SavedReview, sightings: [Sighting]) -> List<EditedReport> {
   }
 
   edited
+}
+
+pub fn names_any(answer: SavedAnswer, edited: [EditedReport]) -> Bool {
+  edited.any(report => answer.names(report.id))
 }
 
 fn changes_between(was: SavedReport, now: Sighting) -> List<Text> {

@@ -1,4 +1,4 @@
-// birds REPORTS REVIEW [--speed KMH] [--drop-stale] [--edited keep]
+// birds REPORTS REVIEW [--speed KMH] [--drop-stale] [--edited keep|forget]
 import cli
 import io
 import screen_io { ScreenIo }
@@ -9,7 +9,7 @@ import ./edits { EditedReport }
 import ./reports
 import ./review { Review }
 import ./review_file
-import ./saved { SavedReview, StaleAnswer }
+import ./saved { SavedAnswer, SavedReview, StaleAnswer }
 import ./sighting { Sighting, Speed }
 import ./view { App }
 
@@ -22,7 +22,7 @@ data Options {
   edited: EditChoice?,  // what to do with saved answers whose reports have been edited
 }
 
-type EditChoice = | keep
+type EditChoice = keep | forget
 
 Options is cli.Cli {
   reports as "REPORTS", review as "REVIEW", speed as "--speed KMH", edited as "--edited"
@@ -49,8 +49,29 @@ fn read_sightings(file: cli.File) -> List<Sighting> {
   reports.parse(text) catch e { fail Failure { message: "{file.text()}: {e.message}" } }
 }
 
+// The saved answers, without any that `--edited forget` asks to forget.
+spec fn wanted_answers(
+  earlier: SavedReview,
+  sightings: [Sighting],
+  choice: EditChoice?,
+) -> [SavedAnswer] {
+  if choice != :forget { return earlier.answers }
+  earlier.answers.filter(answer => not edits.names_edited(answer, earlier, sightings))
+}
+
+spec fn has_listed_forgotten(
+  earlier: SavedReview,
+  sightings: [Sighting],
+  choice: EditChoice?,
+) -> Bool {
+  forgotten = earlier.answers.filter(answer => edits.names_edited(answer, earlier, sightings))
+  choice != :forget
+    or forgotten.is_empty()
+    or any list_forgotten(listed) returned _ { listed == forgotten }
+}
+
 // Whether the review has the speed that was asked for, or else the saved one, and has all of the
-// saved answers unless some may be dropped.
+// wanted answers unless some may be dropped.
 spec fn is_resumed(review: Review, earlier: SavedReview, options: Options) -> Bool {
   has_speed = if options.speed is some(asked) {
     review.speed == asked
@@ -58,7 +79,8 @@ spec fn is_resumed(review: Review, earlier: SavedReview, options: Options) -> Bo
     review.speed == earlier.speed_kmh
   }
 
-  has_speed and (options.drop_stale or saved.are_answers_of(earlier.answers, review))
+  wanted = wanted_answers(earlier, review.sightings, options.edited)
+  has_speed and (options.drop_stale or saved.are_answers_of(wanted, review))
 }
 
 fn list_edited(edited: [EditedReport]) {
@@ -66,9 +88,41 @@ fn list_edited(edited: [EditedReport]) {
   io.print_error("These reports have been edited since the review was saved:{lines.join("")}")
 }
 
+fn list_forgotten(answers: [SavedAnswer]) {
+  lines = answers.map(answer => "\n  {answer.text()}")
+  io.print_error(
+    "These saved answers name an edited report, and are to be forgotten:{lines.join("")}"
+  )
+}
+
 fn list_stale(answers: [StaleAnswer]) {
   lines = answers.map(stale => "\n  {stale.text()}")
   io.print_error("These saved answers no longer hold:{lines.join("")}")
+}
+
+const edited_advice =
+  "pass --edited keep if these are corrections, or --edited forget to forget their answers"
+
+// Lists any edited reports, and returns the saved answers to go on with.
+fn settle_edits(
+  earlier: SavedReview,
+  sightings: [Sighting],
+  choice: EditChoice?,
+) -> List<SavedAnswer> {
+  claim if succeeds { result == wanted_answers(earlier, sightings, choice) }
+  claim if succeeds { has_listed_forgotten(earlier, sightings, choice) }
+
+  edited = edits.find(earlier, sightings)
+  if edited.is_empty() { return earlier.answers }
+
+  list_edited(edited)
+  match choice else fail Failure { message: edited_advice } {
+    :keep => earlier.answers
+    :forget => {
+      list_forgotten(earlier.answers.filter(answer => edits.names_any(answer, edited)))
+      earlier.answers.filter(answer => not edits.names_any(answer, edited))
+    }
+  }
 }
 
 fn resume(contents: [u8], take sightings: List<Sighting>, options: Options) -> Review {
@@ -76,25 +130,22 @@ fn resume(contents: [u8], take sightings: List<Sighting>, options: Options) -> R
   claim if succeeds { is_resumed(result, saved.decode(contents), options) }
 
   // An answer is only forgotten once it has been listed.
-  claim if succeeds and not saved.are_answers_of(saved.decode(contents).answers, result) {
-    any list_stale(listed) returned _ {
-      saved.are_accounted_for(saved.decode(contents).answers, result, listed)
-    }
+  claim if succeeds {
+    has_listed_forgotten(saved.decode(contents), result.sightings, options.edited)
+  }
+
+  claim if succeeds {
+    wanted = wanted_answers(saved.decode(contents), result.sightings, options.edited)
+    saved.are_answers_of(wanted, result)
+      or any list_stale(listed) returned _ { saved.are_accounted_for(wanted, result, listed) }
   }
 
   earlier = saved.decode(contents) catch e {
     fail Failure { message: "{options.review.text()} isn't a saved review: {e}" }
   }
 
-  edited = edits.find(earlier, sightings)
-  if not edited.is_empty() {
-    list_edited(edited)
-    if options.edited is none {
-      fail Failure { message: "pass --edited keep if these are corrections" }
-    }
-  }
-
-  restored = saved.restore(earlier.answers, sightings, options.speed else earlier.speed_kmh)
+  answers = settle_edits(earlier, sightings, options.edited)
+  restored = saved.restore(answers, sightings, options.speed else earlier.speed_kmh)
   if not restored.stale.is_empty() {
     list_stale(restored.stale)
     if not options.drop_stale {

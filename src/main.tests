@@ -305,7 +305,9 @@ fn refusal(options: Str = "") -> Text {
 }
 
 const edited_heading = "These reports have been edited since the review was saved:\n"
-const edited_advice = "birds: pass --edited keep if these are corrections\n"
+
+const both_choices =
+  "birds: pass --edited keep if these are corrections, or --edited forget to forget their answers\n"
 
 // Opens the review and quits at once. Returns the screen, and all that the terminal was sent.
 fn visit(options: Str = "") -> (Text, Text) {
@@ -326,7 +328,7 @@ test "renumbering the reports doesn't move their answers" with scenarios {
         + "  report 2: the time was 2026-10-17 10:00 and is 2026-10-17 08:00\n"
         + "  report 3: the time was 2026-10-17 14:00 and is 2026-10-17 10:00; "
         + "the position was (52.955000, 1.050000) and is (52.963000, 0.604000)\n"
-        + edited_advice
+        + both_choices
   })
 }
 
@@ -334,7 +336,7 @@ test "a correction keeps its answers on request, and isn't asked about again" wi
   with_coast_review(() => {
     write_reports([coast[0], coast[1], row(3, "14:30", cley)])
     listing = "  report 3: the time was 2026-10-17 14:00 and is 2026-10-17 14:30"
-    expect refusal() == "{edited_heading}{listing}\n{edited_advice}"
+    expect refusal() == "{edited_heading}{listing}\n{both_choices}"
 
     (shown, said) = visit("--edited keep")
     expect shown.contains("At least 2 birds (1 by travel alone)") and said.contains(listing)
@@ -343,11 +345,52 @@ test "a correction keeps its answers on request, and isn't asked about again" wi
   })
 }
 
+test "after renumbering, every answer is listed and forgotten on request" with scenarios {
+  with_coast_review(() => {
+    write_reports(renumbered_coast)
+    (shown, said) = visit("--edited forget")
+    for id in 1..=3 { expect said.contains("report {id}: the time was") }
+    expect said.contains("1 and 2 (same)") and said.contains("2 and 3 (different)")
+    expect shown.contains("Queue (3)  2 Journeys (3)  3 Answers (0)")
+    expect on_disk().answers.is_empty()
+  })
+}
+
+test "only the answers that name an edited report are forgotten" with scenarios {
+  with_coast_review(() => {
+    write_reports([coast[0], coast[1], row(3, "14:30", cley)])
+    (shown, said) = visit("--edited forget")
+    expect said.contains("2 and 3 (different)") and not said.contains("1 and 2 (same)")
+    expect shown.contains("At least 1 bird ") and shown.contains("Queue (1)")
+    expect not visit().1.contains("edited")
+    expect on_disk().answers == [one_is_two]
+  })
+}
+
+test "forgetting an edited report's answers doesn't drop a missing report's" with scenarios {
+  with_coast_review(() => {
+    write_reports([coast[1], row(3, "14:30", cley)])
+    expect refusal("--edited forget").contains("1 and 2 (same): there's no report 1\n")
+    (_, said) = visit("--edited forget --drop-stale")
+    expect said.contains("1 and 2 (same)") and said.contains("2 and 3 (different)")
+    expect on_disk().answers.is_empty()
+  })
+}
+
+test "--edited does nothing if no report is edited, and takes no other value" with scenarios {
+  with_coast_review(() => {
+    earlier = read_file("out.json")
+    expect not visit(each("--edited forget", "--edited keep")).1.contains("edited")
+    expect run_command("in.csv out.json --edited maybe").exit_code == 2
+    expect read_file("out.json") == earlier
+  })
+}
+
 test "answers that are kept still have to pass the rules" with scenarios {
   with_coast_review(() => {
     write_reports([row(1, "09:50", cley), coast[1], coast[2]])
     expect refusal("--edited keep").contains("no longer hold:\n  1 and 2 (same): the flight")
-    expect refusal("--drop-stale").ends_with(edited_advice)
+    expect refusal("--drop-stale").ends_with(both_choices)
     expect visit("--edited keep --drop-stale").1.contains("1 and 2 (same): the flight")
     expect on_disk().answers == [two_is_not_three]
   })
@@ -371,7 +414,7 @@ test "retyping, reordering, notes, doubts and unanswered reports aren't edits" w
     rows[1] = row(2, "10:00", titchwell, "age=adult", "On a lawn")
     write_reports(rows)
     listing = "  report 2: the definite markings were blank and are (age=adult)\n"
-    expect refusal() == edited_heading + listing + edited_advice
+    expect refusal() == edited_heading + listing + both_choices
   })
 }
 
@@ -480,6 +523,14 @@ test "however the sheet changes, a run stops just if an answered id now names so
       said = refusal("--drop-stale")
       for entry in rows {
         expect said.contains("report {entry.id}:") == edited.has(entry)
+      }
+
+      ids = edited.map(entry => "{entry.id}")
+      kept = answers.filter(answer => not ids.has(answer.a) and not ids.has(answer.b))
+      (_, listed) = visit("--edited forget")
+      expect on_disk().answers == kept
+      for answer in answers {
+        expect listed.contains("{answer.a} and {answer.b} (") != kept.has(answer)
       }
     }
   })

@@ -32,6 +32,7 @@ pub data SavedReport {
 
 SavedReview is Json { is_saved = true }
 
+pub fn SavedAnswer.text(self) -> Text { "{@a} and {@b} ({@verdict.name})" }
 pub fn SavedAnswer.names(self, id: Text) -> Bool { @a == id or @b == id }
 
 // Whether these bytes are a saved review with exactly these findings.
@@ -127,9 +128,7 @@ pub fn decode(contents: [u8]) -> SavedReview { json.decode_saved<SavedReview>(co
 pub data Restored { review: Review, stale: List<StaleAnswer> }
 pub data StaleAnswer { answer: SavedAnswer, reason: Text }
 
-pub fn StaleAnswer.text(self) -> Text {
-  "{@answer.a} and {@answer.b} ({@answer.verdict.name}): {@reason}"
-}
+pub fn StaleAnswer.text(self) -> Text { "{@answer.text()}: {@reason}" }
 
 pub spec fn SavedAnswer.is_kept_in(self, review: Review) -> Bool {
   any answer in review.answers { @stands_for(answer, review.sightings) }
