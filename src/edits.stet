@@ -1,6 +1,7 @@
 // Finds the reports that have been edited since a review was saved. Answers name reports by id, so
 // they would otherwise pass to whichever sighting has that id now.
 import ./position { Position, is_same_place }
+import ./review { Review }
 import ./saved { SavedAnswer, SavedReport, SavedReview }
 import ./sighting { Sighting }
 
@@ -32,6 +33,19 @@ pub spec fn are_all_edits(
 ) -> Bool {
   every id: Text {
     edited.any(report => report.id == id) == is_edited(id, earlier, sightings)
+  }
+}
+
+// Whether each report that the review has an answer about is as it was saved.
+pub spec fn answers_only_unchanged(review: Review, earlier: SavedReview) -> Bool {
+  every answer in review.answers {
+    every was in earlier.reports {
+      every index, now in review.sightings {
+        if (index == answer.link.a or index == answer.link.b) and now.id == was.id {
+          is_unchanged(was, now)
+        }
+      }
+    }
   }
 }
 

@@ -109,12 +109,24 @@ fn settle_edits(
   sightings: [Sighting],
   choice: EditChoice?,
 ) -> List<SavedAnswer> {
+  claim fails == (choice is none and any id: Text { edits.is_edited(id, earlier, sightings) })
+  claim every id: Text {
+    if edits.is_edited(id, earlier, sightings) { list_edited called }
+  }
+
+  claim before list_edited(listed) { edits.are_all_edits(listed, earlier, sightings) }
   claim if succeeds { result == wanted_answers(earlier, sightings, choice) }
   claim if succeeds { has_listed_forgotten(earlier, sightings, choice) }
+  claim if succeeds and choice != :keep {
+    every answer in result {
+      earlier.answers.has(answer) and not edits.names_edited(answer, earlier, sightings)
+    }
+  }
 
   edited = edits.find(earlier, sightings)
   if edited.is_empty() { return earlier.answers }
 
+  prove edits.is_edited(edited[0].id, earlier, sightings)
   list_edited(edited)
   match choice else fail Failure { message: edited_advice } {
     :keep => earlier.answers
@@ -128,6 +140,11 @@ fn settle_edits(
 fn resume(contents: [u8], take sightings: List<Sighting>, options: Options) -> Review {
   claim if succeeds { identical(result.sightings, old sightings) }
   claim if succeeds { is_resumed(result, saved.decode(contents), options) }
+
+  // An answer never applies to an edited report, unless she has said to keep it.
+  claim if succeeds and options.edited != :keep {
+    edits.answers_only_unchanged(result, saved.decode(contents))
+  }
 
   // An answer is only forgotten once it has been listed.
   claim if succeeds {
@@ -173,6 +190,15 @@ fn open_desk(options: Options) -> Desk {
       } else {
         options.speed == result.findings.review.speed and result.findings.review.answers.is_empty()
       }
+    }
+  }
+
+  // A saved review is only replaced by what `resume` made of it, so a run that stops there leaves
+  // it.
+  claim if resume failed _ { review_file.ReviewFile.save never called }
+  claim before Desk.open(chosen, _) {
+    every review_file.open(_) returned opened {
+      opened.1 is none or any resume(_, _, _) returned resumed { identical(chosen, resumed) }
     }
   }
 
