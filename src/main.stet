@@ -157,6 +157,15 @@ fn resume(contents: [u8], take sightings: List<Sighting>, options: Options) -> R
       or any list_stale(listed) returned _ { saved.are_accounted_for(wanted, result, listed) }
   }
 
+  // A list only counts once standard error has taken it.
+  claim if succeeds {
+    every Stderr.write(_) returned outcome { outcome is :done }
+  }
+
+  claim if succeeds and result.answers.size < saved.decode(contents).answers.size {
+    Stderr.write returned :done
+  }
+
   earlier = saved.decode(contents) catch e {
     fail Failure { message: "{options.review.text()} isn't a saved review: {e}" }
   }
