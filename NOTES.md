@@ -30,6 +30,7 @@
 - Times are compared as moments, and one with no offset counts as UTC, so adding `+01:00` to a time is
   an edit. Positions are compared to six decimals, as places, so longitudes 180 and -180 are the same.
 - A run that stops over edited reports doesn't go on to list stale answers.
+- If a list of reports or answers can't be written to standard error, the review doesn't open.
 - A speed that's too low for a confirmed journey is refused. Undo doesn't cover the speed.
 - A change that can't be saved doesn't take effect. If the disk failed late in the save, the next run
   may still find it, and this run takes no other change until that one is made again.

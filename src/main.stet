@@ -2,6 +2,7 @@
 import cli
 import io
 import screen_io { ScreenIo }
+import system
 import terminal
 import extra/term_ui as ui
 import ./desk { Desk }
@@ -83,21 +84,26 @@ spec fn is_resumed(review: Review, earlier: SavedReview, options: Options) -> Bo
   has_speed and (options.drop_stale or saved.are_answers_of(wanted, review))
 }
 
+// Unlike `io.print_error`, this fails if it can't write, so that no answer is forgotten unseen.
+fn print_list(heading: Str, items: [Text]) {
+  lines = items.map(item => "  {system.unquoted_line(item)}\n")
+  if Stderr.write("{heading}\n{lines.join("")}") is :failed(_) {
+    fail Failure { message: "can't write to standard error" }
+  }
+}
+
 fn list_edited(edited: [EditedReport]) {
-  lines = edited.map(report => "\n  {report.text()}")
-  io.print_error("These reports have been edited since the review was saved:{lines.join("")}")
+  items = edited.map(report => report.text())
+  print_list("These reports have been edited since the review was saved:", items)
 }
 
 fn list_forgotten(answers: [SavedAnswer]) {
-  lines = answers.map(answer => "\n  {answer.text()}")
-  io.print_error(
-    "These saved answers name an edited report, and are to be forgotten:{lines.join("")}"
-  )
+  items = answers.map(answer => answer.text())
+  print_list("These saved answers name an edited report, and are to be forgotten:", items)
 }
 
 fn list_stale(answers: [StaleAnswer]) {
-  lines = answers.map(stale => "\n  {stale.text()}")
-  io.print_error("These saved answers no longer hold:{lines.join("")}")
+  print_list("These saved answers no longer hold:", answers.map(stale => stale.text()))
 }
 
 const edited_advice =
@@ -109,7 +115,8 @@ fn settle_edits(
   sightings: [Sighting],
   choice: EditChoice?,
 ) -> List<SavedAnswer> {
-  claim fails == (choice is none and any id: Text { edits.is_edited(id, earlier, sightings) })
+  spec needs_choice = choice is none and any id: Text { edits.is_edited(id, earlier, sightings) }
+  claim fails == (needs_choice or Stderr.write returned :failed(_))
   claim every id: Text {
     if edits.is_edited(id, earlier, sightings) { list_edited called }
   }
