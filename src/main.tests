@@ -535,3 +535,26 @@ test "however the sheet changes, a run stops just if an answered id now names so
     }
   })
 }
+
+// The screen for a new review of two reports at one site, the first of which has a red ring.
+fn screen_with_ring(value: Str) -> Text {
+  write_reports([
+    row(1, "08:00", titchwell, "ring=red"),
+    row(2, "10:00", titchwell, "ring={value}"),
+  ])
+  visit("--speed 40").0
+}
+
+test "a ring that wasn't seen doesn't make a second bird" with scenarios {
+  with_reports(() => {
+    shown = screen_with_ring(each("n/a", "N/A", "Not  seen", "not known", "-"))
+    expect shown.contains("At least 1 bird ") and shown.contains("Queue (1)")
+  })
+}
+
+test "having no ring, or one with the code NA, does" with scenarios {
+  with_reports(() => {
+    shown = screen_with_ring(each("none", "NA"))
+    expect shown.contains("At least 2 birds (1 by travel alone)") and shown.contains("Queue (0)")
+  })
+}
