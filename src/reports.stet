@@ -189,7 +189,8 @@ spec fn sure_of(marking: Str) -> (Text, Text)? {
   opaque
   if marking.is_blank() or marking.contains("?") { return none }
   (feature, value) = try parse_marking(marking)
-  if value == "" or value == "unknown" { none } else { (feature, value) }
+  is_unseen = value is "" | "unknown" | "n/a" | "not seen" | "not known" | "-"
+  if is_unseen { none } else { (feature, value) }
 }
 
 fn parse_marking(text: Str) -> (Text, Text)? {

@@ -54,13 +54,21 @@ table Feature | text: Str {
   shoulder    | "épaule"
 }
 
-table Value | text: Str      | is_known: Bool {
-  red       | "red ring"     | true
-  blue      | "blue-grey"    | true
-  absent    | "none"         | true
-  unread    | "unknown code" | true
-  unknown   | "unknown"      | false
-  blank     | ""             | false
+table Value | text: Str       | is_known: Bool {
+  red       | "red ring"      | true
+  blue      | "blue-grey"     | true
+  absent    | "none"          | true
+  unread    | "unknown code"  | true
+  code      | "na"            | true
+  dashes    | "--"            | true
+  negated   | "not red"       | true
+  qualified | "not seen well" | true
+  unknown   | "unknown"       | false
+  n_a       | "n/a"           | false
+  not_seen  | "not seen"      | false
+  not_known | "not known"     | false
+  dash      | "-"             | false
+  blank     | ""              | false
 }
 
 table Space | text: Str {
