@@ -143,6 +143,9 @@ fn parse_degrees(text: Str, limit: F64) -> Degrees? {
   if number.abs() <= limit { Degrees.from_float(number, :half_even) } else { none }
 }
 
+// "none" isn't one, since it means seen to be absent, and nor is "na", which can be a ring's code.
+const unseen_values: [Str] = ["", "unknown", "n/a", "not seen", "not known", "-"]
+
 // Markings look like "age=adult; sex=male?". Those that are in doubt are left out.
 fn definite_markings(written: Str) -> Map<Text, Text> fails BadMarkings {
   claim if succeeds { has_definite_markings(result, written) }
@@ -163,7 +166,7 @@ fn definite_markings(written: Str) -> Map<Text, Text> fails BadMarkings {
     if marking.is_blank() { continue }
     (feature, value) = parse_marking(marking)
       else fail BadMarkings { problem: "write the markings like age=adult; sex=male?" }
-    if marking.contains("?") or value.is_empty() or value == "unknown" { continue }
+    if marking.contains("?") or unseen_values.has(value) { continue }
     if definite.get_or_insert(feature, value) != value {
       fail BadMarkings { problem: "the markings give {feature} two values" }
     }
