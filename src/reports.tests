@@ -185,6 +185,28 @@ test "a span of time isn't read as an offset that no place has" {
     == "line 2: write the time like 2026-10-17 08:30"
 }
 
+const span_on_line_2 = "line 2: this looks like a span of time. Give one time, or write a true UTC "
+  + "offset with a T after the date, like 2026-10-17T07:00-11:00"
+
+test "a morning's watch isn't read as a time zone" {
+  watch = "a,2026-10-17 07:00-11:00,0,0,"
+  expect problem_with(watch + each("", "\nb,2026-10-17 08:00-12:00,0,0,")) == span_on_line_2
+  expect problem_with("b,2026-10-17 06:00,0,0,\n{watch}")
+    .starts_with("line 3: this looks like a span")
+}
+
+test "a true offset can still be written" {
+  (time, utc) = each(
+    ("2026-10-17T07:00-11:00", "2026-10-17 18:00"),
+    ("2026-10-17 07:00:00-11:00", "2026-10-17 18:00"),
+    ("2026-10-17 09:30-05:00", "2026-10-17 14:30"),
+    ("2026-10-17 05:00-05:00", "2026-10-17 10:00"),
+    ("2026-10-17 07:00+11:00", "2026-10-16 20:00"),
+  )
+  rows = parse("{header}a,{time},0,0,\nb,{utc}Z,0,0,")
+  expect rows[0].time == rows[1].time
+}
+
 test "an offset counts exactly if some clock could have it, and is otherwise refused" {
   minutes = 15 * each(-95..=95)
   sign = if minutes < 0 { "-" } else { "+" }
