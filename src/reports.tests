@@ -181,8 +181,7 @@ test "a time needs a real date and a time of day" {
 }
 
 test "a span of time isn't read as an offset that no place has" {
-  expect problem_with("a,2026-10-17 14:00-16:30,0,0,")
-    == "line 2: write the time like 2026-10-17 08:30"
+  expect problem_with("a,2026-10-17 14:00-16:30,0,0,") == span_on_line_2
 }
 
 const span_on_line_2 = "line 2: this looks like a span of time. Give one time, or write a true UTC "
@@ -211,12 +210,56 @@ test "an offset counts exactly if some clock could have it, and is otherwise ref
   minutes = 15 * each(-95..=95)
   sign = if minutes < 0 { "-" } else { "+" }
   offset = "{sign}{(minutes.abs() / 60).zero_pad(2)}:{(minutes.abs() % 60).zero_pad(2)}"
-  row = "a,1970-01-02 00:00{offset},0,0,"
+  row = "a,1970-01-02T00:00{offset},0,0,"
   if -12 * 60 <= minutes <= 14 * 60 {
     expect parse(header + row)[0].time == Moment.epoch() + 24h - 1m * minutes
   } else {
     expect problem_with(row) == "line 2: write the time like 2026-10-17 08:30"
   }
+}
+
+fn clock(minutes: Int) -> Text { "{(minutes / 60).zero_pad(2)}:{(minutes % 60).zero_pad(2)}" }
+
+// The ways to write a time with an offset.
+table TimeForm | pattern: Str                        | has_seconds_or_t: Bool {
+  plain        | "1970-01-01 START±HH:MM"            | false
+  spaced       | "1970-01-01 START ±HH:MM"           | false
+  no_colon     | "1970-01-01 START±HHMM"             | false
+  tagged       | "1970-01-01 START±HH:MM[Etc/GMT-1]" | false
+  week_date    | "1970-W01-4 START±HH:MM"            | false
+  with_t       | "1970-01-01TSTART±HH:MM"            | true
+  small_t      | "1970-01-01tSTART±HH:MM"            | true
+  spaced_t     | "1970-01-01TSTART ±HH:MM"           | true
+  seconds      | "1970-01-01 START:00±HH:MM"         | true
+  fraction     | "1970-01-01 START:00.0 ±HHMM"       | true
+}
+
+type MinuteOfDay = Int where 0 <= it <= 24 * 60
+type OffsetMinutes = Int where 0 <= it <= 12 * 60
+
+test "a time is refused just if it could be a span, and otherwise its offset counts" (
+  drawn: MinuteOfDay,
+  offset: OffsetMinutes,
+) {
+  (form, sign) = (each(TimeForm.all), each("-", "+"))
+  start = each(drawn, max(offset - 1, 0), offset, 0, 24 * 60)
+  time = form.pattern
+    .replace("START", clock(start))
+    .replace("±", sign)
+    .replace("HH", (offset / 60).zero_pad(2))
+    .replace("MM", (offset % 60).zero_pad(2))
+  if sign == "-" and offset > start and not form.has_seconds_or_t {
+    expect problem_with("a,{time},0,0,") == span_on_line_2
+  } else {
+    utc = if sign == "-" { start + offset } else { start - offset }
+    expect parse("{header}a,{time},0,0,")[0].time == Moment.epoch() + 1m * utc
+  }
+}
+
+test "a span can leave out minutes, or end at midnight" {
+  span = each("07:00-11", "07-11:00", "22:00-24:00")
+  expect problem_with("a,2026-10-17 {span},0,0,") == span_on_line_2
+  expect problem_with("a,2026-10-17 {each("07:00-07", "11-07:00")},0,0,") == "none"
 }
 
 test "a position has to be on the Earth" {
