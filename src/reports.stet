@@ -58,8 +58,10 @@ fn parse_rows(text: Str) -> List<Sighting> {
     if id.is_empty() { fail bad_row(reader, "the id is blank") }
     if not ids.add(id) { fail bad_row(reader, "the id {id} is used twice") }
 
-    (time, has_offset) = parse_time(cell(reader, "time"))
-      else fail bad_row(reader, "write the time like 2026-10-17 08:30")
+    written_time = cell(reader, "time")
+    if looks_like_span(written_time) { fail bad_row(reader, span_advice) }
+    (time, has_offset) =
+      parse_time(written_time) else fail bad_row(reader, "write the time like 2026-10-17 08:30")
     if uses_offsets is some(expected) and has_offset != expected {
       fail bad_row(reader, "give a UTC offset for every time, or for none")
     }
@@ -73,7 +75,7 @@ fn parse_rows(text: Str) -> List<Sighting> {
       time,
       position,
       definite,
-      written_time: cell(reader, "time"),
+      written_time,
       written_markings,
       place: cell(reader, "place"),
       notes: cell(reader, "notes"),
@@ -115,13 +117,33 @@ fn bad_row(reader: csv.Reader, problem: Str) -> BadReports {
   BadReports { message: "line {reader.line}: {problem}" }
 }
 
+const span_advice = "this looks like a span of time. Give one time, or write a true UTC offset "
+  + "with a T after the date, like 2026-10-17T07:00-11:00"
+
+// "2026-10-17 07:00-11:00" is more likely a morning's watch than a time 11 hours behind UTC. This
+// goes by the text, since a parsed time doesn't say whether it had seconds or a T.
+fn looks_like_span(text: Str) -> Bool {
+  (untagged, _) = text.cut('[')  // A zone's name may follow the offset.
+  (_, some(times)) = untagged.cut(' ') else return false
+  (start, some(end)) = times.cut('-') else return false
+  minute_of_day(start) is some(from) and minute_of_day(end) is some(to) and to > from
+}
+
+// Reads 07:30, 0730 or 07, but not a time with seconds.
+fn minute_of_day(text: Str) -> Int? {
+  digits = text.trim().replace(":", "")
+  if digits.size is not 2 | 4 { return none }
+  number = Int(try digits.parse_digits(10))
+  if digits.size == 2 { 60 * number } else { 60 * (number / 100) + number % 100 }
+}
+
 // Also says whether the time has an offset. Those that don't are all read on one clock.
 fn parse_time(text: Str) -> (Moment, Bool)? {
   // A date alone would be read as midnight, and put a day's birds in many places at once.
   if not text.contains(":") { return none }
   parsed = try zone.parse_iso8601(text)
   if parsed.offset is some(seconds) {
-    // No clock is further from UTC than this, so "14:00-16:30" can only be a span of time.
+    // No clock is further from UTC than this.
     if not (-12h <= Duration.from_seconds(seconds) <= 14h) { return none }
     return (try parsed.moment(), true)
   }
