@@ -14,6 +14,7 @@ import struct
 import subprocess
 import termios
 import time
+from pathlib import Path
 
 
 def write_reports(count):
@@ -74,6 +75,26 @@ def wait_for(terminal, text):
     return time.monotonic() - started
 
 
+def check_edits(command, saved):
+    """Gives every report an answer, and then edits them all."""
+    ids = [report["id"] for report in saved["reports"]]
+    saved["answers"] += [{"a": a, "b": b, "verdict": "unknown"} for a, b in zip(ids, ids[1:])]
+    reports, review_file = Path(command[1]), Path(command[2])
+    review_file.write_text(json.dumps(saved))
+    reports.write_text(reports.read_text().replace("2026-10", "2026-11"))
+
+    def run(*options):
+        return subprocess.run([*command, *options], input="", capture_output=True, text=True,
+                              start_new_session=True, timeout=60)
+
+    stopped = run()
+    assert stopped.returncode == 1 and stopped.stderr.count("the time was") == len(ids)
+    assert review_file.read_text() == json.dumps(saved)
+    listed = run("--edited", "forget").stderr
+    assert all("  {a} and {b} ({verdict})\n".format(**answer) in listed for answer in saved["answers"])
+    assert json.loads(review_file.read_text())["answers"] == []
+
+
 def review(count):
     write_reports(count)
     terminal, device = pty.openpty()
@@ -96,6 +117,7 @@ def review(count):
         saved = json.load(file)
     assert len(saved["journeys"]) == count - 1
     check_rules(saved)
+    check_edits(command, saved)
     print(f"{count} reports: {opening:.2f} s to open, {answering:.2f} s to answer")
 
 
