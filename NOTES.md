@@ -38,8 +38,7 @@
 - One bad row stops the whole CSV from loading, and so does a date with no time of day, or an offset
   outside -12:00 to +14:00.
 - The rule against spans covers every way to write an offset, such as `-11`, `-1100` or with a space
-  before it. A small `t` after the date counts as a `T`. A night's watch such as `22:00-02:00` passes
-  the rule, and is read as an offset.
+  before it. A small `t` after the date counts as a `T`.
 - `--speed`, `--drop-stale` and `--edited` are saved as the review opens, even if there then turns out
   to be no terminal.
 - The search for the overall bound has a limit on its work. With hundreds of reports it may settle
