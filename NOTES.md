@@ -1,20 +1,33 @@
 # Notes
 
+## Open questions
+- Should `22:00-02:00` be refused, now that a span has its own form? It's still read as a time with an
+  offset, since a true offset such as `09:30-05:00` looks just the same.
+
 ## Rules that must always hold
-1. Two sightings are never one bird if it would have had to fly faster than the speed I set.
+1. Two sightings are never one bird if it would have had to fly faster than the speed I set, once
+   both margins are taken off the distance. Each report of a journey has one moment in its span from
+   which every other is in reach, earlier or later, at some moment of that other's span.
 2. Two sightings are never one bird if any of their definite markings conflict.
 3. Birds that I called different never become one, even through other reports.
 4. Each report is in exactly one journey.
 5. Reports are joined only because I said so, and stay joined until I take it back.
-6. The lower bound never claims more birds than there must have been.
+6. Neither bound claims more birds than there must have been, wherever and whenever within their
+   margins and spans they were seen.
 7. An answer that the screen has accepted is never lost.
 8. An answer never applies to an edited report unless I've said to keep it.
 9. A run that stops over edited reports or stale answers leaves my saved review exactly as it was.
 10. No answer is forgotten unless I asked for that, and it was listed.
+11. Widening a margin or a span never rules out an answer that was allowed.
 
 ## Other rules
-- A report is one exact moment at one exact place, with no span or margin of error. Two reports in the
-  same minute, 30 m apart, are two birds, so give one site's reports the same coordinates.
+- A report's margin is its own accuracy, even if that's 0, and otherwise the review's default. It's
+  shown in whole metres however large it is, and a margin of 0 isn't shown.
+- An accuracy in the CSV is digits alone, so `+5` and `100.0` are refused.
+- The `to` of a span may be in capitals, with any spaces around it. An end with no date takes the date
+  that its start was written with, along with any `T`.
+- If two reports alone are out of reach, the reason is that their flight is too fast. A report is said
+  to have no moment only when it takes several others to rule them all out.
 - There are two bounds, by travel alone and overall. Both are shown and saved, each under its own name.
 - The count is a lower bound with witnesses, and not the exact fewest. Five reports that each conflict
   with the next, in a ring, need three birds, and it says "at least 2".
@@ -29,19 +42,21 @@
   a hyphen, and an invisible character such as a zero-width space doesn't count.
 - Times are compared as moments, and one with no offset counts as UTC, so adding `+01:00` to a time is
   an edit. Positions are compared to six decimals, as places, so longitudes 180 and -180 are the same.
+- Changing either end of a span or a report's own accuracy is an edit, and a blank accuracy differs
+  from any number. Changing the default is no edit, but answers that it rules out are stale.
 - A run that stops over edited reports doesn't go on to list stale answers.
 - If a list of reports or answers can't be written to standard error, the review doesn't open.
 - A speed that's too low for a confirmed journey is refused. Undo doesn't cover the speed.
 - A change that can't be saved doesn't take effect. If the disk failed late in the save, the next run
   may still find it, and this run takes no other change until that one is made again.
 - A review file that another program has changed since it was opened isn't overwritten.
-- One bad row stops the whole CSV from loading, and so does a date with no time of day, or an offset
-  outside -12:00 to +14:00.
-- The rule against spans covers every way to write an offset, such as `-11`, `-1100` or with a space
-  before it. A small `t` after the date counts as a `T`.
-- `--speed`, `--drop-stale` and `--edited` are saved as the review opens, even if there then turns out
-  to be no terminal.
+- One bad row stops the whole CSV from loading, and so does an offset outside -12:00 to +14:00.
+- The rule against `07:00-11:00` covers every way to write an offset, such as `-11`, `-1100` or with a
+  space before it. A small `t` after the date counts as a `T`.
+- `--speed`, `--accuracy`, `--drop-stale` and `--edited` are saved as the review opens, even if there
+  then turns out to be no terminal.
 - The search for the overall bound has a limit on its work. With hundreds of reports it may settle
-  for less than the best, but never for less than the travel bound.
+  for less than the best, but never for less than the travel bound. The travel bound's search has a
+  limit too, but only if some report has a margin or a span.
 - The exit code is 0 after `q`, 130 after Ctrl-C, 2 for a command line that can't be parsed, and 1 if
   the review can't be opened.
