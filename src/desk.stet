@@ -4,7 +4,7 @@ import ./findings { Findings }
 import ./review { Answer, Review }
 import ./review_file { ReviewFile }
 import ./saved
-import ./sighting { Speed }
+import ./sighting { Settings, Speed }
 import ./wording
 
 // The findings are frozen because the screen copies its state for every key.
@@ -32,7 +32,8 @@ pub fn Desk.answer(edit self, answer: Answer) -> Outcome {
     identical(@findings, old @findings)
   }
 
-  claim identical(@findings.review.sightings, was.sightings) and @findings.review.speed == was.speed
+  claim identical(@findings.review.sightings, was.sightings)
+    and @findings.review.settings == was.settings
   claim (result is :done(_)) == (ReviewFile.save returned _)
   claim if was.allows(answer) { ReviewFile.save called }
 
@@ -53,7 +54,8 @@ pub fn Desk.withdraw(edit self, index: Size) -> Outcome {
     identical(@findings, old @findings)
   }
 
-  claim identical(@findings.review.sightings, was.sightings) and @findings.review.speed == was.speed
+  claim identical(@findings.review.sightings, was.sightings)
+    and @findings.review.settings == was.settings
   claim ReviewFile.save called and (result is :done(_)) == (ReviewFile.save returned _)
 
   var review = copy @findings.review
@@ -70,7 +72,8 @@ pub fn Desk.undo(edit self) -> Outcome {
     identical(@findings, old @findings)
   }
 
-  claim identical(@findings.review.sightings, was.sightings) and @findings.review.speed == was.speed
+  claim identical(@findings.review.sightings, was.sightings)
+    and @findings.review.settings == was.settings
   claim (result is :done(_)) == (ReviewFile.save returned _)
   claim if was.answers.size > 0 { ReviewFile.save called }
 
@@ -81,7 +84,7 @@ pub fn Desk.undo(edit self) -> Outcome {
 pub fn Desk.set_speed(edit self, speed: Speed) -> Outcome {
   spec was = (old @findings).review
   claim if result is :done(_) {
-    @findings.review.speed == speed
+    @findings.review.settings == Settings { ..was.settings, speed }
   } else {
     identical(@findings, old @findings)
   }
@@ -89,7 +92,7 @@ pub fn Desk.set_speed(edit self, speed: Speed) -> Outcome {
   claim identical(@findings.review.sightings, was.sightings)
     and @findings.review.answers == was.answers
   claim (result is :done(_)) == (ReviewFile.save returned _)
-  claim if speed >= was.speed or was.allows_speed(speed) { ReviewFile.save called }
+  claim if speed >= was.settings.speed or was.allows_speed(speed) { ReviewFile.save called }
 
   var review = copy @findings.review
   review.set_speed(speed) catch reason {

@@ -1,13 +1,13 @@
 import io
 import system { FakeDisk }
 import ./review { Link }
-import ./samples { seen }
+import ./samples { kmh, seen }
 
 with Fs, Disk, FileInfo, FileControl = FakeDisk.new()
 
 fn open_desk() -> Desk {
   (file, _) = review_file.open("review.json")
-  Desk.open(Review.new([seen("a", 0, 0), seen("b", 60, 20), seen("c", 90, 20)], 30), file)
+  Desk.open(Review.new([seen("a", 0, 0), seen("b", 60, 20), seen("c", 90, 20)], kmh(30)), file)
 }
 
 fn same(a: Size, b: Size) -> Answer { Answer { link: Link { a, b }, verdict: :same } }

@@ -1,6 +1,7 @@
 import ./findings { Findings }
 import ./reports
 import ./review { Answer, Link, Review }
+import ./samples { kmh }
 
 fn with_report_a(cells: Str) -> List<Sighting> {
   reports.parse("id,time,latitude,longitude,markings,place\nb,2026-10-17 08:00,0,0,,\na,{cells}")
@@ -8,7 +9,7 @@ fn with_report_a(cells: Str) -> List<Sighting> {
 
 // Saves an answer about a report that has the first cells, and lists its edits given the second.
 fn listing(was: Str, now: Str) -> List<Text> {
-  var review = Review.new(with_report_a(was), 40)
+  var review = Review.new(with_report_a(was), kmh(40))
   review.record(Answer { link: Link { a: 0, b: 1 }, verdict: :unknown })
   earlier = saved.decode(saved.encode(Findings.new(review)))
   find(earlier, with_report_a(now)).map(report => report.text())

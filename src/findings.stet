@@ -20,10 +20,10 @@ pub type Findings {
   claim every question in @queue { questions.is_fair(@review, question) }
   claim questions.is_in_order(@queue) and questions.is_complete(@review, @queue)
   // No two witnesses can be one bird, so neither bound claims more birds than there must have been.
-  claim travel_bound.are_out_of_reach(@review.sightings, @review.speed, @travel_witnesses)
+  claim travel_bound.are_out_of_reach(@review.sightings, @review.settings, @travel_witnesses)
   claim overall_bound.are_apart(@review, @witnesses)
   claim every birds: List<Int>, count: Int {
-    if travel_bound.explains_travel(birds, count, @review.sightings, @review.speed) {
+    if travel_bound.explains_travel(birds, count, @review.sightings, @review.settings) {
       @travel_witnesses.size <= count
     }
   }
@@ -35,7 +35,7 @@ pub fn Findings.new(take review: Review) -> Findings {
   claim identical(result.review, old review)
 
   queue = open_questions(review)
-  travel_witnesses = travel_bound.witnesses(review.sightings, review.speed)
+  travel_witnesses = travel_bound.witnesses(review.sightings, review.settings)
   witnesses = overall_bound.witnesses(review, queue, travel_witnesses)
   Findings { journeys: review.journeys(), review, queue, travel_witnesses, witnesses }
 }

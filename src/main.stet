@@ -11,7 +11,7 @@ import ./reports
 import ./review { Review }
 import ./review_file
 import ./saved { SavedAnswer, SavedReview, StaleAnswer }
-import ./sighting { Sighting, Speed }
+import ./sighting { Settings, Sighting, Speed }
 import ./view { App }
 
 // Links the rare bird reports in a CSV file into journeys, and saves the review as JSON.
@@ -75,9 +75,9 @@ spec fn has_listed_forgotten(
 // wanted answers unless some may be dropped.
 spec fn is_resumed(review: Review, earlier: SavedReview, options: Options) -> Bool {
   has_speed = if options.speed is some(asked) {
-    review.speed == asked
+    review.settings.speed == asked
   } else {
-    review.speed == earlier.speed_kmh
+    review.settings.speed == earlier.speed_kmh
   }
 
   wanted = wanted_answers(earlier, review.sightings, options.edited)
@@ -178,7 +178,8 @@ fn resume(contents: [u8], take sightings: List<Sighting>, options: Options) -> R
   }
 
   answers = settle_edits(earlier, sightings, options.edited)
-  restored = saved.restore(answers, sightings, options.speed else earlier.speed_kmh)
+  settings = Settings { speed: options.speed else earlier.speed_kmh }
+  restored = saved.restore(answers, sightings, settings)
   if not restored.stale.is_empty() {
     list_stale(restored.stale)
     if not options.drop_stale {
@@ -204,7 +205,8 @@ fn open_desk(options: Options) -> Desk {
       if opened.1 is some(contents) {
         is_resumed(result.findings.review, saved.decode(contents), options)
       } else {
-        options.speed == result.findings.review.speed and result.findings.review.answers.is_empty()
+        options.speed == result.findings.review.settings.speed
+          and result.findings.review.answers.is_empty()
       }
     }
   }
@@ -226,8 +228,8 @@ fn open_desk(options: Options) -> Desk {
   review = if contents is some(bytes) {
     resume(bytes, sightings, options)
   } else {
-    Review.new(sightings, options.speed
-      else fail Failure { message: "a new review needs --speed KMH" })
+    speed = options.speed else fail Failure { message: "a new review needs --speed KMH" }
+    Review.new(sightings, Settings { speed })
   }
 
   Desk.open(review, file) catch e { fail Failure { message: "can't save the review: {e}" } }

@@ -1,17 +1,17 @@
 import random
 import ./review { Answer }
-import ./samples { Sample, fewest_birds, seen }
+import ./samples { Sample, fewest_birds, kmh, seen }
 import ./travel_bound
 
 fn bound(review: Review) -> Int {
-  by_travel = travel_bound.witnesses(review.sightings, review.speed)
+  by_travel = travel_bound.witnesses(review.sightings, review.settings)
   witnesses(review, questions.open_questions(review), by_travel).size
 }
 
 test "markings and answers raise the bound" {
   var review = Review.new(
     [seen("a", 0, 0, "adult"), seen("b", 1, 0, "juvenile"), seen("c", 2, 0, "adult")],
-    30,
+    kmh(30),
   )
   expect bound(review) == 2
   review.record(Answer { link: Link { a: 0, b: 2 }, verdict: :different })
@@ -27,7 +27,7 @@ test "an answer of same can raise it too" {
       seen("far", 600, 90),
       seen("juvenile", 601, 0, "juvenile"),
     ],
-    30,
+    kmh(30),
   )
   expect bound(review) == 2
   review.record(Answer { link: Link { a: 0, b: 1 }, verdict: :same })
@@ -37,7 +37,7 @@ test "an answer of same can raise it too" {
 test "it's between the travel bound and the true fewest" (sample: Sample) {
   review = sample.review()
   fewest = fewest_birds(review.sightings.size, (a, b) => review.obstacle(Link { a, b }) is none)
-  expect travel_bound.witnesses(review.sightings, review.speed).size <= bound(review) <= fewest
+  expect travel_bound.witnesses(review.sightings, review.settings).size <= bound(review) <= fewest
 }
 
 test "when no question is left, it's the number of journeys" (sample: Sample) {
@@ -71,8 +71,8 @@ test "it finds the most journeys of which no two can be joined" (sample: Sample)
 test "a search that's cut short doesn't fall below the travel bound" (seed: u8) {
   var rng = random.new(seed)
   sightings = List.filled_by(30, index => seen("r{index}", rng.below(240), rng.below(100)))
-  review = Review.new(sightings, 40)
-  by_travel = travel_bound.witnesses(review.sightings, review.speed)
+  review = Review.new(sightings, kmh(40))
+  by_travel = travel_bound.witnesses(review.sightings, review.settings)
   queue = questions.open_questions(review)
   expect witnesses(review, queue, by_travel, max_steps: 0).size == by_travel.size
 }

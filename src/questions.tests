@@ -1,17 +1,17 @@
 import ./review { Answer }
-import ./samples { Sample, seen }
+import ./samples { Sample, kmh, seen }
 
 fn asked(review: Review) -> List<(Int, Int)> {
   open_questions(review).map(question => (Int(question.link.a), Int(question.link.b)))
 }
 
 fn along_the_coast() -> Review {
-  Review.new([seen("a", 0, 0), seen("b", 60, 9), seen("c", 120, 7)], 30)
+  Review.new([seen("a", 0, 0), seen("b", 60, 9), seen("c", 120, 7)], kmh(30))
 }
 
 test "the shortest distance comes first, and then the shortest time" {
   expect asked(along_the_coast()) == [(1, 2), (0, 2), (0, 1)]
-  one_pond = Review.new([seen("a", 0, 0), seen("b", 50, 0), seen("c", 60, 0)], 30)
+  one_pond = Review.new([seen("a", 0, 0), seen("b", 50, 0), seen("c", 60, 0)], kmh(30))
   expect asked(one_pond) == [(1, 2), (0, 1), (0, 2)]
 }
 
@@ -47,7 +47,7 @@ test "the closest reports of two journeys are found, wherever they come in them"
   // b and d are at one spot, and so are b and e, which are further apart in time.
   var review = Review.new(
     [seen("a", 0, 0), seen("b", 60, 5), seen("c", 70, 6), seen("d", 120, 5), seen("e", 200, 5)],
-    30,
+    kmh(30),
   )
   for (a, b) in [(0, 1), (2, 3), (3, 4)] {
     review.record(Answer { link: Link { a, b }, verdict: :same })

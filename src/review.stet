@@ -1,6 +1,6 @@
 // The recorder's answers, and the journeys that follow from them. A report is named by its index in
 // `sightings`.
-import ./sighting { Sighting, Speed, conflicting_feature, could_be_one_bird, is_too_fast }
+import ./sighting { Settings, Sighting, Speed, conflicting_feature, could_be_one_bird, is_too_fast }
 
 pub data Link { a: Size, b: Size }
 pub type Verdict = same | different | unknown
@@ -16,7 +16,7 @@ pub type Refusal =
 
 pub type Review {
   pub readonly sightings: List<Sighting>,
-  pub readonly speed: Speed,
+  pub readonly settings: Settings,
   // The oldest comes first.
   pub readonly answers: List<Answer>,
   // A label for each report. Reports with the same label are one journey.
@@ -28,7 +28,7 @@ pub type Review {
   claim every a in 0..@sightings.size {
     every b in 0..@sightings.size {
       if @journey_of[a] == @journey_of[b] {
-        could_be_one_bird(@sightings[a], @sightings[b], @speed)
+        could_be_one_bird(@sightings[a], @sightings[b], @settings)
       }
     }
   }
@@ -65,12 +65,12 @@ pub spec fn is_no_coarser(labels: [Int], others: [Int]) -> Bool {
 pub fn Link.is_within(self, count: Size) -> Bool { @a < count and @b < count }
 
 // Each report starts as a journey by itself.
-pub fn Review.new(take sightings: List<Sighting>, speed: Speed) -> Review {
-  claim identical(result.sightings, old sightings) and result.speed == speed
+pub fn Review.new(take sightings: List<Sighting>, settings: Settings) -> Review {
+  claim identical(result.sightings, old sightings) and result.settings == settings
   claim result.answers.is_empty()
 
   journey_of = List.filled_by(sightings.size, report => Int(report))
-  Review { sightings, speed, answers: [], journey_of }
+  Review { sightings, settings, answers: [], journey_of }
 }
 
 pub fn Review.is_joined(self, a: Size, b: Size) -> Bool { @journey_of[a] == @journey_of[b] }
@@ -101,7 +101,7 @@ pub fn Review.is_parallel(self, link: Link, other: Link) -> Bool {
 pub spec fn Review.could_match(self, a: Int, b: Int) -> Bool {
   0 <= a < @sightings.size
     and 0 <= b < @sightings.size
-    and could_be_one_bird(@sightings[a], @sightings[b], @speed)
+    and could_be_one_bird(@sightings[a], @sightings[b], @settings)
 }
 
 pub spec fn Review.could_join(self, link: Link) -> Bool {
@@ -123,7 +123,7 @@ pub proof fn Review.parallel_links_agree(self, link: Link, other: Link) {
   require link.is_within(@sightings.size), other.is_within(@sightings.size)
   claim if @is_parallel(link, other) { @could_join(link) == @could_join(other) }
 
-  sighting.order_is_ignored_in(@sightings, @speed)
+  sighting.order_is_ignored_in(@sightings, @settings)
 }
 
 // Whether the reason is true, and names a report from the journey at each end of this link.
@@ -138,7 +138,7 @@ pub spec fn Review.justifies(self, refusal: Refusal, link: Link) -> Bool {
   if not named.is_within(@sightings.size) { return false }
   (a, b) = (@sightings[named.a], @sightings[named.b])
   @is_parallel(link, named) and match refusal {
-    :too_fast(_) => is_too_fast(a, b, @speed)
+    :too_fast(_) => is_too_fast(a, b, @settings)
     :markings_conflict(_, feature) => sighting.differ_in(a, b, feature)
     :declared_different(_) => @answers.has(Answer { link: named, verdict: :different })
     :already_joined(_) => @is_joined(named.a, named.b)
@@ -153,7 +153,7 @@ pub fn Review.clash(self, link: Link) -> Refusal? {
 
   a = @sightings[link.a]
   b = @sightings[link.b]
-  if is_too_fast(a, b, @speed) { return :too_fast(link) }
+  if is_too_fast(a, b, @settings) { return :too_fast(link) }
   :markings_conflict(link, try conflicting_feature(a, b))
 }
 
@@ -226,14 +226,14 @@ pub fn Review.record(edit self, answer: Answer) {
   require answer.link.is_within(@sightings.size)
   claim succeeds == (old self).allows(answer)
   claim if succeeds { @answers == old @answers + [answer] } else { identical(self, old self) }
-  claim identical(@sightings, old @sightings) and @speed == old @speed
+  claim identical(@sightings, old @sightings) and @settings == old @settings
 
   link = answer.link
   match answer.verdict {
     :same => {
       if @obstacle(link) is some(refusal) { fail refusal }
       (kept, merged) = (@journey_of[link.a], @journey_of[link.b])
-      proof sighting.order_is_ignored_in(@sightings, @speed)
+      proof sighting.order_is_ignored_in(@sightings, @settings)
       @journey_of = @journey_of.map(label => if label == merged { kept } else { label })
     }
     :different => if @is_joined(link.a, link.b) { fail Refusal.already_joined(link) }
@@ -247,11 +247,11 @@ pub fn Review.record(edit self, answer: Answer) {
 pub fn Review.withdraw(edit self, index: Size) {
   require index < @answers.size
   claim @answers == (old @answers)[..index] + (old @answers)[index + 1..]
-  claim identical(@sightings, old @sightings) and @speed == old @speed
+  claim identical(@sightings, old @sightings) and @settings == old @settings
 
   var remaining = copy @answers
   _ = remaining.remove(index)
-  var rebuilt = Review.new(@sightings, @speed)
+  var rebuilt = Review.new(@sightings, @settings)
   for answer in remaining {
     rebuilt.record(answer) catch _ { panic("answers that held together still do with one fewer") }
   }
@@ -260,29 +260,36 @@ pub fn Review.withdraw(edit self, index: Size) {
 }
 
 pub spec fn Review.allows_speed(self, speed: Speed) -> Bool {
+  settings = Settings { ..@settings, speed }
   every a in 0..@sightings.size {
     every b in 0..@sightings.size {
-      if @is_joined(a, b) { not is_too_fast(@sightings[a], @sightings[b], speed) }
+      if @is_joined(a, b) { not is_too_fast(@sightings[a], @sightings[b], settings) }
     }
   }
 }
 
 // A speed that a confirmed journey would exceed is refused, so that no answer is silently undone.
 pub fn Review.set_speed(edit self, speed: Speed) {
-  claim if succeeds { @speed == speed } else { @speed == old @speed }
+  claim if succeeds {
+    @settings == Settings { ..old @settings, speed }
+  } else {
+    @settings == old @settings
+  }
+
   claim succeeds == (old self).allows_speed(speed)
-  claim if speed >= old @speed { succeeds }
+  claim if speed >= old @settings.speed { succeeds }
   claim @answers == old @answers and identical(@sightings, old @sightings)
 
+  settings = Settings { ..@settings, speed }
   for a in 0..@sightings.size {
     for b in 0..@sightings.size {
-      if @is_joined(a, b) and is_too_fast(@sightings[a], @sightings[b], speed) {
+      if @is_joined(a, b) and is_too_fast(@sightings[a], @sightings[b], settings) {
         fail Refusal.too_fast(Link { a, b })
       }
     }
   }
 
-  @speed = speed
+  @settings = settings
 }
 
 // Lists the reports of each journey. Journeys and their reports are both in the order of

@@ -1,11 +1,11 @@
-import ./samples { seen }
+import ./samples { kmh, seen }
 
 fn Review.say(edit self, a: Size, b: Size, verdict: Verdict) {
   @record(Answer { link: Link { a, b }, verdict })
 }
 
 fn three_at_one_pond() -> Review {
-  Review.new([seen("a", 0, 0), seen("b", 60, 0), seen("c", 120, 0)], 30)
+  Review.new([seen("a", 0, 0), seen("b", 60, 0), seen("c", 120, 0)], kmh(30))
 }
 
 test "same joins whole journeys, and unknown joins nothing" {
@@ -26,13 +26,14 @@ test "birds declared different can't be joined through a third report" {
 }
 
 test "conflicting markings can't be joined through a report that has none" {
-  var review = Review.new([seen("a", 0, 0, "adult"), seen("b", 1, 0), seen("c", 2, 0, "young")], 30)
+  var review =
+    Review.new([seen("a", 0, 0, "adult"), seen("b", 1, 0), seen("c", 2, 0, "young")], kmh(30))
   review.say(0, 1, :same)
   expect review.say(1, 2, :same) fails :markings_conflict(Link { a: 0, b: 2 }, "age")
 }
 
 test "a slow link is refused if another leg of the journey would be too fast" {
-  var review = Review.new([seen("a", 0, 0), seen("b", 600, 20), seen("c", 601, -20)], 30)
+  var review = Review.new([seen("a", 0, 0), seen("b", 600, 20), seen("c", 601, -20)], kmh(30))
   review.say(0, 1, :same)
   expect review.say(0, 2, :same) fails :too_fast(Link { a: 1, b: 2 })
 }
@@ -46,14 +47,14 @@ test "withdrawing an answer splits only what depended on it" {
 }
 
 test "the speed can't be lowered below a confirmed journey's" {
-  var review = Review.new([seen("a", 0, 0), seen("b", 60, 20)], 30)
+  var review = Review.new([seen("a", 0, 0), seen("b", 60, 20)], kmh(30))
   review.say(0, 1, :same)
   expect review.set_speed(19) fails :too_fast(Link { a: 0, b: 1 })
   review.set_speed(20)
-  expect review.speed == 20 and review.journeys() == [[0, 1]]
+  expect review.settings.speed == 20 and review.journeys() == [[0, 1]]
 }
 
-test "no reports make no journeys" { expect Review.new([], 30).journeys().is_empty() }
+test "no reports make no journeys" { expect Review.new([], kmh(30)).journeys().is_empty() }
 
 test "any answer can be withdrawn, and then given again" (sample: samples.Sample) {
   review = sample.review()

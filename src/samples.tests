@@ -1,7 +1,9 @@
 // Sightings and reviews for the other tests.
 import ./position { Degrees, Position }
 import ./review { Answer, Link, Review, Verdict }
-import ./sighting { Sighting }
+import ./sighting { Settings, Sighting, Speed }
+
+pub fn kmh(speed: Speed) -> Settings { Settings { speed } }
 
 // A sighting that's a little under `km` kilometres north of the equator.
 pub fn seen(id: Str, minute: Int, km: Int, age: Str = "") -> Sighting {
@@ -30,7 +32,7 @@ pub fn Sample.review(self) -> Review {
   }
 
   count = sightings.size
-  var made = Review.new(sightings, 40)
+  var made = Review.new(sightings, kmh(40))
   if count == 0 { return made }
   for (a, b, verdict) in @answers.first_items(12) {
     // A refused answer changes nothing.

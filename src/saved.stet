@@ -3,7 +3,7 @@ import json { Json }
 import ./findings { Findings }
 import ./position { Position }
 import ./review { Answer, Link, Review, Verdict }
-import ./sighting { Sighting, Speed }
+import ./sighting { Settings, Sighting, Speed }
 import ./wording
 
 // The bounds and the journeys aren't used when it's read back. They're worked out again.
@@ -45,7 +45,7 @@ pub spec fn holds(contents: [u8], findings: Findings) -> Bool {
 
 pub spec fn SavedReview.matches(self, findings: Findings) -> Bool {
   sightings = findings.review.sightings
-  @speed_kmh == findings.review.speed
+  @speed_kmh == findings.review.settings.speed
     and @lower_bound_by_travel.birds == findings.travel_witnesses.size
     and are_ids_of(@lower_bound_by_travel.witnesses, sightings, findings.travel_witnesses)
     and @lower_bound_overall.birds == findings.witnesses.size
@@ -91,7 +91,7 @@ pub fn encode(findings: Findings) -> Text {
 
   sightings = findings.review.sightings
   saved = SavedReview {
-    speed_kmh: findings.review.speed,
+    speed_kmh: findings.review.settings.speed,
     lower_bound_by_travel: saved_bound(sightings, findings.travel_witnesses),
     lower_bound_overall: saved_bound(sightings, findings.witnesses),
     journeys: findings.journeys.map(journey => ids(sightings, journey)),
@@ -146,23 +146,27 @@ pub spec fn SavedAnswer.is_true_of(self, birds: [Int], sightings: [Sighting]) ->
 }
 
 // Each answer has to pass the rules again, since the reports or the speed may have changed.
-pub fn restore(answers: [SavedAnswer], take sightings: List<Sighting>, speed: Speed) -> Restored {
-  claim identical(result.review.sightings, old sightings) and result.review.speed == speed
+pub fn restore(
+  answers: [SavedAnswer],
+  take sightings: List<Sighting>,
+  settings: Settings,
+) -> Restored {
+  claim identical(result.review.sightings, old sightings) and result.review.settings == settings
   claim are_accounted_for(answers, result.review, result.stale)
 
   // Nothing is left out if the answers could all still be true.
   claim every birds: List<Int> {
-    if Review.new(old sightings, speed).fits(birds)
+    if Review.new(old sightings, settings).fits(birds)
         and answers.all(answer => answer.is_true_of(birds, old sightings)) {
       result.stale.is_empty()
     }
   }
 
-  var restored = Restored { review: Review.new(sightings, speed), stale: [] }
+  var restored = Restored { review: Review.new(sightings, settings), stale: [] }
   for done, answer in answers {
     invariant are_accounted_for(answers[..done], restored.review, restored.stale)
     invariant every birds: List<Int> {
-      if Review.new(old sightings, speed).fits(birds)
+      if Review.new(old sightings, settings).fits(birds)
           and answers.all(other => other.is_true_of(birds, old sightings)) {
         restored.stale.is_empty() and restored.review.fits(birds)
       }
@@ -208,7 +212,7 @@ pub proof fn kept_answers_bind(answer: SavedAnswer, review: Review, a: Size, b: 
 type Stale { reason: Text }
 
 fn replay(edit review: Review, answer: SavedAnswer) {
-  claim identical(review.sightings, old review.sightings) and review.speed == old review.speed
+  claim identical(review.sightings, old review.sightings) and review.settings == old review.settings
   claim if succeeds {
     review.answers.last() is some(kept)
       and review.answers == old review.answers + [kept]

@@ -1,8 +1,8 @@
-import ./samples { Sample, seen }
+import ./samples { Sample, kmh, seen }
 
 test "the file has the journeys, both bounds, the answers and the reports" {
   var review =
-    Review.new([seen("a", 0, 0, "adult"), seen("b", 5, 0), seen("c", 9, 0, "young")], 12.5)
+    Review.new([seen("a", 0, 0, "adult"), seen("b", 5, 0), seen("c", 9, 0, "young")], kmh(12.5))
   review.record(Answer { link: Link { a: 0, b: 1 }, verdict: :same })
   expect encode(Findings.new(review)).words().list().join("")
     == `{"speed_kmh":12.500,"lower_bound_by_travel":{"birds":1,"witnesses":["c"]},`
@@ -19,7 +19,7 @@ test "the file has the journeys, both bounds, the answers and the reports" {
 test "a review reads back as it was" (sample: Sample) {
   review = sample.review()
   saved = decode(encode(Findings.new(review)))
-  restored = restore(saved.answers, review.sightings, saved.speed_kmh)
+  restored = restore(saved.answers, review.sightings, kmh(saved.speed_kmh))
   expect restored.stale.is_empty() and restored.review == review
 }
 
@@ -32,7 +32,7 @@ test "after the reports or the speed change, each answer is kept or listed" (
   answers = decode(encode(Findings.new(review))).answers
   var sightings = review.sightings.filter(report => report.id != "r{removed % 12}")
   if is_reversed { sightings.reverse() }
-  restored = restore(answers, sightings, each(10, 40, 90))
+  restored = restore(answers, sightings, kmh(each(10, 40, 90)))
 
   found = decode(encode(Findings.new(restored.review)))
   listed = restored.stale.map(stale => copy stale.answer)
@@ -45,7 +45,7 @@ test "after the reports or the speed change, each answer is kept or listed" (
     if answer.verdict is :same and not listed.has(answer) { expect are_joined }
   }
 
-  if sightings.size == review.sightings.size and found.speed_kmh >= review.speed {
+  if sightings.size == review.sightings.size and found.speed_kmh >= review.settings.speed {
     expect found.answers == answers
   }
 }
@@ -59,7 +59,7 @@ test "answers follow their ids, and those that no longer hold are listed" {
     seen("c", 3, 0, "young"),
     seen("d", 4, 50),
   ]
-  restored = restore(answers, sightings, 30)
+  restored = restore(answers, sightings, kmh(30))
   expect restored.review.journeys() == [[0], [1, 2], [3], [4]]
   expect restored.stale.map(stale => stale.text()) == [
     "a and c (same): a and c differ in age",

@@ -7,6 +7,9 @@ pub type Speed = KilometresPerHour where it > 0, "must be above 0"
 
 pub fn parse_speed(text: Str) -> Speed? { Speed.of(try KilometresPerHour.read(text.trim())) }
 
+// What the recorder has chosen for a whole review.
+pub data Settings { speed: Speed }
+
 pub data Sighting {
   id: Text,
   time: Moment,
@@ -27,13 +30,13 @@ pub fn time_between(a: Sighting, b: Sighting) -> Duration {
 const micros_per_hour = 3_600_000_000
 
 // A flight at exactly the given speed is allowed.
-pub fn is_too_fast(a: Sighting, b: Sighting, speed: Speed) -> Bool {
+pub fn is_too_fast(a: Sighting, b: Sighting, settings: Settings) -> Bool {
   claim result
     == (distance(a.position, b.position) * 1h.micros()
-      > speed.units * (a.time.micros() - b.time.micros()).abs())
+      > settings.speed.units * (a.time.micros() - b.time.micros()).abs())
 
   metres = i128(distance(a.position, b.position))
-  metres * micros_per_hour > i128(speed.units) * time_between(a, b).micros()
+  metres * micros_per_hour > i128(settings.speed.units) * time_between(a, b).micros()
 }
 
 // Returns a feature that both observers were sure of, and described differently.
@@ -60,26 +63,26 @@ pub spec fn markings_agree(a: Sighting, b: Sighting) -> Bool {
   }
 }
 
-pub spec fn could_be_one_bird(a: Sighting, b: Sighting, speed: Speed) -> Bool {
+pub spec fn could_be_one_bird(a: Sighting, b: Sighting, settings: Settings) -> Bool {
   opaque
-  not is_too_fast(a, b, speed) and markings_agree(a, b)
+  not is_too_fast(a, b, settings) and markings_agree(a, b)
 }
 
-pub proof fn order_is_ignored(a: Sighting, b: Sighting, speed: Speed) {
-  claim is_too_fast(a, b, speed) == is_too_fast(b, a, speed)
+pub proof fn order_is_ignored(a: Sighting, b: Sighting, settings: Settings) {
+  claim is_too_fast(a, b, settings) == is_too_fast(b, a, settings)
   claim markings_agree(a, b) == markings_agree(b, a)
 }
 
 // At any speed, a bird can stay where it is, and can't be in two places at once.
-pub proof fn no_speed_is_absurd(a: Sighting, b: Sighting, speed: Speed) {
-  claim if a.position == b.position { not is_too_fast(a, b, speed) }
-  claim if a.time == b.time and distance(a.position, b.position) > 0 { is_too_fast(a, b, speed) }
+pub proof fn no_speed_is_absurd(a: Sighting, b: Sighting, settings: Settings) {
+  claim if a.position == b.position { not is_too_fast(a, b, settings) }
+  claim if a.time == b.time and distance(a.position, b.position) > 0 { is_too_fast(a, b, settings) }
 }
 
-pub proof fn order_is_ignored_in(sightings: [Sighting], speed: Speed) {
+pub proof fn order_is_ignored_in(sightings: [Sighting], settings: Settings) {
   claim every a in sightings {
     every b in sightings {
-      could_be_one_bird(a, b, speed) == could_be_one_bird(b, a, speed)
+      could_be_one_bird(a, b, settings) == could_be_one_bird(b, a, settings)
     }
   }
 }

@@ -1,14 +1,18 @@
-import ./samples { seen }
+import ./samples { kmh, seen }
 
 test "a flight at exactly the speed is allowed, either way round" {
-  expect not is_too_fast(seen("a", 0, 0), seen("b", 60, 30), 30)
-  expect not is_too_fast(seen("b", 60, 30), seen("a", 0, 0), 30)
-  expect is_too_fast(seen("a", 0, 0), seen("b", 60, 30), 29.999)
-  expect is_too_fast(seen("a", 0, 0), seen("b", 59, 30), 30)
+  expect not is_too_fast(seen("a", 0, 0), seen("b", 60, 30), kmh(30))
+  expect not is_too_fast(seen("b", 60, 30), seen("a", 0, 0), kmh(30))
+  expect is_too_fast(seen("a", 0, 0), seen("b", 60, 30), kmh(29.999))
+  expect is_too_fast(seen("a", 0, 0), seen("b", 59, 30), kmh(30))
 }
 
 test "a huge speed over thousands of years doesn't overflow" {
-  expect not is_too_fast(seen("a", 0, 0), seen("b", 4_000_000_000, 9000), 9_000_000_000_000_000)
+  expect not is_too_fast(
+    seen("a", 0, 0),
+    seen("b", 4_000_000_000, 9000),
+    kmh(9_000_000_000_000_000),
+  )
 }
 
 test "markings conflict only where both reports are definite" {

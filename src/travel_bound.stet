@@ -4,33 +4,38 @@
 // theorem, the fewest birds equals the most reports of which no two are in reach of each other.
 // Those reports are the witnesses, and are evidence that the recorder can check by hand.
 import graph
-import ./sighting { Sighting, Speed, is_too_fast }
+import ./sighting { Settings, Sighting, is_too_fast }
 
 // Whether `birds` gives each report one of `count` birds, none of which has to fly too fast.
-pub spec fn explains_travel(birds: [Int], count: Int, sightings: [Sighting], speed: Speed) -> Bool {
+pub spec fn explains_travel(
+  birds: [Int],
+  count: Int,
+  sightings: [Sighting],
+  settings: Settings,
+) -> Bool {
   birds.size == sightings.size
     and count >= 0
     and birds.all(bird => 0 <= bird < count)
     and every a in 0..birds.size {
       every b in 0..birds.size {
-        if birds[a] == birds[b] { not is_too_fast(sightings[a], sightings[b], speed) }
+        if birds[a] == birds[b] { not is_too_fast(sightings[a], sightings[b], settings) }
       }
     }
 }
 
 // Whether no bird could have flown between any two of these reports.
-pub spec fn are_out_of_reach(sightings: [Sighting], speed: Speed, reports: [Size]) -> Bool {
+pub spec fn are_out_of_reach(sightings: [Sighting], settings: Settings, reports: [Size]) -> Bool {
   reports.all(report => report < sightings.size) and every i in 0..reports.size {
     every j in 0..i {
-      is_too_fast(sightings[reports[j]], sightings[reports[i]], speed)
+      is_too_fast(sightings[reports[j]], sightings[reports[i]], settings)
     }
   }
 }
 
-pub fn witnesses(sightings: [Sighting], speed: Speed) -> List<Size> {
-  claim are_out_of_reach(sightings, speed, result)
+pub fn witnesses(sightings: [Sighting], settings: Settings) -> List<Size> {
+  claim are_out_of_reach(sightings, settings, result)
   claim every birds: List<Int>, count: Int {
-    if explains_travel(birds, count, sightings, speed) { result.size <= count }
+    if explains_travel(birds, count, sightings, settings) { result.size <= count }
   } by {
     pigeonhole_in_range(result, report => birds[report], 0, count)
   }
@@ -38,10 +43,10 @@ pub fn witnesses(sightings: [Sighting], speed: Speed) -> List<Size> {
   // The theorem says that every candidate passes. Checking them means that the bound doesn't rest
   // on the matching, or on how distances are rounded.
   var kept = List<Size>()
-  for report in largest_antichain(sightings, speed) {
-    invariant are_out_of_reach(sightings, speed, kept)
+  for report in largest_antichain(sightings, settings) {
+    invariant are_out_of_reach(sightings, settings, kept)
 
-    if kept.all(other => is_too_fast(sightings[other], sightings[report], speed)) {
+    if kept.all(other => is_too_fast(sightings[other], sightings[report], settings)) {
       kept.push(report)
     }
   }
@@ -51,11 +56,11 @@ pub fn witnesses(sightings: [Sighting], speed: Speed) -> List<Size> {
 
 // Report r is two nodes: r for leaving it, and count + r for arriving at it. A maximum matching
 // strings the reports into the fewest flights, and König's construction finds a witness in each.
-fn largest_antichain(sightings: [Sighting], speed: Speed) -> List<Size> {
+fn largest_antichain(sightings: [Sighting], settings: Settings) -> List<Size> {
   claim every report in result { report < sightings.size }
 
   count = sightings.size
-  var edges = possible_flights(sightings, speed)
+  var edges = possible_flights(sightings, settings)
   network = graph.Network.from_edges(2 * count, edges) else panic("the flights fit in a graph")
   partners = network.maximum_matching()
 
@@ -79,13 +84,13 @@ fn largest_antichain(sightings: [Sighting], speed: Speed) -> List<Size> {
   antichain
 }
 
-fn possible_flights(sightings: [Sighting], speed: Speed) -> List<(Int, Int)> {
+fn possible_flights(sightings: [Sighting], settings: Settings) -> List<(Int, Int)> {
   var flights = List<(Int, Int)>()
   for a, from in sightings {
     for b, to in sightings {
       // The index breaks ties, or two reports of one time and place would make a loop.
       is_later = from.time < to.time or (from.time == to.time and a < b)
-      if is_later and not is_too_fast(from, to, speed) { flights.push((a, sightings.size + b)) }
+      if is_later and not is_too_fast(from, to, settings) { flights.push((a, sightings.size + b)) }
     }
   }
 

@@ -66,7 +66,7 @@ fn summary(findings: Findings) {
     ui.label("({findings.travel_witnesses.size} by travel alone)")
     ui.spacer()
     reports = findings.review.sightings.size.with_noun("report", "reports")
-    ui.label("{reports} · {wording.speed(findings.review.speed)}")
+    ui.label("{reports} · {wording.speed(findings.review.settings.speed)}")
   })
 }
 
@@ -346,7 +346,7 @@ fn reading_dialog(edit app: App) {
 fn speed_dialog(edit app: App) {
   var typed = app.typed_speed else return
   ui.dialog("speed", "Fastest plausible travel, in km/h", () => {
-    current = wording.speed(app.desk.findings.review.speed)
+    current = wording.speed(app.desk.findings.review.settings.speed)
     is_entered = ui.text_input("km/h", edit typed, placeholder: "now {current}")
     app.typed_speed = typed
     if is_entered { app.enter_speed(typed) }

@@ -2,6 +2,7 @@
 import system { FakeDisk }
 import ./reports
 import ./review_file
+import ./samples { kmh }
 import ./saved
 
 with Fs, Disk, FileInfo, FileControl = FakeDisk.new()
@@ -13,7 +14,7 @@ type Screen { app: App, session: ui.Session }
 
 fn Screen.new(csv: [u8] = hoopoe) -> Screen {
   (file, _) = review_file.open("review.json")
-  desk = Desk.open(Review.new(reports.parse(csv.utf8_lossy()), 40), file)
+  desk = Desk.open(Review.new(reports.parse(csv.utf8_lossy()), kmh(40)), file)
   Screen { app: App { desk }, session: ui.Session.new((80, 24)) }
 }
 

@@ -1,4 +1,4 @@
-import ./samples { seen }
+import ./samples { kmh, seen }
 
 test duration {
   0s          => "0 s"
@@ -52,7 +52,7 @@ test "a distance that's shown is within 50 m" (metres: Metres) {
 }
 
 test "a refusal names the reports that are in the way" {
-  review = Review.new([seen("a", 0, 0), seen("b", 1, 0), seen("c", 2, 0)], 30)
+  review = Review.new([seen("a", 0, 0), seen("b", 1, 0), seen("c", 2, 0)], kmh(30))
   link = Link { a: 0, b: 2 }
   expect refusal(review, :too_fast(link)) == "the flight between a and c would be too fast"
   expect refusal(review, :markings_conflict(link, "age")) == "a and c differ in age"
