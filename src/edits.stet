@@ -3,7 +3,7 @@
 import ./position { Position, is_same_place }
 import ./review { Review }
 import ./saved { SavedAnswer, SavedReport, SavedReview }
-import ./sighting { Sighting }
+import ./sighting { Accuracy, Sighting }
 
 // Each change is a phrase for the recorder.
 pub data EditedReport { id: Text, changes: List<Text> }
@@ -13,6 +13,7 @@ pub fn EditedReport.text(self) -> Text { "report {@id}: {@changes.join("; ")}" }
 pub spec fn is_unchanged(was: SavedReport, now: Sighting) -> Bool {
   was.time_micros == now.time.micros()
     and is_same_place(was.position, now.position)
+    and was.accuracy_metres == now.accuracy
     and was.definite == now.definite
 }
 
@@ -81,6 +82,10 @@ fn changes_between(was: SavedReport, now: Sighting) -> List<Text> {
     changes.push("the position was {degrees(was.position)} and is {degrees(now.position)}")
   }
 
+  if was.accuracy_metres != now.accuracy {
+    changes.push("the accuracy was {metres(was.accuracy_metres)} and is {metres(now.accuracy)}")
+  }
+
   if was.definite != now.definite {
     changes.push(
       "the definite markings were {markings(was.definite)} and are {markings(now.definite)}"
@@ -91,6 +96,10 @@ fn changes_between(was: SavedReport, now: Sighting) -> List<Text> {
 }
 
 fn degrees(place: Position) -> Text { "({place.latitude}, {place.longitude})" }
+
+fn metres(accuracy: Accuracy?) -> Text {
+  if accuracy is some(given) { "{given} m" } else { "blank" }
+}
 
 fn markings(definite: Map<Text, Text>) -> Text {
   if definite.is_empty() { return "blank" }

@@ -3,16 +3,17 @@ import ./reports
 import ./review { Answer, Link, Review }
 import ./samples { kmh }
 
-fn with_report_a(cells: Str) -> List<Sighting> {
-  reports.parse("id,time,latitude,longitude,markings,place\nb,2026-10-17 08:00,0,0,,\na,{cells}")
+fn with_report_a(cells: Str, last_column: Str) -> List<Sighting> {
+  headings = "id,time,latitude,longitude,markings,{last_column}"
+  reports.parse("{headings}\nb,2026-10-17 08:00,0,0,,\na,{cells}")
 }
 
 // Saves an answer about a report that has the first cells, and lists its edits given the second.
-fn listing(was: Str, now: Str) -> List<Text> {
-  var review = Review.new(with_report_a(was), kmh(40))
+fn listing(was: Str, now: Str, last_column: Str = "place") -> List<Text> {
+  var review = Review.new(with_report_a(was, last_column), kmh(40))
   review.record(Answer { link: Link { a: 0, b: 1 }, verdict: :unknown })
   earlier = saved.decode(saved.encode(Findings.new(review)))
-  find(earlier, with_report_a(now)).map(report => report.text())
+  find(earlier, with_report_a(now, last_column)).map(report => report.text())
 }
 
 test "an odd time isn't edited by being saved" {
@@ -29,4 +30,15 @@ test "putting a definite marking in doubt is an edit" {
   report = "2026-10-17 09:00,0,0,ring=red; age=adult"
   expect listing("{report},", "{report}?,")
     == ["report a: the definite markings were (age=adult; ring=red) and are (ring=red)"]
+}
+
+test "changing an accuracy is an edit, and a blank one differs from any number" {
+  report = "2026-10-17 09:00,0,0,"
+  expect listing("{report},", "{report},0", "accuracy")
+    == ["report a: the accuracy was blank and is 0 m"]
+  expect listing("{report},100", "{report},", "accuracy")
+    == ["report a: the accuracy was 100 m and is blank"]
+  expect listing("{report},1001", "{report},1002", "accuracy")
+    == ["report a: the accuracy was 1001 m and is 1002 m"]
+  expect listing("{report},100", "{report},0100", "accuracy").is_empty()
 }

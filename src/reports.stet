@@ -3,7 +3,7 @@ import csv
 import unicode
 import zone
 import ./position { Degrees, Latitude, Longitude, Position }
-import ./sighting { Sighting }
+import ./sighting { Accuracy, Sighting }
 
 pub data BadReports { message: Text }
 
@@ -68,12 +68,14 @@ fn parse_rows(text: Str) -> List<Sighting> {
 
     uses_offsets = has_offset
     position = read_position(reader)
+    accuracy = read_accuracy(reader)
     written_markings = cell(reader, "markings")
     definite = definite_markings(written_markings) catch e { fail bad_row(reader, e.problem) }
     sightings.push(Sighting {
       id,
       time,
       position,
+      accuracy,
       definite,
       written_time,
       written_markings,
@@ -164,6 +166,15 @@ fn parse_degrees(text: Str, limit: F64) -> Degrees? {
   number = try text.to_float()
   if number.abs() <= limit { Degrees.from_float(number, :half_even) } else { none }
 }
+
+fn read_accuracy(reader: csv.Reader) -> Accuracy? {
+  written = cell(reader, "accuracy")
+  if written.is_empty() { return none }
+  parse_accuracy(written)
+    else fail bad_row(reader, "the accuracy must be a whole number of metres from 0 to 100000")
+}
+
+fn parse_accuracy(text: Str) -> Accuracy? { Accuracy.of(try text.parse_digits(10)) }
 
 // "none" isn't one, since it means seen to be absent, and nor is "na", which can be a ring's code.
 const unseen_values: [Str] = ["", "unknown", "n/a", "not seen", "not known", "-"]

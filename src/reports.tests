@@ -328,3 +328,21 @@ test "a damaged file is read or refused without a panic" (at: u8, inserted: Text
   text.insert(at % text.size, inserted)
   _ = parse(text) catch _ { return }
 }
+
+fn with_accuracy(accuracy: Str) -> Text {
+  "id,time,latitude,longitude,markings,Accuracy\na,2026-10-17 08:00,0,0,,{accuracy}"
+}
+
+test "an accuracy is whole metres up to 100 km, and may be blank or absent" {
+  metres = each(0, 56, 100_000)
+  expect parse(with_accuracy(" {metres} "))[0].accuracy == metres
+  expect parse(with_accuracy(" "))[0].accuracy is none
+  expect parse("{header}a,2026-10-17 08:00,0,0,")[0].accuracy is none
+}
+
+test "any other accuracy is refused with its line" {
+  accuracy = each("-1", "12.5", "100m", "100001", "+5", "1e3", "99999999999999999999999")
+  expect parse(with_accuracy(accuracy)) fails BadReports {
+    message: "line 2: the accuracy must be a whole number of metres from 0 to 100000",
+  }
+}

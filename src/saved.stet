@@ -3,7 +3,7 @@ import json { Json }
 import ./findings { Findings }
 import ./position { Position }
 import ./review { Answer, Link, Review, Verdict }
-import ./sighting { Settings, Sighting, Speed }
+import ./sighting { Accuracy, Settings, Sighting, Speed }
 import ./wording
 
 // The bounds and the journeys aren't used when it's read back. They're worked out again.
@@ -27,6 +27,7 @@ pub data SavedReport {
   // This is only shown to the recorder.
   written_time: Text,
   position: Position,
+  accuracy_metres: Accuracy? = none,
   definite: Map<Text, Text>,
 }
 
@@ -81,6 +82,7 @@ pub spec fn are_reports_of(reports: [SavedReport], sightings: [Sighting]) -> Boo
     report.id == sightings[i].id
       and report.time_micros == sightings[i].time.micros()
       and report.position == sightings[i].position
+      and report.accuracy_metres == sightings[i].accuracy
       and report.definite == sightings[i].definite
   }
 }
@@ -105,6 +107,7 @@ pub fn encode(findings: Findings) -> Text {
       time_micros: report.time.micros(),
       written_time: report.written_time,
       position: report.position,
+      accuracy_metres: report.accuracy,
       definite: report.definite,
     }),
   }

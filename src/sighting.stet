@@ -7,6 +7,9 @@ pub type Speed = KilometresPerHour where it > 0, "must be above 0"
 
 pub fn parse_speed(text: Str) -> Speed? { Speed.of(try KilometresPerHour.read(text.trim())) }
 
+// How far a bird may have been from its reported position, in metres.
+pub type Accuracy = Int where 0 <= it <= 100_000
+
 // What the recorder has chosen for a whole review.
 pub data Settings { speed: Speed }
 
@@ -14,6 +17,8 @@ pub data Sighting {
   id: Text,
   time: Moment,
   position: Position,
+  // This is none if the report leaves it blank.
+  accuracy: Accuracy? = none,
   // What the observer was sure of, by feature, such as "adult" for "age".
   definite: Map<Text, Text> = Map(),
   // The rest is only shown to the recorder, as it was written.
