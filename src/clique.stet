@@ -1,6 +1,9 @@
 // Searches a graph for the most nodes that are all neighbours of each other.
 import bitset { BitSet }
 
+// This keeps the screen responsive. Dozens of reports need a small part of it.
+pub const max_search_steps = 1_000_000
+
 type Search {
   neighbours: [BitSet],
   steps_left: Int,

@@ -558,3 +558,65 @@ test "having no ring, or one with the code NA, does" with scenarios {
     expect shown.contains("At least 2 birds (1 by travel alone)") and shown.contains("Queue (0)")
   })
 }
+
+// This is 112 m from Titchwell.
+const hide = "52.964,0.604"
+
+fn rough(id: Str, time: Str, site: Str, accuracy: Str = "") -> Text {
+  "{id},{time},{site},,{accuracy}"
+}
+
+fn write_rough(rows: [Text]) {
+  write_file("in.csv", "id,time,latitude,longitude,markings,accuracy\n" + rows.join("\n"))
+}
+
+// Starts from a new review of these rows, with its first screen showing.
+fn with_rough(rows: [Text], options: Str, scene: fn(HostProcess)) {
+  with_reports(() => {
+    write_rough(rows)
+    app = open("--speed 40 {options}")
+    press(app, "", "q quit")
+    scene(app)
+  })
+}
+
+// Returns the words on each row of the queue.
+fn links(app: HostProcess) -> List<Text> {
+  shown = screen(app)
+  rows = shown.lines().filter(line => line.contains("│") and not line.starts_with("│"))
+  rows
+    .map(line => line.cut_text("│").0.words().list().join(" "))
+    .filter(line => not line.is_empty())
+}
+
+fn two_watchers(first: Str = "", second: Str = "") -> List<Text> {
+  [rough("A", "2026-10-17 08:00", titchwell, first), rough("B", "2026-10-17 08:00", hide, second)]
+}
+
+test "two watchers saw two birds if their margins don't meet" with scenarios {
+  with_rough(each(two_watchers(), two_watchers("56", "55")), "", app => {
+    expect screen(app).contains("At least 2 birds (2 by travel alone)")
+    expect screen(app).contains("Queue (0)")
+  })
+}
+
+test "they may have seen one if their margins just meet" with scenarios {
+  with_rough(two_watchers("56", "56"), "", app => {
+    expect screen(app).contains("At least 1 bird ") and links(app) == ["A and B 0 m 0 s"]
+    expect screen(app).count("±56 m") == 2
+  })
+}
+
+test "two birds can't be joined through a report with a wide margin" with scenarios {
+  rows = [
+    rough("A", "2026-10-17 08:00", titchwell),
+    rough("C", "2026-10-17 08:10", cley),
+    rough("B", "2026-10-17 08:05", "52.959,0.827", "20000"),
+  ]
+  with_rough(rows, "", app => {
+    expect screen(app).contains("At least 2 birds (2 by travel alone)")
+    expect links(app) == ["A and B 0 m 5 min", "B and C 0 m 5 min"]
+    expect screen(app).contains("±20000 m") and screen(app).count("±") == 1
+    press(app, "s", "No uncertain links are left.")
+  })
+}

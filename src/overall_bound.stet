@@ -4,9 +4,6 @@ import ./clique
 import ./questions { Question }
 import ./review { Link, Review }
 
-// This keeps the screen responsive. Dozens of reports need a small part of it.
-const max_search_steps = 1_000_000
-
 // Whether `birds` gives each report one of `count` birds, in a way that fits all that's known.
 pub spec fn explains(birds: List<Int>, count: Int, review: Review) -> Bool {
   review.fits(birds) and count >= 0 and birds.all(bird => 0 <= bird < count)
@@ -18,7 +15,7 @@ pub fn witnesses(
   review: Review,
   queue: [Question],
   by_travel: [Size],
-  max_steps: Size = max_search_steps,
+  max_steps: Size = clique.max_search_steps,
 ) -> List<Size> {
   claim are_apart(review, result)
   claim every birds: List<Int>, count: Int {

@@ -1,6 +1,6 @@
 import random
 import ./review { Answer }
-import ./samples { Sample, fewest_birds, kmh, seen }
+import ./samples { Sample, fewest_birds, kmh, most_apart, seen }
 import ./travel_bound
 
 fn bound(review: Review) -> Int {
@@ -49,23 +49,10 @@ test "when no question is left, it's the number of journeys" (sample: Sample) {
   expect bound(review) == review.journeys().size
 }
 
-// Tries every set of reports, for the largest of which no two can be joined.
-fn most_apart(review: Review) -> Int {
-  count = review.sightings.size
-  var most = 0
-  for set in 0..(1 << count) {
-    chosen = List.filled_by(count, report => report).filter(report => ((set >> report) & 1) == 1)
-    if chosen.all(a => chosen.all(b => a >= b or review.obstacle(Link { a, b }) is not none)) {
-      most = max(most, chosen.size)
-    }
-  }
-
-  most
-}
-
 test "it finds the most journeys of which no two can be joined" (sample: Sample) {
   review = sample.review()
-  expect bound(review) == most_apart(review)
+  expect bound(review)
+    == most_apart(review.sightings.size, (a, b) => review.obstacle(Link { a, b }) is none)
 }
 
 test "a search that's cut short doesn't fall below the travel bound" (seed: u8) {

@@ -1,7 +1,7 @@
 // The review queue: one question for each two journeys that could still be one bird.
-import ./position { Metres, distance }
+import ./position { Metres }
 import ./review { Link, Review, Verdict }
-import ./sighting { time_between }
+import ./sighting { metres_between, time_between }
 
 part proofs/questions
 
@@ -40,7 +40,7 @@ pub spec fn Question.measures(self, review: Review) -> Bool {
   require @link.is_within(review.sightings.size)
 
   (a, b) = (review.sightings[@link.a], review.sightings[@link.b])
-  @metres == distance(a.position, b.position)
+  @metres == metres_between(a, b, review.settings)
     and @gap.micros() == (a.time.micros() - b.time.micros()).abs()
 }
 
@@ -53,7 +53,7 @@ pub spec fn Question.is_as_close_as_pair(self, review: Review, a: Int, b: Int) -
   require 0 <= a < review.sightings.size, 0 <= b < review.sightings.size
 
   (from, to) = (review.sightings[a], review.sightings[b])
-  @is_as_close_as(distance(from.position, to.position), time_between(from, to))
+  @is_as_close_as(metres_between(from, to, review.settings), time_between(from, to))
 }
 
 // The closest come first, except that those marked unknown wait behind all the others.
@@ -179,7 +179,7 @@ fn closest_question(review: Review, first: [Size], second: [Size], is_unknown: B
 
       question = Question {
         link: Link { a: min(a, b), b: max(a, b) },
-        metres: distance(review.sightings[a].position, review.sightings[b].position),
+        metres: metres_between(review.sightings[a], review.sightings[b], review.settings),
         gap: time_between(review.sightings[a], review.sightings[b]),
         is_unknown,
       }

@@ -1,3 +1,4 @@
+import ./position { distance }
 import ./review { Answer }
 import ./samples { Sample, kmh, seen }
 
@@ -60,7 +61,11 @@ test "the closest reports of two journeys are found, wherever they come in them"
 // The distance and then the time, which compare as the queue should.
 fn separation(review: Review, a: Size, b: Size) -> (Int, Int) {
   (from, to) = (review.sightings[a], review.sightings[b])
-  (distance(from.position, to.position), (from.time.micros() - to.time.micros()).abs())
+  margins = [from.accuracy, to.accuracy].sum(given => given else review.settings.default_accuracy)
+  (
+    max(distance(from.position, to.position) - margins, 0),
+    (from.time.micros() - to.time.micros()).abs(),
+  )
 }
 
 test "the queue is every open link, closest first, with one kept for each two journeys" (

@@ -1,7 +1,7 @@
 // Sightings and reviews for the other tests.
 import ./position { Degrees, Position }
 import ./review { Answer, Link, Review, Verdict }
-import ./sighting { Settings, Sighting, Speed }
+import ./sighting { Accuracy, Settings, Sighting, Speed }
 
 pub fn kmh(speed: Speed) -> Settings { Settings { speed } }
 
@@ -21,18 +21,36 @@ pub table Age | text: Str {
 
 // A small review to generate. Its reports are on a coarse grid, so that ties and refusals are
 // common.
-pub data Sample { reports: List<(u8, u8, u8, Age)>, answers: List<(u8, u8, Verdict)> }
+pub data Sample {
+  reports: List<(u8, u8, u8, Age, Roughness)>,
+  answers: List<(u8, u8, Verdict)>,
+  default_margin: Margin,
+}
 
-pub fn Sample.review(self) -> Review {
+pub data Roughness { margin: Margin }
+
+pub table Margin | accuracy: Accuracy? {
+  blank          | none
+  exact          | 0
+  parish         | 3_000
+  district       | 12_000
+}
+
+// A test that calls this runs once with exact reports, and once with rough ones.
+pub fn Sample.review(self) -> Review { @review_with(is_rough: each(false, true)) }
+
+pub fn Sample.review_with(self, is_rough: Bool) -> Review {
   var sightings = List<Sighting>()
-  for index, (time, north, east, age) in @reports.first_items(8) {
+  for index, (time, north, east, age, roughness) in @reports.first_items(8) {
     var report = seen("r{index}", Int(time % 8) * 15, Int(north % 5) * 10, age.text)
     report.position.longitude = Degrees.units(Int(east % 3) * 100_000)
+    if is_rough { report.accuracy = roughness.margin.accuracy }
     sightings.push(report)
   }
 
   count = sightings.size
-  var made = Review.new(sightings, kmh(40))
+  default_accuracy = if is_rough { @default_margin.accuracy else 0 } else { 0 }
+  var made = Review.new(sightings, Settings { speed: 40, default_accuracy })
   if count == 0 { return made }
   for (a, b, verdict) in @answers.first_items(12) {
     // A refused answer changes nothing.
@@ -70,4 +88,17 @@ fn fewest_birds_after(
   }
 
   fewest
+}
+
+// A slow model, which tries every set of reports for the largest of which no two can share a bird.
+pub fn most_apart(count: Size, can_share: fn(Size, Size) -> Bool) -> Int {
+  var most = 0
+  for set in 0..(1 << count) {
+    chosen = List.filled_by(count, report => report).filter(report => ((set >> report) & 1) == 1)
+    if chosen.all(a => chosen.all(b => a >= b or not can_share(a, b))) {
+      most = max(most, chosen.size)
+    }
+  }
+
+  most
 }

@@ -9,6 +9,7 @@ import ./wording
 // The bounds and the journeys aren't used when it's read back. They're worked out again.
 pub data SavedReview {
   speed_kmh: Speed,
+  default_accuracy_metres: Accuracy = 0,
   lower_bound_by_travel: SavedBound,
   lower_bound_overall: SavedBound,
   journeys: List<List<Text>>,
@@ -33,6 +34,10 @@ pub data SavedReport {
 
 SavedReview is Json { is_saved = true }
 
+pub fn SavedReview.settings(self) -> Settings {
+  Settings { speed: @speed_kmh, default_accuracy: @default_accuracy_metres }
+}
+
 pub fn SavedAnswer.text(self) -> Text { "{@a} and {@b} ({@verdict.name})" }
 pub fn SavedAnswer.names(self, id: Text) -> Bool { @a == id or @b == id }
 
@@ -46,7 +51,7 @@ pub spec fn holds(contents: [u8], findings: Findings) -> Bool {
 
 pub spec fn SavedReview.matches(self, findings: Findings) -> Bool {
   sightings = findings.review.sightings
-  @speed_kmh == findings.review.settings.speed
+  @settings() == findings.review.settings
     and @lower_bound_by_travel.birds == findings.travel_witnesses.size
     and are_ids_of(@lower_bound_by_travel.witnesses, sightings, findings.travel_witnesses)
     and @lower_bound_overall.birds == findings.witnesses.size
@@ -94,6 +99,7 @@ pub fn encode(findings: Findings) -> Text {
   sightings = findings.review.sightings
   saved = SavedReview {
     speed_kmh: findings.review.settings.speed,
+    default_accuracy_metres: findings.review.settings.default_accuracy,
     lower_bound_by_travel: saved_bound(sightings, findings.travel_witnesses),
     lower_bound_overall: saved_bound(sightings, findings.witnesses),
     journeys: findings.journeys.map(journey => ids(sightings, journey)),

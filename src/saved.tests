@@ -5,7 +5,8 @@ test "the file has the journeys, both bounds, the answers and the reports" {
     Review.new([seen("a", 0, 0, "adult"), seen("b", 5, 0), seen("c", 9, 0, "young")], kmh(12.5))
   review.record(Answer { link: Link { a: 0, b: 1 }, verdict: :same })
   expect encode(Findings.new(review)).words().list().join("")
-    == `{"speed_kmh":12.500,"lower_bound_by_travel":{"birds":1,"witnesses":["c"]},`
+    == `{"speed_kmh":12.500,"default_accuracy_metres":0,`
+      + `"lower_bound_by_travel":{"birds":1,"witnesses":["c"]},`
       + `"lower_bound_overall":{"birds":2,"witnesses":["a","c"]},"journeys":[["a","b"],["c"]],`
       + `"answers":[{"a":"a","b":"b","verdict":"same"}],"reports":[`
       + `{"id":"a","time_micros":0,"written_time":"",`
@@ -19,7 +20,7 @@ test "the file has the journeys, both bounds, the answers and the reports" {
 test "a review reads back as it was" (sample: Sample) {
   review = sample.review()
   saved = decode(encode(Findings.new(review)))
-  restored = restore(saved.answers, review.sightings, kmh(saved.speed_kmh))
+  restored = restore(saved.answers, review.sightings, saved.settings())
   expect restored.stale.is_empty() and restored.review == review
 }
 
@@ -32,7 +33,7 @@ test "after the reports or the speed change, each answer is kept or listed" (
   answers = decode(encode(Findings.new(review))).answers
   var sightings = review.sightings.filter(report => report.id != "r{removed % 12}")
   if is_reversed { sightings.reverse() }
-  restored = restore(answers, sightings, kmh(each(10, 40, 90)))
+  restored = restore(answers, sightings, Settings { ..review.settings, speed: each(10, 40, 90) })
 
   found = decode(encode(Findings.new(restored.review)))
   listed = restored.stale.map(stale => copy stale.answer)

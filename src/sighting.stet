@@ -1,5 +1,5 @@
 // One report of a bird, and what keeps two reports from being of the same one.
-import ./position { Position, distance }
+import ./position { Metres, Position, distance }
 
 // With three places, its `units` are metres an hour.
 pub type KilometresPerHour = Decimal(3)
@@ -11,7 +11,7 @@ pub fn parse_speed(text: Str) -> Speed? { Speed.of(try KilometresPerHour.read(te
 pub type Accuracy = Int where 0 <= it <= 100_000
 
 // What the recorder has chosen for a whole review.
-pub data Settings { speed: Speed }
+pub data Settings { speed: Speed, default_accuracy: Accuracy = 0 }
 
 pub data Sighting {
   id: Text,
@@ -28,6 +28,23 @@ pub data Sighting {
   notes: Text = "",
 }
 
+pub fn Sighting.margin(self, settings: Settings) -> Accuracy {
+  @accuracy else settings.default_accuracy
+}
+
+// The least that a bird could have flown between the two reports.
+pub fn metres_between(a: Sighting, b: Sighting, settings: Settings) -> Metres {
+  spec margins =
+    (a.accuracy else settings.default_accuracy) + (b.accuracy else settings.default_accuracy)
+  claim if distance(a.position, b.position) > margins {
+    result + margins == distance(a.position, b.position)
+  } else {
+    result == 0
+  }
+
+  max(distance(a.position, b.position) - a.margin(settings) - b.margin(settings), 0)
+}
+
 pub fn time_between(a: Sighting, b: Sighting) -> Duration {
   if a.time < b.time { b.time - a.time } else { a.time - b.time }
 }
@@ -37,10 +54,10 @@ const micros_per_hour = 3_600_000_000
 // A flight at exactly the given speed is allowed.
 pub fn is_too_fast(a: Sighting, b: Sighting, settings: Settings) -> Bool {
   claim result
-    == (distance(a.position, b.position) * 1h.micros()
+    == (metres_between(a, b, settings) * 1h.micros()
       > settings.speed.units * (a.time.micros() - b.time.micros()).abs())
 
-  metres = i128(distance(a.position, b.position))
+  metres = i128(metres_between(a, b, settings))
   metres * micros_per_hour > i128(settings.speed.units) * time_between(a, b).micros()
 }
 
@@ -81,7 +98,7 @@ pub proof fn order_is_ignored(a: Sighting, b: Sighting, settings: Settings) {
 // At any speed, a bird can stay where it is, and can't be in two places at once.
 pub proof fn no_speed_is_absurd(a: Sighting, b: Sighting, settings: Settings) {
   claim if a.position == b.position { not is_too_fast(a, b, settings) }
-  claim if a.time == b.time and distance(a.position, b.position) > 0 { is_too_fast(a, b, settings) }
+  claim if a.time == b.time and metres_between(a, b, settings) > 0 { is_too_fast(a, b, settings) }
 }
 
 pub proof fn order_is_ignored_in(sightings: [Sighting], settings: Settings) {

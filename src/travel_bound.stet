@@ -1,9 +1,13 @@
-// The fewest birds that travel times allow.
+// A lower bound on the number of birds by travel alone: the most reports of which no two are in
+// reach of each other. Those are the witnesses, and are evidence that the recorder can check by
+// hand.
 //
-// "A bird could get from this report to that later one" is a partial order. So by Dilworth's
-// theorem, the fewest birds equals the most reports of which no two are in reach of each other.
-// Those reports are the witnesses, and are evidence that the recorder can check by hand.
+// Among exact reports, "a bird could get from this one to that later one" is a partial order. So by
+// Dilworth's theorem a matching finds them, and they're exactly the fewest birds. A rough report
+// can be in reach of two that aren't in reach of each other, and then it takes a search.
+import bitset { BitSet }
 import graph
+import ./clique
 import ./sighting { Settings, Sighting, is_too_fast }
 
 // Whether `birds` gives each report one of `count` birds, none of which has to fly too fast.
@@ -40,12 +44,19 @@ pub fn witnesses(sightings: [Sighting], settings: Settings) -> List<Size> {
     pigeonhole_in_range(result, report => birds[report], 0, count)
   }
 
-  // The theorem says that every candidate passes. Checking them means that the bound doesn't rest
-  // on the matching, or on how distances are rounded.
+  candidates = if sightings.all(report => report.margin(settings) == 0) {
+    largest_antichain(sightings, settings)
+  } else {
+    clique.largest(impossible_flights(sightings, settings), clique.max_search_steps).sorted()
+  }
+
+  // Every candidate should pass. Checking them means that the bound doesn't rest on how they were
+  // found, or on how distances are rounded.
   var kept = List<Size>()
-  for report in largest_antichain(sightings, settings) {
+  for report in candidates {
     invariant are_out_of_reach(sightings, settings, kept)
 
+    if report >= sightings.size { panic("a witness is one of these reports") }
     if kept.all(other => is_too_fast(sightings[other], sightings[report], settings)) {
       kept.push(report)
     }
@@ -95,4 +106,19 @@ fn possible_flights(sightings: [Sighting], settings: Settings) -> List<(Int, Int
   }
 
   flights
+}
+
+// For each report, those that are out of its reach.
+fn impossible_flights(sightings: [Sighting], settings: Settings) -> List<BitSet> {
+  var out_of_reach = List.filled(sightings.size, BitSet.new())
+  for a, from in sightings {
+    for b, to in sightings[..a] {
+      if is_too_fast(from, to, settings) {
+        out_of_reach[a].add(b)
+        out_of_reach[b].add(a)
+      }
+    }
+  }
+
+  out_of_reach
 }

@@ -1,4 +1,4 @@
-import ./samples { Sample, fewest_birds, kmh, seen }
+import ./samples { Sample, fewest_birds, kmh, most_apart, seen }
 
 test "no reports need no birds, and copies of one report need one" {
   expect witnesses([], kmh(30)).is_empty()
@@ -17,10 +17,24 @@ test "sending the nearest bird isn't always best" {
   expect witnesses(sightings, kmh(30)).size == 2
 }
 
-test "the bound is exactly the fewest birds that travel times allow" (sample: Sample) {
-  review = sample.review()
+test "with exact reports, the bound is the fewest birds that travel times allow" (sample: Sample) {
+  review = sample.review_with(is_rough: false)
   sightings = review.sightings
   expect witnesses(sightings, review.settings).size == fewest_birds(
+    sightings.size,
+    (a, b) => not is_too_fast(sightings[a], sightings[b], review.settings),
+  )
+}
+
+test "a rough report between two birds doesn't make them one" {
+  halfway = Sighting { ..seen("b", 5, 15), accuracy: 20_000 }
+  expect witnesses([seen("a", 0, 0), halfway, seen("c", 10, 30)], kmh(40)) == [0, 2]
+}
+
+test "the bound is the most reports of which no two could make a journey" (sample: Sample) {
+  review = sample.review()
+  sightings = review.sightings
+  expect witnesses(sightings, review.settings).size == most_apart(
     sightings.size,
     (a, b) => not is_too_fast(sightings[a], sightings[b], review.settings),
   )

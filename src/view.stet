@@ -6,7 +6,7 @@ import ./findings { Findings }
 import ./map { Line, Overlay, Pin }
 import ./questions { Question }
 import ./review { Answer, Link, Review, Verdict }
-import ./sighting { Sighting, parse_speed }
+import ./sighting { Settings, Sighting, parse_speed }
 import ./wording
 
 pub table Page | key: Char | title: Str {
@@ -307,7 +307,7 @@ fn read_key(edit app: App, reports: [Size]) {
 
 fn card(review: Review, report: Size, style: Style) {
   ui.panel(wording.report(review, report), width: :fill, border_style: style, () => {
-    description(review.sightings[report])
+    description(review.sightings[report], review.settings)
     others = review.journey_with(report).filter(other => other != report)
     if not others.is_empty() {
       ui.label("Joined to {others.map(other => review.sightings[other].id).join(", ")}", muted)
@@ -315,8 +315,9 @@ fn card(review: Review, report: Size, style: Style) {
   })
 }
 
-fn description(seen: Sighting) {
+fn description(seen: Sighting, settings: Settings) {
   ui.label(seen.written_time)
+  if seen.margin(settings) > 0 { ui.label(wording.margin(seen.margin(settings))) }
   if not seen.written_markings.is_empty() { ui.text(seen.written_markings) }
   if not seen.notes.is_empty() { ui.text(seen.notes, style: Style { italic: true }) }
 }
@@ -333,7 +334,7 @@ fn reading_dialog(edit app: App) {
             wording.report(review, report),
             if index == 0 { first_style } else { second_style },
           )
-          description(review.sightings[report])
+          description(review.sightings[report], review.settings)
           ui.label("")
         }
       },

@@ -1,9 +1,11 @@
 // How things are put to the recorder.
 import ./position { Metres }
 import ./review { Answer, Link, Refusal, Review }
-import ./sighting { Speed }
+import ./sighting { Accuracy, Speed }
 
 pub fn speed(value: Speed) -> Text { "{value.text().without_trailing_zeros()} km/h" }
+
+pub fn margin(metres: Accuracy) -> Text { "±{metres} m" }
 
 pub fn report(review: Review, index: Size) -> Text {
   "{review.sightings[index].id} {review.sightings[index].place}".trim()
