@@ -1,4 +1,4 @@
-// birds REPORTS REVIEW [--speed KMH] [--drop-stale] [--edited keep|forget]
+// birds REPORTS REVIEW [--speed KMH] [--accuracy METRES] [--drop-stale] [--edited keep|forget]
 import cli
 import io
 import screen_io { ScreenIo }
@@ -11,7 +11,7 @@ import ./reports
 import ./review { Review }
 import ./review_file
 import ./saved { SavedAnswer, SavedReview, StaleAnswer }
-import ./sighting { Settings, Sighting, Speed }
+import ./sighting { Accuracy, Settings, Sighting, Speed }
 import ./view { App }
 
 // Links the rare bird reports in a CSV file into journeys, and saves the review as JSON.
@@ -19,14 +19,19 @@ data Options {
   reports: cli.File,
   review: cli.File,
   speed: Speed?,        // the fastest plausible travel in km/h, which a new review needs
-  drop_stale: Bool,     // forget saved answers that the reports or the speed no longer allow
+  accuracy: Accuracy?,  // the margin in metres for reports that don't give one, which starts at 0
+  drop_stale: Bool,     // forget saved answers that the reports, speed or accuracy no longer allow
   edited: EditChoice?,  // what to do with saved answers whose reports have been edited
 }
 
 type EditChoice = keep | forget
 
 Options is cli.Cli {
-  reports as "REPORTS", review as "REVIEW", speed as "--speed KMH", edited as "--edited"
+  reports as "REPORTS",
+  review as "REVIEW",
+  speed as "--speed KMH",
+  accuracy as "--accuracy METRES",
+  edited as "--edited"
 }
 
 // Only a desk writes a file, so its claim covers all that's saved.
@@ -71,7 +76,7 @@ spec fn has_listed_forgotten(
     or any list_forgotten(listed) returned _ { listed == forgotten }
 }
 
-// Whether the review has the speed that was asked for, or else the saved one, and has all of the
+// Whether the review has each setting that was asked for, or else the saved one, and has all of the
 // wanted answers unless some may be dropped.
 spec fn is_resumed(review: Review, earlier: SavedReview, options: Options) -> Bool {
   has_speed = if options.speed is some(asked) {
@@ -80,8 +85,14 @@ spec fn is_resumed(review: Review, earlier: SavedReview, options: Options) -> Bo
     review.settings.speed == earlier.speed_kmh
   }
 
+  has_accuracy = if options.accuracy is some(asked) {
+    review.settings.default_accuracy == asked
+  } else {
+    review.settings.default_accuracy == earlier.default_accuracy_metres
+  }
+
   wanted = wanted_answers(earlier, review.sightings, options.edited)
-  has_speed and (options.drop_stale or saved.are_answers_of(wanted, review))
+  has_speed and has_accuracy and (options.drop_stale or saved.are_answers_of(wanted, review))
 }
 
 // Unlike `io.print_error`, this fails if it can't write, so that no answer is forgotten unseen.
@@ -178,7 +189,11 @@ fn resume(contents: [u8], take sightings: List<Sighting>, options: Options) -> R
   }
 
   answers = settle_edits(earlier, sightings, options.edited)
-  settings = Settings { speed: options.speed else earlier.speed_kmh }
+  settings = Settings {
+    speed: options.speed else earlier.speed_kmh,
+    default_accuracy: options.accuracy else earlier.default_accuracy_metres,
+  }
+
   restored = saved.restore(answers, sightings, settings)
   if not restored.stale.is_empty() {
     list_stale(restored.stale)
@@ -206,6 +221,7 @@ fn open_desk(options: Options) -> Desk {
         is_resumed(result.findings.review, saved.decode(contents), options)
       } else {
         options.speed == result.findings.review.settings.speed
+          and (options.accuracy else 0) == result.findings.review.settings.default_accuracy
           and result.findings.review.answers.is_empty()
       }
     }
@@ -229,7 +245,7 @@ fn open_desk(options: Options) -> Desk {
     resume(bytes, sightings, options)
   } else {
     speed = options.speed else fail Failure { message: "a new review needs --speed KMH" }
-    Review.new(sightings, Settings { speed })
+    Review.new(sightings, Settings { speed, default_accuracy: options.accuracy else 0 })
   }
 
   Desk.open(review, file) catch e { fail Failure { message: "can't save the review: {e}" } }

@@ -620,3 +620,43 @@ test "two birds can't be joined through a report with a wide margin" with scenar
     press(app, "s", "No uncertain links are left.")
   })
 }
+
+test "the default accuracy doesn't apply to a report that gives its own, even 0" with scenarios {
+  with_rough(two_watchers("0"), "--accuracy 100", app => {
+    expect screen(app).contains("At least 2 birds (2 by travel alone)")
+    expect screen(app).contains("Queue (0)")
+  })
+}
+
+const a_is_b = saved.SavedAnswer { a: "A", b: "B", verdict: :same }
+
+test "the default accuracy is saved, and lowering it makes answers stale" with scenarios {
+  with_rough(two_watchers(), "--accuracy 100", app => {
+    expect screen(app).count("±100 m") == 3  // It's beside the speed, and on both cards.
+    press(app, "s", "Saved: A and B")
+    quit(app)
+    expect visit().0.contains("2 reports · 40 km/h · ±100 m")
+    expect on_disk().answers == [a_is_b] and on_disk().default_accuracy_metres == 100
+
+    said = refusal("--accuracy {each(50, 0)}")
+    expect said.contains("no longer hold:\n  A and B (same): ") and not said.contains("edited")
+    expect visit("--accuracy 50 --drop-stale").0.contains("At least 2 birds")
+    expect on_disk().answers.is_empty() and on_disk().default_accuracy_metres == 50
+    expect not visit("--accuracy 0").0.contains("±")
+  })
+}
+
+test "changing the speed or taking back an answer keeps the default accuracy" with scenarios {
+  with_rough(two_watchers(), "--accuracy 100000", app => {
+    press(app, "szv50\r", "50 km/h · ±100000 m")
+    expect on_disk().default_accuracy_metres == 100_000
+  })
+}
+
+test "--accuracy takes only whole metres up to 100 km" with scenarios {
+  with_reports(() => {
+    accuracy = each("100001", "-1", "12.5", "100m", "")
+    expect run_command("in.csv out.json --speed 40 --accuracy {accuracy}").exit_code == 2
+    expect read_file("out.json") is none
+  })
+}

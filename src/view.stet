@@ -66,7 +66,9 @@ fn summary(findings: Findings) {
     ui.label("({findings.travel_witnesses.size} by travel alone)")
     ui.spacer()
     reports = findings.review.sightings.size.with_noun("report", "reports")
-    ui.label("{reports} · {wording.speed(findings.review.settings.speed)}")
+    Settings { speed, default_accuracy } = findings.review.settings
+    margin = if default_accuracy > 0 { " · {wording.margin(default_accuracy)}" } else { "" }
+    ui.label("{reports} · {wording.speed(speed)}{margin}")
   })
 }
 
