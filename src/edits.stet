@@ -11,7 +11,8 @@ pub data EditedReport { id: Text, changes: List<Text> }
 pub fn EditedReport.text(self) -> Text { "report {@id}: {@changes.join("; ")}" }
 
 pub spec fn is_unchanged(was: SavedReport, now: Sighting) -> Bool {
-  was.time_micros == now.time.micros()
+  was.time_micros == now.time.start.micros()
+    and was.time_micros + was.span_micros == now.time.end.micros()
     and is_same_place(was.position, now.position)
     and was.accuracy_metres == now.accuracy
     and was.definite == now.definite
@@ -74,7 +75,7 @@ fn changes_between(was: SavedReport, now: Sighting) -> List<Text> {
   claim result.is_empty() == is_unchanged(was, now)
 
   var changes = List<Text>()
-  if was.time_micros != now.time.micros() {
+  if was.time_micros != now.time.start.micros() or was.span_micros != now.time.length().micros() {
     changes.push("the time was {was.written_time} and is {now.written_time}")
   }
 

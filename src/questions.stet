@@ -1,7 +1,8 @@
 // The review queue: one question for each two journeys that could still be one bird.
 import ./position { Metres }
 import ./review { Link, Review, Verdict }
-import ./sighting { metres_between, time_between }
+import ./sighting { metres_between }
+import ./span
 
 part proofs/questions
 
@@ -41,7 +42,8 @@ pub spec fn Question.measures(self, review: Review) -> Bool {
 
   (a, b) = (review.sightings[@link.a], review.sightings[@link.b])
   @metres == metres_between(a, b, review.settings)
-    and @gap.micros() == (a.time.micros() - b.time.micros()).abs()
+    and @gap.micros()
+      == max(max(a.time.start, b.time.start).micros() - min(a.time.end, b.time.end).micros(), 0)
 }
 
 // Distance counts first, and then time.
@@ -53,7 +55,7 @@ pub spec fn Question.is_as_close_as_pair(self, review: Review, a: Int, b: Int) -
   require 0 <= a < review.sightings.size, 0 <= b < review.sightings.size
 
   (from, to) = (review.sightings[a], review.sightings[b])
-  @is_as_close_as(metres_between(from, to, review.settings), time_between(from, to))
+  @is_as_close_as(metres_between(from, to, review.settings), span.gap(from.time, to.time))
 }
 
 // The closest come first, except that those marked unknown wait behind all the others.
@@ -180,7 +182,7 @@ fn closest_question(review: Review, first: [Size], second: [Size], is_unknown: B
       question = Question {
         link: Link { a: min(a, b), b: max(a, b) },
         metres: metres_between(review.sightings[a], review.sightings[b], review.settings),
-        gap: time_between(review.sightings[a], review.sightings[b]),
+        gap: span.gap(review.sightings[a].time, review.sightings[b].time),
         is_unknown,
       }
 

@@ -64,7 +64,7 @@ fn separation(review: Review, a: Size, b: Size) -> (Int, Int) {
   margins = [from.accuracy, to.accuracy].sum(given => given else review.settings.default_accuracy)
   (
     max(distance(from.position, to.position) - margins, 0),
-    (from.time.micros() - to.time.micros()).abs(),
+    max(max(from.time.start - to.time.end, to.time.start - from.time.end), 0s).micros(),
   )
 }
 

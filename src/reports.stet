@@ -4,17 +4,21 @@ import unicode
 import zone
 import ./position { Degrees, Latitude, Longitude, Position }
 import ./sighting { Accuracy, Sighting }
+import ./span { Span }
 
 pub data BadReports { message: Text }
 
 // Markings are required so that a misspelled heading can't turn off the rule about them.
 const required_columns: [Str] = ["id", "time", "latitude", "longitude", "markings"]
 
-// Returns the sightings in order of time.
+// Returns the sightings by their start, and then by their end.
 pub fn parse(text: Str) -> List<Sighting> fails BadReports {
   claim if succeeds { result.all_distinct(report => report.id) }
   claim if succeeds {
-    every i in 1..result.size { result[i - 1].time <= result[i].time }
+    every i in 1..result.size {
+      (earlier, later) = (result[i - 1].time, result[i].time)
+      earlier.start < later.start or (earlier.start == later.start and earlier.end <= later.end)
+    }
   }
 
   claim if succeeds {
@@ -27,7 +31,7 @@ pub fn parse(text: Str) -> List<Sighting> fails BadReports {
     fail BadReports { message: "line {e.line}: {e.kind.message()}" }
   }
 
-  sightings.sort_by(report => report.time)
+  sightings.sort_by(report => (report.time.start, report.time.end))
   sightings
 }
 
@@ -73,7 +77,7 @@ fn parse_rows(text: Str) -> List<Sighting> {
     definite = definite_markings(written_markings) catch e { fail bad_row(reader, e.problem) }
     sightings.push(Sighting {
       id,
-      time,
+      time: Span.at(time),
       position,
       accuracy,
       definite,

@@ -17,7 +17,7 @@ test "columns are found by name, and reports are sorted by time" {
     ,,,,,,,
     """)
   expect sightings.map(report => report.id) == ["early", "late"]
-  expect sightings[1].time - sightings[0].time == 90m
+  expect sightings[1].time.start - sightings[0].time.start == 90m
   expect sightings[1].position == Position { latitude: 52.96, longitude: 1.043123 }
   expect sightings[1].place == "Cley" and sightings[1].notes == "flew west, calling"
   expect sightings[0].written_markings == "Age=Adult"
@@ -25,7 +25,7 @@ test "columns are found by name, and reports are sorted by time" {
 
 test "offsets count when the clocks go back" {
   sightings = parse(header + "b,2026-10-25 01:10Z,0,0,\na,2026-10-25 01:50+01:00,0,0,")
-  expect sightings[0].id == "a" and sightings[1].time - sightings[0].time == 20m
+  expect sightings[0].id == "a" and sightings[1].time.start - sightings[0].time.start == 20m
 }
 
 test "case and spacing don't matter in markings, and doubtful ones aren't definite" {
@@ -212,7 +212,7 @@ test "an offset counts exactly if some clock could have it, and is otherwise ref
   offset = "{sign}{(minutes.abs() / 60).zero_pad(2)}:{(minutes.abs() % 60).zero_pad(2)}"
   row = "a,1970-01-02T00:00{offset},0,0,"
   if -12 * 60 <= minutes <= 14 * 60 {
-    expect parse(header + row)[0].time == Moment.epoch() + 24h - 1m * minutes
+    expect parse(header + row)[0].time == Span.at(Moment.epoch() + 24h - 1m * minutes)
   } else {
     expect problem_with(row) == "line 2: write the time like 2026-10-17 08:30"
   }
@@ -252,7 +252,7 @@ test "a time is refused just if it could be a span, and otherwise its offset cou
     expect problem_with("a,{time},0,0,") == span_on_line_2
   } else {
     utc = if sign == "-" { start + offset } else { start - offset }
-    expect parse("{header}a,{time},0,0,")[0].time == Moment.epoch() + 1m * utc
+    expect parse("{header}a,{time},0,0,")[0].time == Span.at(Moment.epoch() + 1m * utc)
   }
 }
 

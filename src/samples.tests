@@ -2,6 +2,7 @@
 import ./position { Degrees, Position }
 import ./review { Answer, Link, Review, Verdict }
 import ./sighting { Accuracy, Settings, Sighting, Speed }
+import ./span { Span }
 
 pub fn kmh(speed: Speed) -> Settings { Settings { speed } }
 
@@ -10,7 +11,11 @@ pub fn seen(id: Str, minute: Int, km: Int, age: Str = "") -> Sighting {
   var definite = Map<Text, Text>()
   if not age.is_empty() { definite["age"] = age }
   position = Position { latitude: Degrees.units(km * 8993), longitude: 0 }
-  Sighting { id, time: Moment.epoch() + 1m * minute, position, definite }
+  Sighting { id, time: Span.at(Moment.epoch() + 1m * minute), position, definite }
+}
+
+pub fn lasting(take report: Sighting, minutes: Int) -> Sighting {
+  Sighting { ..report, time: Span { ..report.time, end: report.time.start + 1m * minutes } }
 }
 
 pub table Age | text: Str {
@@ -27,7 +32,14 @@ pub data Sample {
   default_margin: Margin,
 }
 
-pub data Roughness { margin: Margin }
+pub data Roughness { margin: Margin, watch: Watch }
+
+pub table Watch | minutes: Int {
+  glimpse       | 0
+  short         | 15
+  hour          | 60
+  long          | 100
+}
 
 pub table Margin | accuracy: Accuracy? {
   blank          | none
@@ -44,7 +56,11 @@ pub fn Sample.review_with(self, is_rough: Bool) -> Review {
   for index, (time, north, east, age, roughness) in @reports.first_items(8) {
     var report = seen("r{index}", Int(time % 8) * 15, Int(north % 5) * 10, age.text)
     report.position.longitude = Degrees.units(Int(east % 3) * 100_000)
-    if is_rough { report.accuracy = roughness.margin.accuracy }
+    if is_rough {
+      report = lasting(report, roughness.watch.minutes)
+      report.accuracy = roughness.margin.accuracy
+    }
+
     sightings.push(report)
   }
 

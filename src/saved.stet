@@ -23,8 +23,11 @@ pub data SavedAnswer { a: Text, b: Text, verdict: Verdict }
 
 pub data SavedReport {
   id: Text,
-  // Since 1970. JSON would clamp a Moment to the year 9999, so it might not read back the same.
+  // The start, since 1970. JSON would clamp a Moment to the year 9999, so it might not read back
+  // the same.
   time_micros: Int,
+  // How much later the end is.
+  span_micros: Int = 0,
   // This is only shown to the recorder.
   written_time: Text,
   position: Position,
@@ -85,7 +88,8 @@ pub spec fn are_answers_of(answers: [SavedAnswer], review: Review) -> Bool {
 pub spec fn are_reports_of(reports: [SavedReport], sightings: [Sighting]) -> Bool {
   reports.size == sightings.size and every i, report in reports {
     report.id == sightings[i].id
-      and report.time_micros == sightings[i].time.micros()
+      and report.time_micros == sightings[i].time.start.micros()
+      and report.time_micros + report.span_micros == sightings[i].time.end.micros()
       and report.position == sightings[i].position
       and report.accuracy_metres == sightings[i].accuracy
       and report.definite == sightings[i].definite
@@ -110,7 +114,8 @@ pub fn encode(findings: Findings) -> Text {
     }),
     reports: sightings.map(report => SavedReport {
       id: report.id,
-      time_micros: report.time.micros(),
+      time_micros: report.time.start.micros(),
+      span_micros: report.time.length().micros(),
       written_time: report.written_time,
       position: report.position,
       accuracy_metres: report.accuracy,

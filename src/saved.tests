@@ -9,11 +9,11 @@ test "the file has the journeys, both bounds, the answers and the reports" {
       + `"lower_bound_by_travel":{"birds":1,"witnesses":["c"]},`
       + `"lower_bound_overall":{"birds":2,"witnesses":["a","c"]},"journeys":[["a","b"],["c"]],`
       + `"answers":[{"a":"a","b":"b","verdict":"same"}],"reports":[`
-      + `{"id":"a","time_micros":0,"written_time":"",`
+      + `{"id":"a","time_micros":0,"span_micros":0,"written_time":"",`
       + `"position":{"latitude":0.000000,"longitude":0.000000},"definite":{"age":"adult"}},`
-      + `{"id":"b","time_micros":300000000,"written_time":"",`
+      + `{"id":"b","time_micros":300000000,"span_micros":0,"written_time":"",`
       + `"position":{"latitude":0.000000,"longitude":0.000000},"definite":{}},`
-      + `{"id":"c","time_micros":540000000,"written_time":"",`
+      + `{"id":"c","time_micros":540000000,"span_micros":0,"written_time":"",`
       + `"position":{"latitude":0.000000,"longitude":0.000000},"definite":{"age":"young"}}]}`
 }
 

@@ -1,5 +1,6 @@
 // One report of a bird, and what keeps two reports from being of the same one.
 import ./position { Metres, Position, distance }
+import ./span { Span }
 
 // With three places, its `units` are metres an hour.
 pub type KilometresPerHour = Decimal(3)
@@ -15,7 +16,7 @@ pub data Settings { speed: Speed, default_accuracy: Accuracy = 0 }
 
 pub data Sighting {
   id: Text,
-  time: Moment,
+  time: Span,
   position: Position,
   // This is none if the report leaves it blank.
   accuracy: Accuracy? = none,
@@ -45,20 +46,20 @@ pub fn metres_between(a: Sighting, b: Sighting, settings: Settings) -> Metres {
   max(distance(a.position, b.position) - a.margin(settings) - b.margin(settings), 0)
 }
 
-pub fn time_between(a: Sighting, b: Sighting) -> Duration {
-  if a.time < b.time { b.time - a.time } else { a.time - b.time }
-}
-
 const micros_per_hour = 3_600_000_000
 
-// A flight at exactly the given speed is allowed.
+// Whether no moments of their spans leave time for the flight. One at exactly the speed is allowed.
 pub fn is_too_fast(a: Sighting, b: Sighting, settings: Settings) -> Bool {
   claim result
     == (metres_between(a, b, settings) * 1h.micros()
-      > settings.speed.units * (a.time.micros() - b.time.micros()).abs())
+      > settings.speed.units * max(
+        a.time.end.micros() - b.time.start.micros(),
+        b.time.end.micros() - a.time.start.micros(),
+      ))
 
   metres = i128(metres_between(a, b, settings))
-  metres * micros_per_hour > i128(settings.speed.units) * time_between(a, b).micros()
+  metres * micros_per_hour
+    > i128(settings.speed.units) * span.longest_between(a.time, b.time).micros()
 }
 
 // Returns a feature that both observers were sure of, and described differently.
@@ -98,7 +99,9 @@ pub proof fn order_is_ignored(a: Sighting, b: Sighting, settings: Settings) {
 // At any speed, a bird can stay where it is, and can't be in two places at once.
 pub proof fn no_speed_is_absurd(a: Sighting, b: Sighting, settings: Settings) {
   claim if a.position == b.position { not is_too_fast(a, b, settings) }
-  claim if a.time == b.time and metres_between(a, b, settings) > 0 { is_too_fast(a, b, settings) }
+  claim if a.time == b.time and a.time.is_exact() and metres_between(a, b, settings) > 0 {
+    is_too_fast(a, b, settings)
+  }
 }
 
 pub proof fn order_is_ignored_in(sightings: [Sighting], settings: Settings) {

@@ -1,4 +1,4 @@
-import ./samples { kmh, seen }
+import ./samples { kmh, lasting, seen }
 
 test "a flight at exactly the speed is allowed, either way round" {
   expect not is_too_fast(seen("a", 0, 0), seen("b", 60, 30), kmh(30))
@@ -20,4 +20,11 @@ test "markings conflict only where both reports are definite" {
   expect conflicting_feature(adult, seen("b", 0, 0, "juvenile")) == "age"
   expect conflicting_feature(adult, seen("b", 0, 0, "adult")) is none
   expect conflicting_feature(adult, seen("b", 0, 0)) is none
+}
+
+test "either end of a span can leave time for the flight" {
+  exact = seen("a", 60, 0)
+  expect not is_too_fast(exact, lasting(seen("b", 0, 30), 70), kmh(30))
+  expect not is_too_fast(exact, lasting(seen("b", 50, 30), 70), kmh(30))
+  expect is_too_fast(exact, lasting(seen("b", 1, 30), 118), kmh(30))
 }

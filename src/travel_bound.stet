@@ -44,7 +44,8 @@ pub fn witnesses(sightings: [Sighting], settings: Settings) -> List<Size> {
     pigeonhole_in_range(result, report => birds[report], 0, count)
   }
 
-  candidates = if sightings.all(report => report.margin(settings) == 0) {
+  are_exact = sightings.all(report => report.margin(settings) == 0 and report.time.is_exact())
+  candidates = if are_exact {
     largest_antichain(sightings, settings)
   } else {
     clique.largest(impossible_flights(sightings, settings), clique.max_search_steps).sorted()
@@ -100,7 +101,7 @@ fn possible_flights(sightings: [Sighting], settings: Settings) -> List<(Int, Int
   for a, from in sightings {
     for b, to in sightings {
       // The index breaks ties, or two reports of one time and place would make a loop.
-      is_later = from.time < to.time or (from.time == to.time and a < b)
+      is_later = (from.time.start, a) < (to.time.start, b)
       if is_later and not is_too_fast(from, to, settings) { flights.push((a, sightings.size + b)) }
     }
   }
