@@ -48,6 +48,11 @@ pub fn metres_between(a: Sighting, b: Sighting, settings: Settings) -> Metres {
 
 const micros_per_hour = 3_600_000_000
 
+// The microseconds that the flight takes, times the speed in metres an hour.
+pub fn flight_ticks(a: Sighting, b: Sighting, settings: Settings) -> i128 {
+  i128(metres_between(a, b, settings)) * micros_per_hour
+}
+
 // Whether no moments of their spans leave time for the flight. One at exactly the speed is allowed.
 pub fn is_too_fast(a: Sighting, b: Sighting, settings: Settings) -> Bool {
   claim result
@@ -57,8 +62,7 @@ pub fn is_too_fast(a: Sighting, b: Sighting, settings: Settings) -> Bool {
         b.time.end.micros() - a.time.start.micros(),
       ))
 
-  metres = i128(metres_between(a, b, settings))
-  metres * micros_per_hour
+  flight_ticks(a, b, settings)
     > i128(settings.speed.units) * span.longest_between(a.time, b.time).micros()
 }
 

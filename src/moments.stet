@@ -1,0 +1,92 @@
+// The moments of a report's span from which the rest of its journey is in reach.
+import ./sighting { Settings, Sighting, metres_between }
+
+// Microseconds since 1970, times the speed in metres an hour. Every flight takes a whole number of
+// these, so a moment that only just fits isn't lost between two microseconds.
+pub type Tick = i128
+
+pub spec fn is_during(tick: Int, report: Sighting, settings: Settings) -> Bool {
+  opaque
+  speed = settings.speed.units
+  speed * report.time.start.micros() <= tick <= speed * report.time.end.micros()
+}
+
+// Whether a bird that's at `from` at this tick could be at `to`, earlier or later, during its span.
+pub spec fn is_in_reach(tick: Int, from: Sighting, to: Sighting, settings: Settings) -> Bool {
+  opaque
+  (speed, flight) = (settings.speed.units, metres_between(from, to, settings) * 1h.micros())
+  speed * to.time.start.micros() + flight <= tick or tick + flight <= speed * to.time.end.micros()
+}
+
+// Both ends are included.
+data Window { first: Tick, last: Tick } where first <= last
+
+pub type Moments { windows: List<Window> }
+
+pub spec fn Moments.has(self, tick: Int) -> Bool {
+  opaque
+  any window in @windows { window.first <= tick <= window.last }
+}
+
+pub fn Moments.during(report: Sighting, settings: Settings) -> Moments {
+  claim every tick: Tick { result.has(tick) == is_during(tick, report, settings) }
+
+  Moments { windows: [whole_span(report, settings)] }
+}
+
+fn whole_span(report: Sighting, settings: Settings) -> Window {
+  speed = i128(settings.speed.units)
+  Window { first: speed * report.time.start.micros(), last: speed * report.time.end.micros() }
+}
+
+pub fn Moments.is_empty(self) -> Bool {
+  claim result == every tick: Tick { not @has(tick) }
+
+  @windows.is_empty()
+}
+
+// Returns those of these moments at which a bird at `from` has all of the `others` in reach.
+pub fn Moments.reaching(
+  self,
+  from: Sighting,
+  others: [Size],
+  sightings: [Sighting],
+  settings: Settings,
+) -> Moments {
+  proved require every other in others { other < sightings.size }
+  claim every tick: Tick {
+    result.has(tick)
+      == (@has(tick)
+        and every other in others { is_in_reach(tick, from, sightings[other], settings) })
+  }
+
+  var left = copy self
+  for other in others {
+    flight = sighting.flight_ticks(from, sightings[other], settings)
+    there = whole_span(sightings[other], settings)
+    left.remove_between(there.last - flight, there.first + flight)
+  }
+
+  left
+}
+
+// Keeps the moments up to `leave_by`, and those from `back_at` on.
+fn Moments.remove_between(edit self, leave_by: Tick, back_at: Tick) {
+  claim every tick: Tick {
+    @has(tick) == ((old self).has(tick) and (tick <= leave_by or back_at <= tick))
+  }
+
+  if back_at <= leave_by { return }
+  var kept = List<Window>()
+  for window in @windows {
+    if window.first <= leave_by {
+      kept.push(Window { ..window, last: min(window.last, leave_by) })
+    }
+
+    if back_at <= window.last {
+      kept.push(Window { ..window, first: max(window.first, back_at) })
+    }
+  }
+
+  @windows = kept
+}
