@@ -18,6 +18,32 @@ pub spec fn is_in_reach(tick: Int, from: Sighting, to: Sighting, settings: Setti
   speed * to.time.start.micros() + flight <= tick or tick + flight <= speed * to.time.end.micros()
 }
 
+// Whether a report, at this tick, is in reach of all those that `birds` gives to this bird.
+pub spec fn reaches_bird(
+  tick: Int,
+  from: Sighting,
+  bird: Int,
+  birds: [Int],
+  sightings: [Sighting],
+  settings: Settings,
+) -> Bool {
+  opaque
+  every other, to in sightings {
+    if birds.get(other) == bird { is_in_reach(tick, from, to, settings) }
+  }
+}
+
+// Whether each report has one moment in its span from which all of its bird's reports are in reach.
+pub spec fn all_have_one(birds: [Int], sightings: [Sighting], settings: Settings) -> Bool {
+  opaque
+  birds.size == sightings.size and every report, from in sightings {
+    any tick: Tick {
+      is_during(tick, from, settings)
+        and reaches_bird(tick, from, birds[report], birds, sightings, settings)
+    }
+  }
+}
+
 // Both ends are included.
 data Window { first: Tick, last: Tick } where first <= last
 

@@ -152,6 +152,7 @@ fn question_about(
     every b in second { review.could_match(a, b) }
   }
 
+  if review.stranded(first, second) is not none { return none }
   prove review.could_join(between(first, second))
   question = closest_question(review, first, second, unknown.has(ends))
   proof closest_is_fair(review, first, second, question)

@@ -1,15 +1,17 @@
 // The recorder's answers, and the journeys that follow from them. A report is named by its index in
 // `sightings`.
+import ./moments { Moments, Tick, is_during, is_in_reach }
 import ./sighting { Settings, Sighting, Speed, conflicting_feature, could_be_one_bird, is_too_fast }
 
 pub data Link { a: Size, b: Size }
 pub type Verdict = same | different | unknown
 pub data Answer { link: Link, verdict: Verdict }
 
-// Each case has the two reports that are in the way, which needn't be the two that were asked
+// Each case has the reports that are in the way, which needn't be the two that were asked
 // about.
 pub type Refusal =
   | too_fast(Link)
+  | no_moment(report: Size)
   | markings_conflict(Link, feature: Text)
   | declared_different(Link)
   | already_joined(Link)
@@ -21,6 +23,9 @@ pub type Review {
   pub readonly answers: List<Answer>,
   // A label for each report. Reports with the same label are one journey.
   pub readonly journey_of: List<Int>,
+  // For each report with a span, the moments that fit its journey. Keeping them means that a join
+  // only has to look across the two journeys, and not within them.
+  moments_of: List<Moments>,
 }
   claim @journey_of.size == @sightings.size
   claim every answer in @answers { answer.link.is_within(@sightings.size) }
@@ -32,6 +37,8 @@ pub type Review {
       }
     }
   }
+  claim moments.all_have_one(@journey_of, @sightings, @settings)
+  claim are_moments_left(@moments_of, @journey_of, @sightings, @settings)
   claim keeps_together(@journey_of, @answers)
   claim keeps_apart(@journey_of, @answers)
   // Two reports share a journey only if the answers of "same" leave no other way.
@@ -40,6 +47,24 @@ pub type Review {
       is_no_coarser(@journey_of, birds)
     }
   }
+
+spec fn are_moments_left(
+  moments_of: [Moments],
+  labels: [Int],
+  sightings: [Sighting],
+  settings: Settings,
+) -> Bool {
+  opaque
+  moments_of.size == sightings.size
+    and labels.size == sightings.size
+    and every report, from in sightings {
+      from.time.is_exact() or every tick: Tick {
+        moments_of[report].has(tick)
+          == (is_during(tick, from, settings)
+            and moments.reaches_bird(tick, from, labels[report], labels, sightings, settings))
+      }
+    }
+}
 
 pub spec fn keeps_together(labels: [Int], answers: [Answer]) -> Bool {
   every answer in answers {
@@ -70,7 +95,8 @@ pub fn Review.new(take sightings: List<Sighting>, settings: Settings) -> Review 
   claim result.answers.is_empty()
 
   journey_of = List.filled_by(sightings.size, report => Int(report))
-  Review { sightings, settings, answers: [], journey_of }
+  moments_of = sightings.map(report => Moments.during(report, settings))
+  Review { sightings, settings, answers: [], journey_of, moments_of }
 }
 
 pub fn Review.is_joined(self, a: Size, b: Size) -> Bool { @journey_of[a] == @journey_of[b] }
@@ -104,6 +130,16 @@ pub spec fn Review.could_match(self, a: Int, b: Int) -> Bool {
     and could_be_one_bird(@sightings[a], @sightings[b], @settings)
 }
 
+// Whether a report has one moment from which the journeys at both ends of the link are in reach.
+pub spec fn Review.has_moment(self, from: Sighting, link: Link) -> Bool {
+  opaque
+  link.is_within(@journey_of.size) and any tick: Tick {
+    is_during(tick, from, @settings)
+      and moments.reaches_bird(tick, from, @journey_of[link.a], @journey_of, @sightings, @settings)
+      and moments.reaches_bird(tick, from, @journey_of[link.b], @journey_of, @sightings, @settings)
+  }
+}
+
 pub spec fn Review.could_join(self, link: Link) -> Bool {
   require link.is_within(@sightings.size)
 
@@ -113,7 +149,11 @@ pub spec fn Review.could_join(self, link: Link) -> Bool {
     }
   }
 
-  is_possible and every answer in @answers {
+  leaves_moments = every report, from in @sightings {
+    if @is_joined(link.a, report) or @is_joined(link.b, report) { @has_moment(from, link) }
+  }
+
+  is_possible and leaves_moments and every answer in @answers {
     not (answer.verdict is :different and @is_parallel(link, answer.link))
   }
 }
@@ -126,18 +166,27 @@ pub proof fn Review.parallel_links_agree(self, link: Link, other: Link) {
   sighting.order_is_ignored_in(@sightings, @settings)
 }
 
-// Whether the reason is true, and names a report from the journey at each end of this link.
+// Whether the reason is true, and names a report from the journey at each end of this link, or
+// one from either that would have no moment.
 pub spec fn Review.justifies(self, refusal: Refusal, link: Link) -> Bool {
   require link.is_within(@sightings.size)
 
   named = match refusal {
     :too_fast(pair) | :markings_conflict(pair, _) => pair
     :declared_different(pair) | :already_joined(pair) => pair
+    :no_moment(report) => Link { a: report, b: report }
   }
 
   if not named.is_within(@sightings.size) { return false }
   (a, b) = (@sightings[named.a], @sightings[named.b])
-  @is_parallel(link, named) and match refusal {
+  is_relevant = if refusal is :no_moment(report) {
+    @is_joined(link.a, report) or @is_joined(link.b, report)
+  } else {
+    @is_parallel(link, named)
+  }
+
+  is_relevant and match refusal {
+    :no_moment(_) => not @has_moment(a, link)
     :too_fast(_) => is_too_fast(a, b, @settings)
     :markings_conflict(_, feature) => sighting.differ_in(a, b, feature)
     :declared_different(_) => @answers.has(Answer { link: named, verdict: :different })
@@ -155,6 +204,19 @@ pub fn Review.clash(self, link: Link) -> Refusal? {
   b = @sightings[link.b]
   if is_too_fast(a, b, @settings) { return :too_fast(link) }
   :markings_conflict(link, try conflicting_feature(a, b))
+}
+
+// A report of either journey that would have no moment left if they were joined. This only looks at
+// spans, since an exact report keeps its moment unless it clashes with another.
+pub fn Review.stranded(self, first: [Size], second: [Size]) -> Size? {
+  first.first_where(report => @is_stranded(report, second))
+    else second.first_where(report => @is_stranded(report, first))
+}
+
+fn Review.is_stranded(self, report: Size, others: [Size]) -> Bool {
+  from = @sightings[report]
+  not from.time.is_exact()
+    and @moments_of[report].reaching(from, others, @sightings, @settings).is_empty()
 }
 
 // Why the journeys at the two ends of this link can't be one bird, or none if they can.
@@ -189,7 +251,7 @@ pub fn Review.obstacle(self, link: Link) -> Refusal? {
     }
   }
 
-  none
+  :no_moment(try @stranded(first, second))
 }
 
 pub spec fn Review.allows(self, answer: Answer) -> Bool {
@@ -234,6 +296,9 @@ pub fn Review.record(edit self, answer: Answer) {
       if @obstacle(link) is some(refusal) { fail refusal }
       (kept, merged) = (@journey_of[link.a], @journey_of[link.b])
       proof sighting.order_is_ignored_in(@sightings, @settings)
+      (first, second) = (@journey_with(link.a), @journey_with(link.b))
+      narrow(edit @moments_of, first, second, @sightings, @settings)
+      narrow(edit @moments_of, second, first, @sightings, @settings)
       @journey_of = @journey_of.map(label => if label == merged { kept } else { label })
     }
     :different => if @is_joined(link.a, link.b) { fail Refusal.already_joined(link) }
@@ -241,6 +306,21 @@ pub fn Review.record(edit self, answer: Answer) {
   }
 
   @answers.push(answer)
+}
+
+// Leaves each span of the journey with just those moments from which the others are in reach.
+fn narrow(
+  edit moments_of: List<Moments>,
+  journey: [Size],
+  others: [Size],
+  sightings: [Sighting],
+  settings: Settings,
+) {
+  for report in journey {
+    from = sightings[report]
+    if from.time.is_exact() { continue }
+    moments_of[report] = moments_of[report].reaching(from, others, sightings, settings)
+  }
 }
 
 // Takes back one answer, and works out the journeys again from the rest.
@@ -261,7 +341,7 @@ pub fn Review.withdraw(edit self, index: Size) {
 
 pub spec fn Review.allows_speed(self, speed: Speed) -> Bool {
   settings = Settings { ..@settings, speed }
-  every a in 0..@sightings.size {
+  moments.all_have_one(@journey_of, @sightings, settings) and every a in 0..@sightings.size {
     every b in 0..@sightings.size {
       if @is_joined(a, b) { not is_too_fast(@sightings[a], @sightings[b], settings) }
     }
@@ -289,7 +369,18 @@ pub fn Review.set_speed(edit self, speed: Speed) {
     }
   }
 
-  @settings = settings
+  var moments_of = List<Moments>()
+  for report, from in @sightings {
+    var left = Moments.during(from, settings)
+    if not from.time.is_exact() {
+      left = left.reaching(from, @journey_with(report), @sightings, settings)
+    }
+
+    if left.is_empty() { fail Refusal.no_moment(report) }
+    moments_of.push(left)
+  }
+
+  (@settings, @moments_of) = (settings, moments_of)
 }
 
 // Lists the reports of each journey. Journeys and their reports are both in the order of

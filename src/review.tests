@@ -1,4 +1,4 @@
-import ./samples { kmh, seen }
+import ./samples { kmh, lasting, seen }
 
 fn Review.say(edit self, a: Size, b: Size, verdict: Verdict) {
   @record(Answer { link: Link { a, b }, verdict })
@@ -63,5 +63,55 @@ test "any answer can be withdrawn, and then given again" (sample: samples.Sample
     changed.withdraw(index)
     changed.record(answer)
     expect changed.journeys() == review.journeys()
+  }
+}
+
+fn watched_from_afar(speed: Speed) -> Review {
+  Review.new([seen("a", 0, 0), seen("b", 60, 0), lasting(seen("c", 0, 30), 60)], kmh(speed))
+}
+
+test "a span needs one moment that fits its whole journey, whichever link comes last" {
+  var review = watched_from_afar(40)
+  (a, b, c) = each((0, 1, 2), (0, 2, 1), (1, 2, 0))
+  review.say(a, b, :same)
+  expect review.say(a, c, :same) fails :no_moment(2)
+  expect review.say(c, b, :same) fails :no_moment(2)
+  review.withdraw(0)
+  review.say(a, c, :same)
+}
+
+test "a speed gives moments back, and is refused if it would leave none" {
+  var review = watched_from_afar(40)
+  review.say(0, 2, :same)
+  review.set_speed(60)
+  review.say(1, 2, :same)
+  expect review.set_speed(59) fails :no_moment(2)
+}
+
+test "an answer or a speed is allowed just if its journeys are" (sample: samples.Sample) {
+  var review = sample.review()
+  sightings = copy review.sightings
+  settings = Settings { ..review.settings, speed: each(15, 30, 40, 60) }
+  if not review.journeys().all(journey => samples.is_flyable(journey, sightings, settings)) {
+    expect review.set_speed(settings.speed) fails :too_fast(_) | :no_moment(_)
+    return
+  }
+
+  review.set_speed(settings.speed)
+  for a in 0..sightings.size {
+    for b in 0..a {
+      joined = review.journey_with(a) + review.journey_with(b)
+      is_flyable = samples.is_flyable(joined, sightings, settings)
+      review.say(a, b, :same) catch refusal {
+        if refusal is :too_fast(_) { expect not is_flyable }
+        if refusal is :no_moment(report) {
+          expect joined.has(report) and not samples.has_moment(report, joined, sightings, settings)
+        }
+
+        continue
+      }
+
+      expect is_flyable
+    }
   }
 }

@@ -118,3 +118,31 @@ pub fn most_apart(count: Size, can_share: fn(Size, Size) -> Bool) -> Int {
 
   most
 }
+
+// A slow model of the rule for a journey.
+pub fn is_flyable(journey: [Size], sightings: [Sighting], settings: Settings) -> Bool {
+  journey.all(report => has_moment(report, journey, sightings, settings))
+}
+
+// If any moment fits, the first that does is the report's start, or an arrival from another's
+// start. Times are in seconds, multiplied by the speed.
+pub fn has_moment(
+  report: Size,
+  journey: [Size],
+  sightings: [Sighting],
+  settings: Settings,
+) -> Bool {
+  (here, speed) = (sightings[report], settings.speed.units)
+  stops = journey.map(other => {
+    there = sightings[other]
+    flight = 3600 * sighting.metres_between(here, there, settings)
+    (speed * there.time.start.seconds(), speed * there.time.end.seconds(), flight)
+  })
+
+  stops.map(((start, _, flight)) => start + flight).any(moment => {
+    speed * here.time.start.seconds() <= moment <= speed * here.time.end.seconds()
+      and stops.all(((start, end, flight)) => {
+        max((moment - start).abs(), (moment - end).abs()) >= flight
+      })
+  })
+}

@@ -18,6 +18,7 @@ pub fn pair(review: Review, link: Link) -> Text {
 pub fn refusal(review: Review, reason: Refusal) -> Text {
   match reason {
     :too_fast(link) => "the flight between {pair(review, link)} would be too fast"
+    :no_moment(index) => "{review.sightings[index].id} has no moment that fits the journey"
     :markings_conflict(link, feature) => "{pair(review, link)} differ in {feature}"
     :declared_different(link) => "{pair(review, link)} are marked as different birds"
     :already_joined(link) => "{pair(review, link)} are already one journey"

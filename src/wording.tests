@@ -55,6 +55,7 @@ test "a refusal names the reports that are in the way" {
   review = Review.new([seen("a", 0, 0), seen("b", 1, 0), seen("c", 2, 0)], kmh(30))
   link = Link { a: 0, b: 2 }
   expect refusal(review, :too_fast(link)) == "the flight between a and c would be too fast"
+  expect refusal(review, :no_moment(1)) == "b has no moment that fits the journey"
   expect refusal(review, :markings_conflict(link, "age")) == "a and c differ in age"
   expect refusal(review, :declared_different(link)) == "a and c are marked as different birds"
   expect refusal(review, :already_joined(link)) == "a and c are already one journey"
