@@ -17,7 +17,12 @@ fn listing(was: Str, now: Str, last_column: Str = "place") -> List<Text> {
 }
 
 test "an odd time isn't edited by being saved" {
-  time = each("0000-01-01 00:00", "9999-12-31 24:00", "2026-10-17 08:00:60.123456789")
+  time = each(
+    "0000-01-01 00:00",
+    "9999-12-31 24:00",
+    "0000-01-01 to 9999-12-31",
+    "2026-10-17 08:00:60.123456789",
+  )
   expect listing("{time},0,0,,", "{time},0,0,,").is_empty()
 }
 

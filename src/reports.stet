@@ -63,11 +63,9 @@ fn parse_rows(text: Str) -> List<Sighting> {
     if not ids.add(id) { fail bad_row(reader, "the id {id} is used twice") }
 
     written_time = cell(reader, "time")
-    if looks_like_span(written_time) { fail bad_row(reader, span_advice) }
-    (time, has_offset) =
-      parse_time(written_time) else fail bad_row(reader, "write the time like 2026-10-17 08:30")
+    (time, has_offset) = parse_span(written_time) catch e { fail bad_row(reader, e.problem) }
     if uses_offsets is some(expected) and has_offset != expected {
-      fail bad_row(reader, "give a UTC offset for every time, or for none")
+      fail bad_row(reader, offset_advice)
     }
 
     uses_offsets = has_offset
@@ -77,7 +75,7 @@ fn parse_rows(text: Str) -> List<Sighting> {
     definite = definite_markings(written_markings) catch e { fail bad_row(reader, e.problem) }
     sightings.push(Sighting {
       id,
-      time: Span.at(time),
+      time,
       position,
       accuracy,
       definite,
@@ -123,8 +121,66 @@ fn bad_row(reader: csv.Reader, problem: Str) -> BadReports {
   BadReports { message: "line {reader.line}: {problem}" }
 }
 
-const span_advice = "this looks like a span of time. Give one time, or write a true UTC offset "
-  + "with a T after the date, like 2026-10-17T07:00-11:00"
+type BadTime { problem: Text }
+
+const offset_advice = "give a UTC offset for every time, or for none"
+
+const span_advice = "this looks like a span of time. Give one time, write a span like "
+  + "2026-10-17 07:00 to 11:00, or write a true UTC offset with a T after the date, like "
+  + "2026-10-17T07:00-11:00"
+
+// Reads a time, a date, or two of either with "to" between them. Also says whether it has offsets.
+fn parse_span(text: Str) -> (Span, Bool) {
+  words = unicode.words(text)
+  (from, to) = if words.find_where(word => word.equals_no_case_ascii("to")) is some(at) {
+    (words[..at].join(" "), words[at + 1..].join(" "))
+  } else {
+    (copy text, copy text)
+  }
+
+  match (parse_date(from), parse_date(to)) {
+    (some(first), some(last)) => {
+      midnights = span_between(first, last)
+      (Span { ..midnights, end: last + 24h }, false)
+    }
+    (none, none) => {
+      (start, has_offset) = read_time(from)
+      (end, end_has_offset) = read_time(with_date(to, from))
+      if has_offset != end_has_offset { fail BadTime { problem: offset_advice } }
+      (span_between(start, end), has_offset)
+    }
+    else => fail BadTime { problem: "write both ends of the span as dates, or both as times" }
+  }
+}
+
+fn span_between(start: Moment, end: Moment) -> Span {
+  if end < start { fail BadTime { problem: "the span ends before it starts" } }
+  Span { start, end }
+}
+
+// What can come between a date and its time of day.
+const after_date = ascii_set(" Tt")
+
+// Returns the midnight that begins the day, if the text is a date alone.
+fn parse_date(text: Str) -> Moment? {
+  if text.find_in(after_date) is not none { return none }
+  local = (try zone.parse_iso8601(text)).local_time()
+  local.date.at(local.time)
+}
+
+// An end that has no date takes the one that its start is written with, which may not be UTC's.
+fn with_date(end: Str, start: Str) -> Text {
+  if zone.parse_iso8601(end) is none and start.find_in(after_date) is some(at) {
+    "{start[..=at]}{end}"
+  } else {
+    end
+  }
+}
+
+fn read_time(text: Str) -> (Moment, Bool) {
+  if looks_like_span(text) { fail BadTime { problem: span_advice } }
+  parse_time(text) else fail BadTime { problem: "write the time like 2026-10-17 08:30" }
+}
 
 // "2026-10-17 07:00-11:00" is more likely a morning's watch than a time 11 hours behind UTC. This
 // goes by the text, since a parsed time doesn't say whether it had seconds or a T.
@@ -145,7 +201,7 @@ fn minute_of_day(text: Str) -> Int? {
 
 // Also says whether the time has an offset. Those that don't are all read on one clock.
 fn parse_time(text: Str) -> (Moment, Bool)? {
-  // A date alone would be read as midnight, and put a day's birds in many places at once.
+  // An hour alone would be read as its first minute, which is more exact than the observer was.
   if not text.contains(":") { return none }
   parsed = try zone.parse_iso8601(text)
   if parsed.offset is some(seconds) {

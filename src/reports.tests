@@ -175,8 +175,17 @@ test "a mistake is reported with its line" {
   }
 }
 
-test "a time needs a real date and a time of day" {
-  time = each("", "2026-10-17", "2026-02-30 08:00", "08:00", "17/10/2026 08:00")
+test "a time needs a real date, and minutes if it has an hour" {
+  time = each(
+    "",
+    "2026-10-17 08",
+    "2026-10-17T08",
+    "2026-10-17Z",
+    "2026-02-30",
+    "2026-02-30 08:00",
+    "08:00",
+    "17/10/2026 08:00",
+  )
   expect problem_with("a,{time},0,0,") == "line 2: write the time like 2026-10-17 08:30"
 }
 
@@ -184,8 +193,9 @@ test "a span of time isn't read as an offset that no place has" {
   expect problem_with("a,2026-10-17 14:00-16:30,0,0,") == span_on_line_2
 }
 
-const span_on_line_2 = "line 2: this looks like a span of time. Give one time, or write a true UTC "
-  + "offset with a T after the date, like 2026-10-17T07:00-11:00"
+const span_on_line_2 = "line 2: this looks like a span of time. Give one time, write a span like "
+  + "2026-10-17 07:00 to 11:00, or write a true UTC offset with a T after the date, like "
+  + "2026-10-17T07:00-11:00"
 
 test "a morning's watch isn't read as a time zone" {
   watch = "a,2026-10-17 07:00-11:00,0,0,"
@@ -324,7 +334,9 @@ test "markings that aren't a feature and a value are refused" {
 }
 
 test "a damaged file is read or refused without a panic" (at: u8, inserted: Text) {
-  var text = header + "a,2026-10-17 08:00+01:00,52.9,1.1,age=adult; sex=male?\n"
+  var text = header
+    + "a,2026-10-17 08:00+01:00,52.9,1.1,age=adult; sex=male?\n"
+    + each("", "b,2026-10-17 08:00+01:00 to 09:00+01:00,52.9,1.1,\n")
   text.insert(at % text.size, inserted)
   _ = parse(text) catch _ { return }
 }
@@ -345,4 +357,69 @@ test "any other accuracy is refused with its line" {
   expect parse(with_accuracy(accuracy)) fails BadReports {
     message: "line 2: the accuracy must be a whole number of metres from 0 to 100000",
   }
+}
+
+// The start and the end, in hours and minutes since 1970 began.
+fn hours_of(time: Str) -> (Text, Text) {
+  Span { start, end } = parse("{header}a,{time},0,0,")[0].time
+  (clock(start.seconds() / 60), clock(end.seconds() / 60))
+}
+
+test hours_of {
+  "1970-01-01 07:00 to 11:30"              => ("07:00", "11:30")
+  "1970-01-01 07:00 to 07:00"              => ("07:00", "07:00")
+  "1970-01-01 07:00\u{a0}TO  11:00:00"     => ("07:00", "11:00")
+  "1970-01-01t22:00 to 24:00"              => ("22:00", "24:00")
+  "1970-01-01 22:00 to 1970-01-02 02:00"   => ("22:00", "26:00")
+  "1970-01-02 00:30+01:00 to 11:00+02:00"  => ("23:30", "33:00")
+  "1970-01-01T07:00-11:00 to 09:00-11:00"  => ("18:00", "20:00")
+  "1970-01-01 07:00Z to 1970-01-01T09:00Z" => ("07:00", "09:00")
+  "1970-01-02"                             => ("24:00", "48:00")
+  "1970-W01-5"                             => ("24:00", "48:00")
+  "1970-01-02 to 1970-01-02"               => ("24:00", "48:00")
+  "1970-01-02 to 1970-01-04"               => ("24:00", "96:00")
+}
+
+test "a span can't end before it starts" {
+  time = each(
+    "2026-10-17 22:00 to 02:00",
+    "2026-10-17 24:00 to 02:00",
+    "2026-10-18 to 2026-10-17",
+    "2026-10-17 07:00Z to 07:30+01:00",
+  )
+  expect problem_with("a,{time},0,0,") == "line 2: the span ends before it starts"
+}
+
+test "a span can't have a date alone at just one end" {
+  time =
+    each("2026-10-17 to 11:00", "2026-10-17 to 2026-10-18 11:00", "2026-10-17 07:00 to 2026-10-18")
+  expect problem_with("a,{time},0,0,")
+    == "line 2: write both ends of the span as dates, or both as times"
+}
+
+test "offsets go on both ends or on neither, and a date alone has none" {
+  time = each("07:00+01:00 to 11:00", "07:00 to 11:00Z")
+  expect problem_with("a,2026-10-17 {time},0,0,")
+    == "line 2: give a UTC offset for every time, or for none"
+  expect problem_with("a,2026-10-17 07:00Z,0,0,\nb,2026-10-17,0,0,")
+    == "line 3: give a UTC offset for every time, or for none"
+}
+
+test "each end of a span follows the rules for a time" {
+  expect problem_with(
+    "a,2026-10-17 {each("07:00-11:00 to 12:00-11:00", "06:00Z to 07:00-11:00")},0,0,"
+  ) == span_on_line_2
+  time = each(
+    "07:00 to",
+    "07:00 to 11",
+    "07:00 to noon",
+    "07:00 to 08:00 to 09:00",
+    "07:00Z to 23:00+15:00",
+  )
+  expect problem_with("a,2026-10-17 {time},0,0,") == "line 2: write the time like 2026-10-17 08:30"
+}
+
+test "reports are sorted by start, and then by end" {
+  rows = "c,2026-10-17 08:00,0,0,\nb,2026-10-17,0,0,\na,2026-10-17 00:00 to 12:00,0,0,"
+  expect parse(header + rows).map(report => report.id) == ["a", "b", "c"]
 }
