@@ -660,3 +660,145 @@ test "--accuracy takes only whole metres up to 100 km" with scenarios {
     expect read_file("out.json") is none
   })
 }
+
+fn titchwell_and_cley(time: Str, accuracy: Str = "") -> List<Text> {
+  [rough("A", "2026-10-17 08:00", titchwell), rough("B", time, cley, accuracy)]
+}
+
+test "a span is in reach if any of its moments is, and is listed by its start" with scenarios {
+  (time, first, second) = each(
+    ("2026-10-17 08:00 to 08:45", "A", "B"),
+    ("2026-10-17 07:15 to 08:10", "B", "A"),
+    ("2026-10-17", "B", "A"),
+    ("2026-10-16 to 2026-10-17", "B", "A"),
+  )
+  with_rough(titchwell_and_cley(time).reversed(), "", app => {
+    expect links(app) == ["{first} and {second} 29.9 km 0 s"]
+    press(app, "s4", "One bird could explain every report.")
+    expect saved_journeys() == [[first, second]]
+  })
+}
+
+test "a span that's too short at both ends is another bird" with scenarios {
+  with_rough(titchwell_and_cley("2026-10-17 07:16 to 08:44"), "", app => {
+    expect screen(app).contains("At least 2 birds (2 by travel alone)")
+    expect screen(app).contains("Queue (0)")
+  })
+}
+
+test "a bird seen at Titchwell every hour can't also be that morning's Cley bird" with scenarios {
+  rows = [
+    rough("A", "2026-10-17 08:00", titchwell),
+    rough("B", "2026-10-17 09:00", titchwell),
+    rough("C", "2026-10-17 08:00 to 09:00", cley),
+  ]
+  with_rough(rows, "", app => {
+    expect screen(app).contains("At least 1 bird ") and screen(app).contains("Queue (3)")
+    press(app, "4", "Any two journeys could be one bird.")
+    press(app, "1s", "Saved: A and B are the same bird.")
+    expect screen(app).contains("At least 2 birds (1 by travel alone)")
+    expect screen(app).contains("Queue (0)")
+    press(app, "4", "C has no moment that fits")
+    press(app, "1v60\r", "Queue (1)")
+    press(app, "s", "Journeys (1)")
+    press(app, "v59\r", "Refused: C has no moment that fits")
+    quit(app)
+    expect on_disk().speed_kmh == 60 and saved_journeys() == [["A", "C", "B"]]
+    expect refusal("--speed 59").contains("A and C (same): C has no moment that fits")
+  })
+}
+
+test "the queue goes by the distance less the margins, and then by the gap" with scenarios {
+  rows = [
+    rough("A", "2026-10-17 08:00 to 10:00", titchwell),
+    rough("B", "2026-10-17 09:30", hide),
+    rough("C", "2026-10-17 12:00", titchwell),
+  ]
+  (options, expected) = each(
+    ("--accuracy 100", "A and B 0 m 0 s, A and C 0 m 2 h 00, B and C 0 m 2 h 30"),
+    ("", "A and C 0 m 2 h 00, A and B 112 m 0 s, B and C 112 m 2 h 30"),
+  )
+  with_rough(rows, options, app => { expect links(app).join(", ") == expected })
+}
+
+test "changing either end of a span is an edit, but rewriting it isn't" with scenarios {
+  with_rough(titchwell_and_cley("2026-10-17"), "", app => {
+    press(app, "s", "Saved: B and A")
+    quit(app)
+    write_rough([
+      rough("A", "2026-10-17 08:00 to 08:00", titchwell),
+      rough("B", "2026-10-17 00:00 to 2026-10-18 00:00", cley),
+    ])
+    expect visit().0.contains("Answers (1)")
+
+    time = each("2026-10-17 00:00 to 12:00", "2026-10-16 to 2026-10-17", "2026-10-18")
+    write_rough(titchwell_and_cley(time))
+    listing = "  report B: the time was 2026-10-17 00:00 to 2026-10-18 00:00 and is {time}\n"
+    expect refusal() == edited_heading + listing + both_choices
+    expect visit("--edited keep").0.contains("Answers (1)")
+  })
+}
+
+test "giving a report an accuracy is an edit, even if it's the default" with scenarios {
+  with_rough(titchwell_and_cley("2026-10-17"), "", app => {
+    press(app, "s", "Saved: B and A")
+    quit(app)
+    write_rough(titchwell_and_cley("2026-10-17", "0"))
+    expect refusal()
+      == "{edited_heading}  report B: the accuracy was blank and is 0 m\n{both_choices}"
+    expect visit("--edited keep").0.contains("Answers (1)")
+  })
+}
+
+const review_before_spans = `{"speed_kmh":40.000,`
+  + `"lower_bound_by_travel":{"birds":1,"witnesses":["B"]},`
+  + `"lower_bound_overall":{"birds":1,"witnesses":["B"]},"journeys":[["A","B"]],`
+  + `"answers":[{"a":"A","b":"B","verdict":"same"}],"reports":[`
+  + `{"id":"A","time_micros":1792224000000000,"written_time":"2026-10-17 08:00",`
+  + `"position":{"latitude":52.963000,"longitude":0.604000},"definite":{}},`
+  + `{"id":"B","time_micros":1792238400000000,"written_time":"2026-10-17 12:00",`
+  + `"position":{"latitude":52.955000,"longitude":1.050000},"definite":{}}]}`
+
+test "a review from before margins and spans has none of either" with scenarios {
+  with_reports(() => {
+    write_file("out.json", review_before_spans)
+    write_rough(
+      each(
+        titchwell_and_cley("2026-10-17 12:00", "0"),
+        titchwell_and_cley("2026-10-17 12:00 to 12:01"),
+      )
+    )
+    expect refusal().starts_with("{edited_heading}  report B: ")
+
+    write_rough(titchwell_and_cley("2026-10-17 12:00"))
+    expect not visit().0.contains("±")
+    expect on_disk().answers == [a_is_b] and on_disk().default_accuracy_metres == 0
+  })
+}
+
+test "a bad accuracy or span stops the program at its line" with scenarios {
+  with_reports(() => {
+    (time, accuracy) = if each(false, true) {
+      ("2026-10-17 08:00", each("-1", "12.5", "100m", "100001"))
+    } else {
+      (
+        each(
+          "2026-10-17 22:00 to 02:00",
+          "2026-10-18 to 2026-10-17",
+          "2026-10-17 to 11:00",
+          "2026-10-17 07:00+01:00 to 11:00",
+          "2026-10-17 07:00-11:00",
+        ),
+        "",
+      )
+    }
+
+    write_rough([rough("A", time, titchwell, accuracy)])
+    expect refusal("--speed 40").starts_with("birds: in.csv: line 2: ")
+  })
+}
+
+test "the widest margin, a night's watch and a span with offsets all load" with scenarios {
+  time = each("2026-10-17 22:00 to 2026-10-18 02:00", "2026-10-17 07:00+01:00 to 11:00+01:00")
+  with_rough([rough("A", time, titchwell, "100000")], "", app => press(app, "2", time))
+}

@@ -238,7 +238,7 @@ fn birds_page(edit app: App) {
     "Why {review.sightings[chosen].id} is a separate bird",
     height: :fixed(details_height),
     () => {
-      if others.is_empty() { return ui.text("One bird could explain every report.") }
+      if others.is_empty() { return ui.text(one_bird_reason(findings)) }
       ui.scroll_list("reasons", others.size, row => {
         other = others[row]
         reason =
@@ -248,6 +248,16 @@ fn birds_page(edit app: App) {
     },
   )
   read_key(edit app, [chosen])
+}
+
+// With a span, three journeys may need two birds even though any two of them could be joined.
+fn one_bird_reason(findings: Findings) -> Text {
+  has_spans = findings.review.sightings.any(report => not report.time.is_exact())
+  if has_spans and findings.journeys.size > 2 {
+    "Any two journeys could be one bird."
+  } else {
+    "One bird could explain every report."
+  }
 }
 
 fn empty_page(message: Str) {
@@ -318,7 +328,7 @@ fn card(review: Review, report: Size, style: Style) {
 }
 
 fn description(seen: Sighting, settings: Settings) {
-  ui.label(seen.written_time)
+  ui.text(seen.written_time)
   if seen.margin(settings) > 0 { ui.label(wording.margin(seen.margin(settings))) }
   if not seen.written_markings.is_empty() { ui.text(seen.written_markings) }
   if not seen.notes.is_empty() { ui.text(seen.notes, style: Style { italic: true }) }

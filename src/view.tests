@@ -246,3 +246,22 @@ test "the keys that aren't for one page work on all of them" {
   expect not screen.after("ss{each(Page.all).key}").contains(effect)
   expect screen.after(key).contains(effect)
 }
+
+test "a card and the full view have the whole of a long span, and the margin" {
+  var screen = Screen.new("""
+    id,time,latitude,longitude,markings,accuracy
+    a,2026-10-17T22:00:00+01:00 to 2026-10-18T02:00:59+01:00,52,1,age=adult,1049
+    b,2026-10-18T08:00+01:00,52,1,,0
+    """)
+  text = screen.after(each("", "r", "2", "s3"))
+  for part in [
+    "2026-10-17T22:00:00+01:00 to",
+    "2026-10-18T02:00:59+01:00",
+    "±1049 m",
+    "age=adult",
+  ] {
+    expect text.contains(part)
+  }
+
+  expect not text.contains("±0")
+}
