@@ -1,5 +1,5 @@
 #!/usr/bin/env python3
-"""Types into the built program on a pseudo-terminal, with a small and a very large set of reports."""
+"""Types into the built program on a pseudo-terminal, with small, very large and rough sets of reports."""
 import csv
 import datetime
 import fcntl
@@ -17,14 +17,26 @@ import time
 from pathlib import Path
 
 
-def write_reports(count):
+def write_reports(count, is_rough):
     rng = random.Random(count)
     with open("reports.csv", "w") as file:
-        print("id,time,latitude,longitude,markings", file=file)
+        print("id,time,latitude,longitude,markings,accuracy", file=file)
         for number in range(count):
-            when = f"2026-10-{rng.randint(10, 20)} {rng.randint(7, 17):02}:{rng.randrange(60):02}"
+            day, hour = f"2026-10-{rng.randint(10, 20)}", rng.randint(7, 17)
+            when, accuracy = f"{day} {hour:02}:{rng.randrange(60):02}", ""
+            if is_rough:
+                when = rng.choice([when, f"{when} to {hour + rng.randint(1, 3):02}:00", day])
+                accuracy = rng.choice(["", 100, 5000])
             markings = ";".join(f"{part}={rng.choice('ab????')}" for part in ("age", "sex", "ring"))
-            print(f"r{number},{when},{52 + rng.random()},{rng.random()},{markings}", file=file)
+            print(f"r{number},{when},{52 + rng.random()},{rng.random()},{markings},{accuracy}", file=file)
+
+
+def span(row):
+    written, _, end = row["time"].partition(" to ")
+    start = datetime.datetime.fromisoformat(written)
+    if end:
+        return start, datetime.datetime.fromisoformat(f"{start.date()} {end}")
+    return start, start if ":" in written else start + datetime.timedelta(days=1)
 
 
 def radians(row):
@@ -35,8 +47,9 @@ def is_too_fast(a, b):
     (lat_a, lon_a), (lat_b, lon_b) = radians(a), radians(b)
     east = math.cos(lat_a) * math.cos(lat_b) * math.sin((lon_b - lon_a) / 2) ** 2
     metres = 2 * 6_371_008.8 * math.asin(math.sqrt(math.sin((lat_b - lat_a) / 2) ** 2 + east))
-    gap = datetime.datetime.fromisoformat(a["time"]) - datetime.datetime.fromisoformat(b["time"])
-    return math.ceil(metres) * 3600 > 40_000 * abs(gap.total_seconds())
+    margins = int(a["accuracy"] or 0) + int(b["accuracy"] or 0)
+    longest = max(abs(one - other) for one in span(a) for other in span(b))
+    return (math.ceil(metres) - margins) * 3600 > 40_000 * longest.total_seconds()
 
 
 def cannot_be_one_bird(a, b):
@@ -54,7 +67,7 @@ def check_rules(saved):
 
     assert sorted(sum(saved["journeys"], [])) == sorted(rows)
     for journey in saved["journeys"]:
-        assert all(a["time"] <= b["time"] and not cannot_be_one_bird(a, b) for a, b in pairs(journey))
+        assert all(span(a) <= span(b) and not cannot_be_one_bird(a, b) for a, b in pairs(journey))
 
     by_travel, overall = saved["lower_bound_by_travel"], saved["lower_bound_overall"]
     assert 1 < by_travel["birds"] == len(by_travel["witnesses"])
@@ -95,12 +108,13 @@ def check_edits(command, saved):
     assert json.loads(review_file.read_text())["answers"] == []
 
 
-def review(count):
-    write_reports(count)
+def review(count, is_rough=False):
+    write_reports(count, is_rough)
+    name = f"{count} rough" if is_rough else f"{count}"
     terminal, device = pty.openpty()
     fcntl.ioctl(device, termios.TIOCSWINSZ, struct.pack("4H", 24, 80, 0, 0))
     mode = termios.tcgetattr(device)
-    command = [os.environ["PROGRAM"], "reports.csv", f"{count}.json", "--speed", "40"]
+    command = [os.environ["PROGRAM"], "reports.csv", f"{name}.json", "--speed", "40"]
     child = subprocess.Popen(command, stdin=device, stdout=device, env={**os.environ, "TERM": "xterm"})
     try:
         opening = wait_for(terminal, b"quit")
@@ -113,13 +127,14 @@ def review(count):
         child.kill()
 
     assert termios.tcgetattr(device) == mode, "the terminal wasn't put back"
-    with open(f"{count}.json") as file:
+    with open(f"{name}.json") as file:
         saved = json.load(file)
     assert len(saved["journeys"]) == count - 1
     check_rules(saved)
     check_edits(command, saved)
-    print(f"{count} reports: {opening:.2f} s to open, {answering:.2f} s to answer")
+    print(f"{name} reports: {opening:.2f} s to open, {answering:.2f} s to answer")
 
 
 review(60)
 review(1000)
+review(500, is_rough=True)
