@@ -1,5 +1,7 @@
 // The moments of a report's span from which the rest of its journey is in reach.
-import ./sighting { Settings, Sighting, metres_between }
+import ./sighting { Settings, Sighting, could_be_one_bird, is_faster, shortest_flight }
+
+part proofs/moments
 
 // Microseconds since 1970, times the speed in metres an hour. Every flight takes a whole number of
 // these, so a moment that only just fits isn't lost between two microseconds.
@@ -14,7 +16,7 @@ pub spec fn is_during(tick: Int, report: Sighting, settings: Settings) -> Bool {
 // Whether a bird that's at `from` at this tick could be at `to`, earlier or later, during its span.
 pub spec fn is_in_reach(tick: Int, from: Sighting, to: Sighting, settings: Settings) -> Bool {
   opaque
-  (speed, flight) = (settings.speed.units, metres_between(from, to, settings) * 1h.micros())
+  (speed, flight) = (settings.speed.units, shortest_flight(from, to, settings) * 1h.micros())
   speed * to.time.start.micros() + flight <= tick or tick + flight <= speed * to.time.end.micros()
 }
 
@@ -33,14 +35,43 @@ pub spec fn reaches_bird(
   }
 }
 
-// Whether each report has one moment in its span from which all of its bird's reports are in reach.
+// Whether a report has one moment in its span from which all the reports of birds a and b are in
+// reach.
+pub spec fn has_one(
+  from: Sighting,
+  a: Int,
+  b: Int,
+  birds: [Int],
+  sightings: [Sighting],
+  settings: Settings,
+) -> Bool {
+  opaque
+  any tick: Tick {
+    is_during(tick, from, settings)
+      and reaches_bird(tick, from, a, birds, sightings, settings)
+      and reaches_bird(tick, from, b, birds, sightings, settings)
+  }
+}
+
+// Whether each report has a moment that fits its own bird.
 pub spec fn all_have_one(birds: [Int], sightings: [Sighting], settings: Settings) -> Bool {
   opaque
   birds.size == sightings.size and every report, from in sightings {
-    any tick: Tick {
-      is_during(tick, from, settings)
-        and reaches_bird(tick, from, birds[report], birds, sightings, settings)
-    }
+    has_one(from, birds[report], birds[report], birds, sightings, settings)
+  }
+}
+
+// Whether each report of birds a and b would have a moment if those were one bird.
+pub spec fn all_keep_one(
+  a: Int,
+  b: Int,
+  birds: [Int],
+  sightings: [Sighting],
+  settings: Settings,
+) -> Bool {
+  opaque
+  birds.size == sightings.size and every report, from in sightings {
+    if birds[report] == a or birds[report] == b { has_one(from, a, b, birds, sightings, settings) }
   }
 }
 
@@ -68,7 +99,21 @@ fn whole_span(report: Sighting, settings: Settings) -> Window {
 pub fn Moments.is_empty(self) -> Bool {
   claim result == every tick: Tick { not @has(tick) }
 
+  prove if @windows.first() is some(window) { @has(window.first) }
   @windows.is_empty()
+}
+
+pub spec fn reaches_all(
+  tick: Int,
+  from: Sighting,
+  others: [Size],
+  sightings: [Sighting],
+  settings: Settings,
+) -> Bool {
+  opaque
+  every other in others {
+    other < sightings.size and is_in_reach(tick, from, sightings[other], settings)
+  }
 }
 
 // Returns those of these moments at which a bird at `from` has all of the `others` in reach.
@@ -81,13 +126,16 @@ pub fn Moments.reaching(
 ) -> Moments {
   proved require every other in others { other < sightings.size }
   claim every tick: Tick {
-    result.has(tick)
-      == (@has(tick)
-        and every other in others { is_in_reach(tick, from, sightings[other], settings) })
+    result.has(tick) == (@has(tick) and reaches_all(tick, from, others, sightings, settings))
   }
 
   var left = copy self
-  for other in others {
+  for done, other in others {
+    invariant every tick: Tick {
+      left.has(tick)
+        == (@has(tick) and reaches_all(tick, from, others[..done], sightings, settings))
+    }
+
     flight = sighting.flight_ticks(from, sightings[other], settings)
     there = whole_span(sightings[other], settings)
     left.remove_between(there.last - flight, there.first + flight)

@@ -17,6 +17,18 @@ pub fn radians(angle: Degrees) -> F64 { (F64(angle.units) / 1e6).to_radians() }
 // The great-circle distance. It's rounded up, so that a detour is never shorter than the direct
 // way.
 pub fn distance(a: Position, b: Position) -> Metres {
+  claim result == great_circle(a, b)
+
+  checked_distance(a, b) else panic("an arc is at most half of a circle")
+}
+
+// This is `distance` for claims, which are far easier to prove if what they call can't panic.
+pub spec fn great_circle(a: Position, b: Position) -> Int {
+  opaque
+  checked_distance(a, b) else 0
+}
+
+fn checked_distance(a: Position, b: Position) -> Metres? {
   if is_same_place(a, b) { return 0 }
 
   // A fixed order keeps floating-point rounding from making the way back a different length.
@@ -31,14 +43,14 @@ pub fn is_same_place(a: Position, b: Position) -> Bool {
   a.latitude == b.latitude and (is_pole or turn == 0 or turn == 360 or turn == -360)
 }
 
-fn arc_length(from: Position, to: Position) -> Metres {
+fn arc_length(from: Position, to: Position) -> Metres? {
   // Using the chord to the antipode too keeps this precise for places on opposite sides of the
   // Earth, where the usual arcsine is out by centimetres.
   turn = to.longitude - from.longitude
   to_place = half_chord(from.latitude, to.latitude, turn)
   to_antipode = half_chord(from.latitude, -to.latitude, turn + 180)
   metres = 2.0 * earth_radius_metres * to_place.atan2(to_antipode)
-  metres.ceil().to_int(0, max_metres) else panic("an arc is at most half of a circle")
+  metres.ceil().to_int(0, max_metres)
 }
 
 // The haversine formula, on a sphere of radius 1. `turn` is the difference in longitude.

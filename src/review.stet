@@ -1,7 +1,9 @@
 // The recorder's answers, and the journeys that follow from them. A report is named by its index in
 // `sightings`.
-import ./moments { Moments, Tick, is_during, is_in_reach }
+import ./moments { Moments, Tick, is_during, reaches_bird }
 import ./sighting { Settings, Sighting, Speed, conflicting_feature, could_be_one_bird, is_too_fast }
+
+part proofs/review
 
 pub data Link { a: Size, b: Size }
 pub type Verdict = same | different | unknown
@@ -27,7 +29,7 @@ pub type Review {
   // only has to look across the two journeys, and not within them.
   moments_of: List<Moments>,
 }
-  claim @journey_of.size == @sightings.size
+  claim @journey_of.size == @sightings.size and @moments_of.size == @sightings.size
   claim every answer in @answers { answer.link.is_within(@sightings.size) }
   // No journey has two reports that are too far apart for the time, or whose markings conflict.
   claim every a in 0..@sightings.size {
@@ -37,6 +39,7 @@ pub type Review {
       }
     }
   }
+  // Each report has one moment from which the rest of its journey is in reach.
   claim moments.all_have_one(@journey_of, @sightings, @settings)
   claim are_moments_left(@moments_of, @journey_of, @sightings, @settings)
   claim keeps_together(@journey_of, @answers)
@@ -48,6 +51,23 @@ pub type Review {
     }
   }
 
+// Whether these are exactly the moments of a report's span that fit its journey.
+spec fn are_moments_of(
+  left: Moments,
+  from: Sighting,
+  label: Int,
+  labels: [Int],
+  sightings: [Sighting],
+  settings: Settings,
+) -> Bool {
+  opaque
+  from.time.is_exact() or every tick: Tick {
+    left.has(tick)
+      == (is_during(tick, from, settings)
+        and reaches_bird(tick, from, label, labels, sightings, settings))
+  }
+}
+
 spec fn are_moments_left(
   moments_of: [Moments],
   labels: [Int],
@@ -58,11 +78,7 @@ spec fn are_moments_left(
   moments_of.size == sightings.size
     and labels.size == sightings.size
     and every report, from in sightings {
-      from.time.is_exact() or every tick: Tick {
-        moments_of[report].has(tick)
-          == (is_during(tick, from, settings)
-            and moments.reaches_bird(tick, from, labels[report], labels, sightings, settings))
-      }
+      are_moments_of(moments_of[report], from, labels[report], labels, sightings, settings)
     }
 }
 
@@ -96,6 +112,11 @@ pub fn Review.new(take sightings: List<Sighting>, settings: Settings) -> Review 
 
   journey_of = List.filled_by(sightings.size, report => Int(report))
   moments_of = sightings.map(report => Moments.during(report, settings))
+  proof moments.alone_keeps_all(journey_of, sightings, settings)
+  prove every report, from in sightings {
+    are_moments_of(moments_of[report], from, journey_of[report], journey_of, sightings, settings)
+  }
+
   Review { sightings, settings, answers: [], journey_of, moments_of }
 }
 
@@ -130,32 +151,36 @@ pub spec fn Review.could_match(self, a: Int, b: Int) -> Bool {
     and could_be_one_bird(@sightings[a], @sightings[b], @settings)
 }
 
-// Whether a report has one moment from which the journeys at both ends of the link are in reach.
-pub spec fn Review.has_moment(self, from: Sighting, link: Link) -> Bool {
+// Whether every report would still have a moment, if the journeys with these labels were joined.
+pub spec fn Review.leaves_moments(self, a: Int, b: Int) -> Bool {
+  moments.all_keep_one(a, b, @journey_of, @sightings, @settings)
+}
+
+// Whether this report is in one of those journeys, and would have none.
+pub spec fn Review.strands(self, a: Int, b: Int, report: Int) -> Bool {
   opaque
-  link.is_within(@journey_of.size) and any tick: Tick {
-    is_during(tick, from, @settings)
-      and moments.reaches_bird(tick, from, @journey_of[link.a], @journey_of, @sightings, @settings)
-      and moments.reaches_bird(tick, from, @journey_of[link.b], @journey_of, @sightings, @settings)
+  0 <= report < @sightings.size
+    and (@journey_of.get(report) == a or @journey_of.get(report) == b)
+    and not moments.has_one(@sightings[report], a, b, @journey_of, @sightings, @settings)
+}
+
+// Whether no report of one journey clashes with one of the other.
+pub spec fn Review.all_match(self, link: Link) -> Bool {
+  link.is_within(@sightings.size) and every a in 0..@sightings.size {
+    every b in 0..@sightings.size {
+      if @is_joined(link.a, a) and @is_joined(link.b, b) { @could_match(a, b) }
+    }
   }
 }
 
 pub spec fn Review.could_join(self, link: Link) -> Bool {
   require link.is_within(@sightings.size)
 
-  is_possible = every a in 0..@sightings.size {
-    every b in 0..@sightings.size {
-      if @is_joined(link.a, a) and @is_joined(link.b, b) { @could_match(a, b) }
+  @all_match(link)
+    and @leaves_moments(@journey_of[link.a], @journey_of[link.b])
+    and every answer in @answers {
+      not (answer.verdict is :different and @is_parallel(link, answer.link))
     }
-  }
-
-  leaves_moments = every report, from in @sightings {
-    if @is_joined(link.a, report) or @is_joined(link.b, report) { @has_moment(from, link) }
-  }
-
-  is_possible and leaves_moments and every answer in @answers {
-    not (answer.verdict is :different and @is_parallel(link, answer.link))
-  }
 }
 
 // Whether two journeys can be joined doesn't depend on which of their reports are asked about.
@@ -164,6 +189,15 @@ pub proof fn Review.parallel_links_agree(self, link: Link, other: Link) {
   claim if @is_parallel(link, other) { @could_join(link) == @could_join(other) }
 
   sighting.order_is_ignored_in(@sightings, @settings)
+  (a, b) = (@journey_of[link.a], @journey_of[link.b])
+  moments.order_is_ignored(a, b, @journey_of, @sightings, @settings)
+  if @is_parallel(link, other) {
+    prove @leaves_moments(a, b) == @leaves_moments(@journey_of[other.a], @journey_of[other.b])
+    prove @all_match(link) == @all_match(other)
+    prove every answer in @answers {
+      @is_parallel(link, answer.link) == @is_parallel(other, answer.link)
+    }
+  }
 }
 
 // Whether the reason is true, and names a report from the journey at each end of this link, or
@@ -174,19 +208,13 @@ pub spec fn Review.justifies(self, refusal: Refusal, link: Link) -> Bool {
   named = match refusal {
     :too_fast(pair) | :markings_conflict(pair, _) => pair
     :declared_different(pair) | :already_joined(pair) => pair
-    :no_moment(report) => Link { a: report, b: report }
+    :no_moment(report) => return @strands(@journey_of[link.a], @journey_of[link.b], report)
   }
 
   if not named.is_within(@sightings.size) { return false }
   (a, b) = (@sightings[named.a], @sightings[named.b])
-  is_relevant = if refusal is :no_moment(report) {
-    @is_joined(link.a, report) or @is_joined(link.b, report)
-  } else {
-    @is_parallel(link, named)
-  }
-
-  is_relevant and match refusal {
-    :no_moment(_) => not @has_moment(a, link)
+  @is_parallel(link, named) and match refusal {
+    :no_moment(_) => false
     :too_fast(_) => is_too_fast(a, b, @settings)
     :markings_conflict(_, feature) => sighting.differ_in(a, b, feature)
     :declared_different(_) => @answers.has(Answer { link: named, verdict: :different })
@@ -209,14 +237,71 @@ pub fn Review.clash(self, link: Link) -> Refusal? {
 // A report of either journey that would have no moment left if they were joined. This only looks at
 // spans, since an exact report keeps its moment unless it clashes with another.
 pub fn Review.stranded(self, first: [Size], second: [Size]) -> Size? {
-  first.first_where(report => @is_stranded(report, second))
-    else second.first_where(report => @is_stranded(report, first))
+  proved require @is_whole_journey(first) and @is_whole_journey(second)
+  proved require every a in first {
+    every b in second { @could_match(a, b) }
+  }
+
+  spec own = @journey_of[first[0]]
+  spec other = @journey_of[second[0]]
+  claim (result is none) == @leaves_moments(own, other)
+  claim if result is some(report) { report < @sightings.size and @strands(own, other, report) }
+
+  proof sighting.order_is_ignored_in(@sightings, @settings)
+  proof @strands_or_leaves(own, other)
+  prove every report in 0..@sightings.size {
+    if @strands(own, other, report) { first.has(report) or second.has(report) }
+  }
+
+  @stranded_by(first, second) else @stranded_by(second, first)
 }
 
-fn Review.is_stranded(self, report: Size, others: [Size]) -> Bool {
+fn Review.stranded_by(self, journey: [Size], others: [Size]) -> Size? {
+  proved require @is_whole_journey(journey) and @is_whole_journey(others)
+  proved require every a in journey {
+    every b in others { @could_match(a, b) }
+  }
+
+  spec own = @journey_of[journey[0]]
+  spec other = @journey_of[others[0]]
+  claim if result is some(report) {
+    @strands(own, other, report)
+  } else {
+    every report in journey { not @strands(own, other, report) }
+  }
+
+  for done, report in journey {
+    invariant every earlier in journey[..done] { not @strands(own, other, earlier) }
+
+    if not @keeps_moment(report, others) { return report }
+  }
+
+  none
+}
+
+fn Review.keeps_moment(self, report: Size, others: [Size]) -> Bool {
+  proved require report < @sightings.size and @is_whole_journey(others)
+  proved require every other in others { @could_match(report, other) }
+  claim result == moments.has_one(
+    @sightings[report],
+    @journey_of[report],
+    @journey_of[others[0]],
+    @journey_of,
+    @sightings,
+    @settings,
+  )
+
   from = @sightings[report]
-  not from.time.is_exact()
-    and @moments_of[report].reaching(from, others, @sightings, @settings).is_empty()
+  spec (own, other) = (@journey_of[report], @journey_of[others[0]])
+  if from.time.is_exact() {
+    prove moments.has_one(from, own, own, @journey_of, @sightings, @settings)
+    proof moments.exact_reaches_bird(from, other, @journey_of, @sightings, @settings)
+    return true
+  }
+
+  prove are_moments_of(@moments_of[report], from, own, @journey_of, @sightings, @settings)
+  proof moments.reaches_all_of_bird(from, others, other, @journey_of, @sightings, @settings)
+  not @moments_of[report].reaching(from, others, @sightings, @settings).is_empty()
 }
 
 // Why the journeys at the two ends of this link can't be one bird, or none if they can.
@@ -251,7 +336,14 @@ pub fn Review.obstacle(self, link: Link) -> Refusal? {
     }
   }
 
-  :no_moment(try @stranded(first, second))
+  prove first.has(link.a) and second.has(link.b)
+  prove @is_joined(link.a, first[0]) and @is_joined(link.b, second[0])
+  prove @all_match(link)
+  stranded = @stranded(first, second)
+  spec (own, other) = (@journey_of[link.a], @journey_of[link.b])
+  prove (stranded is none) == @leaves_moments(own, other)
+  prove if stranded is some(report) { @strands(own, other, report) }
+  :no_moment(try stranded)
 }
 
 pub spec fn Review.allows(self, answer: Answer) -> Bool {
@@ -267,6 +359,7 @@ pub spec fn Review.fits(self, birds: List<Int>) -> Bool {
   birds.size == @sightings.size
     and keeps_together(birds, @answers)
     and keeps_apart(birds, @answers)
+    and moments.all_have_one(birds, @sightings, @settings)
     and every a in 0..birds.size {
       every b in 0..birds.size {
         if birds[a] == birds[b] { @could_match(a, b) }
@@ -281,6 +374,13 @@ pub proof fn Review.allows_what_fits(self, link: Link, birds: List<Int>) {
     @could_join(link)
   } else {
     not @is_joined(link.a, link.b)
+  }
+
+  prove is_no_coarser(@journey_of, birds)
+
+  if birds[link.a] == birds[link.b] {
+    (a, b) = (@journey_of[link.a], @journey_of[link.b])
+    moments.parts_keep_one(a, b, @journey_of, birds[link.a], birds, @sightings, @settings)
   }
 }
 
@@ -297,9 +397,16 @@ pub fn Review.record(edit self, answer: Answer) {
       (kept, merged) = (@journey_of[link.a], @journey_of[link.b])
       proof sighting.order_is_ignored_in(@sightings, @settings)
       (first, second) = (@journey_with(link.a), @journey_with(link.b))
+      spec (labels, unnarrowed) = (@journey_of, @moments_of)
       narrow(edit @moments_of, first, second, @sightings, @settings)
+      spec halfway = @moments_of
       narrow(edit @moments_of, second, first, @sightings, @settings)
       @journey_of = @journey_of.map(label => if label == merged { kept } else { label })
+      proof moments.merger_has_moments(@journey_of, kept, merged, labels, @sightings, @settings)
+      proof narrowing_fits_merger(
+        unnarrowed, halfway, @moments_of, first, second, kept, merged, labels, @journey_of,
+        @sightings, @settings,
+      )
     }
     :different => if @is_joined(link.a, link.b) { fail Refusal.already_joined(link) }
     :unknown => {}
@@ -316,7 +423,13 @@ fn narrow(
   sightings: [Sighting],
   settings: Settings,
 ) {
-  for report in journey {
+  proved require moments_of.size == sightings.size
+  proved require (journey + others).all(report => report < sightings.size)
+  claim are_narrowed(moments_of, old moments_of, journey, others, sightings, settings)
+
+  for done, report in journey {
+    invariant are_narrowed(moments_of, old moments_of, journey[..done], others, sightings, settings)
+
     from = sightings[report]
     if from.time.is_exact() { continue }
     moments_of[report] = moments_of[report].reaching(from, others, sightings, settings)
@@ -362,25 +475,92 @@ pub fn Review.set_speed(edit self, speed: Speed) {
 
   settings = Settings { ..@settings, speed }
   for a in 0..@sightings.size {
+    invariant every one in 0..a {
+      every other in 0..@sightings.size {
+        if @is_joined(one, other) {
+          could_be_one_bird(@sightings[one], @sightings[other], settings)
+        }
+      }
+    }
+
     for b in 0..@sightings.size {
+      invariant every other in 0..b {
+        if @is_joined(a, other) {
+          could_be_one_bird(@sightings[a], @sightings[other], settings)
+        }
+      }
+
       if @is_joined(a, b) and is_too_fast(@sightings[a], @sightings[b], settings) {
+        proof sighting.faster_is_enough(@sightings[a], @sightings[b], @settings, settings)
         fail Refusal.too_fast(Link { a, b })
       }
     }
   }
 
-  var moments_of = List<Moments>()
-  for report, from in @sightings {
-    var left = Moments.during(from, settings)
-    if not from.time.is_exact() {
-      left = left.reaching(from, @journey_with(report), @sightings, settings)
-    }
+  proof moments.faster_keeps_moments(@journey_of, @sightings, @settings, settings)
+  moments_of = @moments_with(settings)
+  (@settings, @moments_of) = (settings, moments_of)
+}
 
-    if left.is_empty() { fail Refusal.no_moment(report) }
-    moments_of.push(left)
+// Works out each report's moments afresh, and fails if one has none.
+fn Review.moments_with(self, settings: Settings) -> List<Moments> {
+  proved require every a, from in @sightings {
+    every b, to in @sightings {
+      if @journey_of[a] == @journey_of[b] { could_be_one_bird(from, to, settings) }
+    }
   }
 
-  (@settings, @moments_of) = (settings, moments_of)
+  claim succeeds == moments.all_have_one(@journey_of, @sightings, settings)
+  claim if succeeds { are_moments_left(result, @journey_of, @sightings, settings) }
+
+  var moments_of = List<Moments>()
+  for report in 0..@sightings.size {
+    invariant moments_of.size == report
+    invariant every earlier, left in moments_of {
+      (from, label) = (@sightings[earlier], @journey_of[earlier])
+      moments.has_one(from, label, label, @journey_of, @sightings, settings)
+        and are_moments_of(left, from, label, @journey_of, @sightings, settings)
+    }
+
+    moments_of.push(@fitting_moments(report, settings) else fail Refusal.no_moment(report))
+  }
+
+  moments_of
+}
+
+fn Review.fitting_moments(self, report: Size, settings: Settings) -> Moments? {
+  require report < @sightings.size
+  spec label = @journey_of[report]
+  proved require every other, to in @sightings {
+    if @journey_of[other] == label { could_be_one_bird(@sightings[report], to, settings) }
+  }
+
+  claim (result is not none)
+    == moments.has_one(@sightings[report], label, label, @journey_of, @sightings, settings)
+  claim if result is some(left) {
+    are_moments_of(left, @sightings[report], label, @journey_of, @sightings, settings)
+  }
+
+  from = @sightings[report]
+  whole_span = Moments.during(from, settings)
+  if from.time.is_exact() {
+    proof moments.exact_reaches_bird(from, label, @journey_of, @sightings, settings)
+    proof moments.is_one(
+      moments.first_tick(from, settings),
+      from,
+      label,
+      label,
+      @journey_of,
+      @sightings,
+      settings,
+    )
+    return whole_span
+  }
+
+  journey = @journey_with(report)
+  proof moments.reaches_all_of_bird(from, journey, label, @journey_of, @sightings, settings)
+  left = whole_span.reaching(from, journey, @sightings, settings)
+  if left.is_empty() { none } else { left }
 }
 
 // Lists the reports of each journey. Journeys and their reports are both in the order of

@@ -35,15 +35,20 @@ pub fn Sighting.margin(self, settings: Settings) -> Accuracy {
 
 // The least that a bird could have flown between the two reports.
 pub fn metres_between(a: Sighting, b: Sighting, settings: Settings) -> Metres {
-  spec margins =
-    (a.accuracy else settings.default_accuracy) + (b.accuracy else settings.default_accuracy)
-  claim if distance(a.position, b.position) > margins {
-    result + margins == distance(a.position, b.position)
-  } else {
-    result == 0
-  }
+  claim result == shortest_flight(a, b, settings)
 
   max(distance(a.position, b.position) - a.margin(settings) - b.margin(settings), 0)
+}
+
+pub spec fn shortest_flight(a: Sighting, b: Sighting, settings: Settings) -> Int {
+  opaque
+
+  claim result >= 0
+
+  margins =
+    (a.accuracy else settings.default_accuracy) + (b.accuracy else settings.default_accuracy)
+  metres = position.great_circle(a.position, b.position)
+  if metres > margins { metres - margins } else { 0 }
 }
 
 const micros_per_hour = 3_600_000_000
@@ -55,15 +60,17 @@ pub fn flight_ticks(a: Sighting, b: Sighting, settings: Settings) -> i128 {
 
 // Whether no moments of their spans leave time for the flight. One at exactly the speed is allowed.
 pub fn is_too_fast(a: Sighting, b: Sighting, settings: Settings) -> Bool {
-  claim result
-    == (metres_between(a, b, settings) * 1h.micros()
-      > settings.speed.units * max(
-        a.time.end.micros() - b.time.start.micros(),
-        b.time.end.micros() - a.time.start.micros(),
-      ))
+  claim result == needs_more_speed(a, b, settings)
 
   flight_ticks(a, b, settings)
     > i128(settings.speed.units) * span.longest_between(a.time, b.time).micros()
+}
+
+pub spec fn needs_more_speed(a: Sighting, b: Sighting, settings: Settings) -> Bool {
+  opaque
+  (flight, speed) = (shortest_flight(a, b, settings) * 1h.micros(), settings.speed.units)
+  flight > speed * (a.time.end.micros() - b.time.start.micros())
+    and flight > speed * (b.time.end.micros() - a.time.start.micros())
 }
 
 // Returns a feature that both observers were sure of, and described differently.
@@ -92,7 +99,7 @@ pub spec fn markings_agree(a: Sighting, b: Sighting) -> Bool {
 
 pub spec fn could_be_one_bird(a: Sighting, b: Sighting, settings: Settings) -> Bool {
   opaque
-  not is_too_fast(a, b, settings) and markings_agree(a, b)
+  not needs_more_speed(a, b, settings) and markings_agree(a, b)
 }
 
 pub proof fn order_is_ignored(a: Sighting, b: Sighting, settings: Settings) {
@@ -113,5 +120,17 @@ pub proof fn order_is_ignored_in(sightings: [Sighting], settings: Settings) {
     every b in sightings {
       could_be_one_bird(a, b, settings) == could_be_one_bird(b, a, settings)
     }
+  }
+}
+
+pub spec fn is_faster(fast: Settings, slow: Settings) -> Bool {
+  fast.speed >= slow.speed and fast.default_accuracy == slow.default_accuracy
+}
+
+pub proof fn faster_is_enough(a: Sighting, b: Sighting, slow: Settings, fast: Settings) {
+  claim if is_faster(fast, slow) and needs_more_speed(a, b, fast) {
+    needs_more_speed(a, b, slow)
+  } by {
+    prove shortest_flight(a, b, slow) == shortest_flight(a, b, fast)
   }
 }

@@ -1,0 +1,314 @@
+// Lemmas about which moments fit.
+part of moments
+
+pub fn first_tick(report: Sighting, settings: Settings) -> Tick {
+  claim never panics
+  claim is_during(result, report, settings)
+
+  i128(settings.speed.units) * report.time.start.micros()
+}
+
+proof fn reaches_itself(tick: Tick, report: Sighting, settings: Settings) {
+  claim if is_during(tick, report, settings) { is_in_reach(tick, report, report, settings) }
+
+  prove shortest_flight(report, report, settings) == 0
+}
+
+// A report that's alone in its journey keeps every moment.
+pub proof fn alone_keeps_all(birds: [Int], sightings: [Sighting], settings: Settings) {
+  require birds.size == sightings.size, every report, bird in birds { bird == report }
+  claim every report, from in sightings {
+    every tick: Tick {
+      if is_during(tick, from, settings) {
+        reaches_bird(tick, from, birds[report], birds, sightings, settings)
+      }
+    }
+  } by {
+    reaches_itself(tick, from, settings)
+  }
+
+  claim all_have_one(birds, sightings, settings) by {
+    prove every report, from in sightings {
+      has_one(from, birds[report], birds[report], birds, sightings, settings)
+    } by {
+      is_one(
+        first_tick(from, settings),
+        from,
+        birds[report],
+        birds[report],
+        birds,
+        sightings,
+        settings,
+      )
+    }
+  }
+}
+
+pub proof fn is_one(
+  tick: Tick,
+  from: Sighting,
+  a: Int,
+  b: Int,
+  birds: [Int],
+  sightings: [Sighting],
+  settings: Settings,
+) {
+  claim if is_during(tick, from, settings)
+      and reaches_bird(tick, from, a, birds, sightings, settings)
+      and reaches_bird(tick, from, b, birds, sightings, settings) {
+    has_one(from, a, b, birds, sightings, settings)
+  }
+}
+
+proof fn exact_reaches(tick: Tick, from: Sighting, to: Sighting, settings: Settings) {
+  claim if from.time.is_exact()
+      and is_during(tick, from, settings)
+      and could_be_one_bird(from, to, settings) {
+    is_in_reach(tick, from, to, settings)
+  }
+}
+
+// An exact report has only one moment, so it's enough to try the others one at a time.
+pub proof fn exact_reaches_bird(
+  from: Sighting,
+  bird: Int,
+  birds: [Int],
+  sightings: [Sighting],
+  settings: Settings,
+) {
+  require from.time.is_exact()
+  require every other, to in sightings {
+    if birds.get(other) == bird { could_be_one_bird(from, to, settings) }
+  }
+
+  claim every tick: Tick {
+    if is_during(tick, from, settings) {
+      reaches_bird(tick, from, bird, birds, sightings, settings)
+    }
+  } by {
+    prove every other, to in sightings {
+      if birds.get(other) == bird { is_in_reach(tick, from, to, settings) }
+    } by {
+      exact_reaches(tick, from, to, settings)
+    }
+  }
+}
+
+// Whether these are all of the reports that `birds` gives to this bird.
+pub spec fn are_reports_of(reports: [Size], bird: Int, birds: [Int]) -> Bool {
+  reports.all(report => report < birds.size)
+    and every report in 0..birds.size { reports.has(report) == (birds[report] == bird) }
+}
+
+pub proof fn reaches_all_of_bird(
+  from: Sighting,
+  reports: [Size],
+  bird: Int,
+  birds: [Int],
+  sightings: [Sighting],
+  settings: Settings,
+) {
+  require birds.size == sightings.size, are_reports_of(reports, bird, birds)
+  claim every tick: Tick {
+    reaches_all(tick, from, reports, sightings, settings)
+      == reaches_bird(tick, from, bird, birds, sightings, settings)
+  }
+}
+
+pub proof fn order_is_ignored(
+  a: Int,
+  b: Int,
+  birds: [Int],
+  sightings: [Sighting],
+  settings: Settings,
+) {
+  claim every from in sightings {
+    has_one(from, a, b, birds, sightings, settings)
+      == has_one(from, b, a, birds, sightings, settings)
+  }
+
+  claim all_keep_one(a, b, birds, sightings, settings)
+    == all_keep_one(b, a, birds, sightings, settings)
+}
+
+// A moment that fits a whole bird fits any two parts of it.
+pub proof fn parts_keep_one(
+  a: Int,
+  b: Int,
+  labels: [Int],
+  bird: Int,
+  birds: [Int],
+  sightings: [Sighting],
+  settings: Settings,
+) {
+  require all_have_one(birds, sightings, settings),
+    labels.size == sightings.size,
+    birds.size == sightings.size
+  require every report, label in labels {
+    if label == a or label == b { birds[report] == bird }
+  }
+
+  claim all_keep_one(a, b, labels, sightings, settings)
+
+  prove every report, from in sightings {
+    if labels[report] == a or labels[report] == b {
+      has_one(from, a, b, labels, sightings, settings)
+    }
+  } by {
+    prove has_one(from, bird, bird, birds, sightings, settings)
+    prove every tick: Tick {
+      if reaches_bird(tick, from, bird, birds, sightings, settings) {
+        reaches_bird(tick, from, a, labels, sightings, settings)
+          and reaches_bird(tick, from, b, labels, sightings, settings)
+      }
+    }
+  }
+}
+
+// Whether `joined` is `birds`, with all of b's reports given to a.
+pub spec fn is_merger(joined: [Int], a: Int, b: Int, birds: [Int]) -> Bool {
+  joined.size == birds.size and every report, bird in birds {
+    joined[report] == if bird == b { a } else { bird }
+  }
+}
+
+pub proof fn reaches_merger(
+  report: Int,
+  joined: [Int],
+  a: Int,
+  b: Int,
+  birds: [Int],
+  sightings: [Sighting],
+  settings: Settings,
+) {
+  require birds.size == sightings.size, 0 <= report < birds.size, is_merger(joined, a, b, birds)
+
+  spec from = sightings[report]
+  claim every tick: Tick {
+    reaches_bird(tick, from, joined[report], joined, sightings, settings)
+      == if birds[report] == a or birds[report] == b {
+        reaches_bird(tick, from, a, birds, sightings, settings)
+          and reaches_bird(tick, from, b, birds, sightings, settings)
+      } else {
+        reaches_bird(tick, from, birds[report], birds, sightings, settings)
+      }
+  }
+}
+
+pub proof fn merger_has_moments(
+  joined: [Int],
+  a: Int,
+  b: Int,
+  birds: [Int],
+  sightings: [Sighting],
+  settings: Settings,
+) {
+  require birds.size == sightings.size, is_merger(joined, a, b, birds)
+  require all_have_one(birds, sightings, settings), all_keep_one(a, b, birds, sightings, settings)
+  claim all_have_one(joined, sightings, settings)
+
+  prove every report, from in sightings {
+    has_one(from, joined[report], joined[report], joined, sightings, settings)
+  } by {
+    reaches_merger(report, joined, a, b, birds, sightings, settings)
+    if birds[report] == a or birds[report] == b {
+      prove has_one(from, a, b, birds, sightings, settings)
+    } else {
+      prove has_one(from, birds[report], birds[report], birds, sightings, settings)
+    }
+  }
+}
+
+// The same moment at another speed, rounded down to a whole tick.
+spec fn rescaled(tick: Int, slow: Int, fast: Int) -> Int {
+  require slow > 0
+
+  (tick * fast).floor_div(slow)
+}
+
+proof fn rescaling_keeps_time(tick: Int, slow: Int, fast: Int, micros: Int, flight: Int) {
+  require 0 < slow <= fast, flight >= 0
+  claim if slow * micros + flight <= tick {
+    fast * micros + flight <= rescaled(tick, slow, fast)
+  } by {
+    prove (slow * micros + flight) * fast <= tick * fast
+    prove flight * slow <= flight * fast
+    prove (fast * micros + flight) * slow <= tick * fast
+  }
+
+  claim if tick + flight <= slow * micros {
+    rescaled(tick, slow, fast) + flight <= fast * micros
+  } by {
+    prove (tick + flight) * fast <= slow * micros * fast
+    prove flight * slow <= flight * fast
+    prove tick * fast <= (fast * micros - flight) * slow
+  }
+}
+
+proof fn faster_reaches(tick: Tick, from: Sighting, to: Sighting, slow: Settings, fast: Settings) {
+  require is_faster(fast, slow)
+
+  spec same_moment = rescaled(tick, slow.speed.units, fast.speed.units)
+  claim if is_in_reach(tick, from, to, slow) { is_in_reach(same_moment, from, to, fast) }
+
+  flight = shortest_flight(from, to, slow) * 1h.micros()
+  prove shortest_flight(from, to, slow) == shortest_flight(from, to, fast)
+  rescaling_keeps_time(tick, slow.speed.units, fast.speed.units, to.time.start.micros(), flight)
+  rescaling_keeps_time(tick, slow.speed.units, fast.speed.units, to.time.end.micros(), flight)
+}
+
+proof fn faster_is_during(tick: Tick, from: Sighting, slow: Settings, fast: Settings) {
+  require is_faster(fast, slow), is_during(tick, from, slow)
+
+  spec same_moment = rescaled(tick, slow.speed.units, fast.speed.units)
+  claim is_during(same_moment, from, fast) and i128.min_value() <= same_moment <= i128.max_value()
+
+  rescaling_keeps_time(tick, slow.speed.units, fast.speed.units, from.time.start.micros(), 0)
+  rescaling_keeps_time(tick, slow.speed.units, fast.speed.units, from.time.end.micros(), 0)
+}
+
+proof fn faster_has_one(
+  from: Sighting,
+  bird: Int,
+  birds: [Int],
+  sightings: [Sighting],
+  slow: Settings,
+  fast: Settings,
+) {
+  require is_faster(fast, slow), has_one(from, bird, bird, birds, sightings, slow)
+  claim has_one(from, bird, bird, birds, sightings, fast)
+
+  prove every tick: Tick {
+    if is_during(tick, from, slow) and reaches_bird(tick, from, bird, birds, sightings, slow) {
+      has_one(from, bird, bird, birds, sightings, fast)
+    }
+  } by {
+    same_moment = rescaled(tick, slow.speed.units, fast.speed.units)
+    faster_is_during(tick, from, slow, fast)
+    prove every to in sightings {
+      if is_in_reach(tick, from, to, slow) { is_in_reach(same_moment, from, to, fast) }
+    } by {
+      faster_reaches(tick, from, to, slow, fast)
+    }
+
+    prove reaches_bird(same_moment, from, bird, birds, sightings, fast)
+    is_one(same_moment, from, bird, bird, birds, sightings, fast)
+  }
+}
+
+// A higher speed leaves every report a moment.
+pub proof fn faster_keeps_moments(
+  birds: [Int],
+  sightings: [Sighting],
+  slow: Settings,
+  fast: Settings,
+) {
+  require birds.size == sightings.size, all_have_one(birds, sightings, slow)
+  claim if is_faster(fast, slow) { all_have_one(birds, sightings, fast) } by {
+    prove every report, from in sightings {
+      has_one(from, birds[report], birds[report], birds, sightings, fast)
+    } by {
+      faster_has_one(from, birds[report], birds, sightings, slow, fast)
+    }
+  }
+}
