@@ -20,6 +20,27 @@ pub spec fn is_in_reach(tick: Int, from: Sighting, to: Sighting, settings: Setti
   speed * to.time.start.micros() + flight <= tick or tick + flight <= speed * to.time.end.micros()
 }
 
+// Trying the two ends of the other span is as good as trying all of its moments.
+pub proof fn ends_are_enough(tick: Tick, from: Sighting, to: Sighting, settings: Settings) {
+  claim is_in_reach(tick, from, to, settings) == any there: Tick {
+    is_during(there, to, settings)
+      and shortest_flight(from, to, settings) * 1h.micros() <= max(there - tick, tick - there)
+  }
+
+  ends = whole_span(to, settings)
+  prove is_during(ends.first, to, settings) and is_during(ends.last, to, settings)
+}
+
+// Two reports are too fast just if the rule about moments wouldn't let them make a journey.
+pub proof fn pairs_follow_the_rule(from: Sighting, to: Sighting, settings: Settings) {
+  claim sighting.needs_more_speed(from, to, settings) == not any tick: Tick {
+    is_during(tick, from, settings) and is_in_reach(tick, from, to, settings)
+  }
+
+  ends = whole_span(from, settings)
+  prove is_during(ends.first, from, settings) and is_during(ends.last, from, settings)
+}
+
 // Whether a report, at this tick, is in reach of all those that `birds` gives to this bird.
 pub spec fn reaches_bird(
   tick: Int,

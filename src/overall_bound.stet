@@ -68,7 +68,7 @@ pub spec fn are_apart(review: Review, reports: [Size]) -> Bool {
   }
 }
 
-proof fn needs_a_bird_each(review: Review, reports: [Size], birds: List<Int>, count: Int) {
+pub proof fn needs_a_bird_each(review: Review, reports: [Size], birds: List<Int>, count: Int) {
   require are_apart(review, reports), explains(birds, count, review)
   claim reports.size <= count
 
