@@ -30,6 +30,7 @@ pub fn witnesses(
   // Checking the candidates means that the bound doesn't rest on the queue or on the search.
   var kept = List<Size>()
   for report in candidates {
+    // Each candidate is checked against all of those before it.
     invariant are_apart(review, kept)
 
     if report >= review.sightings.size { panic("a witness is one of this review's reports") }

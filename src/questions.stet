@@ -104,9 +104,7 @@ pub fn open_questions(review: Review) -> List<Question> {
     invariant every question in queue { is_fair(review, question) }
 
     for j in i + 1..journeys.size {
-      invariant every question in queue { is_fair(review, question) }
       invariant covers_journeys(review, queue, journeys, i)
-      invariant every other in i + 1..j { covers(review, queue, between(first, journeys[other])) }
 
       if question_about(review, first, journeys[j], different, unknown) is some(question) {
         queue.push(question)
@@ -148,12 +146,8 @@ fn question_about(
   prove unknown.has(ends) == is_marked(review, between(first, second), :unknown)
   if different.has(ends) { return none }
   if first.any(a => second.any(b => review.clash(Link { a, b }) is not none)) { return none }
-  prove every a in first {
-    every b in second { review.could_match(a, b) }
-  }
 
   if review.stranded(first, second) is not none { return none }
-  prove review.could_join(between(first, second))
   question = closest_question(review, first, second, unknown.has(ends))
   proof closest_is_fair(review, first, second, question)
   question

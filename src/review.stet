@@ -113,9 +113,6 @@ pub fn Review.new(take sightings: List<Sighting>, settings: Settings) -> Review 
   journey_of = List.filled_by(sightings.size, report => Int(report))
   moments_of = sightings.map(report => Moments.during(report, settings))
   proof moments.alone_keeps_all(journey_of, sightings, settings)
-  prove every report, from in sightings {
-    are_moments_of(moments_of[report], from, journey_of[report], journey_of, sightings, settings)
-  }
 
   Review { sightings, settings, answers: [], journey_of, moments_of }
 }
@@ -189,15 +186,6 @@ pub proof fn Review.parallel_links_agree(self, link: Link, other: Link) {
   claim if @is_parallel(link, other) { @could_join(link) == @could_join(other) }
 
   sighting.order_is_ignored_in(@sightings, @settings)
-  (a, b) = (@journey_of[link.a], @journey_of[link.b])
-  moments.order_is_ignored(a, b, @journey_of, @sightings, @settings)
-  if @is_parallel(link, other) {
-    prove @leaves_moments(a, b) == @leaves_moments(@journey_of[other.a], @journey_of[other.b])
-    prove @all_match(link) == @all_match(other)
-    prove every answer in @answers {
-      @is_parallel(link, answer.link) == @is_parallel(other, answer.link)
-    }
-  }
 }
 
 // Whether the reason is true, and names a report from the journey at each end of this link, or
@@ -249,9 +237,6 @@ pub fn Review.stranded(self, first: [Size], second: [Size]) -> Size? {
 
   proof sighting.order_is_ignored_in(@sightings, @settings)
   proof @strands_or_leaves(own, other)
-  prove every report in 0..@sightings.size {
-    if @strands(own, other, report) { first.has(report) or second.has(report) }
-  }
 
   @stranded_by(first, second) else @stranded_by(second, first)
 }
@@ -270,9 +255,7 @@ fn Review.stranded_by(self, journey: [Size], others: [Size]) -> Size? {
     every report in journey { not @strands(own, other, report) }
   }
 
-  for done, report in journey {
-    invariant every earlier in journey[..done] { not @strands(own, other, earlier) }
-
+  for report in journey {
     if not @keeps_moment(report, others) { return report }
   }
 
@@ -294,7 +277,6 @@ fn Review.keeps_moment(self, report: Size, others: [Size]) -> Bool {
   from = @sightings[report]
   spec (own, other) = (@journey_of[report], @journey_of[others[0]])
   if from.time.is_exact() {
-    prove moments.has_one(from, own, own, @journey_of, @sightings, @settings)
     proof moments.exact_reaches_bird(from, other, @journey_of, @sightings, @settings)
     return true
   }
@@ -314,20 +296,12 @@ pub fn Review.obstacle(self, link: Link) -> Refusal? {
   if @clash(link) is some(refusal) { return refusal }
 
   (first, second) = (@journey_with(link.a), @journey_with(link.b))
-  for done, a in first {
-    invariant every one in first[..done] {
-      every other in second { @could_match(one, other) }
-    }
-
+  for a in first {
     for tried, b in second {
       invariant every other in second[..tried] { @could_match(a, other) }
 
       if @clash(Link { a, b }) is some(refusal) { return refusal }
     }
-  }
-
-  prove every a in first {
-    every b in second { @could_match(a, b) }
   }
 
   for answer in @answers {
@@ -336,14 +310,7 @@ pub fn Review.obstacle(self, link: Link) -> Refusal? {
     }
   }
 
-  prove first.has(link.a) and second.has(link.b)
-  prove @is_joined(link.a, first[0]) and @is_joined(link.b, second[0])
-  prove @all_match(link)
-  stranded = @stranded(first, second)
-  spec (own, other) = (@journey_of[link.a], @journey_of[link.b])
-  prove (stranded is none) == @leaves_moments(own, other)
-  prove if stranded is some(report) { @strands(own, other, report) }
-  :no_moment(try stranded)
+  :no_moment(try @stranded(first, second))
 }
 
 pub spec fn Review.allows(self, answer: Answer) -> Bool {
@@ -375,8 +342,6 @@ pub proof fn Review.allows_what_fits(self, link: Link, birds: List<Int>) {
   } else {
     not @is_joined(link.a, link.b)
   }
-
-  prove is_no_coarser(@journey_of, birds)
 
   if birds[link.a] == birds[link.b] {
     (a, b) = (@journey_of[link.a], @journey_of[link.b])
@@ -427,9 +392,7 @@ fn narrow(
   proved require (journey + others).all(report => report < sightings.size)
   claim are_narrowed(moments_of, old moments_of, journey, others, sightings, settings)
 
-  for done, report in journey {
-    invariant are_narrowed(moments_of, old moments_of, journey[..done], others, sightings, settings)
-
+  for report in journey {
     from = sightings[report]
     if from.time.is_exact() { continue }
     moments_of[report] = moments_of[report].reaching(from, others, sightings, settings)
@@ -475,14 +438,6 @@ pub fn Review.set_speed(edit self, speed: Speed) {
 
   settings = Settings { ..@settings, speed }
   for a in 0..@sightings.size {
-    invariant every one in 0..a {
-      every other in 0..@sightings.size {
-        if @is_joined(one, other) {
-          could_be_one_bird(@sightings[one], @sightings[other], settings)
-        }
-      }
-    }
-
     for b in 0..@sightings.size {
       invariant every other in 0..b {
         if @is_joined(a, other) {

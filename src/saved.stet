@@ -178,6 +178,7 @@ pub fn restore(
 
   var restored = Restored { review: Review.new(sightings, settings), stale: [] }
   for done, answer in answers {
+    // Each answer so far has been either kept or listed.
     invariant are_accounted_for(answers[..done], restored.review, restored.stale)
     invariant every birds: List<Int> {
       if Review.new(old sightings, settings).fits(birds)

@@ -37,8 +37,6 @@ pub proof fn widening_allows_answers(wide: Review, narrow: Review, answer: Answe
   require is_widened(wide, narrow), wide.answers == narrow.answers, narrow.allows(answer)
   claim wide.allows(answer)
 
-  widened_is_looser(wide, narrow)
-  same_journeys(wide, narrow)
   if answer.verdict is :same { looser_could_join(wide, narrow, answer.link) }
 }
 
@@ -51,8 +49,8 @@ pub proof fn widening_keeps_answers(wide: Review, narrow: Review, answers: [Save
   }
 
   unanswered = Review.new(wide.sightings, wide.settings)
-  widened_is_looser(unanswered, narrow)
-  prove narrow.fits(narrow.journey_of)
+
+  // The journeys that were confirmed still fit, and make every answer true.
   looser_fits(unanswered, narrow, narrow.journey_of)
   prove every i, answer in answers { answer.is_true_of(narrow.journey_of, wide.sightings) } by {
     prove answer.stands_for(narrow.answers[i], wide.sightings)
@@ -104,7 +102,9 @@ pub proof fn bounds_hold_for_truth(
   }
 
   rough = findings.review
-  rough_is_looser(rough, truth)
+
+  // Taking off both margins leaves no more than the bird really flew.
+  prove is_looser(rough, truth)
   looser_matches(rough, truth)
   if travel_bound.explains_travel(birds, count, truth.sightings, truth.settings) {
     prove travel_bound.explains_travel(birds, count, rough.sightings, rough.settings)

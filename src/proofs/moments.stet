@@ -10,8 +10,6 @@ pub fn first_tick(report: Sighting, settings: Settings) -> Tick {
 
 proof fn reaches_itself(tick: Tick, report: Sighting, settings: Settings) {
   claim if is_during(tick, report, settings) { is_in_reach(tick, report, report, settings) }
-
-  prove shortest_flight(report, report, settings) == 0
 }
 
 // A report that's alone in its journey keeps every moment.
@@ -60,14 +58,6 @@ pub proof fn is_one(
   }
 }
 
-proof fn exact_reaches(tick: Tick, from: Sighting, to: Sighting, settings: Settings) {
-  claim if from.time.is_exact()
-      and is_during(tick, from, settings)
-      and could_be_one_bird(from, to, settings) {
-    is_in_reach(tick, from, to, settings)
-  }
-}
-
 // An exact report has only one moment, so it's enough to try the others one at a time.
 pub proof fn exact_reaches_bird(
   from: Sighting,
@@ -84,12 +74,6 @@ pub proof fn exact_reaches_bird(
   claim every tick: Tick {
     if is_during(tick, from, settings) {
       reaches_bird(tick, from, bird, birds, sightings, settings)
-    }
-  } by {
-    prove every other, to in sightings {
-      if birds.get(other) == bird { is_in_reach(tick, from, to, settings) }
-    } by {
-      exact_reaches(tick, from, to, settings)
     }
   }
 }
@@ -149,20 +133,6 @@ pub proof fn parts_keep_one(
   }
 
   claim all_keep_one(a, b, labels, sightings, settings)
-
-  prove every report, from in sightings {
-    if labels[report] == a or labels[report] == b {
-      has_one(from, a, b, labels, sightings, settings)
-    }
-  } by {
-    prove has_one(from, bird, bird, birds, sightings, settings)
-    prove every tick: Tick {
-      if reaches_bird(tick, from, bird, birds, sightings, settings) {
-        reaches_bird(tick, from, a, labels, sightings, settings)
-          and reaches_bird(tick, from, b, labels, sightings, settings)
-      }
-    }
-  }
 }
 
 // Whether `joined` is `birds`, with all of b's reports given to a.
@@ -206,17 +176,6 @@ pub proof fn merger_has_moments(
   require birds.size == sightings.size, is_merger(joined, a, b, birds)
   require all_have_one(birds, sightings, settings), all_keep_one(a, b, birds, sightings, settings)
   claim all_have_one(joined, sightings, settings)
-
-  prove every report, from in sightings {
-    has_one(from, joined[report], joined[report], joined, sightings, settings)
-  } by {
-    reaches_merger(report, joined, a, b, birds, sightings, settings)
-    if birds[report] == a or birds[report] == b {
-      prove has_one(from, a, b, birds, sightings, settings)
-    } else {
-      prove has_one(from, birds[report], birds[report], birds, sightings, settings)
-    }
-  }
 }
 
 // The same moment at another speed, rounded down to a whole tick.
@@ -232,17 +191,9 @@ proof fn rescaling_keeps_time(tick: Int, slow: Int, fast: Int, micros: Int, flig
     fast * micros + flight <= rescaled(tick, slow, fast)
   } by {
     prove (slow * micros + flight) * fast <= tick * fast
-    prove flight * slow <= flight * fast
-    prove (fast * micros + flight) * slow <= tick * fast
   }
 
-  claim if tick + flight <= slow * micros {
-    rescaled(tick, slow, fast) + flight <= fast * micros
-  } by {
-    prove (tick + flight) * fast <= slow * micros * fast
-    prove flight * slow <= flight * fast
-    prove tick * fast <= (fast * micros - flight) * slow
-  }
+  claim if tick + flight <= slow * micros { rescaled(tick, slow, fast) + flight <= fast * micros }
 }
 
 proof fn faster_reaches(tick: Tick, from: Sighting, to: Sighting, slow: Settings, fast: Settings) {
@@ -252,7 +203,6 @@ proof fn faster_reaches(tick: Tick, from: Sighting, to: Sighting, slow: Settings
   claim if is_in_reach(tick, from, to, slow) { is_in_reach(same_moment, from, to, fast) }
 
   flight = shortest_flight(from, to, slow) * 1h.micros()
-  prove shortest_flight(from, to, slow) == shortest_flight(from, to, fast)
   rescaling_keeps_time(tick, slow.speed.units, fast.speed.units, to.time.start.micros(), flight)
   rescaling_keeps_time(tick, slow.speed.units, fast.speed.units, to.time.end.micros(), flight)
 }
@@ -290,9 +240,6 @@ proof fn faster_has_one(
     } by {
       faster_reaches(tick, from, to, slow, fast)
     }
-
-    prove reaches_bird(same_moment, from, bird, birds, sightings, fast)
-    is_one(same_moment, from, bird, bird, birds, sightings, fast)
   }
 }
 

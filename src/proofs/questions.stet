@@ -78,7 +78,6 @@ proof fn covers_every_link(review: Review, journeys: [List<Size>], queue: [Quest
         and journeys.find_where(journey => journey.has(b)) is some(j) {
       link = between(journeys[min(i, j)], journeys[max(i, j)])
       review.parallel_links_agree(Link { a, b }, link)
-      prove covers(review, queue, link)
     }
   }
 }

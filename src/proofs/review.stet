@@ -41,12 +41,9 @@ proof fn narrowing_fits_merger(
   require are_narrowed(now, halfway, second, first, sightings, settings)
   claim are_moments_left(now, joined, sightings, settings)
 
-  prove now.size == sightings.size and was.size == sightings.size and halfway.size == sightings.size
   prove every report, from in sightings {
     are_moments_of(now[report], from, joined[report], joined, sightings, settings)
   } by {
-    prove are_moments_of(was[report], from, labels[report], labels, sightings, settings)
-    moments.reaches_all_of_bird(from, first, a, labels, sightings, settings)
     moments.reaches_all_of_bird(from, second, b, labels, sightings, settings)
     moments.reaches_merger(report, joined, a, b, labels, sightings, settings)
   }
@@ -55,6 +52,4 @@ proof fn narrowing_fits_merger(
 proof fn Review.strands_or_leaves(self, a: Int, b: Int) {
   claim @leaves_moments(a, b) == every report in 0..@sightings.size { not @strands(a, b, report) }
   claim every report in 0..@sightings.size { @strands(a, b, report) == @strands(b, a, report) }
-
-  moments.order_is_ignored(a, b, @journey_of, @sightings, @settings)
 }

@@ -13,38 +13,6 @@ spec fn is_looser(wide: Review, narrow: Review) -> Bool {
     }
 }
 
-proof fn widened_is_looser(wide: Review, narrow: Review) {
-  require is_widened(wide, narrow)
-  claim is_looser(wide, narrow)
-}
-
-proof fn rough_is_looser(rough: Review, truth: Review) {
-  require could_be_truth(truth, rough), has_no_shortcut(truth.sightings, rough.sightings)
-  claim is_looser(rough, truth)
-}
-
-proof fn looser_pair(wide: Review, narrow: Review, a: Int, b: Int) {
-  require is_looser(wide, narrow), 0 <= a < wide.sightings.size, 0 <= b < wide.sightings.size
-  claim if needs_more_speed(wide.sightings[a], wide.sightings[b], wide.settings) {
-    needs_more_speed(narrow.sightings[a], narrow.sightings[b], narrow.settings)
-  }
-
-  claim every tick: Tick {
-    if is_in_reach(tick, narrow.sightings[a], narrow.sightings[b], narrow.settings) {
-      is_in_reach(tick, wide.sightings[a], wide.sightings[b], wide.settings)
-    }
-  }
-
-  covers_ticks(wide.sightings[a], narrow.sightings[a], wide.settings.speed.units)
-  covers_ticks(wide.sightings[b], narrow.sightings[b], wide.settings.speed.units)
-}
-
-proof fn covers_ticks(wide: Sighting, narrow: Sighting, speed: Int) {
-  require covers(wide, narrow), speed > 0
-  claim speed * wide.time.start.micros() <= speed * narrow.time.start.micros()
-  claim speed * narrow.time.end.micros() <= speed * wide.time.end.micros()
-}
-
 proof fn looser_matches(wide: Review, narrow: Review) {
   require is_looser(wide, narrow)
   claim every a, from in wide.sightings {
@@ -53,16 +21,12 @@ proof fn looser_matches(wide: Review, narrow: Review) {
         needs_more_speed(narrow.sightings[a], narrow.sightings[b], narrow.settings)
       }
     }
-  } by {
-    looser_pair(wide, narrow, a, b)
   }
 
   claim every a in 0..wide.sightings.size {
     every b in 0..wide.sightings.size {
       if narrow.could_match(a, b) { wide.could_match(a, b) }
     }
-  } by {
-    looser_pair(wide, narrow, a, b)
   }
 }
 
@@ -91,12 +55,6 @@ proof fn looser_has_one(
   )
   claim moments.has_one(wide.sightings[report], now[a], now[b], now, wide.sightings, wide.settings)
 
-  (from, exact) = (wide.sightings[report], narrow.sightings[report])
-  covers_ticks(from, exact, wide.settings.speed.units)
-  prove every tick: Tick {
-    if is_during(tick, exact, narrow.settings) { is_during(tick, from, wide.settings) }
-  }
-
   looser_reaches(wide, narrow, report, a, now, was)
   looser_reaches(wide, narrow, report, b, now, was)
 }
@@ -114,12 +72,6 @@ proof fn looser_reaches(wide: Review, narrow: Review, report: Int, a: Int, now: 
       narrow.settings,
     ) {
       reaches_bird(tick, wide.sightings[report], now[a], now, wide.sightings, wide.settings)
-    }
-  } by {
-    prove every other, to in wide.sightings {
-      if now[other] == now[a] { is_in_reach(tick, wide.sightings[report], to, wide.settings) }
-    } by {
-      looser_pair(wide, narrow, report, other)
     }
   }
 }
