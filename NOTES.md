@@ -1,8 +1,7 @@
 # Notes
 
 ## Open questions
-- Should `22:00-02:00` be refused, now that a span has its own form? It's still read as a time with an
-  offset, since a true offset such as `09:30-05:00` looks just the same.
+None.
 
 ## Rules that must always hold
 1. Two sightings are never one bird if it would have had to fly faster than the speed I set, once
@@ -19,6 +18,9 @@
 9. A run that stops over edited reports or stale answers leaves my saved review exactly as it was.
 10. No answer is forgotten unless I asked for that, and it was listed.
 11. Widening a margin or a span never rules out an answer that was allowed.
+12. Once `p` has saved, the queue has no link of 0 m and 24 hours or less, except unknown ones.
+13. One press of `p` is saved whole or not at all.
+14. `z` straight after `p` leaves the review as it was before.
 
 ## Other rules
 - A report's margin is its own accuracy, even if that's 0, and otherwise the review's default. It's
@@ -36,6 +38,11 @@
 - A flight at exactly the speed is allowed. Distances are great circles, rounded up to a metre.
 - An answer is about two whole journeys, so the queue has one link for each pair that could be joined.
 - An unknown link stays at the back of the queue, marked `?`, and can be answered later.
+- `p` takes links with equal gaps in the order that the queue had when it was pressed.
+- `p` passes over a link that its own earlier joins have ruled out, or have turned into an unknown one.
+  So it never joins two reports that I marked unknown, even through a third.
+- A key that saves nothing, or whose save fails, leaves `z` able to take back all that `p` added.
+  Setting the speed counts as a saved change, even if it's the same speed.
 - The queue rounds a distance of 1 km or more to the nearest 100 m. It rounds a time down to seconds,
   to minutes from a minute, and to days from 48 hours, so 71 hours is "2 days".
 - In markings and headings, a tab or a no-break space counts as an ordinary space, any dash counts as
