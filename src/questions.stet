@@ -197,7 +197,7 @@ fn journeys_marked(review: Review, verdict: Verdict) -> Set<(Int, Int)> {
 }
 
 // The same whichever way round the link is.
-fn journey_labels(review: Review, link: Link) -> (Int, Int) {
+pub fn journey_labels(review: Review, link: Link) -> (Int, Int) {
   (a, b) = (review.journey_of[link.a], review.journey_of[link.b])
   (min(a, b), max(a, b))
 }
