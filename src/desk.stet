@@ -5,6 +5,7 @@ import ./review { Answer, Review }
 import ./review_file { ReviewFile }
 import ./saved
 import ./sighting { Settings, Speed }
+import ./stays
 import ./wording
 
 // The findings are frozen because the screen copies its state for every key.
@@ -43,6 +44,14 @@ pub fn Desk.answer(edit self, answer: Answer) -> Outcome {
   }
 
   @commit(review, "Saved: {wording.answer(review, answer)}.")
+}
+
+pub fn Desk.join_stays(edit self) -> Outcome {
+  var review = copy @findings.review
+  stays.join_all(edit review, @findings.queue)
+  added = review.answers.size - @findings.review.answers.size
+  if added == 0 { return :refused("There's nothing to join.") }
+  @commit(review, "Saved: joined {added.with_noun("link", "links")}.")
 }
 
 pub fn Desk.withdraw(edit self, index: Size) -> Outcome {

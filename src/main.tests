@@ -802,3 +802,131 @@ test "the widest margin, a night's watch and a span with offsets all load" with 
   time = each("2026-10-17 22:00 to 2026-10-18 02:00", "2026-10-17 07:00+01:00 to 11:00+01:00")
   with_rough([rough("A", time, titchwell, "100000")], "", app => press(app, "2", time))
 }
+
+const stay_and_flight: List<Text> = [
+  rough("A", "2026-10-17 08:00", titchwell),
+  rough("B", "2026-10-17 09:00", titchwell),
+  rough("C", "2026-10-17 11:00", titchwell),
+  rough("D", "2026-10-17 15:00", titchwell),
+  rough("E", "2026-10-17 18:00", cley),
+]
+
+const two_stays: List<Text> = [
+  rough("A", "2026-10-17 08:00", titchwell),
+  rough("B", "2026-10-17 10:00", titchwell),
+  rough("C", "2026-10-17 08:00", cley),
+  rough("D", "2026-10-17 08:30", cley),
+]
+
+fn saved_answers() -> Text { on_disk().answers.map(answer => answer.text()).join(", ") }
+
+test "p joins a bird that stayed put, whichever row is selected, and leaves its flight"
+    with scenarios {
+  with_rough(stay_and_flight, "", app => {
+    expect screen(app).contains("Queue (10)")
+    press(app, "\x1b[Fp", "Saved: joined 3 links.")
+    expect saved_answers() == "A and B (same), B and C (same), C and D (same)"
+    expect screen(app).contains("Journeys (2)") and links(app) == ["D and E 29.9 km 3 h 00"]
+    quit(app)
+
+    reopened = open()
+    press(reopened, "", "Queue (1)  2 Journeys (2)  3 Answers (3)")
+    expect links(reopened) == ["D and E 29.9 km 3 h 00"]
+  })
+}
+
+test "p joins each site's bird, and then has nothing to join" with scenarios {
+  with_rough(two_stays, "", app => {
+    press(app, "p", "No uncertain links are left.")
+    expect saved_answers() == "C and D (same), A and B (same)"
+    expect screen(app).contains("At least 2 birds (2 by travel alone)")
+    joined = read_file("out.json")
+    press(app, "p", "There's nothing to join.")
+    expect read_file("out.json") == joined
+  })
+}
+
+fn at_titchwell(times: [Str]) -> List<Text> {
+  List.filled_by(times.size, index => rough("ABC"[index..index + 1], times[index], titchwell))
+}
+
+test "p leaves a gap of just over 24 hours" with scenarios {
+  with_rough(
+    at_titchwell(["2026-10-17 08:00", "2026-10-18 08:00", "2026-10-19 08:01"]),
+    "",
+    app => {
+      press(app, "p", "Saved: joined 1 link.")
+      expect links(app) == ["B and C 0 m 24 h 01"]
+    },
+  )
+}
+
+test "p joins gaps of exactly 24 hours" with scenarios {
+  with_rough(
+    at_titchwell(["2026-10-17 08:00", "2026-10-18 08:00", "2026-10-19 08:00"]),
+    "",
+    app => {
+      press(app, "p", "Saved: joined 2 links.")
+      expect saved_journeys() == [["A", "B", "C"]]
+    },
+  )
+}
+
+test "p goes by the gap between two spans" with scenarios {
+  (date, message) =
+    each(("2026-10-19", "Saved: joined 1 link."), ("2026-10-20", "There's nothing to join."))
+  with_rough(at_titchwell(["2026-10-17", date]), "", app => press(app, "p", message))
+}
+
+test "p goes by the distance less the margins" with scenarios {
+  rows = [rough("A", "2026-10-17 08:00", titchwell), rough("B", "2026-10-17 09:00", hide)]
+  (accuracy, metres, message) =
+    each((55, 2, "There's nothing to join."), (56, 0, "Saved: joined 1 link."))
+  with_rough(rows, "--accuracy {accuracy}", app => {
+    expect links(app) == ["A and B {metres} m 1 h 00"]
+    press(app, "p", message)
+  })
+}
+
+test "p passes over an unknown link" with scenarios {
+  with_rough(two_stays, "", app => {
+    press(app, "up", "Saved: joined 1 link.")
+    expect saved_answers() == "C and D (unknown), A and B (same)"
+    expect links(app) == ["? C and D 0 m 30 min"]
+  })
+}
+
+test "x takes back one of p's answers alone" with scenarios {
+  with_rough(stay_and_flight, "", app => {
+    press(app, "p3\x1b[Bx", "Withdrawn: B and C are the same bird.")
+    expect saved_journeys() == [["A", "B"], ["C", "D"], ["E"]]
+  })
+}
+
+test "p joins nothing if the review was changed from outside" with scenarios {
+  with_rough(stay_and_flight, "", app => {
+    opened = read_file("out.json") else panic("it was saved")
+    press(app, "2pm", "Map, zoomed")
+    expect read_file("out.json") == opened
+
+    write_file("out.json", opened + " ")
+    press(app, "1p", "Not saved: another program has changed the review")
+    expect screen(app).contains("Queue (10)  2 Journeys (5)  3 Answers (0)")
+    expect read_file("out.json") == opened + " "
+  })
+}
+
+test "p is saved whole or not at all, despite a kill, a power cut or a failing disk"
+    with scenarios {
+  with_rough(stay_and_flight, "", app => {
+    simulate(() => {
+      app.type_text("p")
+      scenarios.wait(2s)
+    })
+
+    was_accepted = screen(app).contains("Saved: joined 3 links.")
+    scenarios.power_loss()
+    count = on_disk().answers.size
+    expect count == 3 or (not was_accepted and count == 0)
+  })
+}

@@ -50,7 +50,7 @@ pub fn show(edit app: App) {
 
   if ui.is_pressed(:char('z'), help: "undo") { app.last_outcome = app.desk.undo() }
   if ui.is_pressed(:char('v'), help: "speed") { app.typed_speed = "" }
-  if ui.is_pressed(:char('m'), help: "zoom map") { app.is_zoomed = not app.is_zoomed }
+  if ui.is_pressed(:char('m'), help: "zoom") { app.is_zoomed = not app.is_zoomed }
   if ui.is_pressed(:char('q'), help: "quit") { ui.quit() }
   ui.key_help()
   speed_dialog(edit app)
@@ -104,7 +104,10 @@ const queue_columns = [
 
 fn queue_page(edit app: App) {
   findings = app.desk.findings
-  if findings.queue.is_empty() { return empty_page("No uncertain links are left.") }
+  if findings.queue.is_empty() {
+    empty_page("No uncertain links are left.")
+    return join_key(edit app)
+  }
 
   ui.row(height: :fill, gap: 1, () => {
     app.selected = ui.table_list(
@@ -123,6 +126,11 @@ fn queue_page(edit app: App) {
   if ui.is_pressed(:char('s'), help: "same") { app.answer(question, :same) }
   if ui.is_pressed(:char('d'), help: "different") { app.answer(question, :different) }
   if ui.is_pressed(:char('u'), help: "unknown") { app.answer(question, :unknown) }
+  join_key(edit app)
+}
+
+fn join_key(edit app: App) {
+  if ui.is_pressed(:char('p'), help: "join") { app.last_outcome = app.desk.join_stays() }
 }
 
 fn question_cell(review: Review, question: Question, column: Size) {

@@ -198,7 +198,7 @@ test "the reasons are about the selected bird" {
 
 test "every page copes with no reports" {
   var screen = Screen.new("id,time,latitude,longitude,markings\n")
-  expect screen.after("{each(Page.all).key}sduxzm").contains("At least 0 birds")
+  expect screen.after("{each(Page.all).key}sdupxzm").contains("At least 0 birds")
 }
 
 test "whatever is pressed at any size, the file matches the screen" (
@@ -264,4 +264,30 @@ test "a card and the full view have the whole of a long span, and the margin" {
   }
 
   expect not text.contains("±0")
+}
+
+test "the queue's help line has every key at 80 columns" {
+  var screen = Screen.new()
+  expect screen.after("")
+    .contains("r read  s same  d different  u unknown  p join  z undo  v speed  m zoom  q quit")
+}
+
+test "p does nothing on the other pages, or behind a dialog" {
+  var screen = Screen.new("""
+    id,time,latitude,longitude,markings
+    a,2026-10-17 08:00,52,1,
+    b,2026-10-17 09:00,52,1,
+    c,2026-10-17 11:00,52,1,
+    """)
+  _ = screen.after("u{each("2", "3", "4", "r", "v")}")
+  (earlier, outcome) = (on_disk(), screen.app.last_outcome)
+  _ = screen.after("p")
+  expect on_disk() == earlier and screen.app.last_outcome == outcome
+  _ = screen.after("\x1b")
+  expect screen.after("1p").contains("Saved: joined 1 link.")
+}
+
+test "p has nothing to join if there are no reports" {
+  var screen = Screen.new("id,time,latitude,longitude,markings\n")
+  expect screen.after("p").contains("There's nothing to join.")
 }
