@@ -9,7 +9,12 @@ import ./stays
 import ./wording
 
 // The findings are frozen because the screen copies its state for every key.
-pub type Desk { pub readonly findings: Frozen<Findings>, file: ReviewFile }
+pub type Desk {
+  pub readonly findings: Frozen<Findings>,
+  // How many answers `join_stays` added, if that was the latest change to be saved, or else 0.
+  pub readonly just_joined: Size = 0,
+  file: ReviewFile,
+}
   // What the screen is drawn from is what was last saved.
   claim saved.holds(@file.last_seen, @findings)
 
@@ -51,7 +56,9 @@ pub fn Desk.join_stays(edit self) -> Outcome {
   stays.join_all(edit review, @findings.queue)
   added = review.answers.size - @findings.review.answers.size
   if added == 0 { return :refused("There's nothing to join.") }
-  @commit(review, "Saved: joined {added.with_noun("link", "links")}.")
+  outcome = @commit(review, "Saved: joined {added.with_noun("link", "links")}.")
+  if outcome is :done(_) { @just_joined = added }
+  outcome
 }
 
 pub fn Desk.withdraw(edit self, index: Size) -> Outcome {
@@ -73,10 +80,12 @@ pub fn Desk.withdraw(edit self, index: Size) -> Outcome {
   @commit(review, message)
 }
 
+// Takes back the latest answer, or all of the stays that were just joined.
 pub fn Desk.undo(edit self) -> Outcome {
   spec was = (old @findings).review
+  spec kept = was.answers.size - max(old @just_joined, 1)
   claim if result is :done(_) {
-    was.answers.size > 0 and @findings.review.answers == was.answers[..was.answers.size - 1]
+    kept >= 0 and @findings.review.answers == was.answers[..kept]
   } else {
     identical(@findings, old @findings)
   }
@@ -85,6 +94,12 @@ pub fn Desk.undo(edit self) -> Outcome {
     and @findings.review.settings == was.settings
   claim (result is :done(_)) == (ReviewFile.save returned _)
   claim if was.answers.size > 0 { ReviewFile.save called }
+
+  if @just_joined > 0 {
+    var review = copy @findings.review
+    review.withdraw_latest(@just_joined)
+    return @commit(review, "Withdrawn: {@just_joined.with_noun("answer", "answers")}.")
+  }
 
   count = @findings.review.answers.size
   if count == 0 { :refused("There's no answer to undo.") } else { @withdraw(count - 1) }
@@ -122,5 +137,6 @@ fn Desk.commit(edit self, review: Review, message: Str) -> Outcome {
   findings = Findings.new(review)
   @file.save(saved.encode(findings)) catch e { return :refused("Not saved: {e}.") }
   @findings = Frozen.of(findings)
+  @just_joined = 0
   :done(message)
 }

@@ -119,7 +119,7 @@ test "work goes on after the disk stops reading and writing at any step of a sav
   expect_work_goes_on(edit desk, same(0, 1))
 }
 
-type Action = join_early | join_late | undo
+type Action = join_early | join_late | join_stays | undo
 type Fault = sound | disk_full | step_fails
 data Turn { is_second: Bool, action: Action, fault: Fault }
 
@@ -133,18 +133,22 @@ test "however two copies take turns, neither replaces answers that it hasn't see
     edit desk = desks[if turn.is_second { 1 } else { 0 }]
     earlier = io.read("review.json")
     is_up_to_date = earlier == saved.encode(desk.findings)
+    has_nothing_to_join = turn.action is :join_stays and desk.findings.review.is_joined(1, 2)
     if turn.fault is :disk_full { Fs.free_bytes = 0 }
     if turn.fault is :step_fails { Fs.failing_changes = [failing_step] }
     outcome = match turn.action {
       :join_early => desk.answer(same(0, 1))
       :join_late => desk.answer(same(1, 2))
+      :join_stays => desk.join_stays()
       :undo => desk.undo()
     }
 
     Fs.free_bytes = room
     Fs.failing_changes = []
     if outcome is :done(_) { expect io.read("review.json") == saved.encode(desk.findings) }
-    if is_up_to_date and turn.fault is :sound and turn.action is not :undo {
+    if has_nothing_to_join {
+      expect outcome == :refused("There's nothing to join.")
+    } else if is_up_to_date and turn.fault is :sound and turn.action is not :undo {
       expect outcome is :done(_)
     }
 
@@ -152,4 +156,48 @@ test "however two copies take turns, neither replaces answers that it hasn't see
     wrote_nothing = outcome is :refused(_) and turn.fault is not :step_fails
     if wrote_nothing or not is_up_to_date { expect io.read("review.json") == earlier }
   }
+}
+
+fn desk_after_joining() -> Desk {
+  (file, _) = review_file.open("review.json")
+  sightings = List.filled_by(4, hour => seen("r{hour}", hour * 60, 0))
+  var desk = Desk.open(Review.new(sightings, kmh(30)), file)
+  expect desk.join_stays() == :done("Saved: joined 3 links.")
+  desk
+}
+
+test "undo counts a single stay too" {
+  var desk = open_desk()
+  expect desk.join_stays() == :done("Saved: joined 1 link.")
+  expect desk.undo() == :done("Withdrawn: 1 answer.")
+  expect desk.undo() == :refused("There's no answer to undo.")
+}
+
+test "after any other saved change, stays are taken back one at a time" {
+  var desk = desk_after_joining()
+  outcome = if each(false, true) { desk.withdraw(0) } else { desk.set_speed(each(30, 50)) }
+  expect outcome is :done(_)
+  expect desk.undo() == :done("Withdrawn: r2 and r3 are the same bird.")
+}
+
+test "after changes that were refused or couldn't be saved, they're still taken back together" {
+  var desk = desk_after_joining()
+  expect desk.answer(Answer { link: Link { a: 0, b: 1 }, verdict: :different }) is :refused(_)
+  room = Fs.free_bytes
+  Fs.free_bytes = 0
+  expect desk.set_speed(50) is :refused(_) and desk.withdraw(0) is :refused(_)
+  expect desk.undo() is :refused(_)
+  Fs.free_bytes = room
+  expect desk.undo() == :done("Withdrawn: 3 answers.")
+  expect on_disk().answers.is_empty()
+}
+
+test "stays that couldn't be saved don't count for undo" {
+  var desk = open_desk()
+  expect desk.answer(same(0, 1)) is :done(_)
+  room = Fs.free_bytes
+  Fs.free_bytes = 0
+  expect desk.join_stays() is :refused(message) and message.starts_with("Not saved")
+  Fs.free_bytes = room
+  expect desk.undo() == :done("Withdrawn: a and b are the same bird.")
 }

@@ -837,12 +837,15 @@ test "p joins a bird that stayed put, whichever row is selected, and leaves its 
 
 test "p joins each site's bird, and then has nothing to join" with scenarios {
   with_rough(two_stays, "", app => {
+    first_links = links(app)
     press(app, "p", "No uncertain links are left.")
     expect saved_answers() == "C and D (same), A and B (same)"
     expect screen(app).contains("At least 2 birds (2 by travel alone)")
     joined = read_file("out.json")
     press(app, "p", "There's nothing to join.")
     expect read_file("out.json") == joined
+    press(app, "z", "Withdrawn: 2 answers.")
+    expect links(app) == first_links and first_links.size == 4
   })
 }
 
@@ -928,5 +931,37 @@ test "p is saved whole or not at all, despite a kill, a power cut or a failing d
     scenarios.power_loss()
     count = on_disk().answers.size
     expect count == 3 or (not was_accepted and count == 0)
+  })
+}
+
+test "z takes back all that p added, and then the answer before that" with scenarios {
+  with_rough(stay_and_flight, "", app => {
+    press(app, "{"\x1b[B".repeat(6)}u", "Saved: D and E may or may not be one bird.")
+    earlier = read_file("out.json")
+    press(app, "p", "Answers (4)")
+    press(app, "z", "Withdrawn: 3 answers.")
+    expect screen(app).contains("Queue (10)  2 Journeys (5)  3 Answers (1)")
+    expect read_file("out.json") == earlier
+    press(app, "z", "Withdrawn: D and E may or may not be one bird.")
+  })
+}
+
+fn expect_undo_of_c_and_d(app: HostProcess) {
+  press(app, "z", "Withdrawn: C and D are the same bird.")
+  expect saved_answers() == "A and B (same), B and C (same)"
+}
+
+test "on reopening, z takes back p's answers one at a time" with scenarios {
+  with_rough(stay_and_flight, "", app => {
+    press(app, "p", "Saved: joined 3 links.")
+    quit(app)
+    expect_undo_of_c_and_d(open())
+  })
+}
+
+test "so it does after another answer, even once that's taken back" with scenarios {
+  with_rough(stay_and_flight, "", app => {
+    press(app, "psz", "Withdrawn: D and E are the same bird.")
+    expect_undo_of_c_and_d(app)
   })
 }

@@ -407,9 +407,24 @@ pub fn Review.withdraw(edit self, index: Size) {
 
   var remaining = copy @answers
   _ = remaining.remove(index)
+  @keep_only(remaining)
+}
+
+pub fn Review.withdraw_latest(edit self, count: Size) {
+  require count <= @answers.size
+  claim @answers == (old @answers)[..(old @answers).size - count]
+  claim identical(@sightings, old @sightings) and @settings == old @settings
+
+  @keep_only(copy @answers[..@answers.size - count])
+}
+
+fn Review.keep_only(edit self, remaining: [Answer]) {
+  claim @answers == remaining
+  claim identical(@sightings, old @sightings) and @settings == old @settings
+
   var rebuilt = Review.new(@sightings, @settings)
   for answer in remaining {
-    rebuilt.record(answer) catch _ { panic("answers that held together still do with one fewer") }
+    rebuilt.record(answer) catch _ { panic("answers that held together still do with fewer") }
   }
 
   self = rebuilt
