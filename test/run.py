@@ -108,18 +108,17 @@ def check_edits(command, saved):
     assert json.loads(review_file.read_text())["answers"] == []
 
 
-def review(count, is_rough=False):
-    write_reports(count, is_rough)
-    name = f"{count} rough" if is_rough else f"{count}"
+def type_keys(command, steps):
+    """Waits for each step's text after typing its key. Returns the seconds to open, and for each step."""
     terminal, device = pty.openpty()
     fcntl.ioctl(device, termios.TIOCSWINSZ, struct.pack("4H", 24, 80, 0, 0))
     mode = termios.tcgetattr(device)
-    command = [os.environ["PROGRAM"], "reports.csv", f"{name}.json", "--speed", "40"]
     child = subprocess.Popen(command, stdin=device, stdout=device, env={**os.environ, "TERM": "xterm"})
     try:
-        opening = wait_for(terminal, b"quit")
-        os.write(terminal, b"s")
-        answering = wait_for(terminal, b"Saved:")
+        times = [wait_for(terminal, b"quit")]
+        for key, text in steps:
+            os.write(terminal, key)
+            times.append(wait_for(terminal, text))
         os.write(terminal, b"q")
         wait_for(terminal, b"\x1b[?1049l")  # It leaves the full screen.
         assert child.wait(60) == 0
@@ -127,6 +126,14 @@ def review(count, is_rough=False):
         child.kill()
 
     assert termios.tcgetattr(device) == mode, "the terminal wasn't put back"
+    return times
+
+
+def review(count, is_rough=False):
+    write_reports(count, is_rough)
+    name = f"{count} rough" if is_rough else f"{count}"
+    command = [os.environ["PROGRAM"], "reports.csv", f"{name}.json", "--speed", "40"]
+    opening, answering = type_keys(command, [(b"s", b"Saved:")])
     with open(f"{name}.json") as file:
         saved = json.load(file)
     assert len(saved["journeys"]) == count - 1
@@ -135,6 +142,31 @@ def review(count, is_rough=False):
     print(f"{name} reports: {opening:.2f} s to open, {answering:.2f} s to answer")
 
 
+def join_stays(name, markings, birds):
+    """Presses p and z on reports that are a minute apart at one site, so that every link is a stay."""
+    with open("reports.csv", "w") as file:
+        print("id,time,latitude,longitude,markings,accuracy", file=file)
+        for minute, marking in enumerate(markings):
+            when = f"2026-10-17 {minute // 60:02}:{minute % 60:02}"
+            print(f"r{minute},{when},{52 + minute / 1e6},1,{marking},100", file=file)
+
+    review_file = Path(f"{name}.json")
+    command = [os.environ["PROGRAM"], "reports.csv", review_file, "--speed", "40"]
+    type_keys(command, [])
+    opened = review_file.read_bytes()
+    _, joining, undoing = type_keys(command, [(b"p", b"Saved:"), (b"z", b"With")])
+    assert review_file.read_bytes() == opened
+
+    type_keys(command, [(b"p", b"Saved:")])
+    saved = json.loads(review_file.read_text())
+    assert len(saved["journeys"]) == birds and len(saved["answers"]) == len(markings) - birds
+    print(f"{len(markings)} reports of {name}: {joining:.2f} s to join, {undoing:.2f} s to undo")
+    assert max(joining, undoing) < 3, "it should take a second or so, even on a busy machine"
+
+
 review(60)
 review(1000)
 review(500, is_rough=True)
+join_stays("one bird", [""] * 500, birds=1)
+join_stays("two birds", ["age=adult"] + [""] * 249 + ["age=juvenile"] + [""] * 249, birds=2)
+join_stays("a ringed flock", [marking for ring in range(250) for marking in (f"ring={ring}", "")], birds=250)
