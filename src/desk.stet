@@ -17,6 +17,7 @@ pub type Desk {
 }
   // What the screen is drawn from is what was last saved.
   claim saved.holds(@file.last_seen, @findings)
+  claim @just_joined <= @findings.review.answers.size
 
 // Each case has a sentence for the recorder.
 pub type Outcome = done(Text) | refused(Text)
@@ -42,6 +43,7 @@ pub fn Desk.answer(edit self, answer: Answer) -> Outcome {
     and @findings.review.settings == was.settings
   claim (result is :done(_)) == (ReviewFile.save returned _)
   claim if was.allows(answer) { ReviewFile.save called }
+  claim @just_joined == if result is :done(_) { 0 } else { old @just_joined }
 
   var review = copy @findings.review
   review.record(answer) catch reason {
@@ -52,12 +54,28 @@ pub fn Desk.answer(edit self, answer: Answer) -> Outcome {
 }
 
 pub fn Desk.join_stays(edit self) -> Outcome {
+  spec was = (old @findings).review
+  claim if result is :done(_) {
+    not stays.has_open_stay(@findings.queue)
+      and 0 < @just_joined == @findings.review.answers.size - was.answers.size
+  } else {
+    identical(@findings, old @findings) and @just_joined == old @just_joined
+  }
+
+  claim stays.only_adds_stays(@findings.review, was) and stays.keeps_unknowns(@findings.review, was)
+  claim (result is :done(_)) == (ReviewFile.save returned _)
+  claim ReviewFile.save.calls.size == if stays.has_open_stay((old @findings).queue) { 1 } else { 0 }
+
   var review = copy @findings.review
   stays.join_all(edit review, @findings.queue)
   added = review.answers.size - @findings.review.answers.size
   if added == 0 { return :refused("There's nothing to join.") }
   outcome = @commit(review, "Saved: joined {added.with_noun("link", "links")}.")
-  if outcome is :done(_) { @just_joined = added }
+  if outcome is :done(_) {
+    proof stays.none_is_asked_about(@findings.review, @findings.queue)
+    @just_joined = added
+  }
+
   outcome
 }
 
@@ -73,6 +91,7 @@ pub fn Desk.withdraw(edit self, index: Size) -> Outcome {
   claim identical(@findings.review.sightings, was.sightings)
     and @findings.review.settings == was.settings
   claim ReviewFile.save called and (result is :done(_)) == (ReviewFile.save returned _)
+  claim @just_joined == if result is :done(_) { 0 } else { old @just_joined }
 
   var review = copy @findings.review
   message = "Withdrawn: {wording.answer(review, review.answers[index])}."
@@ -94,6 +113,7 @@ pub fn Desk.undo(edit self) -> Outcome {
     and @findings.review.settings == was.settings
   claim (result is :done(_)) == (ReviewFile.save returned _)
   claim if was.answers.size > 0 { ReviewFile.save called }
+  claim @just_joined == if result is :done(_) { 0 } else { old @just_joined }
 
   if @just_joined > 0 {
     var review = copy @findings.review
@@ -117,6 +137,7 @@ pub fn Desk.set_speed(edit self, speed: Speed) -> Outcome {
     and @findings.review.answers == was.answers
   claim (result is :done(_)) == (ReviewFile.save returned _)
   claim if speed >= was.settings.speed or was.allows_speed(speed) { ReviewFile.save called }
+  claim @just_joined == if result is :done(_) { 0 } else { old @just_joined }
 
   var review = copy @findings.review
   review.set_speed(speed) catch reason {
@@ -128,6 +149,7 @@ pub fn Desk.set_speed(edit self, speed: Speed) -> Outcome {
 
 fn Desk.commit(edit self, review: Review, message: Str) -> Outcome {
   claim ReviewFile.save called and (result is :done(_)) == (ReviewFile.save returned _)
+  claim @just_joined == if result is :done(_) { 0 } else { old @just_joined }
   claim if result is :done(_) {
     identical(@findings.review, review)
   } else {

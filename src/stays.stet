@@ -1,27 +1,108 @@
 // Joins the reports of birds that stayed put, all at once.
-import ./questions { Question, journey_labels }
-import ./review { Answer, Link, Review }
+import ./moments
+import ./questions { Question, is_fair, is_marked, journey_labels }
+import ./review { Answer, Link, Review, is_no_coarser, keeps_together }
+import ./sighting { shortest_flight }
+
+part proofs/stays
 
 const longest_gap = 24h
 
 fn is_stay(question: Question) -> Bool { question.metres == 0 and question.gap <= longest_gap }
 
+// Whether the two reports are 0 m apart, after margins, with a gap of 24 hours or less.
+pub spec fn stayed_put(review: Review, link: Link) -> Bool {
+  opaque
+  if not link.is_within(review.sightings.size) { return false }
+  (a, b) = (review.sightings[link.a], review.sightings[link.b])
+  shortest_flight(a, b, review.settings) == 0
+    and a.time.start.micros() - b.time.end.micros() <= 24h.micros()
+    and b.time.start.micros() - a.time.end.micros() <= 24h.micros()
+}
+
+pub spec fn has_open_stay(queue: [Question]) -> Bool {
+  any question in queue {
+    question.metres == 0 and question.gap <= 24h and not question.is_unknown
+  }
+}
+
+// Whether all that has changed is that some stays were answered "same".
+pub spec fn only_adds_stays(now: Review, was: Review) -> Bool {
+  follows(now, was) and every answer in now.answers[was.answers.size..] {
+    answer.verdict is :same and stayed_put(was, answer.link)
+  }
+}
+
+// Whether no two reports that were marked unknown have been joined since, even through others.
+pub spec fn keeps_unknowns(now: Review, was: Review) -> Bool {
+  now.sightings.size == was.sightings.size and every answer in was.answers {
+    Link { a, b } = answer.link
+    if answer.verdict is :unknown and now.is_joined(a, b) { was.is_joined(a, b) }
+  }
+}
+
 // Answers "same" to each stay in the review's queue that's still open when its turn comes. One pass
 // is enough, since a join never opens a link.
 pub fn join_all(edit review: Review, queue: [Question]) {
+  proved require is_queue_of(review, queue)
+  claim only_adds_stays(review, old review) and keeps_unknowns(review, old review)
+  claim (review.answers.size > (old review).answers.size) == has_open_stay(queue)
+  claim are_all_settled(review)
+
+  spec was = review
+
   // Two long journeys can have thousands of links, so this saves trying each of them.
   var passed_over = Set<(Int, Int)>()
-  for question in queue {
+  for done, question in queue {
+    invariant only_adds_stays(review, was) and keeps_unknowns(review, was)
+    invariant are_settled(review, passed_over)
+    invariant every earlier in queue[..done] {
+      if is_stay(earlier) { is_settled(review, earlier.link) }
+    }
+
+    invariant if review.answers.size > was.answers.size {
+      has_open_stay(queue)
+    } else {
+      identical(review, was)
+    }
+
+    proof links_stay_settled(review, was)
+    proof question_matches_link(was, question)
     link = question.link
     if not is_stay(question) or review.is_joined(link.a, link.b) { continue }
     ends = journey_labels(review, link)
-    if not passed_over.has(ends) and not try_join(edit review, link) { passed_over.add(ends) }
+    if passed_over.has(ends) { continue }
+
+    spec (untried, passed_earlier) = (review, passed_over)
+    if try_join(edit review, link) {
+      proof labels_stay_settled(review, untried, link, passed_over)
+    } else {
+      passed_over.add(ends)
+      proof link_settles_labels(review, link, passed_over, passed_earlier)
+    }
   }
+
+  proof queue_has_every_stay(review, was, queue)
 }
 
 // Returns false if the link is unknown or ruled out. Earlier joins may have made it either, so this
 // asks the review and not the queue.
 fn try_join(edit review: Review, link: Link) -> Bool {
+  proved require link.is_within(review.sightings.size) and not review.is_joined(link.a, link.b)
+  spec was = old review
+  claim result == not is_settled(was, link)
+  claim if result {
+    review.answers == was.answers + [Answer { link, verdict: :same }]
+  } else {
+    identical(review, was)
+  }
+
+  claim if result { is_merged_by(review, was, link) }
+  claim follows(review, was) and keeps_unknowns(review, was)
+  claim is_settled(review, link) and keeps_settled(review, was) by {
+    links_stay_settled(review, was)
+  }
+
   is_unknown = review.answers.any(answer => {
     answer.verdict is :unknown and review.is_parallel(link, answer.link)
   })

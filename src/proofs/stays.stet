@@ -1,0 +1,189 @@
+// Terms and lemmas which show that one pass over the queue leaves no stay open.
+part of stays
+
+// Whether `now` is `was` with any number of further answers.
+pub spec fn follows(now: Review, was: Review) -> Bool {
+  identical(now.sightings, was.sightings)
+    and now.settings == was.settings
+    and now.answers.size >= was.answers.size
+    and now.answers[..was.answers.size] == was.answers
+}
+
+pub spec fn is_queue_of(review: Review, queue: [Question]) -> Bool {
+  questions.is_complete(review, queue) and every question in queue { is_fair(review, question) }
+}
+
+// Whether the link is within one journey, ruled out or unknown.
+spec fn is_settled(review: Review, link: Link) -> Bool {
+  opaque
+  link.is_within(review.sightings.size)
+    and (review.is_joined(link.a, link.b)
+      or not review.could_join(link)
+      or is_marked(review, link, :unknown))
+}
+
+// Whether every link between two journeys with these labels is settled.
+spec fn are_settled(review: Review, ends: Set<(Int, Int)>) -> Bool {
+  opaque
+  every link: Link {
+    if link.is_within(review.sightings.size) and ends.has(journey_labels(review, link)) {
+      is_settled(review, link)
+    }
+  }
+}
+
+pub spec fn are_all_settled(review: Review) -> Bool {
+  opaque
+  every link: Link {
+    if stayed_put(review, link) { is_settled(review, link) }
+  }
+}
+
+spec fn keeps_settled(now: Review, was: Review) -> Bool {
+  every link: Link {
+    if is_settled(was, link) { is_settled(now, link) }
+  }
+}
+
+proof fn journeys_only_grow(now: Review, was: Review) {
+  require follows(now, was)
+  claim is_no_coarser(was.journey_of, now.journey_of)
+  claim every answer in was.answers { now.answers.has(answer) }
+
+  prove every answer in was.answers { now.answers.has(answer) }
+  prove keeps_together(now.journey_of, was.answers)
+}
+
+proof fn answers_open_no_link(now: Review, was: Review, link: Link) {
+  require follows(now, was), link.is_within(now.sightings.size), now.could_join(link)
+  claim was.could_join(link)
+
+  journeys_only_grow(now, was)
+  (kept, merged) = (now.journey_of[link.a], now.journey_of[link.b])
+  birds = now.journey_of.map(label => if label == merged { kept } else { label })
+  moments.merger_has_moments(birds, kept, merged, now.journey_of, now.sightings, now.settings)
+  (a, b) = (was.journey_of[link.a], was.journey_of[link.b])
+  moments.parts_keep_one(a, b, was.journey_of, kept, birds, was.sightings, was.settings)
+}
+
+proof fn links_stay_settled(now: Review, was: Review) {
+  require follows(now, was)
+  claim keeps_settled(now, was)
+
+  journeys_only_grow(now, was)
+  prove every link: Link {
+    if is_settled(was, link) { is_settled(now, link) }
+  } by {
+    if now.could_join(link) { answers_open_no_link(now, was, link) }
+  }
+}
+
+proof fn parallel_links_settle_together(review: Review, link: Link, other: Link) {
+  require link.is_within(review.sightings.size), other.is_within(review.sightings.size)
+  claim if review.is_parallel(link, other) { is_settled(review, link) == is_settled(review, other) }
+
+  review.parallel_links_agree(link, other)
+}
+
+proof fn link_settles_labels(
+  review: Review,
+  link: Link,
+  ends: Set<(Int, Int)>,
+  earlier: Set<(Int, Int)>,
+) {
+  require link.is_within(review.sightings.size),
+    is_settled(review, link),
+    are_settled(review, earlier)
+  require every pair in ends { earlier.has(pair) or pair == journey_labels(review, link) }
+  claim are_settled(review, ends)
+
+  prove every other: Link {
+    if other.is_within(review.sightings.size) and review.is_parallel(link, other) {
+      is_settled(review, other)
+    }
+  } by {
+    parallel_links_settle_together(review, link, other)
+  }
+}
+
+spec fn is_merged_by(now: Review, was: Review, link: Link) -> Bool {
+  link.is_within(was.sightings.size)
+    and moments.is_merger(
+      now.journey_of,
+      was.journey_of[link.a],
+      was.journey_of[link.b],
+      was.journey_of,
+    )
+}
+
+// A label that outlives a join still has all the reports that it had.
+proof fn labels_stay_settled(now: Review, was: Review, joined: Link, ends: Set<(Int, Int)>) {
+  require is_merged_by(now, was, joined), keeps_settled(now, was), are_settled(was, ends)
+  claim are_settled(now, ends)
+
+  prove every link: Link {
+    if link.is_within(now.sightings.size) and ends.has(journey_labels(now, link)) {
+      is_settled(now, link)
+    }
+  } by {
+    unmoved = Link {
+      a: if was.is_joined(link.a, joined.b) { joined.a } else { link.a },
+      b: if was.is_joined(link.b, joined.b) { joined.a } else { link.b },
+    }
+
+    prove is_settled(was, unmoved)
+    parallel_links_settle_together(now, link, unmoved)
+  }
+}
+
+proof fn question_matches_link(review: Review, question: Question) {
+  require is_fair(review, question)
+  claim question.link.is_within(review.sightings.size)
+  claim is_stay(question) == stayed_put(review, question.link)
+  claim question.is_unknown == is_settled(review, question.link)
+}
+
+// A question shows its journeys' closest reports, so it's a stay if any link between them is.
+proof fn closest_is_stay(review: Review, question: Question, link: Link) {
+  require is_fair(review, question), stayed_put(review, link)
+  claim if review.is_parallel(link, question.link) { is_stay(question) }
+}
+
+proof fn queue_has_every_stay(now: Review, was: Review, queue: [Question]) {
+  require follows(now, was), is_queue_of(was, queue)
+  require every question in queue {
+    if is_stay(question) { is_settled(now, question.link) }
+  }
+
+  claim are_all_settled(now)
+  claim if identical(now, was) { not has_open_stay(queue) } by { none_is_asked_about(was, queue) }
+
+  journeys_only_grow(now, was)
+  links_stay_settled(now, was)
+  prove every link: Link {
+    if stayed_put(now, link) { is_settled(now, link) }
+  } by {
+    prove stayed_put(was, link)
+    prove every question in queue {
+      if question.link.is_within(was.sightings.size) and was.is_parallel(link, question.link) {
+        is_settled(now, link)
+      }
+    } by {
+      closest_is_stay(was, question, link)
+      parallel_links_settle_together(now, link, question.link)
+    }
+
+    prove was.is_joined(link.a, link.b) or questions.covers(was, queue, link)
+  }
+}
+
+pub proof fn none_is_asked_about(review: Review, queue: [Question]) {
+  require are_all_settled(review), is_queue_of(review, queue)
+  claim not has_open_stay(queue)
+
+  prove every question in queue {
+    if is_stay(question) { question.is_unknown }
+  } by {
+    question_matches_link(review, question)
+  }
+}
