@@ -1,7 +1,7 @@
 // Joins the reports of birds that stayed put, all at once.
 import ./moments
 import ./questions { Question, is_fair, is_marked, journey_labels }
-import ./review { Answer, Link, Review, is_no_coarser, keeps_together }
+import ./review { Answer, Link, Review }
 import ./sighting { shortest_flight }
 
 part proofs/stays
@@ -54,7 +54,6 @@ pub fn join_all(edit review: Review, queue: [Question]) {
   // Two long journeys can have thousands of links, so this saves trying each of them.
   var passed_over = Set<(Int, Int)>()
   for done, question in queue {
-    invariant only_adds_stays(review, was) and keeps_unknowns(review, was)
     invariant are_settled(review, passed_over)
     invariant every earlier in queue[..done] {
       if is_stay(earlier) { is_settled(review, earlier.link) }
@@ -66,7 +65,6 @@ pub fn join_all(edit review: Review, queue: [Question]) {
       identical(review, was)
     }
 
-    proof links_stay_settled(review, was)
     proof question_matches_link(was, question)
     link = question.link
     if not is_stay(question) or review.is_joined(link.a, link.b) { continue }

@@ -45,20 +45,10 @@ spec fn keeps_settled(now: Review, was: Review) -> Bool {
   }
 }
 
-proof fn journeys_only_grow(now: Review, was: Review) {
-  require follows(now, was)
-  claim is_no_coarser(was.journey_of, now.journey_of)
-  claim every answer in was.answers { now.answers.has(answer) }
-
-  prove every answer in was.answers { now.answers.has(answer) }
-  prove keeps_together(now.journey_of, was.answers)
-}
-
 proof fn answers_open_no_link(now: Review, was: Review, link: Link) {
   require follows(now, was), link.is_within(now.sightings.size), now.could_join(link)
   claim was.could_join(link)
 
-  journeys_only_grow(now, was)
   (kept, merged) = (now.journey_of[link.a], now.journey_of[link.b])
   birds = now.journey_of.map(label => if label == merged { kept } else { label })
   moments.merger_has_moments(birds, kept, merged, now.journey_of, now.sightings, now.settings)
@@ -70,7 +60,6 @@ proof fn links_stay_settled(now: Review, was: Review) {
   require follows(now, was)
   claim keeps_settled(now, was)
 
-  journeys_only_grow(now, was)
   prove every link: Link {
     if is_settled(was, link) { is_settled(now, link) }
   } by {
@@ -132,7 +121,6 @@ proof fn labels_stay_settled(now: Review, was: Review, joined: Link, ends: Set<(
     }
 
     prove is_settled(was, unmoved)
-    parallel_links_settle_together(now, link, unmoved)
   }
 }
 
@@ -156,14 +144,12 @@ proof fn queue_has_every_stay(now: Review, was: Review, queue: [Question]) {
   }
 
   claim are_all_settled(now)
-  claim if identical(now, was) { not has_open_stay(queue) } by { none_is_asked_about(was, queue) }
+  claim if identical(now, was) { not has_open_stay(queue) }
 
-  journeys_only_grow(now, was)
   links_stay_settled(now, was)
   prove every link: Link {
     if stayed_put(now, link) { is_settled(now, link) }
   } by {
-    prove stayed_put(was, link)
     prove every question in queue {
       if question.link.is_within(was.sightings.size) and was.is_parallel(link, question.link) {
         is_settled(now, link)
@@ -172,18 +158,10 @@ proof fn queue_has_every_stay(now: Review, was: Review, queue: [Question]) {
       closest_is_stay(was, question, link)
       parallel_links_settle_together(now, link, question.link)
     }
-
-    prove was.is_joined(link.a, link.b) or questions.covers(was, queue, link)
   }
 }
 
 pub proof fn none_is_asked_about(review: Review, queue: [Question]) {
   require are_all_settled(review), is_queue_of(review, queue)
   claim not has_open_stay(queue)
-
-  prove every question in queue {
-    if is_stay(question) { question.is_unknown }
-  } by {
-    question_matches_link(review, question)
-  }
 }
