@@ -49,3 +49,54 @@ Each of these follows the rules as they're written, but can give a wrong count o
 
 Three limits that you've already accepted behave as README.md says: `22:00-02:00` is an offset, reports
 that are alike can swap ids, and several spans aren't fitted into one timetable.
+
+## 2027-01-08, a second look, at 0a2fcfb
+I looked where the review above didn't. I found one more small bug, which refuses a good file, and no lost
+answer, panic or slow case. The code is unchanged, so that review's bug is still there. On the built program:
+- Invisible characters and odd spaces at each position of the headings and of six markings cells, 1,080
+  trials. About 110 more times, markings, positions and CSV layouts. Long ids, and control codes in notes.
+- 25 bursts of 40 keys, which gave the same screen and file as the same keys typed singly. The mouse, stray
+  escape sequences, Ctrl-Z, four signals, a closed terminal, and a save that hit a limit on file size.
+- Reviews made by builds of 3950fd8 and df2ab7f, which kept their answers. Those builds refuse a new review.
+- The two files swapped, one file as both, a CSV from a pipe, a dangling link, and odd or long file names.
+- 90 files of 40 to 1,000 exact reports, whose travel bounds all matched a separate count of the fewest birds.
+- Reading a journey of 1,000 long notes, zooming in on a long journey, and 500 spans of two months against
+  a journey of 500 exact reports. The slowest key took about 1 s.
+
+The speed and the sites are as above, and times are on 2026-10-17.
+
+### Bug: some invisible characters stop the file from loading, if they're alone in a markings cell
+
+    printf 'id,time,latitude,longitude,markings\nA,2026-10-17 08:00,52.963,0.604,\xe2\x80\x8e\n' > a.csv
+    tmp/main a.csv a.json --speed 40
+
+That cell looks empty, and holds a left-to-right mark (U+200E), which can come with pasted text. A should
+load with no markings, since NOTES.md says that in markings "an invisible character such as a zero-width
+space doesn't count". The program exits with 1 and "line 2: write the markings like age=adult; sex=male?",
+though there's nothing to see there. It also refuses the mark after a semicolon with no marking to follow,
+as in `age=adult;`. U+200F, U+202C and a soft hyphen do the same. All four are ignored at the end of
+`age=adult`, and a zero-width space is ignored in each of these places.
+
+### For the owner to decide
+These follow the rules as they're written too.
+
+8. **Should `z` take back an answer straight after `x` or `v`?** The help line calls it "undo". On
+   examples/hoopoe.csv, press `s`, `s` and `d`, and withdraw the oldest answer with `x`. `z` doesn't bring
+   it back, but withdraws "H6 and H8 are different birds" too. After a new speed, `z` keeps the speed and
+   withdraws an answer. The status line says so, but the only way back is to find the link and answer again.
+9. **Should "different" outlast the one report that it was saved on?** A, B and C are Titchwell at 08:00,
+   08:30 and 10:00. Join A and B, and call that bird different from C, which is saved as B and C. Delete B
+   as a duplicate, and pass `--drop-stale`. Both answers are listed, but nothing says that A and C are no
+   longer kept apart, and `p` then joins them.
+10. **Should a correction cost an answer about two other reports?** With those times and C as
+    `age=juvenile`, join A and B, and then B and C. Correct A to `age=adult`, and pass `--edited keep
+    --drop-stale`. It lists and drops B and C, which weren't edited, and keeps the adult A joined to B.
+11. **Should the birds page say "One bird could explain every report." when margins leave that in doubt?**
+    A is Titchwell at 08:00, B is 53.075, 0.827 at 08:23 with an accuracy of 5000, and C is Cley at 08:46.
+    It says that, and lets you join all three, though the shortest way through B's margin needs 44 km/h.
+    README.md gives this limit, but the screen doesn't.
+12. **Should a `species` column with two values be refused?** README.md asks for one species, and the column
+    is ignored. `p` joins a Hoopoe at 08:00 to a Wryneck at 09:00 at one site, and no card shows the species.
+
+More on question 7: one rough report is enough. With 300 exact reports in two hours, adding a report that
+had only a date, three days later, lowered the travel bound from 57 to 55. That was 1 of the 90 files above.
