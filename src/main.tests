@@ -965,3 +965,52 @@ test "so it does after another answer, even once that's taken back" with scenari
     expect_undo_of_c_and_d(app)
   })
 }
+
+// The answers page has the newest first, so this withdraws the oldest.
+const withdraw_oldest = "3\x1b[Fx"
+
+test "z puts withdrawn answers back in their places, and then goes further back" with scenarios {
+  with_rough(stay_and_flight, "", app => {
+    press(app, "ssd", "Saved: C and D are different birds.")
+    earlier = read_file("out.json")
+    press(app, withdraw_oldest, "Withdrawn: A and B are the same bird.")
+    press(app, "z", "Restored: A and B are the same bird.")
+    expect read_file("out.json") == earlier
+
+    press(app, withdraw_oldest.repeat(2), "Withdrawn: B and C are the same bird.")
+    press(app, "z", "Restored: B and C are the same bird.")
+    press(app, "z", "Restored: A and B are the same bird.")
+    press(app, "z", "Withdrawn: C and D are different birds.")
+    expect saved_answers() == "A and B (same), B and C (same)"
+  })
+}
+
+test "z restores the speed, and keeps the answer before it" with scenarios {
+  with_rough(stay_and_flight, "", app => {
+    press(app, "sv50\r", "Saved: the speed is 50 km/h.")
+    press(app, "z", "Restored: the speed is 40 km/h.")
+    expect on_disk().speed_kmh == 40 and saved_answers() == "A and B (same)"
+    press(app, "z", "Withdrawn: A and B are the same bird.")
+    press(app, "z", "There's no answer to undo.")
+  })
+}
+
+test "on reopening, z withdraws the latest answer, and the speed stays" with scenarios {
+  with_rough(stay_and_flight, "", app => {
+    press(app, "sv50\r", "Saved: the speed is 50 km/h.")
+    quit(app)
+    (options, speed) = each(("", "50.000"), ("--speed 60", "60.000"))
+    press(open(options), "z", "Withdrawn: A and B are the same bird.")
+    expect "{on_disk().speed_kmh}" == speed and on_disk().answers.is_empty()
+  })
+}
+
+test "p is one step for z, even after one of its answers was withdrawn" with scenarios {
+  with_rough(stay_and_flight, "", app => {
+    press(app, "p3\x1b[Bxp", "Withdrawn: B and C are the same bird.")
+    press(app, "z", "Restored: B and C are the same bird.")
+    expect saved_answers() == "A and B (same), B and C (same), C and D (same)"
+    press(app, "z", "Withdrawn: 3 answers.")
+    expect on_disk().answers.is_empty()
+  })
+}
