@@ -291,3 +291,70 @@ test "p has nothing to join if there are no reports" {
   var screen = Screen.new("id,time,latitude,longitude,markings\n")
   expect screen.after("p").contains("There's nothing to join.")
 }
+
+// These have stays, flights, and a span whose moments depend on the speed.
+const stays_and_flights = """
+  id,time,latitude,longitude,markings
+  a,2026-10-17 08:00,52.963,0.604,age=adult
+  b,2026-10-17 09:00,52.963,0.604,
+  c,2026-10-17 08:00 to 09:00,52.955,1.050,
+  d,2026-10-17 11:00,52.963,0.604,
+  e,2026-10-17 12:00,52.955,1.050,age=juvenile
+  f,2026-10-17 13:00,52.955,1.050,
+  """
+
+type Row = Int where 0 <= it < 4
+type Step = answer(Row, Verdict) | join | withdraw(Row) | speed(Row) | undo
+data Attempt { step: Step, is_disk_full: Bool }
+
+fn Step.keys(self) -> Text {
+  match self {
+    :answer(row, verdict) => "1{down.repeat(row)}{verdict.name[..1]}"
+    :join => "1p"
+    :withdraw(row) => "3{down.repeat(row)}x"
+    :speed(row) => "v{20 * row}\r"
+    :undo => "z"
+  }
+}
+
+// Returns whether the screen accepted it.
+fn Screen.attempt(edit self, attempt: Attempt) -> Bool {
+  room = Fs.free_bytes
+  if attempt.is_disk_full { Fs.free_bytes = 0 }
+  @app.last_outcome = none
+  _ = @after(attempt.step.keys())
+  Fs.free_bytes = room
+  @app.last_outcome is some(:done(_))
+}
+
+test "each z brings back the file from before one more change, whatever the changes were" (
+  attempts: List<Attempt>,
+) {
+  var screen = Screen.new(stays_and_flights)
+  _ = screen.after("sd")
+
+  // Opening it again leaves answers that aren't from this run.
+  (file, _) = review_file.open("review.json")
+  screen.app = App { desk: Desk.open(screen.app.desk.findings.review, file) }
+
+  var earlier_files = List<List<u8>>()
+  steps = attempts.first_items(12)
+  for attempt in steps + List.filled(steps.size, Attempt { step: :undo, is_disk_full: false }) {
+    (earlier_file, earlier) = (copy Fs.files["review.json"], on_disk())
+    is_accepted = screen.attempt(attempt)
+    if attempt.step is :undo and not attempt.is_disk_full {
+      expect is_accepted == (earlier_files.size + earlier.answers.size > 0)
+    }
+
+    if not is_accepted {
+      expect Fs.files["review.json"] == earlier_file
+    } else if attempt.step is not :undo {
+      earlier_files.push(earlier_file)
+    } else if earlier_files.pop() is some(expected) {
+      expect Fs.files["review.json"] == expected
+    } else {
+      expect on_disk().answers == earlier.answers[..earlier.answers.size - 1]
+      expect on_disk().settings() == earlier.settings()
+    }
+  }
+}
