@@ -20,7 +20,7 @@ None.
 11. Widening a margin or a span never rules out an answer that was allowed.
 12. Once `p` has saved, the queue has no link of 0 m and 24 hours or less, except unknown ones.
 13. One press of `p` is saved whole or not at all.
-14. `z` straight after `p` leaves the review as it was before.
+14. `z` leaves the review as it was before the change that it undoes.
 
 ## Other rules
 - A report's margin is its own accuracy, even if that's 0, and otherwise the review's default. It's
@@ -41,8 +41,8 @@ None.
 - `p` takes links with equal gaps in the order that the queue had when it was pressed.
 - `p` passes over a link that its own earlier joins have ruled out, or have turned into an unknown one.
   So it never joins two reports that I marked unknown, even through a third.
-- A key that saves nothing, or whose save fails, leaves `z` able to take back all that `p` added.
-  Setting the speed counts as a saved change, even if it's the same speed.
+- Setting the speed with `v` is a change for `z` to undo, even if it's the same speed. What the command
+  line does as the review opens, such as `--speed` or `--drop-stale`, isn't.
 - The queue rounds a distance of 1 km or more to the nearest 100 m. It rounds a time down to seconds,
   to minutes from a minute, and to days from 48 hours, so 71 hours is "2 days".
 - In markings and headings, a tab or a no-break space counts as an ordinary space, any dash counts as
@@ -53,7 +53,7 @@ None.
   from any number. Changing the default is no edit, but answers that it rules out are stale.
 - A run that stops over edited reports doesn't go on to list stale answers.
 - If a list of reports or answers can't be written to standard error, the review doesn't open.
-- A speed that's too low for a confirmed journey is refused. Undo doesn't cover the speed.
+- A speed that's too low for a confirmed journey is refused.
 - A change that can't be saved doesn't take effect. If the disk failed late in the save, the next run
   may still find it, and this run takes no other change until that one is made again.
 - A review file that another program has changed since it was opened isn't overwritten.

@@ -1,6 +1,7 @@
 // An open review, and what the recorder can do to it. A change is saved before it takes effect, so
 // the screen never shows an answer that a crash could lose.
 import ./findings { Findings }
+import ./history { Change, History }
 import ./review { Answer, Review }
 import ./review_file { ReviewFile }
 import ./saved
@@ -9,15 +10,11 @@ import ./stays
 import ./wording
 
 // The findings are frozen because the screen copies its state for every key.
-pub type Desk {
-  pub readonly findings: Frozen<Findings>,
-  // How many answers `join_stays` added, if that was the latest change to be saved, or else 0.
-  pub readonly just_joined: Size = 0,
-  file: ReviewFile,
-}
+pub type Desk { pub readonly findings: Frozen<Findings>, history: History, file: ReviewFile }
   // What the screen is drawn from is what was last saved.
   claim saved.holds(@file.last_seen, @findings)
-  claim @just_joined <= @findings.review.answers.size
+  // No change can be made that undo wouldn't know how to reverse.
+  claim @history.leads_to(@findings.review)
 
 // Each case has a sentence for the recorder.
 pub type Outcome = done(Text) | refused(Text)
@@ -25,10 +22,11 @@ pub type Outcome = done(Text) | refused(Text)
 // This saves at once, so that a file that can't be written is noticed before any work is done.
 pub fn Desk.open(take review: Review, take file: ReviewFile) -> Desk {
   claim if succeeds { identical(result.findings.review, old review) }
+  claim if succeeds { result.history.earlier.is_empty() }
 
   findings = Findings.new(review)
   file.save(saved.encode(findings))
-  Desk { findings: Frozen.of(findings), file }
+  Desk { findings: Frozen.of(findings), history: History.new(), file }
 }
 
 pub fn Desk.answer(edit self, answer: Answer) -> Outcome {
@@ -43,37 +41,36 @@ pub fn Desk.answer(edit self, answer: Answer) -> Outcome {
     and @findings.review.settings == was.settings
   claim (result is :done(_)) == (ReviewFile.save returned _)
   claim if was.allows(answer) { ReviewFile.save called }
-  claim @just_joined == if result is :done(_) { 0 } else { old @just_joined }
+  claim @remembers(old self, result)
 
   var review = copy @findings.review
   review.record(answer) catch reason {
     return :refused("Refused: {wording.refusal(review, reason)}.")
   }
 
-  @commit(review, "Saved: {wording.answer(review, answer)}.")
+  @make(:answered, review, "Saved: {wording.answer(review, answer)}.")
 }
 
 pub fn Desk.join_stays(edit self) -> Outcome {
   spec was = (old @findings).review
   claim if result is :done(_) {
-    not stays.has_open_stay(@findings.queue)
-      and 0 < @just_joined == @findings.review.answers.size - was.answers.size
+    not stays.has_open_stay(@findings.queue) and @findings.review.answers.size > was.answers.size
   } else {
-    identical(@findings, old @findings) and @just_joined == old @just_joined
+    identical(@findings, old @findings)
   }
 
   claim stays.only_adds_stays(@findings.review, was) and stays.keeps_unknowns(@findings.review, was)
   claim (result is :done(_)) == (ReviewFile.save returned _)
   claim ReviewFile.save.calls.size == if stays.has_open_stay((old @findings).queue) { 1 } else { 0 }
+  claim @remembers(old self, result)
 
   var review = copy @findings.review
   stays.join_all(edit review, @findings.queue)
   added = review.answers.size - @findings.review.answers.size
   if added == 0 { return :refused("There's nothing to join.") }
-  outcome = @commit(review, "Saved: joined {added.with_noun("link", "links")}.")
+  outcome = @make(:joined(added), review, "Saved: joined {added.with_noun("link", "links")}.")
   if outcome is :done(_) {
     proof stays.none_is_asked_about(@findings.review, @findings.queue)
-    @just_joined = added
   }
 
   outcome
@@ -91,38 +88,35 @@ pub fn Desk.withdraw(edit self, index: Size) -> Outcome {
   claim identical(@findings.review.sightings, was.sightings)
     and @findings.review.settings == was.settings
   claim ReviewFile.save called and (result is :done(_)) == (ReviewFile.save returned _)
-  claim @just_joined == if result is :done(_) { 0 } else { old @just_joined }
+  claim @remembers(old self, result)
 
   var review = copy @findings.review
-  message = "Withdrawn: {wording.answer(review, review.answers[index])}."
+  answer = review.answers[index]
   review.withdraw(index)
-  @commit(review, message)
+  @make(:withdrew(index, answer), review, "Withdrawn: {wording.answer(review, answer)}.")
 }
 
-// Takes back the latest answer, or all of the stays that were just joined.
+// Undoes the latest change of this run that's left, or else takes back the latest answer.
 pub fn Desk.undo(edit self) -> Outcome {
   spec was = (old @findings).review
-  spec kept = was.answers.size - max(old @just_joined, 1)
+  spec earlier = (old @history).earlier
   claim if result is :done(_) {
-    kept >= 0 and @findings.review.answers == was.answers[..kept]
+    (old @history).undoes(was, @findings.review)
+      and identical(@history.earlier, earlier[..max(earlier.size - 1, 0)])
   } else {
-    identical(@findings, old @findings)
+    identical(@findings, old @findings) and identical(@history, old @history)
   }
 
-  claim identical(@findings.review.sightings, was.sightings)
-    and @findings.review.settings == was.settings
   claim (result is :done(_)) == (ReviewFile.save returned _)
-  claim if was.answers.size > 0 { ReviewFile.save called }
-  claim @just_joined == if result is :done(_) { 0 } else { old @just_joined }
+  claim if earlier.size > 0 or was.answers.size > 0 { ReviewFile.save called }
 
-  if @just_joined > 0 {
-    var review = copy @findings.review
-    review.withdraw_latest(@just_joined)
-    return @commit(review, "Withdrawn: {@just_joined.with_noun("answer", "answers")}.")
+  if @history.is_empty() and @findings.review.answers.is_empty() {
+    return :refused("There's no answer to undo.")
   }
 
-  count = @findings.review.answers.size
-  if count == 0 { :refused("There's no answer to undo.") } else { @withdraw(count - 1) }
+  var review = copy @findings.review, history = copy @history
+  message = history.undo(edit review)
+  @commit(review, history, message)
 }
 
 pub fn Desk.set_speed(edit self, speed: Speed) -> Outcome {
@@ -137,28 +131,52 @@ pub fn Desk.set_speed(edit self, speed: Speed) -> Outcome {
     and @findings.review.answers == was.answers
   claim (result is :done(_)) == (ReviewFile.save returned _)
   claim if speed >= was.settings.speed or was.allows_speed(speed) { ReviewFile.save called }
-  claim @just_joined == if result is :done(_) { 0 } else { old @just_joined }
+  claim @remembers(old self, result)
 
   var review = copy @findings.review
   review.set_speed(speed) catch reason {
     return :refused("Refused: {wording.refusal(review, reason)}. Split that journey first.")
   }
 
-  @commit(review, "Saved: the speed is {wording.speed(speed)}.")
+  change = Change.replaced_speed(@findings.review.settings.speed)
+  @make(change, review, "Saved: the speed is {wording.speed(speed)}.")
 }
 
-fn Desk.commit(edit self, review: Review, message: Str) -> Outcome {
+// Whether undo now goes back to the review as it was, or if nothing was done, wherever it did
+// before.
+spec fn Desk.remembers(self, was: Desk, outcome: Outcome) -> Bool {
+  if outcome is :done(_) {
+    identical(@history.earlier, was.history.earlier + [was.findings.review])
+  } else {
+    identical(@history, was.history)
+  }
+}
+
+fn Desk.make(edit self, change: Change, review: Review, message: Str) -> Outcome {
+  proved require change.leads(@findings.review, review)
   claim ReviewFile.save called and (result is :done(_)) == (ReviewFile.save returned _)
-  claim @just_joined == if result is :done(_) { 0 } else { old @just_joined }
+  claim @remembers(old self, result)
   claim if result is :done(_) {
     identical(@findings.review, review)
   } else {
     identical(@findings, old @findings)
   }
 
+  @commit(review, @history.followed_by(change, @findings.review), message)
+}
+
+fn Desk.commit(edit self, review: Review, take history: History, message: Str) -> Outcome {
+  proved require history.leads_to(review)
+  claim ReviewFile.save called and (result is :done(_)) == (ReviewFile.save returned _)
+  claim if result is :done(_) {
+    identical(@findings.review, review) and identical(@history, old history)
+  } else {
+    identical(@findings, old @findings) and identical(@history, old @history)
+  }
+
   findings = Findings.new(review)
   @file.save(saved.encode(findings)) catch e { return :refused("Not saved: {e}.") }
   @findings = Frozen.of(findings)
-  @just_joined = 0
+  @history = history
   :done(message)
 }

@@ -173,11 +173,14 @@ test "undo counts a single stay too" {
   expect desk.undo() == :refused("There's no answer to undo.")
 }
 
-test "after any other saved change, stays are taken back one at a time" {
+test "after any other saved change is undone, stays are still taken back together" {
   var desk = desk_after_joining()
+  joined = on_disk()
   outcome = if each(false, true) { desk.withdraw(0) } else { desk.set_speed(each(30, 50)) }
   expect outcome is :done(_)
-  expect desk.undo() == :done("Withdrawn: r2 and r3 are the same bird.")
+  expect desk.undo() is :done(message) and message.starts_with("Restored: ")
+  expect on_disk() == joined
+  expect desk.undo() == :done("Withdrawn: 3 answers.")
 }
 
 test "after changes that were refused or couldn't be saved, they're still taken back together" {

@@ -946,23 +946,20 @@ test "z takes back all that p added, and then the answer before that" with scena
   })
 }
 
-fn expect_undo_of_c_and_d(app: HostProcess) {
-  press(app, "z", "Withdrawn: C and D are the same bird.")
-  expect saved_answers() == "A and B (same), B and C (same)"
-}
-
 test "on reopening, z takes back p's answers one at a time" with scenarios {
   with_rough(stay_and_flight, "", app => {
     press(app, "p", "Saved: joined 3 links.")
     quit(app)
-    expect_undo_of_c_and_d(open())
+    press(open(), "z", "Withdrawn: C and D are the same bird.")
+    expect saved_answers() == "A and B (same), B and C (same)"
   })
 }
 
-test "so it does after another answer, even once that's taken back" with scenarios {
+test "p is one step for z, even after another answer" with scenarios {
   with_rough(stay_and_flight, "", app => {
     press(app, "psz", "Withdrawn: D and E are the same bird.")
-    expect_undo_of_c_and_d(app)
+    press(app, "z", "Withdrawn: 3 answers.")
+    expect on_disk().answers.is_empty()
   })
 }
 

@@ -407,7 +407,7 @@ pub fn Review.withdraw(edit self, index: Size) {
 
   var remaining = copy @answers
   _ = remaining.remove(index)
-  @keep_only(remaining)
+  @rebuild(remaining)
 }
 
 pub fn Review.withdraw_latest(edit self, count: Size) {
@@ -415,16 +415,27 @@ pub fn Review.withdraw_latest(edit self, count: Size) {
   claim @answers == (old @answers)[..(old @answers).size - count]
   claim identical(@sightings, old @sightings) and @settings == old @settings
 
-  @keep_only(copy @answers[..@answers.size - count])
+  @rebuild(copy @answers[..@answers.size - count])
 }
 
-fn Review.keep_only(edit self, remaining: [Answer]) {
-  claim @answers == remaining
+// Reverses `withdraw`, if the review is as that left it.
+pub fn Review.put_back(edit self, index: Size, answer: Answer) {
+  require index <= @answers.size
+  claim @answers == (old @answers)[..index] + [answer] + (old @answers)[index..]
+  claim identical(@sightings, old @sightings) and @settings == old @settings
+
+  var answers = copy @answers
+  answers.insert(index, answer)
+  @rebuild(answers)
+}
+
+fn Review.rebuild(edit self, answers: [Answer]) {
+  claim @answers == answers
   claim identical(@sightings, old @sightings) and @settings == old @settings
 
   var rebuilt = Review.new(@sightings, @settings)
-  for answer in remaining {
-    rebuilt.record(answer) catch _ { panic("answers that held together still do with fewer") }
+  for answer in answers {
+    rebuilt.record(answer) catch _ { panic("these answers have held together before") }
   }
 
   self = rebuilt
