@@ -1011,3 +1011,42 @@ test "p is one step for z, even after one of its answers was withdrawn" with sce
     expect on_disk().answers.is_empty()
   })
 }
+
+test "p doesn't confirm a flight through a vague report, whose links can still be answered"
+    with scenarios {
+  rows = [
+    rough("A", "2026-10-17 08:00", titchwell),
+    rough("B", "2026-10-17", "52.959,0.827", "15000"),
+    rough("C", "2026-10-17 16:00", cley),
+    rough("D", "2026-10-17 09:00", titchwell),
+  ]
+  with_rough(rows, "", app => {
+    press(app, "p", "Saved: joined 1 link.")
+    expect saved_answers() == "A and D (same)" and screen(app).contains("Journeys (3)")
+    expect links(app) == ["B and A 0 m 0 s", "B and C 0 m 0 s", "D and C 29.9 km 7 h 00"]
+    press(app, "p", "There's nothing to join.")
+    (keys, other) = each(("s", "A"), ("\x1b[Bs", "C"))
+    press(app, keys, "Saved: B and {other} are the same bird.")
+  })
+}
+
+test "p doesn't join the 1st to the 30th through a report of the whole month" with scenarios {
+  rows = at_titchwell(["2026-10-01 08:00", "2026-10-01 to 2026-10-30", "2026-10-30 08:00"])
+  with_rough(rows, "", app => press(app, "p", "There's nothing to join."))
+}
+
+test "p takes a margin of up to 1,000 m, and a span of up to 24 hours" with scenarios {
+  (time, accuracy, options, is_joined) = each(
+    ("2026-10-17 09:00", "1000", "", true),
+    ("2026-10-17 09:00", "1001", "", false),
+    ("2026-10-17 09:00", "", "--accuracy 1000", true),
+    ("2026-10-17 09:00", "", "--accuracy 1001", false),
+    ("2026-10-17", "", "", true),
+    ("2026-10-17 07:00 to 2026-10-18 07:00", "", "", true),
+    ("2026-10-17 07:00 to 2026-10-18 07:01", "", "", false),
+  )
+  rows = [rough("A", "2026-10-17 08:00", titchwell), rough("B", time, titchwell, accuracy)]
+  with_rough(rows, options, app => {
+    press(app, "p", if is_joined { "Saved: joined 1 link." } else { "There's nothing to join." })
+  })
+}
