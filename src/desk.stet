@@ -60,6 +60,7 @@ pub fn Desk.join_stays(edit self) -> Outcome {
   }
 
   claim stays.only_adds_stays(@findings.review, was) and stays.keeps_unknowns(@findings.review, was)
+  claim stays.only_adds_short_steps(@findings.review, was)
   claim (result is :done(_)) == (ReviewFile.save returned _)
   claim ReviewFile.save.calls.size == if stays.has_open_stay((old @findings).queue) { 1 } else { 0 }
   claim @remembers(old self, result)

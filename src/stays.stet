@@ -1,5 +1,6 @@
 // Joins the reports of birds that stayed put, all at once.
 import ./moments
+import ./position
 import ./questions { Question, is_fair, is_marked, journey_labels }
 import ./review { Answer, Link, Review }
 import ./sighting { shortest_flight }
@@ -30,6 +31,17 @@ pub spec fn has_open_stay(queue: [Question]) -> Bool {
 pub spec fn only_adds_stays(now: Review, was: Review) -> Bool {
   follows(now, was) and every answer in now.answers[was.answers.size..] {
     answer.verdict is :same and stayed_put(was, answer.link)
+  }
+}
+
+// Whether each added answer is a short step, going by the positions as they were written, and by
+// the furthest ends of the spans.
+pub spec fn only_adds_short_steps(now: Review, was: Review) -> Bool {
+  follows(now, was) and every answer in now.answers[was.answers.size..] {
+    (a, b) = (now.sightings[answer.link.a], now.sightings[answer.link.b])
+    position.great_circle(a.position, b.position) <= 2000
+      and a.time.end.micros() - b.time.start.micros() <= 72h.micros()
+      and b.time.end.micros() - a.time.start.micros() <= 72h.micros()
   }
 }
 
