@@ -33,7 +33,8 @@ None.
 - There are two bounds, by travel alone and overall. Both are shown and saved, each under its own name.
 - The count is a lower bound with witnesses, and not the exact fewest. Five reports that each conflict
   with the next, in a ring, need three birds, and it says "at least 2".
-- "Closest" means the shortest distance, and then the shortest gap between the spans.
+- "Closest" means the shortest distance, and then the shortest gap between the spans. Of two journeys'
+  pairs of reports that tie, the queue shows the pair with the earliest report.
 - Markings are free text, compared by spelling, so `ring=red` doesn't conflict with `rings=blue`.
 - A flight at exactly the speed is allowed. Distances are great circles, rounded up to a metre.
 - An answer is about two whole journeys, so the queue has one link for each pair that could be joined.

@@ -51,11 +51,14 @@ pub spec fn Question.is_as_close_as(self, metres: Int, gap: Duration) -> Bool {
   @metres < metres or (@metres == metres and @gap <= gap)
 }
 
+// A tie goes to the pair that comes first in the review's sightings.
 pub spec fn Question.is_as_close_as_pair(self, review: Review, a: Int, b: Int) -> Bool {
   require 0 <= a < review.sightings.size, 0 <= b < review.sightings.size
 
   (from, to) = (review.sightings[a], review.sightings[b])
-  @is_as_close_as(metres_between(from, to, review.settings), span.gap(from.time, to.time))
+  (metres, gap) = (metres_between(from, to, review.settings), span.gap(from.time, to.time))
+  comes_first = @link.a < min(a, b) or (@link.a == min(a, b) and @link.b <= max(a, b))
+  @is_as_close_as(metres, gap) and (@metres != metres or @gap != gap or comes_first)
 }
 
 // The closest come first, except that those marked unknown wait behind all the others.
@@ -121,6 +124,9 @@ pub fn open_questions(review: Review) -> List<Question> {
 
 fn Question.rank(self) -> (Bool, Int, Duration) { (@is_unknown, @metres, @gap) }
 
+// Ties don't depend on the journeys, so a join never brings a new pair of reports into the queue.
+fn Question.closeness(self) -> (Int, Duration, Int, Int) { (@metres, @gap, @link.a, @link.b) }
+
 // Any report of a journey can stand for it.
 fn between(first: [Size], second: [Size]) -> Link { Link { a: first[0], b: second[0] } }
 
@@ -181,7 +187,7 @@ fn closest_question(review: Review, first: [Size], second: [Size], is_unknown: B
         is_unknown,
       }
 
-      if closest is some(best) and best.rank() <= question.rank() { continue }
+      if closest is some(best) and best.closeness() <= question.closeness() { continue }
       closest = question
     }
   }

@@ -58,6 +58,18 @@ test "the closest reports of two journeys are found, wherever they come in them"
     == [Question { link: Link { a: 1, b: 3 }, metres: 0, gap: 1h, is_unknown: false }]
 }
 
+test "of two pairs that are equally close, the earlier is shown, however the journeys grow" {
+  var review = Review.new(
+    [seen("a", 0, 0), seen("b", 60, 9), seen("c", 120, 0), seen("d", 180, 9), seen("e", 240, 0)],
+    kmh(30),
+  )
+  review.record(Answer { link: Link { a: 1, b: 4 }, verdict: :same })
+  review.record(Answer { link: Link { a: 2, b: 3 }, verdict: :same })
+  expect asked(review).has((1, 3))
+  review.record(Answer { link: Link { a: 0, b: 2 }, verdict: :same })
+  expect asked(review) == [(1, 3)]
+}
+
 // The distance and then the time, which compare as the queue should.
 fn separation(review: Review, a: Size, b: Size) -> (Int, Int) {
   (from, to) = (review.sightings[a], review.sightings[b])
