@@ -18,7 +18,8 @@ None.
 9. A run that stops over edited reports or stale answers leaves my saved review exactly as it was.
 10. No answer is forgotten unless I asked for that, and it was listed.
 11. Widening a margin or a span never rules out an answer that was allowed.
-12. Once `p` has saved, the queue has no link of 0 m and 24 hours or less, except unknown ones.
+12. `p` never answers a link that names a vague report. Once it has saved, every link of 0 m and
+    24 hours or less is unknown or names one.
 13. One press of `p` is saved whole or not at all.
 14. `z` leaves the review as it was before the change that it undoes.
 
@@ -40,6 +41,8 @@ None.
 - An answer is about two whole journeys, so the queue has one link for each pair that could be joined.
 - An unknown link stays at the back of the queue, marked `?`, and can be answered later.
 - `p` takes links with equal gaps in the order that the queue had when it was pressed.
+- A journey that has a vague report can still be joined by `p`, through a link that names another of
+  its reports. A vague link between the same two journeys then leaves the queue.
 - `p` passes over a link that its own earlier joins have ruled out, or have turned into an unknown one.
   So it never joins two reports that I marked unknown, even through a third.
 - Setting the speed with `v` is a change for `z` to undo, even if it's the same speed. What the command

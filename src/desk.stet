@@ -54,7 +54,8 @@ pub fn Desk.answer(edit self, answer: Answer) -> Outcome {
 pub fn Desk.join_stays(edit self) -> Outcome {
   spec was = (old @findings).review
   claim if result is :done(_) {
-    not stays.has_open_stay(@findings.queue) and @findings.review.answers.size > was.answers.size
+    not stays.has_open_stay(@findings.review, @findings.queue)
+      and @findings.review.answers.size > was.answers.size
   } else {
     identical(@findings, old @findings)
   }
@@ -62,7 +63,8 @@ pub fn Desk.join_stays(edit self) -> Outcome {
   claim stays.only_adds_stays(@findings.review, was) and stays.keeps_unknowns(@findings.review, was)
   claim stays.only_adds_short_steps(@findings.review, was)
   claim (result is :done(_)) == (ReviewFile.save returned _)
-  claim ReviewFile.save.calls.size == if stays.has_open_stay((old @findings).queue) { 1 } else { 0 }
+  claim ReviewFile.save.calls.size
+    == if stays.has_open_stay(was, (old @findings).queue) { 1 } else { 0 }
   claim @remembers(old self, result)
 
   var review = copy @findings.review
@@ -71,7 +73,7 @@ pub fn Desk.join_stays(edit self) -> Outcome {
   if added == 0 { return :refused("There's nothing to join.") }
   outcome = @make(:joined(added), review, "Saved: joined {added.with_noun("link", "links")}.")
   if outcome is :done(_) {
-    proof stays.none_is_asked_about(@findings.review, @findings.queue)
+    proof stays.none_is_asked_about(@findings.review, @findings.queue, was, (old @findings).queue)
   }
 
   outcome

@@ -3,27 +3,52 @@ import ./moments
 import ./position
 import ./questions { Question, is_fair, is_marked, journey_labels }
 import ./review { Answer, Link, Review }
-import ./sighting { shortest_flight }
+import ./sighting { Settings, Sighting, shortest_flight }
 
 part proofs/stays
 
 const longest_gap = 24h
+const widest_margin = 1000
+const longest_span = 24h
 
-fn is_stay(question: Question) -> Bool { question.metres == 0 and question.gap <= longest_gap }
+// Such a report is 0 m and no time from birds that are far from each other.
+fn is_vague(report: Sighting, settings: Settings) -> Bool {
+  report.margin(settings) > widest_margin or report.time.length() > longest_span
+}
 
-// Whether the two reports are 0 m apart, after margins, with a gap of 24 hours or less.
+fn is_stay(review: Review, question: Question) -> Bool {
+  question.metres == 0
+    and question.gap <= longest_gap
+    and not is_vague(review.sightings[question.link.a], review.settings)
+    and not is_vague(review.sightings[question.link.b], review.settings)
+}
+
+// Whether both reports have a margin of 1,000 m or less, and a span of 24 hours or less.
+pub spec fn names_no_vague_report(review: Review, link: Link) -> Bool {
+  link.is_within(review.sightings.size)
+    and every report in [review.sightings[link.a], review.sightings[link.b]] {
+      (report.accuracy else review.settings.default_accuracy) <= 1000
+        and report.time.end.micros() - report.time.start.micros() <= 24h.micros()
+    }
+}
+
+// Whether neither report is vague, and they're 0 m apart, after margins, with a gap of 24 hours or
+// less.
 pub spec fn stayed_put(review: Review, link: Link) -> Bool {
   opaque
-  if not link.is_within(review.sightings.size) { return false }
+  if not names_no_vague_report(review, link) { return false }
   (a, b) = (review.sightings[link.a], review.sightings[link.b])
   shortest_flight(a, b, review.settings) == 0
     and a.time.start.micros() - b.time.end.micros() <= 24h.micros()
     and b.time.start.micros() - a.time.end.micros() <= 24h.micros()
 }
 
-pub spec fn has_open_stay(queue: [Question]) -> Bool {
+pub spec fn has_open_stay(review: Review, queue: [Question]) -> Bool {
   any question in queue {
-    question.metres == 0 and question.gap <= 24h and not question.is_unknown
+    question.metres == 0
+      and question.gap <= 24h
+      and not question.is_unknown
+      and names_no_vague_report(review, question.link)
   }
 }
 
@@ -54,12 +79,12 @@ pub spec fn keeps_unknowns(now: Review, was: Review) -> Bool {
 }
 
 // Answers "same" to each stay in the review's queue that's still open when its turn comes. One pass
-// is enough, since a join never opens a link.
+// is enough, since a join never opens a link, or brings a new pair of reports into the queue.
 pub fn join_all(edit review: Review, queue: [Question]) {
   proved require is_queue_of(review, queue)
   claim only_adds_stays(review, old review) and keeps_unknowns(review, old review)
-  claim (review.answers.size > (old review).answers.size) == has_open_stay(queue)
-  claim are_all_settled(review)
+  claim (review.answers.size > (old review).answers.size) == has_open_stay(old review, queue)
+  claim are_all_settled(review, queue)
 
   spec was = review
 
@@ -68,18 +93,18 @@ pub fn join_all(edit review: Review, queue: [Question]) {
   for done, question in queue {
     invariant are_settled(review, passed_over)
     invariant every earlier in queue[..done] {
-      if is_stay(earlier) { is_settled(review, earlier.link) }
+      if stayed_put(was, earlier.link) { is_settled(review, earlier.link) }
     }
 
     invariant if review.answers.size > was.answers.size {
-      has_open_stay(queue)
+      has_open_stay(was, queue)
     } else {
       identical(review, was)
     }
 
     proof question_matches_link(was, question)
     link = question.link
-    if not is_stay(question) or review.is_joined(link.a, link.b) { continue }
+    if not is_stay(review, question) or review.is_joined(link.a, link.b) { continue }
     ends = journey_labels(review, link)
     if passed_over.has(ends) { continue }
 
@@ -92,7 +117,7 @@ pub fn join_all(edit review: Review, queue: [Question]) {
     }
   }
 
-  proof queue_has_every_stay(review, was, queue)
+  proof settling_closes_stays(review, was, queue)
 }
 
 // Returns false if the link is unknown or ruled out. Earlier joins may have made it either, so this

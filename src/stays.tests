@@ -1,7 +1,7 @@
 import ./questions { open_questions }
 import ./review { Verdict }
-import ./samples { Age, Roughness, kmh, lasting, seen }
-import ./sighting { Sighting }
+import ./samples { Age, kmh, lasting, seen }
+import ./sighting { Accuracy }
 
 // Returns the links that were answered, oldest first.
 fn join(edit review: Review) -> List<(Int, Int)> {
@@ -41,10 +41,41 @@ test "a report between two birds goes to the nearer in time, or to the earlier i
   expect join(edit review) == [link]
 }
 
-test "a wide margin doesn't join two sites that are out of reach, and later stays are still joined" {
+test "a margin doesn't join two sites that are out of reach, and later stays are still joined" {
+  between = Sighting { ..seen("b", 1, 1), accuracy: 1000 }
+  var review = Review.new([seen("a", 0, 0), between, seen("c", 2, 2), seen("d", 30, 2)], kmh(40))
+  expect join(edit review) == [(0, 1), (2, 3)]
+}
+
+test "a vague report is passed over, and later stays are still joined" {
   vague = Sighting { ..seen("b", 4, 15), accuracy: 20_000 }
   var review = Review.new([seen("a", 0, 0), vague, seen("c", 10, 30), seen("d", 30, 30)], kmh(40))
-  expect join(edit review) == [(0, 1), (2, 3)]
+  expect join(edit review) == [(2, 3)]
+}
+
+test "a report's own margin decides whether it's vague, and not a wide default" {
+  sightings = [0, 60].map(minute => Sighting { ..seen("r", minute, 0), accuracy: 0 })
+  var review = Review.new(sightings, Settings { speed: 40, default_accuracy: 5000 })
+  expect join(edit review) == [(0, 1)]
+}
+
+test "a journey with a vague report is joined only by a link that didn't name it at the press" {
+  vague = Sighting { ..seen("c", 100, 0), accuracy: 1001 }
+  var review = Review.new([seen("a", 0, 0), seen("b", 60, 0), vague, seen("d", 150, 0)], kmh(40))
+  review.record(Answer { link: Link { a: 1, b: 2 }, verdict: :same })
+  expect join(edit review) == [(0, 1), (0, 3)]
+}
+
+test "a vague link that ties with a stay keeps its place as the journeys grow" {
+  vague = Sighting { ..seen("b", 1320, 9), accuracy: 1001 }
+  var review = Review.new(
+    [seen("a", 0, 0), vague, seen("c", 1380, 0), seen("d", 1440, 9), seen("e", 1500, 0)],
+    kmh(40),
+  )
+  review.record(Answer { link: Link { a: 1, b: 4 }, verdict: :same })
+  review.record(Answer { link: Link { a: 2, b: 3 }, verdict: :same })
+  expect join(edit review) == [(0, 2)]
+  expect open_questions(review).map(question => question.link) == [Link { a: 1, b: 3 }]
 }
 
 test "a stay isn't joined if that would leave a span no moment" {
@@ -54,29 +85,44 @@ test "a stay isn't joined if that would leave a span no moment" {
   expect join(edit review).is_empty()
 }
 
-// A report at one of three sites on one of three days, so that stays, ties and refusals are common.
-data Visit { day: u8, quarter: u8, site: u8, age: Age, roughness: Roughness }
+// A report at one of a few sites on one of three days, so that stays, ties and refusals are common.
+data Visit { day: u8, quarter: u8, site: u8, age: Age, margin: u8, watch: u8 }
+
+const sites = [0, 1, 2, 12, 24]
+const margins: [Accuracy?] = [none, 0, 500, 1000, 1001, 3000, 12_000]
+const watches = [0, 15, 60, 100, 1440, 1441]
 
 fn Visit.report(self) -> Sighting {
   minute = Int(@day % 3) * 1440 + Int(@quarter % 4) * 15
-  report = lasting(seen("r", minute, Int(@site % 3) * 12, @age.text), @roughness.watch.minutes)
-  Sighting { ..report, accuracy: @roughness.margin.accuracy }
+  report = seen("r", minute, sites[@site % sites.size], @age.text)
+  Sighting {
+    ..lasting(report, watches[@watch % watches.size]),
+    accuracy: margins[@margin % margins.size],
+  }
 }
 
-// A slow model, which works out the queue afresh. Returns the links that could be answered next.
-fn shortest_stays(review: Review) -> List<Question> {
-  open = open_questions(review).filter(question => {
-    not question.is_unknown and question.metres == 0 and question.gap <= 24h
+// A slow model, which works out the queue afresh.
+fn open_stays(review: Review) -> List<Question> {
+  open_questions(review).filter(question => {
+    names_vague = [question.link.a, question.link.b].any(index => {
+      report = review.sightings[index]
+      (report.accuracy else review.settings.default_accuracy) > 1000
+        or report.time.end - report.time.start > 24h
+    })
+
+    not question.is_unknown and question.metres == 0 and question.gap <= 24h and not names_vague
   })
-
-  open.filter(question => open.all(other => question.gap <= other.gap))
 }
 
-test "it's the same as answering the shortest stay by hand until there's none" (
+test "it's the same as answering the queue's stays by hand, shortest first, and leaves none" (
   visits: List<Visit>,
   answers: List<(u8, u8, Verdict)>,
 ) {
-  var model = Review.new(visits.first_items(12).map(visit => visit.report()), kmh(40))
+  var model = Review.new(visits.first_items(12).map(visit => visit.report()), Settings {
+    speed: 40,
+    default_accuracy: each(0, 1001),
+  })
+
   count = model.sightings.size
   for (a, b, verdict) in answers.first_items(count / 2) {
     // A refused answer changes nothing.
@@ -85,11 +131,13 @@ test "it's the same as answering the shortest stay by hand until there's none" (
 
   var review = copy model
   join_all(edit review, open_questions(model))
-  added = copy review.answers[model.answers.size..]
-  for answer in added {
-    expect shortest_stays(model).any(question => model.is_parallel(question.link, answer.link))
-    model.record(Answer { link: answer.link, verdict: :same })
+  for stay in open_stays(model).sorted_by(question => question.gap) {
+    is_open = open_questions(model).any(question => {
+      not question.is_unknown and model.is_parallel(question.link, stay.link)
+    })
+
+    if is_open { model.record(Answer { link: stay.link, verdict: :same }) }
   }
 
-  expect shortest_stays(model).is_empty() and review.answers == model.answers
+  expect open_stays(model).is_empty() and review.answers == model.answers
 }

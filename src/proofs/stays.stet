@@ -32,10 +32,10 @@ spec fn are_settled(review: Review, ends: Set<(Int, Int)>) -> Bool {
   }
 }
 
-pub spec fn are_all_settled(review: Review) -> Bool {
+pub spec fn are_all_settled(review: Review, queue: [Question]) -> Bool {
   opaque
-  every link: Link {
-    if stayed_put(review, link) { is_settled(review, link) }
+  every question in queue {
+    if stayed_put(review, question.link) { is_settled(review, question.link) }
   }
 }
 
@@ -127,41 +127,48 @@ proof fn labels_stay_settled(now: Review, was: Review, joined: Link, ends: Set<(
 proof fn question_matches_link(review: Review, question: Question) {
   require is_fair(review, question)
   claim question.link.is_within(review.sightings.size)
-  claim is_stay(question) == stayed_put(review, question.link)
+  claim is_stay(review, question) == stayed_put(review, question.link)
   claim question.is_unknown == is_settled(review, question.link)
 }
 
-// A question shows its journeys' closest reports, so it's a stay if any link between them is.
-proof fn closest_is_stay(review: Review, question: Question, link: Link) {
-  require is_fair(review, question), stayed_put(review, link)
-  claim if review.is_parallel(link, question.link) { is_stay(question) }
-}
-
-proof fn queue_has_every_stay(now: Review, was: Review, queue: [Question]) {
+proof fn settling_closes_stays(now: Review, was: Review, queue: [Question]) {
   require follows(now, was), is_queue_of(was, queue)
   require every question in queue {
-    if is_stay(question) { is_settled(now, question.link) }
+    if stayed_put(was, question.link) { is_settled(now, question.link) }
   }
 
-  claim are_all_settled(now)
-  claim if identical(now, was) { not has_open_stay(queue) }
+  claim are_all_settled(now, queue)
+  claim if identical(now, was) { not has_open_stay(was, queue) }
+}
 
-  links_stay_settled(now, was)
-  prove every link: Link {
-    if stayed_put(now, link) { is_settled(now, link) }
+// The closest pair of two journeys was also the closest of the smaller ones that it was in.
+proof fn closest_stays_closest(now: Review, was: Review, question: Question, earlier: Question) {
+  require follows(now, was), is_fair(now, question), is_fair(was, earlier)
+  claim if was.is_parallel(question.link, earlier.link) { question.link == earlier.link }
+}
+
+proof fn was_asked_about(now: Review, was: Review, question: Question, queue: [Question]) {
+  require follows(now, was), is_fair(now, question), is_queue_of(was, queue)
+  claim any earlier in queue { earlier.link == question.link }
+
+  answers_open_no_link(now, was, question.link)
+  prove questions.covers(was, queue, question.link)
+  prove every earlier in queue {
+    if was.is_parallel(question.link, earlier.link) { question.link == earlier.link }
   } by {
-    prove every question in queue {
-      if question.link.is_within(was.sightings.size) and was.is_parallel(link, question.link) {
-        is_settled(now, link)
-      }
-    } by {
-      closest_is_stay(was, question, link)
-      parallel_links_settle_together(now, link, question.link)
-    }
+    closest_stays_closest(now, was, question, earlier)
   }
 }
 
-pub proof fn none_is_asked_about(review: Review, queue: [Question]) {
-  require are_all_settled(review), is_queue_of(review, queue)
-  claim not has_open_stay(queue)
+pub proof fn none_is_asked_about(now: Review, queue: [Question], was: Review, earlier: [Question]) {
+  require follows(now, was), is_queue_of(now, queue), is_queue_of(was, earlier)
+  require are_all_settled(now, earlier)
+  claim not has_open_stay(now, queue)
+
+  prove every question in queue {
+    if stayed_put(now, question.link) { question.is_unknown }
+  } by {
+    was_asked_about(now, was, question, earlier)
+    question_matches_link(now, question)
+  }
 }
