@@ -1050,3 +1050,35 @@ test "p takes a margin of up to 1,000 m, and a span of up to 24 hours" with scen
     press(app, "p", if is_joined { "Saved: joined 1 link." } else { "There's nothing to join." })
   })
 }
+
+// Two watchers, with 100 in each of these last columns.
+fn write_watchers(headings: Str) {
+  cells = ",100".repeat(headings.count(",") + 1)
+  rows = "A,2026-10-17 08:00,{titchwell},{cells}\nB,2026-10-17 08:00,{hide},{cells}"
+  write_file("in.csv", "id,time,latitude,longitude,markings,{headings}\n{rows}")
+}
+
+test "a heading that's nearly accuracy is named and refused" with scenarios {
+  with_reports(() => {
+    if each(false, true) { join_a_and_b() }
+    heading = each("accuracy (m)", "Accuracy_m", "GPS accuracy")
+    write_watchers(heading)
+    expect refusal("--speed 40 --drop-stale")
+      == `birds: in.csv: there's no column named accuracy. If "`
+        + heading
+        + `" has the accuracies, call it accuracy`
+        + "\n"
+  })
+}
+
+test "other headings are ignored beside accuracy, or if they don't have that word" with scenarios {
+  with_reports(() => {
+    (headings, count) = each(
+      ("Accuracy", "At least 1 bird (1 by travel alone)"),
+      ("Accuracy,accuracy notes", "At least 1 bird (1 by travel alone)"),
+      ("precision", "At least 2 birds (2 by travel alone)"),
+    )
+    write_watchers(headings)
+    expect visit("--speed 40").0.contains(count)
+  })
+}
