@@ -352,6 +352,34 @@ test "an accuracy is whole metres up to 100 km, and may be blank or absent" {
   expect parse("{header}a,2026-10-17 08:00,0,0,")[0].accuracy is none
 }
 
+table Affix | text: Str {
+  absent    | ""
+  unit      | " (m)"
+  joined    | "_m"
+  source    | "gps "
+  run_on    | "position"
+}
+
+data AccuracyHeading { before: Affix, after: Affix, typing: Typing }
+
+fn AccuracyHeading.words(self) -> Text { "{@before.text}accuracy{@after.text}".trim() }
+
+test "a file that mentions accuracy in a heading never loads without its accuracies" (
+  drawn: List<AccuracyHeading>,
+) {
+  headings = drawn.first_items(3)
+  words = Set.of(headings.map(heading => heading.words()))
+  if headings.is_empty() or words.size < headings.size { return }  // No two may be the same.
+  typed = headings.map(heading => heading.typing.apply(heading.words()))
+  file = "{typed.join(",")},{header}{"100,".repeat(typed.size)}a,2026-10-17 08:00,0,0,"
+  if words.has("accuracy") {
+    expect parse(file)[0].accuracy == 100
+  } else {
+    expect parse(file) fails BadReports { message }
+      and typed.all(heading => message.contains(unicode.trim(heading)))
+  }
+}
+
 test "any other accuracy is refused with its line" {
   accuracy = each("-1", "12.5", "100m", "100001", "+5", "1e3", "99999999999999999999999")
   expect parse(with_accuracy(accuracy)) fails BadReports {
