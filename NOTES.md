@@ -27,6 +27,8 @@ None.
 - A report's margin is its own accuracy, even if that's 0, and otherwise the review's default. It's
   shown in whole metres however large it is, and a margin of 0 isn't shown.
 - An accuracy in the CSV is digits alone, so `+5` and `100.0` are refused.
+- A heading contains `accuracy` even if it's part of a longer word, as in `coordinateAccuracy`. If the
+  file is refused for that, every such heading is named.
 - The `to` of a span may be in capitals, with any spaces around it. An end with no date takes the date
   that its start was written with, along with any `T`.
 - If two reports alone are out of reach, the reason is that their flight is too fast. A report is said

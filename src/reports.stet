@@ -44,12 +44,9 @@ fn parse_rows(text: Str) -> List<Sighting> {
   }
 
   var reader = csv.named_reader(text, separator_of(text))
+  headings = copy reader.names
   reader.rename_columns(spelling)
-  for name in required_columns {
-    if not reader.names.has(name) {
-      fail BadReports { message: "there's no column named {name}" }
-    }
-  }
+  check_headings(headings)
 
   var sightings = List<Sighting>(), ids = Set<Text>(), uses_offsets: Bool? = none
   while reader.next() {
@@ -87,6 +84,24 @@ fn parse_rows(text: Str) -> List<Sighting> {
   }
 
   sightings
+}
+
+fn check_headings(headings: [Text]) {
+  names = headings.map(heading => spelling(heading))
+  for name in required_columns {
+    if not names.has(name) {
+      fail BadReports { message: "there's no column named {name}" }
+    }
+  }
+
+  // The column is optional, but ignoring one that was meant for it would count too many birds.
+  near_misses = headings.filter(heading => spelling(heading).contains("accuracy"))
+  if not names.has("accuracy") and not near_misses.is_empty() {
+    quoted = near_misses.map(heading => "\"{unicode.trim(heading)}\"").join(" or ")
+    fail BadReports {
+      message: "there's no column named accuracy. If {quoted} has the accuracies, call it accuracy",
+    }
+  }
 }
 
 const separators: [csv.Separator] = [',', ';', '\t', '|']
