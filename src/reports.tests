@@ -189,6 +189,19 @@ test "a time needs a real date, and minutes if it has an hour" {
   expect problem_with("a,{time},0,0,") == "line 2: write the time like 2026-10-17 08:30"
 }
 
+test "an offset doesn't stand in for the minutes, at either end of a span" {
+  time = each(
+    "2026-10-17 07+01:00",
+    "2026-10-17T07+01:00",
+    "2026-10-17 07 +01:00",
+    "2026-10-17 07-01:00",
+    "2026-10-17 07+01:00 to 11+01:00",
+    "2026-10-17 07:00+01:00 to 11+01:00",
+  )
+  expect problem_with("a,{time},0,0,") == "line 2: write the time like 2026-10-17 08:30"
+  expect problem_with("a,2026-10-17 07:00{each("", " ")}+01:00,0,0,") == "none"
+}
+
 test "a span of time isn't read as an offset that no place has" {
   expect problem_with("a,2026-10-17 14:00-16:30,0,0,") == span_on_line_2
 }
