@@ -279,6 +279,34 @@ test "a time is refused just if it could be a span, and otherwise its offset cou
   }
 }
 
+type Hour = Int where 0 <= it <= 24
+
+test "a time needs its minutes, however the rest is written and wherever it's used" (hour: Hour) {
+  (date, minutes) = each(
+    ("2026-10-17 ", ":00"),
+    ("2026-10-17T", ":00"),
+    ("2026-W42-6t", ":00"),
+    ("2026-290 ", ":00:00"),
+    ("20261017T", "00"),
+  )
+  zone = each("", "Z", "+01", "+0100", "+01:00", " +01:00", "-00:00", "Z[UTC]", "+01[GMT+01:00]")
+  offset = if zone.is_empty() { "" } else { "Z" }
+  (first, last) = ("2026-10-16T00:00{offset}", "2026-10-19T00:00{offset}")
+  pattern = each(
+    "{date}TIME",
+    "{date}TIME to {last}",
+    "{first} to {date}TIME",
+    "{date}00{minutes}{zone} to TIME",
+  )
+  row = "a,{pattern},0,0,"
+  expect problem_with(row.replace("TIME", "{hour.zero_pad(2)}{zone}")).starts_with("line 2: ")
+
+  // Without separators, a date and time is only taken with some offsets.
+  if minutes != "00" or zone == "+01:00" {
+    expect problem_with(row.replace("TIME", "{hour.zero_pad(2)}{minutes}{zone}")) == "none"
+  }
+}
+
 test "a span can leave out minutes, or end at midnight" {
   span = each("07:00-11", "07-11:00", "22:00-24:00")
   expect problem_with("a,2026-10-17 {span},0,0,") == span_on_line_2
