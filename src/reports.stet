@@ -216,8 +216,8 @@ fn minute_of_day(text: Str) -> Int? {
 
 // Also says whether the time has an offset. Those that don't are all read on one clock.
 fn parse_time(text: Str) -> (Moment, Bool)? {
-  // An hour alone would be read as its first minute, which is more exact than the observer was.
-  if not text.contains(":") { return none }
+  // One with no colon at all, such as 20261017T0700, is refused even if it has minutes.
+  if not text.contains(":") or not has_minutes(text) { return none }
   parsed = try zone.parse_iso8601(text)
   if parsed.offset is some(seconds) {
     // No clock is further from UTC than this.
@@ -227,6 +227,12 @@ fn parse_time(text: Str) -> (Moment, Bool)? {
 
   local = parsed.local_time()
   (local.date.at(local.time), false)
+}
+
+// An hour alone would be read as its first minute, which is more exact than the observer was.
+fn has_minutes(text: Str) -> Bool {
+  at = text.find_in(after_date) else return false
+  text[at + 1..].get(2) is some(':' | '0'..='9')  // This is what follows the hour's two digits.
 }
 
 fn read_position(reader: csv.Reader) -> Position {

@@ -310,7 +310,9 @@ test "a time needs its minutes, however the rest is written and wherever it's us
 test "a span can leave out minutes, or end at midnight" {
   span = each("07:00-11", "07-11:00", "22:00-24:00")
   expect problem_with("a,2026-10-17 {span},0,0,") == span_on_line_2
-  expect problem_with("a,2026-10-17 {each("07:00-07", "11-07:00")},0,0,") == "none"
+  expect problem_with("a,2026-10-17 07:00-07,0,0,") == "none"
+  expect problem_with("a,2026-10-17 11-07:00,0,0,")
+    == "line 2: write the time like 2026-10-17 08:30"
 }
 
 test "a position has to be on the Earth" {
