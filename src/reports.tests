@@ -43,6 +43,16 @@ test "nor does a character that can't be seen, or another kind of dash" {
   expect definite_in("wing\u{2011}bar=off–white") == Map.of_pairs([("wing-bar", "off-white")])
 }
 
+test "an invisible character with no marking beside it doesn't stop the file from loading" {
+  mark = each("\u{200e}", "\u{200f}", "\u{202c}", "\u{ad}")
+  expect definite_in(mark).is_empty()
+  expect definite_in("age=adult;{mark}") == Map.of_pairs([("age", "adult")])
+  expect definite_in("age=adult;{mark};sex=male")
+    == Map.of_pairs([("age", "adult"), ("sex", "male")])
+  expect problem_with("a,2026-10-17 08:00,0,0,{mark}adult")
+    == "line 2: write the markings like age=adult; sex=male?"
+}
+
 test "a no-break space in a heading doesn't hide the notes" {
   rows = "id,time,latitude,longitude,markings,Notes\u{a0}\na,2026-10-17 08:00,0,0,,buff"
   expect parse(rows)[0].notes == "buff"
