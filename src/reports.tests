@@ -149,6 +149,47 @@ test "the definite markings are those the observer was sure of, however they're 
     == Map.of(sure, marking => ("{marking.feature.text}", "{marking.value.text}"))
 }
 
+// Markings are put together from these, so that many of them are malformed.
+const scraps: [Str] = [
+  ";",
+  ";",
+  " ",
+  "\u{a0}",
+  "=",
+  "?",
+  "-",
+  "age",
+  "age=adult",
+  "age=n/a",
+  "e\u{301}=é",
+]
+
+// Some of each kind of character that Unicode says can't be seen.
+const invisibles = "\u{ad}\u{34f}\u{61c}\u{115f}\u{180e}\u{200b}\u{200d}\u{200e}\u{200f}\u{202a}"
+  + "\u{202c}\u{2060}\u{2066}\u{3164}\u{fe0f}\u{feff}\u{e0001}\u{e0041}"
+
+// The definite markings of each report, and why the file was refused if it was.
+fn outcome_of(rows: Str) -> (List<Map<Text, Text>>, Text) {
+  sightings = parse(header + rows) catch e { return ([], e.message) }
+  (sightings.map(report => copy report.definite), "")
+}
+
+test "invisible characters anywhere in a markings cell change nothing, even in an empty row" (
+  picks: List<u8>,
+  insertions: List<(u8, u8)>,
+) {
+  plain = picks.first_items(6).map(pick => "{scraps[pick % scraps.size]}").join("")
+  var chars = plain.char_list()
+  marks = invisibles.char_list()
+  for (at, mark) in insertions {
+    chars.insert(at % (chars.size + 1), marks[mark % marks.size])
+  }
+
+  pasted = chars.map(char => "{char}").join("")
+  row = each("a,2026-10-17 08:00,0,0,", ",,,,")
+  expect outcome_of(row + pasted) == outcome_of(row + plain)
+}
+
 test "two rows conflict only if both are sure of one feature, and differ" (a: Typing, b: Typing) {
   first = Marking { feature: :leg, value: :red, doubt: :sure, typing: a }
   second = Marking {
@@ -431,6 +472,12 @@ test "a file that mentions accuracy in a heading never loads without its accurac
     expect parse(file) fails BadReports { message }
       and typed.all(heading => message.contains(unicode.trim(heading)))
   }
+}
+
+test "an accuracy or a row that looks empty is empty" {
+  nothing = " {each(invisibles.char_list())} "
+  expect parse(with_accuracy(nothing))[0].accuracy is none
+  expect parse(header + "{nothing},".repeat(4) + nothing).is_empty()
 }
 
 test "any other accuracy is refused with its line" {
