@@ -22,6 +22,7 @@ None.
     24 hours or less is unknown or names one.
 13. One press of `p` is saved whole or not at all.
 14. `z` leaves the review as it was before the change that it undoes.
+15. Invisible characters in a markings cell never change whether it loads, or what it means.
 
 ## Other rules
 - A report's margin is its own accuracy, even if that's 0, and otherwise the review's default. It's
@@ -52,7 +53,9 @@ None.
 - The queue rounds a distance of 1 km or more to the nearest 100 m. It rounds a time down to seconds,
   to minutes from a minute, and to days from 48 hours, so 71 hours is "2 days".
 - In markings and headings, a tab or a no-break space counts as an ordinary space, any dash counts as
-  a hyphen, and an invisible character such as a zero-width space doesn't count.
+  a hyphen, and an invisible character such as a zero-width space doesn't count. Those are the ones
+  that Unicode calls default ignorable. Outside a cell's quotes, one is refused, as a space is.
+- An accuracy, or a whole row of cells, with only spaces and invisible characters counts as blank.
 - Times are compared as moments, and one with no offset counts as UTC, so adding `+01:00` to a time is
   an edit. Positions are compared to six decimals, as places, so longitudes 180 and -180 are the same.
 - Changing either end of a span or a report's own accuracy is an edit, and a blank accuracy differs

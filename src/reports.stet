@@ -53,7 +53,7 @@ fn parse_rows(text: Str) -> List<Sighting> {
     invariant every report in sightings { ids.has(report.id) }
 
     // Spreadsheets often end with rows of empty cells.
-    if reader.row.all(value => value.is_blank()) { continue }
+    if reader.row.all(value => looks_empty(value)) { continue }
 
     id = cell(reader, "id")
     if id.is_empty() { fail bad_row(reader, "the id is blank") }
@@ -128,6 +128,8 @@ fn spelling(words: Str) -> Text {
 
   unicode.name_key(unicode.words(visible).join(" "))
 }
+
+fn looks_empty(text: Str) -> Bool { spelling(text).is_empty() }
 
 // An optional column that isn't there reads as blank.
 fn cell(reader: csv.Reader, column: Str) -> Text { unicode.trim(reader.get(column) else "") }
@@ -250,7 +252,7 @@ fn parse_degrees(text: Str, limit: F64) -> Degrees? {
 
 fn read_accuracy(reader: csv.Reader) -> Accuracy? {
   written = cell(reader, "accuracy")
-  if written.is_empty() { return none }
+  if looks_empty(written) { return none }
   parse_accuracy(written)
     else fail bad_row(reader, "the accuracy must be a whole number of metres from 0 to 100000")
 }
@@ -277,9 +279,11 @@ fn definite_markings(written: Str) -> Map<Text, Text> fails BadMarkings {
     }
 
     spec done = done + [marking]
-    if marking.is_blank() { continue }
-    (feature, value) = parse_marking(marking)
-      else fail BadMarkings { problem: "write the markings like age=adult; sex=male?" }
+    (feature, value) = parse_marking(marking) else {
+      if looks_empty(marking) { continue }
+      fail BadMarkings { problem: "write the markings like age=adult; sex=male?" }
+    }
+
     if marking.contains("?") or unseen_values.has(value) { continue }
     if definite.get_or_insert(feature, value) != value {
       fail BadMarkings { problem: "the markings give {feature} two values" }
@@ -304,7 +308,7 @@ spec fn has_definite_markings(definite: Map<Text, Text>, written: Str) -> Bool {
 
 spec fn sure_of(marking: Str) -> (Text, Text)? {
   opaque
-  if marking.is_blank() or marking.contains("?") { return none }
+  if marking.contains("?") { return none }
   (feature, value) = try parse_marking(marking)
   is_unseen = value is "" | "unknown" | "n/a" | "not seen" | "not known" | "-"
   if is_unseen { none } else { (feature, value) }
