@@ -100,3 +100,7 @@ These follow the rules as they're written too.
 
 More on question 7: one rough report is enough. With 300 exact reports in two hours, adding a report that
 had only a date, three days later, lowered the travel bound from 57 to 55. That was 1 of the 90 files above.
+
+## What came of those two
+Both bugs are fixed. The owner answered questions 1, 3 and 8 with changes to `p`, the headings and `z`,
+which README.md describes. For all of the others, the program stays as it is.

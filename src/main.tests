@@ -1082,3 +1082,17 @@ test "other headings are ignored beside accuracy, or if they don't have that wor
     expect visit("--speed 40").0.contains(count)
   })
 }
+
+test "p can raise the count, if a report could be either of two birds" with scenarios {
+  with_reports(() => {
+    write_reports([
+      row(1, "08:00", titchwell, "age=adult"),
+      row(2, "08:10", titchwell, "sex=male"),
+      row(3, "09:00", titchwell, "age=adult; sex=female"),
+      row(4, "10:00", titchwell, "age=juvenile; sex=male"),
+    ])
+    app = open("--speed 40")
+    press(app, "", "At least 2 birds")
+    press(app, "p", "At least 3 birds")
+  })
+}

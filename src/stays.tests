@@ -41,6 +41,14 @@ test "a report between two birds goes to the nearer in time, or to the earlier i
   expect join(edit review) == [link]
 }
 
+test "the reports that are already joined count, so one may not go to the nearer bird" {
+  var review = Review.new(
+    [seen("a", 0, 0, "adult"), seen("b", 60, 0), seen("c", 110, 0), seen("d", 160, 0, "juvenile")],
+    kmh(40),
+  )
+  expect join(edit review) == [(1, 2), (2, 3)]
+}
+
 test "a margin doesn't join two sites that are out of reach, and later stays are still joined" {
   between = Sighting { ..seen("b", 1, 1), accuracy: 1000 }
   var review = Review.new([seen("a", 0, 0), between, seen("c", 2, 2), seen("d", 30, 2)], kmh(40))
