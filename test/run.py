@@ -143,7 +143,7 @@ def review(count, is_rough=False):
 
 
 def join_stays(name, markings, birds):
-    """Presses p and z on reports that are a minute apart at one site, so that every link is a stay."""
+    """Presses p, x, v and z on reports that are a minute apart at one site, so that every link is a stay."""
     with open("reports.csv", "w") as file:
         print("id,time,latitude,longitude,markings,accuracy", file=file)
         for minute, marking in enumerate(markings):
@@ -155,6 +155,12 @@ def join_stays(name, markings, birds):
     type_keys(command, [])
     opened = review_file.read_bytes()
     _, joining, undoing = type_keys(command, [(b"p", b"Saved:"), (b"z", b"With")])
+    assert review_file.read_bytes() == opened
+
+    # Only the cells that change are drawn, so each step waits for a word that's sure to be new.
+    changes = [(b"p", b"Saved:"), (b"3\x1b[Fx", b"With"), (b"v50\r", b"Save")]
+    undos = [(b"z", b"Rest"), (b"z", b"r0"), (b"z", b"With")]
+    undoing = max(undoing, *type_keys(command, changes + undos)[-len(undos):])
     assert review_file.read_bytes() == opened
 
     type_keys(command, [(b"p", b"Saved:")])
