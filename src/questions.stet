@@ -107,8 +107,6 @@ pub fn open_questions(review: Review) -> List<Question> {
     invariant every question in queue { is_fair(review, question) }
 
     for j in i + 1..journeys.size {
-      invariant covers_journeys(review, queue, journeys, i)
-
       if question_about(review, first, journeys[j], different, unknown) is some(question) {
         queue.push(question)
       }

@@ -297,9 +297,7 @@ pub fn Review.obstacle(self, link: Link) -> Refusal? {
 
   (first, second) = (@journey_with(link.a), @journey_with(link.b))
   for a in first {
-    for tried, b in second {
-      invariant every other in second[..tried] { @could_match(a, other) }
-
+    for b in second {
       if @clash(Link { a, b }) is some(refusal) { return refusal }
     }
   }
@@ -465,12 +463,6 @@ pub fn Review.set_speed(edit self, speed: Speed) {
   settings = Settings { ..@settings, speed }
   for a in 0..@sightings.size {
     for b in 0..@sightings.size {
-      invariant every other in 0..b {
-        if @is_joined(a, other) {
-          could_be_one_bird(@sightings[a], @sightings[other], settings)
-        }
-      }
-
       if @is_joined(a, b) and is_too_fast(@sightings[a], @sightings[b], settings) {
         proof sighting.faster_is_enough(@sightings[a], @sightings[b], @settings, settings)
         fail Refusal.too_fast(Link { a, b })

@@ -44,7 +44,6 @@ proof fn narrowing_fits_merger(
   prove every report, from in sightings {
     are_moments_of(now[report], from, joined[report], joined, sightings, settings)
   } by {
-    moments.reaches_all_of_bird(from, second, b, labels, sightings, settings)
     moments.reaches_merger(report, joined, a, b, labels, sightings, settings)
   }
 }

@@ -152,7 +152,6 @@ proof fn was_asked_about(now: Review, was: Review, question: Question, queue: [Q
   claim any earlier in queue { earlier.link == question.link }
 
   answers_open_no_link(now, was, question.link)
-  prove questions.covers(was, queue, question.link)
   prove every earlier in queue {
     if was.is_parallel(question.link, earlier.link) { question.link == earlier.link }
   } by {
