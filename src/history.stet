@@ -75,6 +75,7 @@ pub fn History.undo(edit self, edit review: Review) -> Text {
   claim (old self).undoes(old review, review) and @leads_to(review)
   claim identical(@earlier, (old @earlier)[..max((old @earlier).size - 1, 0)])
 
+  // Once this run's changes are used up, each earlier answer counts as one.
   change = @changes.pop() else :answered
   @earlier = proof_only(@earlier[..@changes.size])
   match change {
