@@ -91,6 +91,9 @@ pub fn join_all(edit review: Review, queue: [Question]) {
   // Two long journeys can have thousands of links, so this saves trying each of them.
   var passed_over = Set<(Int, Int)>()
   for done, question in queue {
+    // The cache only skips links that are settled. Without this, the next one is slow to prove.
+    invariant are_settled(review, passed_over)
+
     // Each stay so far has been joined, or can't be, and no later join changes that.
     invariant every earlier in queue[..done] {
       if stayed_put(was, earlier.link) { is_settled(review, earlier.link) }
