@@ -330,9 +330,8 @@ test "a time is refused just if it could be a span, and otherwise its offset cou
   }
 }
 
-type Hour = Int where 0 <= it <= 24
-
-test "a time needs its minutes, however the rest is written and wherever it's used" (hour: Hour) {
+test "a time needs its minutes, however the rest is written and wherever it's used" {
+  hour = each(0..=24)
   (date, minutes) = each(
     ("2026-10-17 ", ":00"),
     ("2026-10-17T", ":00"),
