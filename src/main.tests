@@ -5,6 +5,7 @@ import server/scenarios {
   CommandResult, HostProcess, becomes_true, read_file, run_command, start_command, write_file,
 }
 import ./samples { Age }
+import ./screens { ctrl_c, down, end_key, list_rows }
 
 const three_reports = """
   id,time,latitude,longitude,markings
@@ -65,7 +66,7 @@ test "a review carries on where it was, with any new reports" with scenarios {
     app = open()
     press(app, "", "4 reports · 30 km/h")
     expect saved_journeys() == [["early"], ["a", "b"], ["c"]]
-    app.type_text("\x03")
+    app.type_text(ctrl_c)
     expect app.wait_for_exit(5s) == 130
   })
 }
@@ -580,15 +581,6 @@ fn with_rough(rows: [Text], options: Str, scene: fn(HostProcess)) {
   })
 }
 
-// Returns the words on each row of the queue.
-fn links(app: HostProcess) -> List<Text> {
-  shown = screen(app)
-  rows = shown.lines().filter(line => line.contains("│") and not line.starts_with("│"))
-  rows
-    .map(line => line.cut_text("│").0.words().list().join(" "))
-    .filter(line => not line.is_empty())
-}
-
 fn two_watchers(first: Str = "", second: Str = "") -> List<Text> {
   [rough("A", "2026-10-17 08:00", titchwell, first), rough("B", "2026-10-17 08:00", hide, second)]
 }
@@ -602,7 +594,8 @@ test "two watchers saw two birds if their margins don't meet" with scenarios {
 
 test "they may have seen one if their margins just meet" with scenarios {
   with_rough(two_watchers("56", "56"), "", app => {
-    expect screen(app).contains("At least 1 bird ") and links(app) == ["A and B 0 m 0 s"]
+    expect screen(app).contains("At least 1 bird ")
+      and list_rows(screen(app)) == ["A and B 0 m 0 s"]
     expect screen(app).count("±56 m") == 2
   })
 }
@@ -615,7 +608,7 @@ test "two birds can't be joined through a report with a wide margin" with scenar
   ]
   with_rough(rows, "", app => {
     expect screen(app).contains("At least 2 birds (2 by travel alone)")
-    expect links(app) == ["A and B 0 m 5 min", "B and C 0 m 5 min"]
+    expect list_rows(screen(app)) == ["A and B 0 m 5 min", "B and C 0 m 5 min"]
     expect screen(app).contains("±20000 m") and screen(app).count("±") == 1
     press(app, "s", "No uncertain links are left.")
   })
@@ -673,7 +666,7 @@ test "a span is in reach if any of its moments is, and is listed by its start" w
     ("2026-10-16 to 2026-10-17", "B", "A"),
   )
   with_rough(titchwell_and_cley(time).reversed(), "", app => {
-    expect links(app) == ["{first} and {second} 29.9 km 0 s"]
+    expect list_rows(screen(app)) == ["{first} and {second} 29.9 km 0 s"]
     press(app, "s4", "One bird could explain every report.")
     expect saved_journeys() == [[first, second]]
   })
@@ -718,7 +711,7 @@ test "the queue goes by the distance less the margins, and then by the gap" with
     ("--accuracy 100", "A and B 0 m 0 s, A and C 0 m 2 h 00, B and C 0 m 2 h 30"),
     ("", "A and C 0 m 2 h 00, A and B 112 m 0 s, B and C 112 m 2 h 30"),
   )
-  with_rough(rows, options, app => { expect links(app).join(", ") == expected })
+  with_rough(rows, options, app => { expect list_rows(screen(app)).join(", ") == expected })
 }
 
 test "changing either end of a span is an edit, but rewriting it isn't" with scenarios {
@@ -824,20 +817,21 @@ test "p joins a bird that stayed put, whichever row is selected, and leaves its 
     with scenarios {
   with_rough(stay_and_flight, "", app => {
     expect screen(app).contains("Queue (10)")
-    press(app, "\x1b[Fp", "Saved: joined 3 links.")
+    press(app, "{end_key}p", "Saved: joined 3 links.")
     expect saved_answers() == "A and B (same), B and C (same), C and D (same)"
-    expect screen(app).contains("Journeys (2)") and links(app) == ["D and E 29.9 km 3 h 00"]
+    expect screen(app).contains("Journeys (2)")
+      and list_rows(screen(app)) == ["D and E 29.9 km 3 h 00"]
     quit(app)
 
     reopened = open()
     press(reopened, "", "Queue (1)  2 Journeys (2)  3 Answers (3)")
-    expect links(reopened) == ["D and E 29.9 km 3 h 00"]
+    expect list_rows(screen(reopened)) == ["D and E 29.9 km 3 h 00"]
   })
 }
 
 test "p joins each site's bird, and then has nothing to join" with scenarios {
   with_rough(two_stays, "", app => {
-    first_links = links(app)
+    first_links = list_rows(screen(app))
     press(app, "p", "No uncertain links are left.")
     expect saved_answers() == "C and D (same), A and B (same)"
     expect screen(app).contains("At least 2 birds (2 by travel alone)")
@@ -845,7 +839,7 @@ test "p joins each site's bird, and then has nothing to join" with scenarios {
     press(app, "p", "There's nothing to join.")
     expect read_file("out.json") == joined
     press(app, "z", "Withdrawn: 2 answers.")
-    expect links(app) == first_links and first_links.size == 4
+    expect list_rows(screen(app)) == first_links and first_links.size == 4
   })
 }
 
@@ -859,7 +853,7 @@ test "p leaves a gap of just over 24 hours" with scenarios {
     "",
     app => {
       press(app, "p", "Saved: joined 1 link.")
-      expect links(app) == ["B and C 0 m 24 h 01"]
+      expect list_rows(screen(app)) == ["B and C 0 m 24 h 01"]
     },
   )
 }
@@ -886,7 +880,7 @@ test "p goes by the distance less the margins" with scenarios {
   (accuracy, metres, message) =
     each((55, 2, "There's nothing to join."), (56, 0, "Saved: joined 1 link."))
   with_rough(rows, "--accuracy {accuracy}", app => {
-    expect links(app) == ["A and B {metres} m 1 h 00"]
+    expect list_rows(screen(app)) == ["A and B {metres} m 1 h 00"]
     press(app, "p", message)
   })
 }
@@ -895,13 +889,13 @@ test "p passes over an unknown link" with scenarios {
   with_rough(two_stays, "", app => {
     press(app, "up", "Saved: joined 1 link.")
     expect saved_answers() == "C and D (unknown), A and B (same)"
-    expect links(app) == ["? C and D 0 m 30 min"]
+    expect list_rows(screen(app)) == ["? C and D 0 m 30 min"]
   })
 }
 
 test "x takes back one of p's answers alone" with scenarios {
   with_rough(stay_and_flight, "", app => {
-    press(app, "p3\x1b[Bx", "Withdrawn: B and C are the same bird.")
+    press(app, "p3{down}x", "Withdrawn: B and C are the same bird.")
     expect saved_journeys() == [["A", "B"], ["C", "D"], ["E"]]
   })
 }
@@ -936,7 +930,7 @@ test "p is saved whole or not at all, despite a kill, a power cut or a failing d
 
 test "z takes back all that p added, and then the answer before that" with scenarios {
   with_rough(stay_and_flight, "", app => {
-    press(app, "{"\x1b[B".repeat(6)}u", "Saved: D and E may or may not be one bird.")
+    press(app, "{down.repeat(6)}u", "Saved: D and E may or may not be one bird.")
     earlier = read_file("out.json")
     press(app, "p", "Answers (4)")
     press(app, "z", "Withdrawn: 3 answers.")
@@ -964,7 +958,7 @@ test "p is one step for z, even after another answer" with scenarios {
 }
 
 // The answers page has the newest first, so this withdraws the oldest.
-const withdraw_oldest = "3\x1b[Fx"
+const withdraw_oldest = "3{end_key}x"
 
 test "z puts withdrawn answers back in their places, and then goes further back" with scenarios {
   with_rough(stay_and_flight, "", app => {
@@ -1004,7 +998,7 @@ test "on reopening, z withdraws the latest answer, and the speed stays" with sce
 
 test "p is one step for z, even after one of its answers was withdrawn" with scenarios {
   with_rough(stay_and_flight, "", app => {
-    press(app, "p3\x1b[Bxp", "Withdrawn: B and C are the same bird.")
+    press(app, "p3{down}xp", "Withdrawn: B and C are the same bird.")
     press(app, "z", "Restored: B and C are the same bird.")
     expect saved_answers() == "A and B (same), B and C (same), C and D (same)"
     press(app, "z", "Withdrawn: 3 answers.")
@@ -1023,9 +1017,10 @@ test "p doesn't confirm a flight through a vague report, whose links can still b
   with_rough(rows, "", app => {
     press(app, "p", "Saved: joined 1 link.")
     expect saved_answers() == "A and D (same)" and screen(app).contains("Journeys (3)")
-    expect links(app) == ["B and A 0 m 0 s", "B and C 0 m 0 s", "D and C 29.9 km 7 h 00"]
+    expect list_rows(screen(app))
+      == ["B and A 0 m 0 s", "B and C 0 m 0 s", "D and C 29.9 km 7 h 00"]
     press(app, "p", "There's nothing to join.")
-    (keys, other) = each(("s", "A"), ("\x1b[Bs", "C"))
+    (keys, other) = each(("s", "A"), ("{down}s", "C"))
     press(app, keys, "Saved: B and {other} are the same bird.")
   })
 }

@@ -4,11 +4,11 @@ import ./reports
 import ./review_file
 import ./samples { kmh }
 import ./saved
+import ./screens { carded, down, end_key, escape, list_rows, pinned }
 
 with Fs, Disk, FileInfo, FileControl = FakeDisk.new()
 
 const hoopoe: [u8] = embed "../examples/hoopoe.csv"
-const down = "\x1b[B"
 
 type Screen { app: App, session: ui.Session }
 
@@ -30,12 +30,6 @@ test "the first screen has the bounds, and both reports of the closest link" {
   expect text.contains("At least 3 birds (2 by travel alone)")
     and text.contains("12 reports · 40 km/h")
   expect text.contains("Came in off the sea") and text.contains("Feeding on the golf course")
-}
-
-// Returns the words on each row of the list that's to the left of the map.
-fn list_rows(text: Str) -> List<Text> {
-  rows = text.lines().filter(line => line.contains("│") and not line.starts_with("│"))
-  rows.map(row => row.cut_text("│").0.words().list().join(" ")).filter(row => not row.is_empty())
 }
 
 test "each row of the queue has its link's distance and time" {
@@ -63,24 +57,10 @@ test "s, d and u answer the selected question, and z takes it back" {
   expect screen.after("d").contains("Saved: H2 and H4 are different birds.")
   expect screen.after("").contains("At least 3 birds")  // H1 and H2 could still be the ringed H11.
   expect screen.after("z").contains("Withdrawn: H2 and H4 are different birds.")
-  expect screen.after("\x1b[B\x1b[Bu").contains("Saved: H3 and H5 may or may not be one bird.")
-  expect screen.after("\x1b[F").contains("? H3 and H5")
+  expect screen.after("{down}{down}u").contains("Saved: H3 and H5 may or may not be one bird.")
+  expect screen.after(end_key).contains("? H3 and H5")
   _ = screen.after("u")
   expect screen.app.desk.findings.review.answers.size == 2
-}
-
-// Returns the ids that are labelled on the map, sorted.
-fn pinned(text: Str) -> List<Text> {
-  rows = text.lines().filter(line => line.contains("│") and not line.starts_with("│"))
-  drawing = rows.map(row => row.cut_text("│").1 else "").join(" ")
-  ascii = drawing.char_list().map(char => if Int(char) < 128 { "{char}" } else { " " }).join("")
-  ascii.words().list().filter(word => word.starts_with("H")).map(word => "{word}").sorted()
-}
-
-// Returns the ids in the titles of the cards, from left to right.
-fn carded(text: Str) -> List<Text> {
-  titles = text.lines().first_where(line => line.starts_with("╭ H")) else return []
-  titles.split_text("╭ ").list()[1..].map(title => "{title.cut(' ').0}")
 }
 
 fn on_disk() -> saved.SavedReview { saved.decode(Fs.files["review.json"]) }
@@ -127,7 +107,7 @@ test "v sets the speed" {
   expect screen.after("v1000\r").contains("(1 by travel alone)")
   expect screen.after("v 1000 \r").contains("Saved: the speed is 1000 km/h.")
   expect screen.after("v{each("0", "-4", "quick", "")}\r").contains("must be a number above 0")
-  expect screen.after("v7\x1b").contains("12 reports · 1000 km/h")
+  expect screen.after("v7{escape}").contains("12 reports · 1000 km/h")
 }
 
 test "m zooms the map to the selected link, and back" {
@@ -172,7 +152,7 @@ test "the answers page lists them newest first, and x withdraws the one that's s
 
 test "an earlier answer can be withdrawn by itself" {
   var screen = Screen.new()
-  expect screen.after("ss3\x1b[Bx").contains("Withdrawn: H1 and H2 are the same bird.")
+  expect screen.after("ss3{down}x").contains("Withdrawn: H1 and H2 are the same bird.")
   expect screen.after("").contains("Joined to H4")
 }
 
@@ -223,7 +203,7 @@ test "r shows both journeys in full, and no answer can be given behind it" {
   expect not screen.after("s").contains("Came in off the sea")
   text = screen.after("rs")
   expect text.contains("Came in off the sea") and text.contains("Photographed in the car park")
-  expect screen.after("\x1b").contains("Answers (1)")
+  expect screen.after(escape).contains("Answers (1)")
 }
 
 test "the end of a long note can be read" {
@@ -231,12 +211,12 @@ test "the end of a long note can be read" {
     "id,time,latitude,longitude,markings,notes\na,2026-10-17 08:00,0,0,,{"buff ".repeat(900)}rump"
   )
   expect not screen.after("2r").contains("rump")
-  expect screen.after("\x1b[F").contains("rump")
+  expect screen.after(end_key).contains("rump")
 }
 
 test "r shows the journey of a bird on the birds page" {
   var screen = Screen.new()
-  expect screen.after("4\x1b[Fr").contains("In a garden; ring on the left leg")
+  expect screen.after("4{end_key}r").contains("In a garden; ring on the left leg")
 }
 
 test "the keys that aren't for one page work on all of them" {
@@ -283,7 +263,7 @@ test "p does nothing on the other pages, or behind a dialog" {
   (earlier, outcome) = (on_disk(), screen.app.last_outcome)
   _ = screen.after("p")
   expect on_disk() == earlier and screen.app.last_outcome == outcome
-  _ = screen.after("\x1b")
+  _ = screen.after(escape)
   expect screen.after("1p").contains("Saved: joined 1 link.")
 }
 
