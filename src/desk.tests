@@ -1,7 +1,6 @@
 import io
 import system { FakeDisk }
-import ./review { Link }
-import ./samples { kmh, seen }
+import ./samples { different, kmh, same, seen }
 
 with Fs, Disk, FileInfo, FileControl = FakeDisk.new()
 
@@ -9,8 +8,6 @@ fn open_desk() -> Desk {
   (file, _) = review_file.open("review.json")
   Desk.open(Review.new([seen("a", 0, 0), seen("b", 60, 20), seen("c", 90, 20)], kmh(30)), file)
 }
-
-fn same(a: Size, b: Size) -> Answer { Answer { link: Link { a, b }, verdict: :same } }
 
 fn on_disk() -> saved.SavedReview { saved.decode(io.read("review.json")) }
 
@@ -27,7 +24,7 @@ test "each change is saved as it's made" {
 
 test "an answer that the rules refuse is explained, and changes nothing" {
   var desk = open_desk()
-  expect desk.answer(Answer { link: Link { a: 0, b: 1 }, verdict: :different }) is :done(_)
+  expect desk.answer(different(0, 1)) is :done(_)
   expect desk.answer(same(1, 2)) is :done(_)
   earlier = on_disk()
   expect desk.answer(same(0, 2)) == :refused("Refused: a and b are marked as different birds.")
@@ -185,7 +182,7 @@ test "after any other saved change is undone, stays are still taken back togethe
 
 test "after changes that were refused or couldn't be saved, they're still taken back together" {
   var desk = desk_after_joining()
-  expect desk.answer(Answer { link: Link { a: 0, b: 1 }, verdict: :different }) is :refused(_)
+  expect desk.answer(different(0, 1)) is :refused(_)
   room = Fs.free_bytes
   Fs.free_bytes = 0
   expect desk.set_speed(50) is :refused(_) and desk.withdraw(0) is :refused(_)

@@ -1,7 +1,7 @@
 import ./findings { Findings }
 import ./reports
-import ./review { Answer, Link, Review }
-import ./samples { kmh }
+import ./review { Review }
+import ./samples { kmh, unknown }
 
 fn with_report_a(cells: Str, last_column: Str) -> List<Sighting> {
   headings = "id,time,latitude,longitude,markings,{last_column}"
@@ -11,7 +11,7 @@ fn with_report_a(cells: Str, last_column: Str) -> List<Sighting> {
 // Saves an answer about a report that has the first cells, and lists its edits given the second.
 fn listing(was: Str, now: Str, last_column: Str = "place") -> List<Text> {
   var review = Review.new(with_report_a(was, last_column), kmh(40))
-  review.record(Answer { link: Link { a: 0, b: 1 }, verdict: :unknown })
+  review.record(unknown(0, 1))
   earlier = saved.decode(saved.encode(Findings.new(review)))
   find(earlier, with_report_a(now, last_column)).map(report => report.text())
 }

@@ -1,6 +1,6 @@
 import random
 import ./review { Answer }
-import ./samples { Sample, fewest_birds, kmh, most_apart, seen }
+import ./samples { Sample, different, fewest_birds, kmh, most_apart, same, seen }
 import ./travel_bound
 
 fn bound(review: Review) -> Int {
@@ -14,7 +14,7 @@ test "markings and answers raise the bound" {
     kmh(30),
   )
   expect bound(review) == 2
-  review.record(Answer { link: Link { a: 0, b: 2 }, verdict: :different })
+  review.record(different(0, 2))
   expect bound(review) == 3
 }
 
@@ -30,7 +30,7 @@ test "an answer of same can raise it too" {
     kmh(30),
   )
   expect bound(review) == 2
-  review.record(Answer { link: Link { a: 0, b: 1 }, verdict: :same })
+  review.record(same(0, 1))
   expect bound(review) == 3
 }
 

@@ -1,6 +1,5 @@
 import ./position { distance }
-import ./review { Answer }
-import ./samples { Sample, kmh, seen }
+import ./samples { Sample, different, kmh, same, seen, unknown }
 
 fn asked(review: Review) -> List<(Int, Int)> {
   open_questions(review).map(question => (Int(question.link.a), Int(question.link.b)))
@@ -18,15 +17,15 @@ test "the shortest distance comes first, and then the shortest time" {
 
 test "two journeys get one question, about their closest reports" {
   var review = along_the_coast()
-  review.record(Answer { link: Link { a: 1, b: 2 }, verdict: :same })
+  review.record(same(1, 2))
   expect asked(review) == [(0, 2)]
-  review.record(Answer { link: Link { a: 0, b: 2 }, verdict: :different })
+  review.record(different(0, 2))
   expect asked(review).is_empty()
 }
 
 test "an unknown link goes to the back" {
   var review = along_the_coast()
-  review.record(Answer { link: Link { a: 1, b: 2 }, verdict: :unknown })
+  review.record(unknown(1, 2))
   expect asked(review) == [(0, 2), (0, 1), (1, 2)]
   expect open_questions(review).map(question => question.is_unknown) == [false, false, true]
 }
@@ -50,9 +49,7 @@ test "the closest reports of two journeys are found, wherever they come in them"
     [seen("a", 0, 0), seen("b", 60, 5), seen("c", 70, 6), seen("d", 120, 5), seen("e", 200, 5)],
     kmh(30),
   )
-  for (a, b) in [(0, 1), (2, 3), (3, 4)] {
-    review.record(Answer { link: Link { a, b }, verdict: :same })
-  }
+  for (a, b) in [(0, 1), (2, 3), (3, 4)] { review.record(same(a, b)) }
 
   expect open_questions(review)
     == [Question { link: Link { a: 1, b: 3 }, metres: 0, gap: 1h, is_unknown: false }]
@@ -63,10 +60,10 @@ test "of two pairs that are equally close, the earlier is shown, however the jou
     [seen("a", 0, 0), seen("b", 60, 9), seen("c", 120, 0), seen("d", 180, 9), seen("e", 240, 0)],
     kmh(30),
   )
-  review.record(Answer { link: Link { a: 1, b: 4 }, verdict: :same })
-  review.record(Answer { link: Link { a: 2, b: 3 }, verdict: :same })
+  review.record(same(1, 4))
+  review.record(same(2, 3))
   expect asked(review).has((1, 3))
-  review.record(Answer { link: Link { a: 0, b: 2 }, verdict: :same })
+  review.record(same(0, 2))
   expect asked(review) == [(1, 3)]
 }
 

@@ -1,8 +1,4 @@
-import ./samples { kmh, lasting, seen }
-
-fn Review.say(edit self, a: Size, b: Size, verdict: Verdict) {
-  @record(Answer { link: Link { a, b }, verdict })
-}
+import ./samples { different, kmh, lasting, same, seen, unknown }
 
 fn three_at_one_pond() -> Review {
   Review.new([seen("a", 0, 0), seen("b", 60, 0), seen("c", 120, 0)], kmh(30))
@@ -10,45 +6,45 @@ fn three_at_one_pond() -> Review {
 
 test "same joins whole journeys, and unknown joins nothing" {
   var review = three_at_one_pond()
-  review.say(0, 1, :same)
-  review.say(1, 2, :unknown)
+  review.record(same(0, 1))
+  review.record(unknown(1, 2))
   expect review.journey_with(0) == [0, 1] and review.journey_with(2) == [2]
-  review.say(2, 1, :same)
+  review.record(same(2, 1))
   expect review.journey_with(0) == [0, 1, 2]
-  expect review.say(0, 2, :different) fails :already_joined(_)
+  expect review.record(different(0, 2)) fails :already_joined(_)
 }
 
 test "birds declared different can't be joined through a third report" {
   var review = three_at_one_pond()
-  review.say(0, 2, :different)
-  review.say(0, 1, :same)
-  expect review.say(1, 2, :same) fails :declared_different(Link { a: 0, b: 2 })
+  review.record(different(0, 2))
+  review.record(same(0, 1))
+  expect review.record(same(1, 2)) fails :declared_different(Link { a: 0, b: 2 })
 }
 
 test "conflicting markings can't be joined through a report that has none" {
   var review =
     Review.new([seen("a", 0, 0, "adult"), seen("b", 1, 0), seen("c", 2, 0, "young")], kmh(30))
-  review.say(0, 1, :same)
-  expect review.say(1, 2, :same) fails :markings_conflict(Link { a: 0, b: 2 }, "age")
+  review.record(same(0, 1))
+  expect review.record(same(1, 2)) fails :markings_conflict(Link { a: 0, b: 2 }, "age")
 }
 
 test "a slow link is refused if another leg of the journey would be too fast" {
   var review = Review.new([seen("a", 0, 0), seen("b", 600, 20), seen("c", 601, -20)], kmh(30))
-  review.say(0, 1, :same)
-  expect review.say(0, 2, :same) fails :too_fast(Link { a: 1, b: 2 })
+  review.record(same(0, 1))
+  expect review.record(same(0, 2)) fails :too_fast(Link { a: 1, b: 2 })
 }
 
 test "withdrawing an answer splits only what depended on it" {
   var review = three_at_one_pond()
-  review.say(0, 1, :same)
-  review.say(1, 2, :same)
+  review.record(same(0, 1))
+  review.record(same(1, 2))
   review.withdraw(0)
   expect review.journeys() == [[0], [1, 2]]
 }
 
 test "the speed can't be lowered below a confirmed journey's" {
   var review = Review.new([seen("a", 0, 0), seen("b", 60, 20)], kmh(30))
-  review.say(0, 1, :same)
+  review.record(same(0, 1))
   expect review.set_speed(19) fails :too_fast(Link { a: 0, b: 1 })
   review.set_speed(20)
   expect review.settings.speed == 20 and review.journeys() == [[0, 1]]
@@ -73,18 +69,18 @@ fn watched_from_afar(speed: Speed) -> Review {
 test "a span needs one moment that fits its whole journey, whichever link comes last" {
   var review = watched_from_afar(40)
   (a, b, c) = each((0, 1, 2), (0, 2, 1), (1, 2, 0))
-  review.say(a, b, :same)
-  expect review.say(a, c, :same) fails :no_moment(2)
-  expect review.say(c, b, :same) fails :no_moment(2)
+  review.record(same(a, b))
+  expect review.record(same(a, c)) fails :no_moment(2)
+  expect review.record(same(c, b)) fails :no_moment(2)
   review.withdraw(0)
-  review.say(a, c, :same)
+  review.record(same(a, c))
 }
 
 test "a speed gives moments back, and is refused if it would leave none" {
   var review = watched_from_afar(40)
-  review.say(0, 2, :same)
+  review.record(same(0, 2))
   review.set_speed(60)
-  review.say(1, 2, :same)
+  review.record(same(1, 2))
   expect review.set_speed(59) fails :no_moment(2)
 }
 
@@ -102,7 +98,7 @@ test "an answer or a speed is allowed just if its journeys are" (sample: samples
     for b in 0..a {
       joined = review.journey_with(a) + review.journey_with(b)
       is_flyable = samples.is_flyable(joined, sightings, settings)
-      review.say(a, b, :same) catch refusal {
+      review.record(same(a, b)) catch refusal {
         if refusal is :too_fast(_) { expect not is_flyable }
         if refusal is :no_moment(report) {
           expect joined.has(report) and not samples.has_moment(report, joined, sightings, settings)

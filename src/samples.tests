@@ -1,4 +1,4 @@
-// Sightings and reviews for the other tests.
+// Sightings, answers and reviews for the other tests.
 import ./position { Degrees, Position }
 import ./review { Answer, Link, Review, Verdict }
 import ./sighting { Accuracy, Settings, Sighting, Speed }
@@ -17,6 +17,14 @@ pub fn seen(id: Str, minute: Int, km: Int, age: Str = "") -> Sighting {
 pub fn lasting(take report: Sighting, minutes: Int) -> Sighting {
   Sighting { ..report, time: Span { ..report.time, end: report.time.start + 1m * minutes } }
 }
+
+pub fn answered(a: Size, b: Size, verdict: Verdict) -> Answer {
+  Answer { link: Link { a, b }, verdict }
+}
+
+pub fn same(a: Size, b: Size) -> Answer { answered(a, b, :same) }
+pub fn different(a: Size, b: Size) -> Answer { answered(a, b, :different) }
+pub fn unknown(a: Size, b: Size) -> Answer { answered(a, b, :unknown) }
 
 pub table Age | text: Str {
   unseen      | ""
@@ -70,7 +78,7 @@ pub fn Sample.review_with(self, is_rough: Bool) -> Review {
   if count == 0 { return made }
   for (a, b, verdict) in @answers.first_items(12) {
     // A refused answer changes nothing.
-    made.record(Answer { link: Link { a: a % count, b: b % count }, verdict }) catch _ {}
+    made.record(answered(a % count, b % count, verdict)) catch _ {}
   }
 
   made

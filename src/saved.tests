@@ -1,9 +1,9 @@
-import ./samples { Sample, kmh, seen }
+import ./samples { Sample, kmh, same, seen }
 
 test "the file has the journeys, both bounds, the answers and the reports" {
   var review =
     Review.new([seen("a", 0, 0, "adult"), seen("b", 5, 0), seen("c", 9, 0, "young")], kmh(12.5))
-  review.record(Answer { link: Link { a: 0, b: 1 }, verdict: :same })
+  review.record(same(0, 1))
   expect encode(Findings.new(review)).words().list().join("")
     == `{"speed_kmh":12.500,"default_accuracy_metres":0,`
       + `"lower_bound_by_travel":{"birds":1,"witnesses":["c"]},`

@@ -1,6 +1,6 @@
 import ./questions { open_questions }
 import ./review { Verdict }
-import ./samples { Age, kmh, lasting, seen }
+import ./samples { Age, answered, kmh, lasting, same, seen }
 import ./sighting { Accuracy }
 
 // Returns the links that were answered, oldest first.
@@ -28,7 +28,7 @@ test "a stay has gaps of up to 24 hours, however long it lasts" {
 
 test "reports marked unknown or different aren't joined, even through a third" {
   var review = at_one_pond([0, 100, 160])
-  review.record(Answer { link: Link { a: 0, b: 2 }, verdict: each(:unknown, :different) })
+  review.record(answered(0, 2, each(:unknown, :different)))
   expect join(edit review) == [(1, 2)]
 }
 
@@ -70,7 +70,7 @@ test "a report's own margin decides whether it's vague, and not a wide default" 
 test "a journey with a vague report is joined only by a link that didn't name it at the press" {
   vague = Sighting { ..seen("c", 100, 0), accuracy: 1001 }
   var review = Review.new([seen("a", 0, 0), seen("b", 60, 0), vague, seen("d", 150, 0)], kmh(40))
-  review.record(Answer { link: Link { a: 1, b: 2 }, verdict: :same })
+  review.record(same(1, 2))
   expect join(edit review) == [(0, 1), (0, 3)]
 }
 
@@ -80,8 +80,8 @@ test "a vague link that ties with a stay keeps its place as the journeys grow" {
     [seen("a", 0, 0), vague, seen("c", 1380, 0), seen("d", 1440, 9), seen("e", 1500, 0)],
     kmh(40),
   )
-  review.record(Answer { link: Link { a: 1, b: 4 }, verdict: :same })
-  review.record(Answer { link: Link { a: 2, b: 3 }, verdict: :same })
+  review.record(same(1, 4))
+  review.record(same(2, 3))
   expect join(edit review) == [(0, 2)]
   expect open_questions(review).map(question => question.link) == [Link { a: 1, b: 3 }]
 }
@@ -89,7 +89,7 @@ test "a vague link that ties with a stay keeps its place as the journeys grow" {
 test "a stay isn't joined if that would leave a span no moment" {
   var review =
     Review.new([seen("a", 0, 0), lasting(seen("b", 0, 30), 60), seen("c", 60, 0)], kmh(40))
-  review.record(Answer { link: Link { a: 0, b: 1 }, verdict: :same })
+  review.record(same(0, 1))
   expect join(edit review).is_empty()
 }
 
@@ -134,7 +134,7 @@ test "it's the same as answering the queue's stays by hand, shortest first, and 
   count = model.sightings.size
   for (a, b, verdict) in answers.first_items(count / 2) {
     // A refused answer changes nothing.
-    model.record(Answer { link: Link { a: a % count, b: b % count }, verdict }) catch _ {}
+    model.record(answered(a % count, b % count, verdict)) catch _ {}
   }
 
   var review = copy model
