@@ -1,15 +1,12 @@
-import io
 import system { FakeDisk }
+import ./disk { bytes_on_disk, desk_for, on_disk, with_full_disk }
 import ./samples { different, kmh, same, seen }
 
 with Fs, Disk, FileInfo, FileControl = FakeDisk.new()
 
 fn open_desk() -> Desk {
-  (file, _) = review_file.open("review.json")
-  Desk.open(Review.new([seen("a", 0, 0), seen("b", 60, 20), seen("c", 90, 20)], kmh(30)), file)
+  desk_for(Review.new([seen("a", 0, 0), seen("b", 60, 20), seen("c", 90, 20)], kmh(30)))
 }
-
-fn on_disk() -> saved.SavedReview { saved.decode(io.read("review.json")) }
 
 test "each change is saved as it's made" {
   var desk = open_desk()
@@ -33,8 +30,8 @@ test "an answer that the rules refuse is explained, and changes nothing" {
 
 test "an answer that can't be saved isn't taken" {
   var desk = open_desk()
-  Fs.free_bytes = 0
-  expect desk.answer(same(0, 1)) is :refused(message) and message.starts_with("Not saved")
+  outcome = with_full_disk(() => desk.answer(same(0, 1)))
+  expect outcome is :refused(message) and message.starts_with("Not saved")
   expect desk.findings.review.answers.is_empty() and on_disk().answers.is_empty()
 }
 
@@ -77,10 +74,7 @@ test "a copy that was refused can't erase the same answer from the other copy" {
 
 test "nor can a copy whose save failed" {
   var first = open_desk(), second = open_desk()
-  room = Fs.free_bytes
-  Fs.free_bytes = 0
-  expect second.answer(same(1, 2)) is :refused(_)
-  Fs.free_bytes = room
+  expect with_full_disk(() => second.answer(same(1, 2))) is :refused(_)
   expect first.answer(same(1, 2)) is :done(_)
   expect second.answer(same(0, 1)) is :refused(_)
   expect on_disk().journeys == [["a"], ["b", "c"]]
@@ -124,25 +118,22 @@ test "however two copies take turns, neither replaces answers that it hasn't see
   turns: List<Turn>,
 ) {
   var desks = [open_desk(), open_desk()]
-  room = Fs.free_bytes
   failing_step = each(0..8)
   for turn in turns.first_items(12) {
     edit desk = desks[if turn.is_second { 1 } else { 0 }]
-    earlier = io.read("review.json")
+    earlier = bytes_on_disk()
     is_up_to_date = earlier == saved.encode(desk.findings)
     has_nothing_to_join = turn.action is :join_stays and desk.findings.review.is_joined(1, 2)
-    if turn.fault is :disk_full { Fs.free_bytes = 0 }
     if turn.fault is :step_fails { Fs.failing_changes = [failing_step] }
-    outcome = match turn.action {
+    outcome = with_full_disk(is_full: turn.fault is :disk_full, () => match turn.action {
       :join_early => desk.answer(same(0, 1))
       :join_late => desk.answer(same(1, 2))
       :join_stays => desk.join_stays()
       :undo => desk.undo()
-    }
+    })
 
-    Fs.free_bytes = room
     Fs.failing_changes = []
-    if outcome is :done(_) { expect io.read("review.json") == saved.encode(desk.findings) }
+    if outcome is :done(_) { expect bytes_on_disk() == saved.encode(desk.findings) }
     if has_nothing_to_join {
       expect outcome == :refused("There's nothing to join.")
     } else if is_up_to_date and turn.fault is :sound and turn.action is not :undo {
@@ -151,14 +142,13 @@ test "however two copies take turns, neither replaces answers that it hasn't see
 
     // Only a save that fails partway can be refused and still reach the file.
     wrote_nothing = outcome is :refused(_) and turn.fault is not :step_fails
-    if wrote_nothing or not is_up_to_date { expect io.read("review.json") == earlier }
+    if wrote_nothing or not is_up_to_date { expect bytes_on_disk() == earlier }
   }
 }
 
 fn desk_after_joining() -> Desk {
-  (file, _) = review_file.open("review.json")
   sightings = List.filled_by(4, hour => seen("r{hour}", hour * 60, 0))
-  var desk = Desk.open(Review.new(sightings, kmh(30)), file)
+  var desk = desk_for(Review.new(sightings, kmh(30)))
   expect desk.join_stays() == :done("Saved: joined 3 links.")
   desk
 }
@@ -183,11 +173,11 @@ test "after any other saved change is undone, stays are still taken back togethe
 test "after changes that were refused or couldn't be saved, they're still taken back together" {
   var desk = desk_after_joining()
   expect desk.answer(different(0, 1)) is :refused(_)
-  room = Fs.free_bytes
-  Fs.free_bytes = 0
-  expect desk.set_speed(50) is :refused(_) and desk.withdraw(0) is :refused(_)
-  expect desk.undo() is :refused(_)
-  Fs.free_bytes = room
+  with_full_disk(() => {
+    expect desk.set_speed(50) is :refused(_) and desk.withdraw(0) is :refused(_)
+    expect desk.undo() is :refused(_)
+  })
+
   expect desk.undo() == :done("Withdrawn: 3 answers.")
   expect on_disk().answers.is_empty()
 }
@@ -195,9 +185,7 @@ test "after changes that were refused or couldn't be saved, they're still taken 
 test "stays that couldn't be saved don't count for undo" {
   var desk = open_desk()
   expect desk.answer(same(0, 1)) is :done(_)
-  room = Fs.free_bytes
-  Fs.free_bytes = 0
-  expect desk.join_stays() is :refused(message) and message.starts_with("Not saved")
-  Fs.free_bytes = room
+  outcome = with_full_disk(() => desk.join_stays())
+  expect outcome is :refused(message) and message.starts_with("Not saved")
   expect desk.undo() == :done("Withdrawn: a and b are the same bird.")
 }

@@ -1,7 +1,7 @@
 // A Session runs the view with no terminal.
 import system { FakeDisk }
+import ./disk { bytes_on_disk, desk_for, on_disk, with_full_disk }
 import ./reports
-import ./review_file
 import ./samples { kmh }
 import ./saved
 import ./screens { carded, down, end_key, escape, list_rows, pinned }
@@ -13,8 +13,7 @@ const hoopoe: [u8] = embed "../examples/hoopoe.csv"
 type Screen { app: App, session: ui.Session }
 
 fn Screen.new(csv: [u8] = hoopoe) -> Screen {
-  (file, _) = review_file.open("review.json")
-  desk = Desk.open(Review.new(reports.parse(csv.utf8_lossy()), kmh(40)), file)
+  desk = desk_for(Review.new(reports.parse(csv.utf8_lossy()), kmh(40)))
   Screen { app: App { desk }, session: ui.Session.new((80, 24)) }
 }
 
@@ -62,8 +61,6 @@ test "s, d and u answer the selected question, and z takes it back" {
   _ = screen.after("u")
   expect screen.app.desk.findings.review.answers.size == 2
 }
-
-fn on_disk() -> saved.SavedReview { saved.decode(Fs.files["review.json"]) }
 
 test "the answer that's saved is about the link that the list, the cards and the map show" {
   var screen = Screen.new()
@@ -195,7 +192,7 @@ test "whatever is pressed at any size, the file matches the screen" (
     _ = screen.after("")
   }
 
-  expect Fs.files["review.json"] == saved.encode(screen.app.desk.findings)
+  expect bytes_on_disk() == saved.encode(screen.app.desk.findings)
 }
 
 test "r shows both journeys in full, and no answer can be given behind it" {
@@ -299,11 +296,8 @@ fn Step.keys(self) -> Text {
 
 // Returns whether the screen accepted it.
 fn Screen.attempt(edit self, attempt: Attempt) -> Bool {
-  room = Fs.free_bytes
-  if attempt.is_disk_full { Fs.free_bytes = 0 }
   @app.last_outcome = none
-  _ = @after(attempt.step.keys())
-  Fs.free_bytes = room
+  _ = with_full_disk(is_full: attempt.is_disk_full, () => @after(attempt.step.keys()))
   @app.last_outcome is some(:done(_))
 }
 
@@ -314,24 +308,23 @@ test "each z brings back the file from before one more change, whatever the chan
   _ = screen.after("sd")
 
   // Opening it again leaves answers that aren't from this run.
-  (file, _) = review_file.open("review.json")
-  screen.app = App { desk: Desk.open(screen.app.desk.findings.review, file) }
+  screen.app = App { desk: desk_for(screen.app.desk.findings.review) }
 
   var earlier_files = List<List<u8>>()
   steps = attempts.first_items(12)
   for attempt in steps + List.filled(steps.size, Attempt { step: :undo, is_disk_full: false }) {
-    (earlier_file, earlier) = (copy Fs.files["review.json"], on_disk())
+    (earlier_file, earlier) = (bytes_on_disk(), on_disk())
     is_accepted = screen.attempt(attempt)
     if attempt.step is :undo and not attempt.is_disk_full {
       expect is_accepted == (earlier_files.size + earlier.answers.size > 0)
     }
 
     if not is_accepted {
-      expect Fs.files["review.json"] == earlier_file
+      expect bytes_on_disk() == earlier_file
     } else if attempt.step is not :undo {
       earlier_files.push(earlier_file)
     } else if earlier_files.pop() is some(expected) {
-      expect Fs.files["review.json"] == expected
+      expect bytes_on_disk() == expected
     } else {
       expect on_disk().answers == earlier.answers[..earlier.answers.size - 1]
       expect on_disk().settings() == earlier.settings()
