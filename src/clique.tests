@@ -20,10 +20,10 @@ const triangle_and_ring: [(Size, Size)] = [
   (7, 3),
 ]
 
-test "it looks past the first clique" {
+test "the search looks past the first clique" {
   expect largest(graph_of(8, triangle_and_ring), 1000).sorted() == [0, 1, 2]
 }
 
-test "with no steps to spend, it still finds a clique" {
+test "with no steps to spend, the search still finds a clique" {
   expect largest(graph_of(8, triangle_and_ring), 0).sorted() == [6, 7]
 }

@@ -72,7 +72,7 @@ test "a copy that was refused can't erase the same answer from the other copy" {
   expect on_disk().journeys == [["a"], ["b", "c"]]
 }
 
-test "nor can a copy whose save failed" {
+test "a copy whose save failed can't erase the other copy's answer" {
   var first = open_desk(), second = open_desk()
   expect with_full_disk(() => second.answer(same(1, 2))) is :refused(_)
   expect first.answer(same(1, 2)) is :done(_)
@@ -80,7 +80,7 @@ test "nor can a copy whose save failed" {
   expect on_disk().journeys == [["a"], ["b", "c"]]
 }
 
-test "nor can one that failed to save the answer that's already there" {
+test "a copy that failed to save the answer that's already there can't erase it" {
   var first = open_desk(), second = open_desk()
   expect first.answer(same(1, 2)) is :done(_)
   Fs.failing_syncs = 1
@@ -89,7 +89,7 @@ test "nor can one that failed to save the answer that's already there" {
   expect on_disk().journeys == [["a"], ["b", "c"]]
 }
 
-test "nor can one whose save failed at any step, even after it reached the disk" {
+test "a copy can't erase the other's answer, at whatever step its own save failed" {
   var first = open_desk(), second = open_desk()
   Fs.failing_changes = [each(0..20)]
   _ = second.answer(same(1, 2))
@@ -153,7 +153,7 @@ fn desk_after_joining() -> Desk {
   desk
 }
 
-test "undo counts a single stay too" {
+test "undo counts the answers of a join of stays, even if there's just one" {
   var desk = open_desk()
   expect desk.join_stays() == :done("Saved: joined 1 link.")
   expect desk.undo() == :done("Withdrawn: 1 answer.")
@@ -170,7 +170,7 @@ test "after any other saved change is undone, stays are still taken back togethe
   expect desk.undo() == :done("Withdrawn: 3 answers.")
 }
 
-test "after changes that were refused or couldn't be saved, they're still taken back together" {
+test "after changes that were refused or couldn't be saved, stays are still taken back together" {
   var desk = desk_after_joining()
   expect desk.answer(different(0, 1)) is :refused(_)
   with_full_disk(() => {

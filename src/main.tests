@@ -553,7 +553,7 @@ test "a ring that wasn't seen doesn't make a second bird" with scenarios {
   })
 }
 
-test "having no ring, or one with the code NA, does" with scenarios {
+test "having no ring, or one with the code NA, makes a second bird" with scenarios {
   with_reports(() => {
     shown = screen_with_ring(each("none", "NA"))
     expect shown.contains("At least 2 birds (1 by travel alone)") and shown.contains("Queue (0)")
@@ -592,7 +592,7 @@ test "two watchers saw two birds if their margins don't meet" with scenarios {
   })
 }
 
-test "they may have seen one if their margins just meet" with scenarios {
+test "two watchers may have seen one bird if their margins just meet" with scenarios {
   with_rough(two_watchers("56", "56"), "", app => {
     expect screen(app).contains("At least 1 bird ")
       and list_rows(screen(app)) == ["A and B 0 m 0 s"]

@@ -18,7 +18,7 @@ test "markings and answers raise the bound" {
   expect bound(review) == 3
 }
 
-test "an answer of same can raise it too" {
+test "an answer of same can raise the bound" {
   // Once the unaged bird is the adult, it can't be the juvenile. Neither can be the far one.
   var review = Review.new(
     [
@@ -34,13 +34,13 @@ test "an answer of same can raise it too" {
   expect bound(review) == 3
 }
 
-test "it's between the travel bound and the true fewest" (sample: Sample) {
+test "the overall bound is between the travel bound and the true fewest" (sample: Sample) {
   review = sample.review()
   fewest = fewest_birds(review.sightings.size, (a, b) => review.obstacle(Link { a, b }) is none)
   expect travel_bound.witnesses(review.sightings, review.settings).size <= bound(review) <= fewest
 }
 
-test "when no question is left, it's the number of journeys" (sample: Sample) {
+test "when no question is left, the bound is the number of journeys" (sample: Sample) {
   var review = sample.review()
   while questions.open_questions(review).first() is some(question) {
     review.record(Answer { link: question.link, verdict: :same })
@@ -49,7 +49,7 @@ test "when no question is left, it's the number of journeys" (sample: Sample) {
   expect bound(review) == review.journeys().size
 }
 
-test "it finds the most journeys of which no two can be joined" (sample: Sample) {
+test "the bound is the most journeys of which no two can be joined" (sample: Sample) {
   review = sample.review()
   expect bound(review)
     == most_apart(review.sightings.size, (a, b) => review.obstacle(Link { a, b }) is none)

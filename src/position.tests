@@ -39,12 +39,12 @@ test "a detour is never shorter" (a: Position, b: Position, c: Position) {
   expect distance(a, c) <= distance(a, b) + distance(b, c)
 }
 
-test "nor is one over the pole, to the far side of the Earth" {
+test "a detour over the pole, to the far side of the Earth, isn't shorter" {
   (a, b, c) = (at(0.000003, -179.999998), at(89.999999, 0), at(0.000001, 0.000001))
   expect distance(a, c) <= distance(a, b) + distance(b, c)
 }
 
-test "nor is one made of steps of a few nanometres" {
+test "a detour made of steps of a few nanometres isn't shorter" {
   (a, b, c) =
     (at(-89.999995, -115.402919), at(-89.999995, -115.402918), at(-89.999995, -115.402917))
   expect distance(a, c) <= distance(a, b) + distance(b, c)

@@ -38,7 +38,7 @@ test "a no-break space doesn't hide a conflict, or make one" {
   expect definite_in("left\u{a0}leg=red\u{a0}ring") == Map.of_pairs([("left leg", "red ring")])
 }
 
-test "nor does a character that can't be seen, or another kind of dash" {
+test "an invisible character or another kind of dash doesn't hide a conflict, or make one" {
   expect definite_in("age\u{200b}=adult\u{200e}") == Map.of_pairs([("age", "adult")])
   expect definite_in("wing\u{2011}bar=off–white") == Map.of_pairs([("wing-bar", "off-white")])
 }
@@ -268,7 +268,7 @@ test "a morning's watch isn't read as a time zone" {
     .starts_with("line 3: this looks like a span")
 }
 
-test "a true offset can still be written" {
+test "a true offset isn't taken for a span" {
   (time, utc) = each(
     ("2026-10-17T07:00-11:00", "2026-10-17 18:00"),
     ("2026-10-17 07:00:00-11:00", "2026-10-17 18:00"),
@@ -357,7 +357,7 @@ test "a time needs its minutes, however the rest is written and wherever it's us
   }
 }
 
-test "a span can leave out minutes, or end at midnight" {
+test "a span with a dash is noticed even if it leaves out minutes, or ends at midnight" {
   span = each("07:00-11", "07-11:00", "22:00-24:00")
   expect problem_with("a,2026-10-17 {span},0,0,") == span_on_line_2
   expect problem_with("a,2026-10-17 07:00-07,0,0,") == "none"
@@ -479,7 +479,7 @@ test "an accuracy or a row that looks empty is empty" {
   expect parse(header + "{nothing},".repeat(4) + nothing).is_empty()
 }
 
-test "any other accuracy is refused with its line" {
+test "an accuracy that isn't whole metres up to 100 km is refused with its line" {
   accuracy = each("-1", "12.5", "100m", "100001", "+5", "1e3", "99999999999999999999999")
   expect parse(with_accuracy(accuracy)) fails BadReports {
     message: "line 2: the accuracy must be a whole number of metres from 0 to 100000",

@@ -122,7 +122,7 @@ fn open_stays(review: Review) -> List<Question> {
   })
 }
 
-test "it's the same as answering the queue's stays by hand, shortest first, and leaves none" (
+test "joining all stays is the same as answering them by hand, shortest first, and leaves none" (
   visits: List<Visit>,
   answers: List<(u8, u8, Verdict)>,
 ) {
