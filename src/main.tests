@@ -7,15 +7,44 @@ import server/scenarios {
 import ./samples { Age }
 import ./screens { ctrl_c, down, end_key, list_rows }
 
-const three_reports = """
-  id,time,latitude,longitude,markings
-  a,2026-10-17 08:00,52,1,age=adult
-  b,2026-10-17 09:00,52,1,
-  c,2026-10-17 10:00,52.1,1,
-  """
+// Cley is 29.9 km from Titchwell, and the hide is 112 m from it.
+const titchwell = "52.963,0.604"
+const cley = "52.955,1.050"
+const hide = "52.964,0.604"
 
-fn with_reports(scene: fn()) {
-  scenarios.run(main, autostart: false, files: [("in.csv", three_reports)], scene)
+// One line of the CSV. The site is a latitude and a longitude.
+fn row(
+  id: Str,
+  time: Str,
+  site: Str,
+  markings: Str = "",
+  accuracy: Str = "",
+  notes: Str = "",
+) -> Text {
+  "{id},{time},{site},{markings},{accuracy},{notes}"
+}
+
+const usual_last_headings = "accuracy,notes"
+
+fn write_reports(rows: [Text], last_headings: Str = usual_last_headings) {
+  write_file("in.csv", "id,time,latitude,longitude,markings,{last_headings}\n" + rows.join("\n"))
+}
+
+// Runs the scene on a machine that has these reports, and no review yet.
+fn with_reports(rows: [Text], last_headings: Str = usual_last_headings, scene: fn()) {
+  scenarios.run(main, autostart: false, () => {
+    write_reports(rows, last_headings)
+    scene()
+  })
+}
+
+// Starts from a new review of these reports at 40 km/h, with its first screen showing.
+fn with_new_review(rows: [Text], options: Str = "", scene: fn(HostProcess)) {
+  with_reports(rows, () => {
+    app = open("--speed 40 {options}")
+    press(app, "", "q quit")
+    scene(app)
+  })
 }
 
 fn open(options: Str = "") -> HostProcess {
@@ -45,6 +74,26 @@ fn quit(app: HostProcess) {
   expect app.wait_for_exit(5s) == 0
 }
 
+// `output` is all that the terminal was sent, including any lists from before the screen opened.
+data Visit { screen: Text, output: Text }
+
+// Opens the review, and quits at once.
+fn visit(options: Str = "") -> Visit {
+  app = open(options)
+  press(app, "", "q quit")
+  shown = screen(app)
+  quit(app)
+  Visit { screen: shown, output: app.terminal_output() }
+}
+
+const three_reports: List<Text> = [
+  row("a", "2026-10-17 08:00", "52,1", "age=adult"),
+  row("b", "2026-10-17 09:00", "52,1"),
+  row("c", "2026-10-17 10:00", "52.1,1"),
+]
+
+fn replace_b(new_row: Str) { write_reports([three_reports[0], new_row, three_reports[2]]) }
+
 fn join_a_and_b() {
   app = open("--speed 30")
   press(app, "s", "Saved: a and b")
@@ -60,9 +109,9 @@ fn join_all_three() {
 }
 
 test "a review carries on where it was, with any new reports" with scenarios {
-  with_reports(() => {
+  with_reports(three_reports, () => {
     join_a_and_b()
-    write_file("in.csv", three_reports + "\nearly,2026-10-17 07:59,53,1,")
+    write_reports(three_reports + [row("early", "2026-10-17 07:59", "53,1")])
     app = open()
     press(app, "", "4 reports · 30 km/h")
     expect saved_journeys() == [["early"], ["a", "b"], ["c"]]
@@ -72,9 +121,9 @@ test "a review carries on where it was, with any new reports" with scenarios {
 }
 
 test "an answer that a correction rules out is dropped only on request" with scenarios {
-  with_reports(() => {
+  with_reports(three_reports, () => {
     join_a_and_b()
-    write_file("in.csv", three_reports.replace("09:00,52,1,", "09:00,52,1,age=juvenile"))
+    replace_b(row("b", "2026-10-17 09:00", "52,1", "age=juvenile"))
     result = run_command("in.csv out.json --edited keep")
     expect result.exit_code == 1 and result.stderr.contains("a and b differ in age")
     expect saved_journeys() == [["a", "b"], ["c"]]
@@ -84,7 +133,7 @@ test "an answer that a correction rules out is dropped only on request" with sce
 }
 
 test "reopening at a higher speed opens links, and is remembered" with scenarios {
-  with_reports(() => {
+  with_reports(three_reports, () => {
     slow = open("--speed 5")
     press(slow, "s", "No uncertain links are left.")
     quit(slow)
@@ -102,7 +151,7 @@ test "reopening at a higher speed opens links, and is remembered" with scenarios
 }
 
 test "reopening at a lower speed keeps the answers that it allows" with scenarios {
-  with_reports(() => {
+  with_reports(three_reports, () => {
     join_all_three()
     press(open("--speed 11.12"), "", "3 reports · 11.12 km/h")
     expect on_disk().speed_kmh == 11.12 and saved_journeys() == [["a", "b", "c"]]
@@ -110,7 +159,7 @@ test "reopening at a lower speed keeps the answers that it allows" with scenario
 }
 
 test "reopening at a speed that rules out an answer lists it, and stops" with scenarios {
-  with_reports(() => {
+  with_reports(three_reports, () => {
     join_all_three()
     earlier = read_file("out.json")
     listing = """
@@ -132,7 +181,7 @@ test "reopening at a speed that rules out an answer lists it, and stops" with sc
 }
 
 test "birds marked different stay apart after reopening" with scenarios {
-  with_reports(() => {
+  with_reports(three_reports, () => {
     first = open("--speed 30")
     press(first, "d", "Saved: a and b are different birds.")
     quit(first)
@@ -145,13 +194,13 @@ test "birds marked different stay apart after reopening" with scenarios {
 }
 
 test "an answer isn't dropped because its report was renamed" with scenarios {
-  with_reports(() => {
+  with_reports(three_reports, () => {
     first = open("--speed 30")
     press(first, "d", "Saved: a and b are different birds.")
     quit(first)
     earlier = read_file("out.json")
 
-    write_file("in.csv", three_reports.replace("\nb,", "\nB,"))
+    replace_b(row("B", "2026-10-17 09:00", "52,1"))
     result = run_command("in.csv out.json")
     expect result.exit_code == 1
     expect result.stderr.contains("a and b (different): there's no report b\n")
@@ -160,19 +209,20 @@ test "an answer isn't dropped because its report was renamed" with scenarios {
 }
 
 test "mistakes on the command line are explained, and overwrite nothing" with scenarios {
-  with_reports(() => {
+  with_reports(three_reports, () => {
+    written = read_file("in.csv") else panic("it was written")
     expect run_command("in.csv out.json")
       == CommandResult { exit_code: 1, stderr: "birds: a new review needs --speed KMH\n" }
     expect run_command("in.csv out.json --speed 0").exit_code == 2
     expect run_command("none.csv out.json --speed 9").stderr.contains("can't read the reports")
     expect run_command("in.csv in.csv --speed 9").stderr.contains("isn't a saved review")
-    expect read_file("in.csv") == three_reports and read_file("out.json") is none
+    expect read_file("in.csv") == written and read_file("out.json") is none
     expect run_command("in.csv out.json --speed 9").stderr.contains("can't use the terminal")
   })
 }
 
 test "a review that's cut short or can't be read isn't taken for a new one" with scenarios {
-  with_reports(() => {
+  with_reports(three_reports, () => {
     join_a_and_b()
     whole = read_file("out.json") else panic("it was saved")
     scenarios.main_host().edit_disk((edit disk) => disk.denied = ["out.json"])
@@ -189,9 +239,9 @@ test "a review that's cut short or can't be read isn't taken for a new one" with
 }
 
 test "a bad row stops the program before it touches the review" with scenarios {
-  with_reports(() => {
+  with_reports(three_reports, () => {
     join_a_and_b()
-    write_file("in.csv", three_reports.replace("09:00", "9 am"))
+    replace_b(row("b", "2026-10-17 9 am", "52,1"))
     expect run_command("in.csv out.json --drop-stale") == CommandResult {
       exit_code: 1,
       stderr: "birds: in.csv: line 3: write the time like 2026-10-17 08:30\n",
@@ -202,7 +252,7 @@ test "a bad row stops the program before it touches the review" with scenarios {
 }
 
 test "an accepted answer survives a kill, a power cut or a failing disk" with scenarios {
-  with_reports(() => {
+  with_reports(three_reports, () => {
     app = open("--speed 30")
     press(app, "s", "Saved: a and b")
     simulate(() => {
@@ -218,7 +268,7 @@ test "an accepted answer survives a kill, a power cut or a failing disk" with sc
 }
 
 test "when two copies answer at once, one is saved and the other is told" with scenarios {
-  with_reports(() => {
+  with_reports(three_reports, () => {
     first = open("--speed 30")
     press(first, "", "Queue")
     second = open()
@@ -239,7 +289,7 @@ test "when two copies answer at once, one is saved and the other is told" with s
 }
 
 test "a copy that waits too long for its turn gives up, and erases nothing" with scenarios {
-  with_reports(() => {
+  with_reports(three_reports, () => {
     first = open("--speed 30")
     press(first, "", "Queue")
     second = open()
@@ -257,28 +307,16 @@ test "a copy that waits too long for its turn gives up, and erases nothing" with
   })
 }
 
-// These are 29.9 km apart.
-const titchwell = "52.963,0.604"
-const cley = "52.955,1.050"
-
-fn row(id: Int, time: Str, site: Str, markings: Str = "", notes: Str = "") -> Text {
-  "{id},2026-10-17 {time},{site},{markings},{notes}"
-}
-
-fn write_reports(rows: [Text]) {
-  write_file("in.csv", "id,time,latitude,longitude,markings,notes\n" + rows.join("\n"))
-}
-
 const coast: List<Text> = [
-  row(1, "08:00", titchwell),
-  row(2, "10:00", titchwell),
-  row(3, "14:00", cley),
+  row("1", "2026-10-17 08:00", titchwell),
+  row("2", "2026-10-17 10:00", titchwell),
+  row("3", "2026-10-17 14:00", cley),
 ]
 
 const renumbered_coast: List<Text> = [
-  row(1, "14:00", cley),
-  row(2, "08:00", titchwell),
-  row(3, "10:00", titchwell),
+  row("1", "2026-10-17 14:00", cley),
+  row("2", "2026-10-17 08:00", titchwell),
+  row("3", "2026-10-17 10:00", titchwell),
 ]
 
 const one_is_two = saved.SavedAnswer { a: "1", b: "2", verdict: :same }
@@ -286,8 +324,7 @@ const two_is_not_three = saved.SavedAnswer { a: "2", b: "3", verdict: :different
 
 // Starts from a review of `coast` that has those two answers.
 fn with_coast_review(scene: fn()) {
-  with_reports(() => {
-    write_reports(coast)
+  with_reports(coast, () => {
     app = open("--speed 40")
     press(app, "s", "Saved: 1 and 2 are the same bird.")
     press(app, "d", "Saved: 2 and 3 are different birds.")
@@ -310,15 +347,6 @@ const edited_heading = "These reports have been edited since the review was save
 const both_choices =
   "birds: pass --edited keep if these are corrections, or --edited forget to forget their answers\n"
 
-// Opens the review and quits at once. Returns the screen, and all that the terminal was sent.
-fn visit(options: Str = "") -> (Text, Text) {
-  app = open(options)
-  press(app, "", "q quit")
-  shown = screen(app)
-  quit(app)
-  (shown, app.terminal_output())
-}
-
 test "renumbering the reports doesn't move their answers" with scenarios {
   with_coast_review(() => {
     write_reports(renumbered_coast)
@@ -335,13 +363,13 @@ test "renumbering the reports doesn't move their answers" with scenarios {
 
 test "a correction keeps its answers on request, and isn't asked about again" with scenarios {
   with_coast_review(() => {
-    write_reports([coast[0], coast[1], row(3, "14:30", cley)])
+    write_reports([coast[0], coast[1], row("3", "2026-10-17 14:30", cley)])
     listing = "  report 3: the time was 2026-10-17 14:00 and is 2026-10-17 14:30"
     expect refusal() == "{edited_heading}{listing}\n{both_choices}"
 
-    (shown, said) = visit("--edited keep")
+    Visit { screen: shown, output: said } = visit("--edited keep")
     expect shown.contains("At least 2 birds (1 by travel alone)") and said.contains(listing)
-    expect not visit().1.contains("edited")
+    expect not visit().output.contains("edited")
     expect on_disk().answers == [one_is_two, two_is_not_three]
   })
 }
@@ -349,7 +377,7 @@ test "a correction keeps its answers on request, and isn't asked about again" wi
 test "after renumbering, every answer is listed and forgotten on request" with scenarios {
   with_coast_review(() => {
     write_reports(renumbered_coast)
-    (shown, said) = visit("--edited forget")
+    Visit { screen: shown, output: said } = visit("--edited forget")
     for id in 1..=3 { expect said.contains("report {id}: the time was") }
     expect said.contains("1 and 2 (same)") and said.contains("2 and 3 (different)")
     expect shown.contains("Queue (3)  2 Journeys (3)  3 Answers (0)")
@@ -359,20 +387,20 @@ test "after renumbering, every answer is listed and forgotten on request" with s
 
 test "only the answers that name an edited report are forgotten" with scenarios {
   with_coast_review(() => {
-    write_reports([coast[0], coast[1], row(3, "14:30", cley)])
-    (shown, said) = visit("--edited forget")
+    write_reports([coast[0], coast[1], row("3", "2026-10-17 14:30", cley)])
+    Visit { screen: shown, output: said } = visit("--edited forget")
     expect said.contains("2 and 3 (different)") and not said.contains("1 and 2 (same)")
     expect shown.contains("At least 1 bird ") and shown.contains("Queue (1)")
-    expect not visit().1.contains("edited")
+    expect not visit().output.contains("edited")
     expect on_disk().answers == [one_is_two]
   })
 }
 
 test "forgetting an edited report's answers doesn't drop a missing report's" with scenarios {
   with_coast_review(() => {
-    write_reports([coast[1], row(3, "14:30", cley)])
+    write_reports([coast[1], row("3", "2026-10-17 14:30", cley)])
     expect refusal("--edited forget").contains("1 and 2 (same): there's no report 1\n")
-    (_, said) = visit("--edited forget --drop-stale")
+    said = visit("--edited forget --drop-stale").output
     expect said.contains("1 and 2 (same)") and said.contains("2 and 3 (different)")
     expect on_disk().answers.is_empty()
   })
@@ -381,7 +409,7 @@ test "forgetting an edited report's answers doesn't drop a missing report's" wit
 test "--edited does nothing if no report is edited, and takes no other value" with scenarios {
   with_coast_review(() => {
     earlier = read_file("out.json")
-    expect not visit(each("--edited forget", "--edited keep")).1.contains("edited")
+    expect not visit(each("--edited forget", "--edited keep")).output.contains("edited")
     expect run_command("in.csv out.json --edited maybe").exit_code == 2
     expect read_file("out.json") == earlier
   })
@@ -389,10 +417,10 @@ test "--edited does nothing if no report is edited, and takes no other value" wi
 
 test "answers that are kept still have to pass the rules" with scenarios {
   with_coast_review(() => {
-    write_reports([row(1, "09:50", cley), coast[1], coast[2]])
+    write_reports([row("1", "2026-10-17 09:50", cley), coast[1], coast[2]])
     expect refusal("--edited keep").contains("no longer hold:\n  1 and 2 (same): the flight")
     expect refusal("--drop-stale").ends_with(both_choices)
-    expect visit("--edited keep --drop-stale").1.contains("1 and 2 (same): the flight")
+    expect visit("--edited keep --drop-stale").output.contains("1 and 2 (same): the flight")
     expect on_disk().answers == [two_is_not_three]
   })
 }
@@ -401,18 +429,18 @@ test "retyping, reordering, notes, doubts and unanswered reports aren't edits" w
   with_coast_review(() => {
     var rows: List<Text> = [
       coast[2],
-      row(2, "10:00", titchwell, "age=adult?", "On a lawn"),
-      "1,2026-10-17T08:00:00,52.9630,0.604,,",
+      row("2", "2026-10-17 10:00", titchwell, "age=adult?", notes: "On a lawn"),
+      row("1", "2026-10-17T08:00:00", "52.9630,0.604"),
       "",
     ]
     for time in ["16:00", "17:00"] {
-      rows[3] = row(4, time, cley)
+      rows[3] = row("4", "2026-10-17 {time}", cley)
       write_reports(rows)
-      expect visit().0.contains("4 reports")
+      expect visit().screen.contains("4 reports")
       expect on_disk().answers == [one_is_two, two_is_not_three]
     }
 
-    rows[1] = row(2, "10:00", titchwell, "age=adult", "On a lawn")
+    rows[1] = row("2", "2026-10-17 10:00", titchwell, "age=adult", notes: "On a lawn")
     write_reports(rows)
     listing = "  report 2: the definite markings were blank and are (age=adult)\n"
     expect refusal() == edited_heading + listing + both_choices
@@ -420,8 +448,7 @@ test "retyping, reordering, notes, doubts and unanswered reports aren't edits" w
 }
 
 test "a review saved without its reports opens, and is protected from then on" with scenarios {
-  with_reports(() => {
-    write_reports(coast)
+  with_reports(coast, () => {
     write_file(
       "out.json",
       `{"speed_kmh":40.000,"lower_bound_by_travel":{"birds":1,"witnesses":["3"]},`
@@ -430,17 +457,16 @@ test "a review saved without its reports opens, and is protected from then on" w
     )
     _ = visit()
     expect on_disk().answers == [one_is_two, two_is_not_three]
-    write_reports([coast[0], coast[1], row(3, "14:30", cley)])
+    write_reports([coast[0], coast[1], row("3", "2026-10-17 14:30", cley)])
     expect refusal().contains("report 3: the time was")
   })
 }
 
 test "a copy that was open during an edit can't answer for the edited report" with scenarios {
-  with_reports(() => {
-    write_reports(coast)
+  with_reports(coast, () => {
     app = open("--speed 40")
     press(app, "", "Queue")
-    write_reports([coast[0], row(2, "10:30", titchwell), coast[2]])
+    write_reports([coast[0], row("2", "2026-10-17 10:30", titchwell), coast[2]])
     press(app, "s", "Saved: 1 and 2")
     expect refusal().contains("report 2: the time was")
 
@@ -459,9 +485,14 @@ fn Entry.text(self) -> Text {
   if @is_retyped {
     markings = "tail=gap?; AGE = {age.text.upper_ascii()}; Ring=Red"
     site = "52.00000{north}0,+1.00000{east}"
-    row(@id, "{hour + 1}:00:0{second}+01:00", site, markings, "On a lawn")
+    row("{@id}", "2026-10-17 {hour + 1}:00:0{second}+01:00", site, markings, notes: "On a lawn")
   } else {
-    row(@id, "{hour}:00:0{second}Z", "52.00000{north},1.00000{east}", "ring=red;age={age.text}")
+    row(
+      "{@id}",
+      "2026-10-17 {hour}:00:0{second}Z",
+      "52.00000{north},1.00000{east}",
+      "ring=red;age={age.text}",
+    )
   }
 }
 
@@ -507,8 +538,7 @@ test "however the sheet changes, a run stops just if an answered id now names so
   changes: Changes,
   is_unsure: Bool,
 ) with scenarios {
-  with_reports(() => {
-    write_reports(sheet.map(entry => entry.text()))
+  with_reports(sheet.map(entry => entry.text()), () => {
     app = open("--speed 40")
     press(app, if is_unsure { "su" } else { "sd" }, "Answers (2)")
     quit(app)
@@ -528,7 +558,7 @@ test "however the sheet changes, a run stops just if an answered id now names so
 
       ids = edited.map(entry => "{entry.id}")
       kept = answers.filter(answer => not ids.has(answer.a) and not ids.has(answer.b))
-      (_, listed) = visit("--edited forget")
+      listed = visit("--edited forget").output
       expect on_disk().answers == kept
       for answer in answers {
         expect listed.contains("{answer.a} and {answer.b} (") != kept.has(answer)
@@ -537,63 +567,45 @@ test "however the sheet changes, a run stops just if an answered id now names so
   })
 }
 
-// The screen for a new review of two reports at one site, the first of which has a red ring.
-fn screen_with_ring(value: Str) -> Text {
-  write_reports([
-    row(1, "08:00", titchwell, "ring=red"),
-    row(2, "10:00", titchwell, "ring={value}"),
-  ])
-  visit("--speed 40").0
+// Two reports at one site, the first of which has a red ring.
+fn red_ring_and(other_ring: Str) -> List<Text> {
+  [
+    row("1", "2026-10-17 08:00", titchwell, "ring=red"),
+    row("2", "2026-10-17 10:00", titchwell, "ring={other_ring}"),
+  ]
 }
 
 test "a ring that wasn't seen doesn't make a second bird" with scenarios {
-  with_reports(() => {
-    shown = screen_with_ring(each("n/a", "N/A", "Not  seen", "not known", "-"))
-    expect shown.contains("At least 1 bird ") and shown.contains("Queue (1)")
+  with_new_review(red_ring_and(each("n/a", "N/A", "Not  seen", "not known", "-")), app => {
+    expect screen(app).contains("At least 1 bird ") and screen(app).contains("Queue (1)")
+    quit(app)
   })
 }
 
 test "having no ring, or one with the code NA, makes a second bird" with scenarios {
-  with_reports(() => {
-    shown = screen_with_ring(each("none", "NA"))
-    expect shown.contains("At least 2 birds (1 by travel alone)") and shown.contains("Queue (0)")
-  })
-}
-
-// This is 112 m from Titchwell.
-const hide = "52.964,0.604"
-
-fn rough(id: Str, time: Str, site: Str, accuracy: Str = "") -> Text {
-  "{id},{time},{site},,{accuracy}"
-}
-
-fn write_rough(rows: [Text]) {
-  write_file("in.csv", "id,time,latitude,longitude,markings,accuracy\n" + rows.join("\n"))
-}
-
-// Starts from a new review of these rows, with its first screen showing.
-fn with_rough(rows: [Text], options: Str, scene: fn(HostProcess)) {
-  with_reports(() => {
-    write_rough(rows)
-    app = open("--speed 40 {options}")
-    press(app, "", "q quit")
-    scene(app)
+  with_new_review(red_ring_and(each("none", "NA")), app => {
+    expect screen(app).contains("At least 2 birds (1 by travel alone)")
+    expect screen(app).contains("Queue (0)")
+    quit(app)
   })
 }
 
 fn two_watchers(first: Str = "", second: Str = "") -> List<Text> {
-  [rough("A", "2026-10-17 08:00", titchwell, first), rough("B", "2026-10-17 08:00", hide, second)]
+  [
+    row("A", "2026-10-17 08:00", titchwell, accuracy: first),
+    row("B", "2026-10-17 08:00", hide, accuracy: second),
+  ]
 }
 
 test "two watchers saw two birds if their margins don't meet" with scenarios {
-  with_rough(each(two_watchers(), two_watchers("56", "55")), "", app => {
+  with_new_review(each(two_watchers(), two_watchers("56", "55")), app => {
     expect screen(app).contains("At least 2 birds (2 by travel alone)")
     expect screen(app).contains("Queue (0)")
   })
 }
 
 test "two watchers may have seen one bird if their margins just meet" with scenarios {
-  with_rough(two_watchers("56", "56"), "", app => {
+  with_new_review(two_watchers("56", "56"), app => {
     expect screen(app).contains("At least 1 bird ")
       and list_rows(screen(app)) == ["A and B 0 m 0 s"]
     expect screen(app).count("±56 m") == 2
@@ -602,11 +614,11 @@ test "two watchers may have seen one bird if their margins just meet" with scena
 
 test "two birds can't be joined through a report with a wide margin" with scenarios {
   rows = [
-    rough("A", "2026-10-17 08:00", titchwell),
-    rough("C", "2026-10-17 08:10", cley),
-    rough("B", "2026-10-17 08:05", "52.959,0.827", "20000"),
+    row("A", "2026-10-17 08:00", titchwell),
+    row("C", "2026-10-17 08:10", cley),
+    row("B", "2026-10-17 08:05", "52.959,0.827", accuracy: "20000"),
   ]
-  with_rough(rows, "", app => {
+  with_new_review(rows, app => {
     expect screen(app).contains("At least 2 birds (2 by travel alone)")
     expect list_rows(screen(app)) == ["A and B 0 m 5 min", "B and C 0 m 5 min"]
     expect screen(app).contains("±20000 m") and screen(app).count("±") == 1
@@ -615,7 +627,7 @@ test "two birds can't be joined through a report with a wide margin" with scenar
 }
 
 test "the default accuracy doesn't apply to a report that gives its own, even 0" with scenarios {
-  with_rough(two_watchers("0"), "--accuracy 100", app => {
+  with_new_review(two_watchers("0"), "--accuracy 100", app => {
     expect screen(app).contains("At least 2 birds (2 by travel alone)")
     expect screen(app).contains("Queue (0)")
   })
@@ -624,30 +636,30 @@ test "the default accuracy doesn't apply to a report that gives its own, even 0"
 const a_is_b = saved.SavedAnswer { a: "A", b: "B", verdict: :same }
 
 test "the default accuracy is saved, and lowering it makes answers stale" with scenarios {
-  with_rough(two_watchers(), "--accuracy 100", app => {
+  with_new_review(two_watchers(), "--accuracy 100", app => {
     expect screen(app).count("±100 m") == 3  // It's beside the speed, and on both cards.
     press(app, "s", "Saved: A and B")
     quit(app)
-    expect visit().0.contains("2 reports · 40 km/h · ±100 m")
+    expect visit().screen.contains("2 reports · 40 km/h · ±100 m")
     expect on_disk().answers == [a_is_b] and on_disk().default_accuracy_metres == 100
 
     said = refusal("--accuracy {each(50, 0)}")
     expect said.contains("no longer hold:\n  A and B (same): ") and not said.contains("edited")
-    expect visit("--accuracy 50 --drop-stale").0.contains("At least 2 birds")
+    expect visit("--accuracy 50 --drop-stale").screen.contains("At least 2 birds")
     expect on_disk().answers.is_empty() and on_disk().default_accuracy_metres == 50
-    expect not visit("--accuracy 0").0.contains("±")
+    expect not visit("--accuracy 0").screen.contains("±")
   })
 }
 
 test "changing the speed or taking back an answer keeps the default accuracy" with scenarios {
-  with_rough(two_watchers(), "--accuracy 100000", app => {
+  with_new_review(two_watchers(), "--accuracy 100000", app => {
     press(app, "szv50\r", "50 km/h · ±100000 m")
     expect on_disk().default_accuracy_metres == 100_000
   })
 }
 
 test "--accuracy takes only whole metres up to 100 km" with scenarios {
-  with_reports(() => {
+  with_reports(three_reports, () => {
     accuracy = each("100001", "-1", "12.5", "100m", "")
     expect run_command("in.csv out.json --speed 40 --accuracy {accuracy}").exit_code == 2
     expect read_file("out.json") is none
@@ -655,7 +667,7 @@ test "--accuracy takes only whole metres up to 100 km" with scenarios {
 }
 
 fn titchwell_and_cley(time: Str, accuracy: Str = "") -> List<Text> {
-  [rough("A", "2026-10-17 08:00", titchwell), rough("B", time, cley, accuracy)]
+  [row("A", "2026-10-17 08:00", titchwell), row("B", time, cley, accuracy: accuracy)]
 }
 
 test "a span is in reach if any of its moments is, and is listed by its start" with scenarios {
@@ -665,7 +677,7 @@ test "a span is in reach if any of its moments is, and is listed by its start" w
     ("2026-10-17", "B", "A"),
     ("2026-10-16 to 2026-10-17", "B", "A"),
   )
-  with_rough(titchwell_and_cley(time).reversed(), "", app => {
+  with_new_review(titchwell_and_cley(time).reversed(), app => {
     expect list_rows(screen(app)) == ["{first} and {second} 29.9 km 0 s"]
     press(app, "s4", "One bird could explain every report.")
     expect saved_journeys() == [[first, second]]
@@ -673,7 +685,7 @@ test "a span is in reach if any of its moments is, and is listed by its start" w
 }
 
 test "a span that's too short at both ends is another bird" with scenarios {
-  with_rough(titchwell_and_cley("2026-10-17 07:16 to 08:44"), "", app => {
+  with_new_review(titchwell_and_cley("2026-10-17 07:16 to 08:44"), app => {
     expect screen(app).contains("At least 2 birds (2 by travel alone)")
     expect screen(app).contains("Queue (0)")
   })
@@ -681,11 +693,11 @@ test "a span that's too short at both ends is another bird" with scenarios {
 
 test "a bird seen at Titchwell every hour can't also be that morning's Cley bird" with scenarios {
   rows = [
-    rough("A", "2026-10-17 08:00", titchwell),
-    rough("B", "2026-10-17 09:00", titchwell),
-    rough("C", "2026-10-17 08:00 to 09:00", cley),
+    row("A", "2026-10-17 08:00", titchwell),
+    row("B", "2026-10-17 09:00", titchwell),
+    row("C", "2026-10-17 08:00 to 09:00", cley),
   ]
-  with_rough(rows, "", app => {
+  with_new_review(rows, app => {
     expect screen(app).contains("At least 1 bird ") and screen(app).contains("Queue (3)")
     press(app, "4", "Any two journeys could be one bird.")
     press(app, "1s", "Saved: A and B are the same bird.")
@@ -703,43 +715,43 @@ test "a bird seen at Titchwell every hour can't also be that morning's Cley bird
 
 test "the queue goes by the distance less the margins, and then by the gap" with scenarios {
   rows = [
-    rough("A", "2026-10-17 08:00 to 10:00", titchwell),
-    rough("B", "2026-10-17 09:30", hide),
-    rough("C", "2026-10-17 12:00", titchwell),
+    row("A", "2026-10-17 08:00 to 10:00", titchwell),
+    row("B", "2026-10-17 09:30", hide),
+    row("C", "2026-10-17 12:00", titchwell),
   ]
   (options, expected) = each(
     ("--accuracy 100", "A and B 0 m 0 s, A and C 0 m 2 h 00, B and C 0 m 2 h 30"),
     ("", "A and C 0 m 2 h 00, A and B 112 m 0 s, B and C 112 m 2 h 30"),
   )
-  with_rough(rows, options, app => { expect list_rows(screen(app)).join(", ") == expected })
+  with_new_review(rows, options, app => { expect list_rows(screen(app)).join(", ") == expected })
 }
 
 test "changing either end of a span is an edit, but rewriting it isn't" with scenarios {
-  with_rough(titchwell_and_cley("2026-10-17"), "", app => {
+  with_new_review(titchwell_and_cley("2026-10-17"), app => {
     press(app, "s", "Saved: B and A")
     quit(app)
-    write_rough([
-      rough("A", "2026-10-17 08:00 to 08:00", titchwell),
-      rough("B", "2026-10-17 00:00 to 2026-10-18 00:00", cley),
+    write_reports([
+      row("A", "2026-10-17 08:00 to 08:00", titchwell),
+      row("B", "2026-10-17 00:00 to 2026-10-18 00:00", cley),
     ])
-    expect visit().0.contains("Answers (1)")
+    expect visit().screen.contains("Answers (1)")
 
     time = each("2026-10-17 00:00 to 12:00", "2026-10-16 to 2026-10-17", "2026-10-18")
-    write_rough(titchwell_and_cley(time))
+    write_reports(titchwell_and_cley(time))
     listing = "  report B: the time was 2026-10-17 00:00 to 2026-10-18 00:00 and is {time}\n"
     expect refusal() == edited_heading + listing + both_choices
-    expect visit("--edited keep").0.contains("Answers (1)")
+    expect visit("--edited keep").screen.contains("Answers (1)")
   })
 }
 
 test "giving a report an accuracy is an edit, even if it's the default" with scenarios {
-  with_rough(titchwell_and_cley("2026-10-17"), "", app => {
+  with_new_review(titchwell_and_cley("2026-10-17"), app => {
     press(app, "s", "Saved: B and A")
     quit(app)
-    write_rough(titchwell_and_cley("2026-10-17", "0"))
+    write_reports(titchwell_and_cley("2026-10-17", "0"))
     expect refusal()
       == "{edited_heading}  report B: the accuracy was blank and is 0 m\n{both_choices}"
-    expect visit("--edited keep").0.contains("Answers (1)")
+    expect visit("--edited keep").screen.contains("Answers (1)")
   })
 }
 
@@ -753,69 +765,66 @@ const review_before_spans = `{"speed_kmh":40.000,`
   + `"position":{"latitude":52.955000,"longitude":1.050000},"definite":{}}]}`
 
 test "a review from before margins and spans has none of either" with scenarios {
-  with_reports(() => {
+  edited = each(
+    titchwell_and_cley("2026-10-17 12:00", "0"),
+    titchwell_and_cley("2026-10-17 12:00 to 12:01"),
+  )
+  with_reports(edited, () => {
     write_file("out.json", review_before_spans)
-    write_rough(
-      each(
-        titchwell_and_cley("2026-10-17 12:00", "0"),
-        titchwell_and_cley("2026-10-17 12:00 to 12:01"),
-      )
-    )
     expect refusal().starts_with("{edited_heading}  report B: ")
 
-    write_rough(titchwell_and_cley("2026-10-17 12:00"))
-    expect not visit().0.contains("±")
+    write_reports(titchwell_and_cley("2026-10-17 12:00"))
+    expect not visit().screen.contains("±")
     expect on_disk().answers == [a_is_b] and on_disk().default_accuracy_metres == 0
   })
 }
 
 test "a bad accuracy or span stops the program at its line" with scenarios {
-  with_reports(() => {
-    (time, accuracy) = if each(false, true) {
-      ("2026-10-17 08:00", each("-1", "12.5", "100m", "100001"))
-    } else {
-      (
-        each(
-          "2026-10-17 22:00 to 02:00",
-          "2026-10-18 to 2026-10-17",
-          "2026-10-17 to 11:00",
-          "2026-10-17 07:00+01:00 to 11:00",
-          "2026-10-17 07:00-11:00",
-        ),
-        "",
-      )
-    }
+  (time, accuracy) = if each(false, true) {
+    ("2026-10-17 08:00", each("-1", "12.5", "100m", "100001"))
+  } else {
+    (
+      each(
+        "2026-10-17 22:00 to 02:00",
+        "2026-10-18 to 2026-10-17",
+        "2026-10-17 to 11:00",
+        "2026-10-17 07:00+01:00 to 11:00",
+        "2026-10-17 07:00-11:00",
+      ),
+      "",
+    )
+  }
 
-    write_rough([rough("A", time, titchwell, accuracy)])
+  with_reports([row("A", time, titchwell, accuracy: accuracy)], () => {
     expect refusal("--speed 40").starts_with("birds: in.csv: line 2: ")
   })
 }
 
 test "the widest margin, a night's watch and a span with offsets all load" with scenarios {
   time = each("2026-10-17 22:00 to 2026-10-18 02:00", "2026-10-17 07:00+01:00 to 11:00+01:00")
-  with_rough([rough("A", time, titchwell, "100000")], "", app => press(app, "2", time))
+  with_new_review([row("A", time, titchwell, accuracy: "100000")], app => press(app, "2", time))
 }
 
 const stay_and_flight: List<Text> = [
-  rough("A", "2026-10-17 08:00", titchwell),
-  rough("B", "2026-10-17 09:00", titchwell),
-  rough("C", "2026-10-17 11:00", titchwell),
-  rough("D", "2026-10-17 15:00", titchwell),
-  rough("E", "2026-10-17 18:00", cley),
+  row("A", "2026-10-17 08:00", titchwell),
+  row("B", "2026-10-17 09:00", titchwell),
+  row("C", "2026-10-17 11:00", titchwell),
+  row("D", "2026-10-17 15:00", titchwell),
+  row("E", "2026-10-17 18:00", cley),
 ]
 
 const two_stays: List<Text> = [
-  rough("A", "2026-10-17 08:00", titchwell),
-  rough("B", "2026-10-17 10:00", titchwell),
-  rough("C", "2026-10-17 08:00", cley),
-  rough("D", "2026-10-17 08:30", cley),
+  row("A", "2026-10-17 08:00", titchwell),
+  row("B", "2026-10-17 10:00", titchwell),
+  row("C", "2026-10-17 08:00", cley),
+  row("D", "2026-10-17 08:30", cley),
 ]
 
 fn saved_answers() -> Text { on_disk().answers.map(answer => answer.text()).join(", ") }
 
 test "p joins a bird that stayed put, whichever row is selected, and leaves its flight"
     with scenarios {
-  with_rough(stay_and_flight, "", app => {
+  with_new_review(stay_and_flight, app => {
     expect screen(app).contains("Queue (10)")
     press(app, "{end_key}p", "Saved: joined 3 links.")
     expect saved_answers() == "A and B (same), B and C (same), C and D (same)"
@@ -830,7 +839,7 @@ test "p joins a bird that stayed put, whichever row is selected, and leaves its 
 }
 
 test "p joins each site's bird, and then has nothing to join" with scenarios {
-  with_rough(two_stays, "", app => {
+  with_new_review(two_stays, app => {
     first_links = list_rows(screen(app))
     press(app, "p", "No uncertain links are left.")
     expect saved_answers() == "C and D (same), A and B (same)"
@@ -844,49 +853,43 @@ test "p joins each site's bird, and then has nothing to join" with scenarios {
 }
 
 fn at_titchwell(times: [Str]) -> List<Text> {
-  List.filled_by(times.size, index => rough("ABC"[index..index + 1], times[index], titchwell))
+  List.filled_by(times.size, index => row("ABC"[index..index + 1], times[index], titchwell))
 }
 
 test "p leaves a gap of just over 24 hours" with scenarios {
-  with_rough(
-    at_titchwell(["2026-10-17 08:00", "2026-10-18 08:00", "2026-10-19 08:01"]),
-    "",
-    app => {
-      press(app, "p", "Saved: joined 1 link.")
-      expect list_rows(screen(app)) == ["B and C 0 m 24 h 01"]
-    },
-  )
+  rows = at_titchwell(["2026-10-17 08:00", "2026-10-18 08:00", "2026-10-19 08:01"])
+  with_new_review(rows, app => {
+    press(app, "p", "Saved: joined 1 link.")
+    expect list_rows(screen(app)) == ["B and C 0 m 24 h 01"]
+  })
 }
 
 test "p joins gaps of exactly 24 hours" with scenarios {
-  with_rough(
-    at_titchwell(["2026-10-17 08:00", "2026-10-18 08:00", "2026-10-19 08:00"]),
-    "",
-    app => {
-      press(app, "p", "Saved: joined 2 links.")
-      expect saved_journeys() == [["A", "B", "C"]]
-    },
-  )
+  rows = at_titchwell(["2026-10-17 08:00", "2026-10-18 08:00", "2026-10-19 08:00"])
+  with_new_review(rows, app => {
+    press(app, "p", "Saved: joined 2 links.")
+    expect saved_journeys() == [["A", "B", "C"]]
+  })
 }
 
 test "p goes by the gap between two spans" with scenarios {
   (date, message) =
     each(("2026-10-19", "Saved: joined 1 link."), ("2026-10-20", "There's nothing to join."))
-  with_rough(at_titchwell(["2026-10-17", date]), "", app => press(app, "p", message))
+  with_new_review(at_titchwell(["2026-10-17", date]), app => press(app, "p", message))
 }
 
 test "p goes by the distance less the margins" with scenarios {
-  rows = [rough("A", "2026-10-17 08:00", titchwell), rough("B", "2026-10-17 09:00", hide)]
+  rows = [row("A", "2026-10-17 08:00", titchwell), row("B", "2026-10-17 09:00", hide)]
   (accuracy, metres, message) =
     each((55, 2, "There's nothing to join."), (56, 0, "Saved: joined 1 link."))
-  with_rough(rows, "--accuracy {accuracy}", app => {
+  with_new_review(rows, "--accuracy {accuracy}", app => {
     expect list_rows(screen(app)) == ["A and B {metres} m 1 h 00"]
     press(app, "p", message)
   })
 }
 
 test "p passes over an unknown link" with scenarios {
-  with_rough(two_stays, "", app => {
+  with_new_review(two_stays, app => {
     press(app, "up", "Saved: joined 1 link.")
     expect saved_answers() == "C and D (unknown), A and B (same)"
     expect list_rows(screen(app)) == ["? C and D 0 m 30 min"]
@@ -894,14 +897,14 @@ test "p passes over an unknown link" with scenarios {
 }
 
 test "x takes back one of p's answers alone" with scenarios {
-  with_rough(stay_and_flight, "", app => {
+  with_new_review(stay_and_flight, app => {
     press(app, "p3{down}x", "Withdrawn: B and C are the same bird.")
     expect saved_journeys() == [["A", "B"], ["C", "D"], ["E"]]
   })
 }
 
 test "p joins nothing if the review was changed from outside" with scenarios {
-  with_rough(stay_and_flight, "", app => {
+  with_new_review(stay_and_flight, app => {
     opened = read_file("out.json") else panic("it was saved")
     press(app, "2pm", "Map, zoomed")
     expect read_file("out.json") == opened
@@ -915,7 +918,7 @@ test "p joins nothing if the review was changed from outside" with scenarios {
 
 test "p is saved whole or not at all, despite a kill, a power cut or a failing disk"
     with scenarios {
-  with_rough(stay_and_flight, "", app => {
+  with_new_review(stay_and_flight, app => {
     simulate(() => {
       app.type_text("p")
       scenarios.wait(2s)
@@ -929,7 +932,7 @@ test "p is saved whole or not at all, despite a kill, a power cut or a failing d
 }
 
 test "z takes back all that p added, and then the answer before that" with scenarios {
-  with_rough(stay_and_flight, "", app => {
+  with_new_review(stay_and_flight, app => {
     press(app, "{down.repeat(6)}u", "Saved: D and E may or may not be one bird.")
     earlier = read_file("out.json")
     press(app, "p", "Answers (4)")
@@ -941,7 +944,7 @@ test "z takes back all that p added, and then the answer before that" with scena
 }
 
 test "on reopening, z takes back p's answers one at a time" with scenarios {
-  with_rough(stay_and_flight, "", app => {
+  with_new_review(stay_and_flight, app => {
     press(app, "p", "Saved: joined 3 links.")
     quit(app)
     press(open(), "z", "Withdrawn: C and D are the same bird.")
@@ -950,7 +953,7 @@ test "on reopening, z takes back p's answers one at a time" with scenarios {
 }
 
 test "p is one step for z, even after another answer" with scenarios {
-  with_rough(stay_and_flight, "", app => {
+  with_new_review(stay_and_flight, app => {
     press(app, "psz", "Withdrawn: D and E are the same bird.")
     press(app, "z", "Withdrawn: 3 answers.")
     expect on_disk().answers.is_empty()
@@ -961,7 +964,7 @@ test "p is one step for z, even after another answer" with scenarios {
 const withdraw_oldest = "3{end_key}x"
 
 test "z puts withdrawn answers back in their places, and then goes further back" with scenarios {
-  with_rough(stay_and_flight, "", app => {
+  with_new_review(stay_and_flight, app => {
     press(app, "ssd", "Saved: C and D are different birds.")
     earlier = read_file("out.json")
     press(app, withdraw_oldest, "Withdrawn: A and B are the same bird.")
@@ -977,7 +980,7 @@ test "z puts withdrawn answers back in their places, and then goes further back"
 }
 
 test "z restores the speed, and keeps the answer before it" with scenarios {
-  with_rough(stay_and_flight, "", app => {
+  with_new_review(stay_and_flight, app => {
     press(app, "sv50\r", "Saved: the speed is 50 km/h.")
     press(app, "z", "Restored: the speed is 40 km/h.")
     expect on_disk().speed_kmh == 40 and saved_answers() == "A and B (same)"
@@ -987,7 +990,7 @@ test "z restores the speed, and keeps the answer before it" with scenarios {
 }
 
 test "on reopening, z withdraws the latest answer, and the speed stays" with scenarios {
-  with_rough(stay_and_flight, "", app => {
+  with_new_review(stay_and_flight, app => {
     press(app, "sv50\r", "Saved: the speed is 50 km/h.")
     quit(app)
     (options, speed) = each(("", "50.000"), ("--speed 60", "60.000"))
@@ -997,7 +1000,7 @@ test "on reopening, z withdraws the latest answer, and the speed stays" with sce
 }
 
 test "p is one step for z, even after one of its answers was withdrawn" with scenarios {
-  with_rough(stay_and_flight, "", app => {
+  with_new_review(stay_and_flight, app => {
     press(app, "p3{down}xp", "Withdrawn: B and C are the same bird.")
     press(app, "z", "Restored: B and C are the same bird.")
     expect saved_answers() == "A and B (same), B and C (same), C and D (same)"
@@ -1009,12 +1012,12 @@ test "p is one step for z, even after one of its answers was withdrawn" with sce
 test "p doesn't confirm a flight through a vague report, whose links can still be answered"
     with scenarios {
   rows = [
-    rough("A", "2026-10-17 08:00", titchwell),
-    rough("B", "2026-10-17", "52.959,0.827", "15000"),
-    rough("C", "2026-10-17 16:00", cley),
-    rough("D", "2026-10-17 09:00", titchwell),
+    row("A", "2026-10-17 08:00", titchwell),
+    row("B", "2026-10-17", "52.959,0.827", accuracy: "15000"),
+    row("C", "2026-10-17 16:00", cley),
+    row("D", "2026-10-17 09:00", titchwell),
   ]
-  with_rough(rows, "", app => {
+  with_new_review(rows, app => {
     press(app, "p", "Saved: joined 1 link.")
     expect saved_answers() == "A and D (same)" and screen(app).contains("Journeys (3)")
     expect list_rows(screen(app))
@@ -1027,7 +1030,7 @@ test "p doesn't confirm a flight through a vague report, whose links can still b
 
 test "p doesn't join the 1st to the 30th through a report of the whole month" with scenarios {
   rows = at_titchwell(["2026-10-01 08:00", "2026-10-01 to 2026-10-30", "2026-10-30 08:00"])
-  with_rough(rows, "", app => press(app, "p", "There's nothing to join."))
+  with_new_review(rows, app => press(app, "p", "There's nothing to join."))
 }
 
 test "p takes a margin of up to 1,000 m, and a span of up to 24 hours" with scenarios {
@@ -1040,24 +1043,17 @@ test "p takes a margin of up to 1,000 m, and a span of up to 24 hours" with scen
     ("2026-10-17 07:00 to 2026-10-18 07:00", "", "", true),
     ("2026-10-17 07:00 to 2026-10-18 07:01", "", "", false),
   )
-  rows = [rough("A", "2026-10-17 08:00", titchwell), rough("B", time, titchwell, accuracy)]
-  with_rough(rows, options, app => {
+  rows = [row("A", "2026-10-17 08:00", titchwell), row("B", time, titchwell, accuracy: accuracy)]
+  with_new_review(rows, options, app => {
     press(app, "p", if is_joined { "Saved: joined 1 link." } else { "There's nothing to join." })
   })
 }
 
-// Two watchers, with 100 in each of these last columns.
-fn write_watchers(headings: Str) {
-  cells = ",100".repeat(headings.count(",") + 1)
-  rows = "A,2026-10-17 08:00,{titchwell},{cells}\nB,2026-10-17 08:00,{hide},{cells}"
-  write_file("in.csv", "id,time,latitude,longitude,markings,{headings}\n{rows}")
-}
-
 test "a heading that's nearly accuracy is named and refused" with scenarios {
-  with_reports(() => {
+  with_reports(three_reports, () => {
     if each(false, true) { join_a_and_b() }
     heading = each("accuracy (m)", "Accuracy_m", "GPS accuracy")
-    write_watchers(heading)
+    write_reports(two_watchers("100", "100"), last_headings: "{heading},notes")
     expect refusal("--speed 40 --drop-stale")
       == `birds: in.csv: there's no column named accuracy. If "`
         + heading
@@ -1067,27 +1063,27 @@ test "a heading that's nearly accuracy is named and refused" with scenarios {
 }
 
 test "other headings are ignored beside accuracy, or if they don't have that word" with scenarios {
-  with_reports(() => {
-    (headings, count) = each(
-      ("Accuracy", "At least 1 bird (1 by travel alone)"),
-      ("Accuracy,accuracy notes", "At least 1 bird (1 by travel alone)"),
-      ("precision", "At least 2 birds (2 by travel alone)"),
-    )
-    write_watchers(headings)
-    expect visit("--speed 40").0.contains(count)
-  })
+  (last_headings, count) = each(
+    ("Accuracy,notes", "At least 1 bird (1 by travel alone)"),
+    ("Accuracy,accuracy notes", "At least 1 bird (1 by travel alone)"),
+    ("precision,notes", "At least 2 birds (2 by travel alone)"),
+  )
+  rows = [
+    row("A", "2026-10-17 08:00", titchwell, accuracy: "100", notes: "100"),
+    row("B", "2026-10-17 08:00", hide, accuracy: "100", notes: "100"),
+  ]
+  with_reports(rows, last_headings, () => { expect visit("--speed 40").screen.contains(count) })
 }
 
 test "p can raise the count, if a report could be either of two birds" with scenarios {
-  with_reports(() => {
-    write_reports([
-      row(1, "08:00", titchwell, "age=adult"),
-      row(2, "08:10", titchwell, "sex=male"),
-      row(3, "09:00", titchwell, "age=adult; sex=female"),
-      row(4, "10:00", titchwell, "age=juvenile; sex=male"),
-    ])
-    app = open("--speed 40")
-    press(app, "", "At least 2 birds")
+  rows = [
+    row("1", "2026-10-17 08:00", titchwell, "age=adult"),
+    row("2", "2026-10-17 08:10", titchwell, "sex=male"),
+    row("3", "2026-10-17 09:00", titchwell, "age=adult; sex=female"),
+    row("4", "2026-10-17 10:00", titchwell, "age=juvenile; sex=male"),
+  ]
+  with_new_review(rows, app => {
+    expect screen(app).contains("At least 2 birds")
     press(app, "p", "At least 3 birds")
   })
 }
