@@ -1,37 +1,19 @@
-// These tests run the real main on a simulated machine.
-import sim
+// Runs the real main on a simulated machine, for the tests in scenes/, which has a file for each
+// feature.
 import extra/tui
 import server/scenarios {
-  CommandResult, HostProcess, becomes_true, read_file, run_command, start_command, write_file,
+  HostProcess, becomes_true, read_file, run_command, start_command, write_file,
 }
 import ./samples { Age }
-import ./screens { ctrl_c, down, end_key, list_rows }
-
-// Cley is 29.9 km from Titchwell, and the hide is 112 m from it.
-const titchwell = "52.963,0.604"
-const cley = "52.955,1.050"
-const hide = "52.964,0.604"
-
-// One line of the CSV. The site is a latitude and a longitude.
-fn row(
-  id: Str,
-  time: Str,
-  site: Str,
-  markings: Str = "",
-  accuracy: Str = "",
-  notes: Str = "",
-) -> Text {
-  "{id},{time},{site},{markings},{accuracy},{notes}"
+import ./saved { SavedAnswer, SavedReview }
+import ./scenes/sheets {
+  cley, hide, row, stay_and_flight, titchwell, titchwell_and_cley, two_watchers,
+  usual_last_headings, write_reports,
 }
-
-const usual_last_headings = "accuracy,notes"
-
-fn write_reports(rows: [Text], last_headings: Str = usual_last_headings) {
-  write_file("in.csv", "id,time,latitude,longitude,markings,{last_headings}\n" + rows.join("\n"))
-}
+import ./screens { down, end_key, list_rows }
 
 // Runs the scene on a machine that has these reports, and no review yet.
-fn with_reports(rows: [Text], last_headings: Str = usual_last_headings, scene: fn()) {
+pub fn with_reports(rows: [Text], last_headings: Str = usual_last_headings, scene: fn()) {
   scenarios.run(main, autostart: false, () => {
     write_reports(rows, last_headings)
     scene()
@@ -39,7 +21,7 @@ fn with_reports(rows: [Text], last_headings: Str = usual_last_headings, scene: f
 }
 
 // Starts from a new review of these reports at 40 km/h, with its first screen showing.
-fn with_new_review(rows: [Text], options: Str = "", scene: fn(HostProcess)) {
+pub fn with_new_review(rows: [Text], options: Str = "", scene: fn(HostProcess)) {
   with_reports(rows, () => {
     app = open("--speed 40 {options}")
     press(app, "", "q quit")
@@ -47,38 +29,32 @@ fn with_new_review(rows: [Text], options: Str = "", scene: fn(HostProcess)) {
   })
 }
 
-fn open(options: Str = "") -> HostProcess {
+pub fn open(options: Str = "") -> HostProcess {
   start_command("in.csv out.json {options}", has_terminal: true)
 }
 
-fn screen(app: HostProcess) -> Text {
+pub fn screen(app: HostProcess) -> Text {
   var pane = tui.Pane.new(80, 24, 0)
   _ = pane.push(app.terminal_output().bytes)
   pane.frame(0).text()
 }
 
 // Types the keys, and waits for the screen to show the text.
-fn press(app: HostProcess, keys: Str, expected: Str) {
+pub fn press(app: HostProcess, keys: Str, expected: Str) {
   app.type_text(keys)
   expect becomes_true(5s, () => screen(app).contains(expected))
 }
 
-fn on_disk() -> saved.SavedReview {
-  saved.decode(read_file("out.json") else panic("nothing was saved"))
-}
-
-fn saved_journeys() -> List<List<Text>> { on_disk().journeys }
-
-fn quit(app: HostProcess) {
+pub fn quit(app: HostProcess) {
   app.type_text("q")
   expect app.wait_for_exit(5s) == 0
 }
 
 // `output` is all that the terminal was sent, including any lists from before the screen opened.
-data Visit { screen: Text, output: Text }
+pub data Visit { screen: Text, output: Text }
 
 // Opens the review, and quits at once.
-fn visit(options: Str = "") -> Visit {
+pub fn visit(options: Str = "") -> Visit {
   app = open(options)
   press(app, "", "q quit")
   shown = screen(app)
@@ -86,226 +62,33 @@ fn visit(options: Str = "") -> Visit {
   Visit { screen: shown, output: app.terminal_output() }
 }
 
-const three_reports: List<Text> = [
-  row("a", "2026-10-17 08:00", "52,1", "age=adult"),
-  row("b", "2026-10-17 09:00", "52,1"),
-  row("c", "2026-10-17 10:00", "52.1,1"),
-]
+// Expects the run to stop with the review untouched, and returns what it said.
+pub fn refusal(options: Str = "") -> Text {
+  earlier = read_file("out.json")
+  result = run_command("in.csv out.json {options}")
+  expect read_file("out.json") == earlier
+  expect result.exit_code == 1 and result.stdout == ""
+  result.stderr
+}
 
-fn replace_b(new_row: Str) { write_reports([three_reports[0], new_row, three_reports[2]]) }
+pub fn saved_review() -> SavedReview {
+  saved.decode(read_file("out.json") else panic("nothing was saved"))
+}
 
-fn join_a_and_b() {
+pub fn saved_journeys() -> List<List<Text>> { saved_review().journeys }
+
+pub fn saved_answers() -> Text {
+  saved_review().answers.map(answer => answer.text()).join(", ")
+}
+
+// Makes a review of `three_reports` that has one answer.
+pub fn join_a_and_b() {
   app = open("--speed 30")
   press(app, "s", "Saved: a and b")
   quit(app)
 }
 
-// It's 11.12 km from b to c, with an hour to fly it.
-fn join_all_three() {
-  join_a_and_b()
-  app = open()
-  press(app, "s", "Saved: b and c")
-  quit(app)
-}
-
-test "a review carries on where it was, with any new reports" with scenarios {
-  with_reports(three_reports, () => {
-    join_a_and_b()
-    write_reports(three_reports + [row("early", "2026-10-17 07:59", "53,1")])
-    app = open()
-    press(app, "", "4 reports · 30 km/h")
-    expect saved_journeys() == [["early"], ["a", "b"], ["c"]]
-    app.type_text(ctrl_c)
-    expect app.wait_for_exit(5s) == 130
-  })
-}
-
-test "an answer that a correction rules out is dropped only on request" with scenarios {
-  with_reports(three_reports, () => {
-    join_a_and_b()
-    replace_b(row("b", "2026-10-17 09:00", "52,1", "age=juvenile"))
-    result = run_command("in.csv out.json --edited keep")
-    expect result.exit_code == 1 and result.stderr.contains("a and b differ in age")
-    expect saved_journeys() == [["a", "b"], ["c"]]
-    press(open("--edited keep --drop-stale"), "", "At least 2 birds")
-    expect saved_journeys() == [["a"], ["b"], ["c"]]
-  })
-}
-
-test "reopening at a higher speed opens links, and is remembered" with scenarios {
-  with_reports(three_reports, () => {
-    slow = open("--speed 5")
-    press(slow, "s", "No uncertain links are left.")
-    quit(slow)
-    expect on_disk().speed_kmh == 5 and on_disk().lower_bound_by_travel.birds == 2
-
-    for options in ["--speed 30", ""] {
-      app = open(options)
-      press(app, "", "3 reports · 30 km/h")
-      expect screen(app).contains("At least 1 bird ") and screen(app).contains("Queue (1)")
-      quit(app)
-      expect on_disk().speed_kmh == 30 and on_disk().lower_bound_by_travel.birds == 1
-      expect saved_journeys() == [["a", "b"], ["c"]]
-    }
-  })
-}
-
-test "reopening at a lower speed keeps the answers that it allows" with scenarios {
-  with_reports(three_reports, () => {
-    join_all_three()
-    press(open("--speed 11.12"), "", "3 reports · 11.12 km/h")
-    expect on_disk().speed_kmh == 11.12 and saved_journeys() == [["a", "b", "c"]]
-  })
-}
-
-test "reopening at a speed that rules out an answer lists it, and stops" with scenarios {
-  with_reports(three_reports, () => {
-    join_all_three()
-    earlier = read_file("out.json")
-    listing = """
-      These saved answers no longer hold:
-        b and c (same): the flight between b and c would be too fast
-
-      """
-    advice = "birds: correct the reports or the speed, or pass --drop-stale to forget them\n"
-    expect run_command("in.csv out.json --speed 11.119")
-      == CommandResult { exit_code: 1, stderr: listing + advice }
-    expect read_file("out.json") == earlier
-
-    app = open("--speed 11.119 --drop-stale")
-    press(app, "", "3 reports · 11.119 km/h")
-    expect app.terminal_output().contains("b and c (same): the flight between b and c")
-    expect on_disk().speed_kmh == 11.119 and saved_journeys() == [["a", "b"], ["c"]]
-    expect on_disk().answers == [saved.SavedAnswer { a: "a", b: "b", verdict: :same }]
-  })
-}
-
-test "birds marked different stay apart after reopening" with scenarios {
-  with_reports(three_reports, () => {
-    first = open("--speed 30")
-    press(first, "d", "Saved: a and b are different birds.")
-    quit(first)
-
-    app = open(each("", "--speed 900", "--drop-stale"))
-    press(app, "s", "Saved: b and c are the same bird.")
-    press(app, "s", "No uncertain links are left.")
-    expect saved_journeys() == [["a"], ["b", "c"]] and on_disk().lower_bound_overall.birds == 2
-  })
-}
-
-test "an answer isn't dropped because its report was renamed" with scenarios {
-  with_reports(three_reports, () => {
-    first = open("--speed 30")
-    press(first, "d", "Saved: a and b are different birds.")
-    quit(first)
-    earlier = read_file("out.json")
-
-    replace_b(row("B", "2026-10-17 09:00", "52,1"))
-    result = run_command("in.csv out.json")
-    expect result.exit_code == 1
-    expect result.stderr.contains("a and b (different): there's no report b\n")
-    expect read_file("out.json") == earlier
-  })
-}
-
-test "mistakes on the command line are explained, and overwrite nothing" with scenarios {
-  with_reports(three_reports, () => {
-    written = read_file("in.csv") else panic("it was written")
-    expect run_command("in.csv out.json")
-      == CommandResult { exit_code: 1, stderr: "birds: a new review needs --speed KMH\n" }
-    expect run_command("in.csv out.json --speed 0").exit_code == 2
-    expect run_command("none.csv out.json --speed 9").stderr.contains("can't read the reports")
-    expect run_command("in.csv in.csv --speed 9").stderr.contains("isn't a saved review")
-    expect read_file("in.csv") == written and read_file("out.json") is none
-    expect run_command("in.csv out.json --speed 9").stderr.contains("can't use the terminal")
-  })
-}
-
-test "a review that's cut short or can't be read isn't taken for a new one" with scenarios {
-  with_reports(three_reports, () => {
-    join_a_and_b()
-    whole = read_file("out.json") else panic("it was saved")
-    scenarios.main_host().edit_disk((edit disk) => disk.denied = ["out.json"])
-    expect run_command("in.csv out.json --speed 30").stderr.contains("can't read the review")
-    scenarios.main_host().edit_disk((edit disk) => disk.denied = [])
-    expect read_file("out.json") == whole
-
-    part = whole[..each(0, whole.size / 2, whole.size - 2)]
-    write_file("out.json", part)
-    result = run_command("in.csv out.json --speed 30 --drop-stale")
-    expect result.exit_code == 1 and result.stderr.contains("isn't a saved review")
-    expect read_file("out.json") == part
-  })
-}
-
-test "a bad row stops the program before it touches the review" with scenarios {
-  with_reports(three_reports, () => {
-    join_a_and_b()
-    replace_b(row("b", "2026-10-17 9 am", "52,1"))
-    expect run_command("in.csv out.json --drop-stale") == CommandResult {
-      exit_code: 1,
-      stderr: "birds: in.csv: line 3: write the time like 2026-10-17 08:30\n",
-    }
-
-    expect saved_journeys() == [["a", "b"], ["c"]]
-  })
-}
-
-test "an accepted answer survives a kill, a power cut or a failing disk" with scenarios {
-  with_reports(three_reports, () => {
-    app = open("--speed 30")
-    press(app, "s", "Saved: a and b")
-    simulate(() => {
-      app.type_text("s")
-      scenarios.wait(2s)
-    })
-
-    was_accepted = screen(app).contains("Saved: b and c")
-    scenarios.power_loss()
-    journeys = saved_journeys()
-    expect journeys == [["a", "b", "c"]] or (not was_accepted and journeys == [["a", "b"], ["c"]])
-  })
-}
-
-test "when two copies answer at once, one is saved and the other is told" with scenarios {
-  with_reports(three_reports, () => {
-    first = open("--speed 30")
-    press(first, "", "Queue")
-    second = open()
-    press(second, "", "Queue")
-
-    // A copy that's held up for seconds gives up on its turn instead, as the next test shows.
-    sim.set_max_delay(20ms)
-    simulate(only: [], () => {
-      first.type_text("s")
-      second.type_text("d")
-      scenarios.wait(10s)
-    })
-
-    (winner, loser) = if saved_journeys().size == 2 { (first, second) } else { (second, first) }
-    expect screen(winner).contains("Saved: a and b")
-    expect screen(loser).contains("another program has changed the review")
-  })
-}
-
-test "a copy that waits too long for its turn gives up, and erases nothing" with scenarios {
-  with_reports(three_reports, () => {
-    first = open("--speed 30")
-    press(first, "", "Queue")
-    second = open()
-    press(second, "", "Queue")
-    simulate(replay: "slow(Disk.sync_yielding, 1, 8s)", () => {
-      first.type_text("s")
-      scenarios.wait(1s)
-      second.type_text("d")
-      scenarios.wait(10s)
-    })
-
-    expect screen(first).contains("Saved: a and b are the same bird.")
-    expect screen(second).contains(`Not saved: "out.json": it's busy.`)
-    expect saved_journeys() == [["a", "b"], ["c"]]
-  })
-}
+pub const a_is_b = SavedAnswer { a: "A", b: "B", verdict: :same }
 
 const coast: List<Text> = [
   row("1", "2026-10-17 08:00", titchwell),
@@ -319,8 +102,8 @@ const renumbered_coast: List<Text> = [
   row("3", "2026-10-17 10:00", titchwell),
 ]
 
-const one_is_two = saved.SavedAnswer { a: "1", b: "2", verdict: :same }
-const two_is_not_three = saved.SavedAnswer { a: "2", b: "3", verdict: :different }
+const one_is_two = SavedAnswer { a: "1", b: "2", verdict: :same }
+const two_is_not_three = SavedAnswer { a: "2", b: "3", verdict: :different }
 
 // Starts from a review of `coast` that has those two answers.
 fn with_coast_review(scene: fn()) {
@@ -331,15 +114,6 @@ fn with_coast_review(scene: fn()) {
     quit(app)
     scene()
   })
-}
-
-// Expects the run to stop with the review untouched, and returns what it said.
-fn refusal(options: Str = "") -> Text {
-  earlier = read_file("out.json")
-  result = run_command("in.csv out.json {options}")
-  expect read_file("out.json") == earlier
-  expect result.exit_code == 1 and result.stdout == ""
-  result.stderr
 }
 
 const edited_heading = "These reports have been edited since the review was saved:\n"
@@ -370,7 +144,7 @@ test "a correction keeps its answers on request, and isn't asked about again" wi
     Visit { screen: shown, output: said } = visit("--edited keep")
     expect shown.contains("At least 2 birds (1 by travel alone)") and said.contains(listing)
     expect not visit().output.contains("edited")
-    expect on_disk().answers == [one_is_two, two_is_not_three]
+    expect saved_review().answers == [one_is_two, two_is_not_three]
   })
 }
 
@@ -381,7 +155,7 @@ test "after renumbering, every answer is listed and forgotten on request" with s
     for id in 1..=3 { expect said.contains("report {id}: the time was") }
     expect said.contains("1 and 2 (same)") and said.contains("2 and 3 (different)")
     expect shown.contains("Queue (3)  2 Journeys (3)  3 Answers (0)")
-    expect on_disk().answers.is_empty()
+    expect saved_review().answers.is_empty()
   })
 }
 
@@ -392,7 +166,7 @@ test "only the answers that name an edited report are forgotten" with scenarios 
     expect said.contains("2 and 3 (different)") and not said.contains("1 and 2 (same)")
     expect shown.contains("At least 1 bird ") and shown.contains("Queue (1)")
     expect not visit().output.contains("edited")
-    expect on_disk().answers == [one_is_two]
+    expect saved_review().answers == [one_is_two]
   })
 }
 
@@ -402,7 +176,7 @@ test "forgetting an edited report's answers doesn't drop a missing report's" wit
     expect refusal("--edited forget").contains("1 and 2 (same): there's no report 1\n")
     said = visit("--edited forget --drop-stale").output
     expect said.contains("1 and 2 (same)") and said.contains("2 and 3 (different)")
-    expect on_disk().answers.is_empty()
+    expect saved_review().answers.is_empty()
   })
 }
 
@@ -421,7 +195,7 @@ test "answers that are kept still have to pass the rules" with scenarios {
     expect refusal("--edited keep").contains("no longer hold:\n  1 and 2 (same): the flight")
     expect refusal("--drop-stale").ends_with(both_choices)
     expect visit("--edited keep --drop-stale").output.contains("1 and 2 (same): the flight")
-    expect on_disk().answers == [two_is_not_three]
+    expect saved_review().answers == [two_is_not_three]
   })
 }
 
@@ -437,7 +211,7 @@ test "retyping, reordering, notes, doubts and unanswered reports aren't edits" w
       rows[3] = row("4", "2026-10-17 {time}", cley)
       write_reports(rows)
       expect visit().screen.contains("4 reports")
-      expect on_disk().answers == [one_is_two, two_is_not_three]
+      expect saved_review().answers == [one_is_two, two_is_not_three]
     }
 
     rows[1] = row("2", "2026-10-17 10:00", titchwell, "age=adult", notes: "On a lawn")
@@ -456,7 +230,7 @@ test "a review saved without its reports opens, and is protected from then on" w
         + `"answers":[{"a":"1","b":"2","verdict":"same"},{"a":"2","b":"3","verdict":"different"}]}`,
     )
     _ = visit()
-    expect on_disk().answers == [one_is_two, two_is_not_three]
+    expect saved_review().answers == [one_is_two, two_is_not_three]
     write_reports([coast[0], coast[1], row("3", "2026-10-17 14:30", cley)])
     expect refusal().contains("report 3: the time was")
   })
@@ -472,12 +246,13 @@ test "a copy that was open during an edit can't answer for the edited report" wi
 
     _ = visit("--edited keep")
     press(app, "d", "another program has changed the review")
-    expect on_disk().answers == [one_is_two]
+    expect saved_review().answers == [one_is_two]
   })
 }
 
 // A row of the recorder's spreadsheet. A retyped row has the same values, written another way.
 data Entry { id: Int, seen: Seen, is_retyped: Bool = false }
+
 data Seen { hour: Int, second: Int = 0, north: Int = 0, east: Int = 0, age: Age = :unseen }
 
 fn Entry.text(self) -> Text {
@@ -542,14 +317,14 @@ test "however the sheet changes, a run stops just if an answered id now names so
     app = open("--speed 40")
     press(app, if is_unsure { "su" } else { "sd" }, "Answers (2)")
     quit(app)
-    answers = on_disk().answers
+    answers = saved_review().answers
 
     rows = sheet_after(changes)
     write_reports(rows.map(entry => entry.text()))
     edited = rows.filter(entry => entry.id != 4 and entry.seen != sheet[entry.id - 1].seen)
     if edited.is_empty() {
       press(open(), "", "Answers (2)")
-      expect on_disk().answers == answers
+      expect saved_review().answers == answers
     } else {
       said = refusal("--drop-stale")
       for entry in rows {
@@ -559,42 +334,12 @@ test "however the sheet changes, a run stops just if an answered id now names so
       ids = edited.map(entry => "{entry.id}")
       kept = answers.filter(answer => not ids.has(answer.a) and not ids.has(answer.b))
       listed = visit("--edited forget").output
-      expect on_disk().answers == kept
+      expect saved_review().answers == kept
       for answer in answers {
         expect listed.contains("{answer.a} and {answer.b} (") != kept.has(answer)
       }
     }
   })
-}
-
-// Two reports at one site, the first of which has a red ring.
-fn red_ring_and(other_ring: Str) -> List<Text> {
-  [
-    row("1", "2026-10-17 08:00", titchwell, "ring=red"),
-    row("2", "2026-10-17 10:00", titchwell, "ring={other_ring}"),
-  ]
-}
-
-test "a ring that wasn't seen doesn't make a second bird" with scenarios {
-  with_new_review(red_ring_and(each("n/a", "N/A", "Not  seen", "not known", "-")), app => {
-    expect screen(app).contains("At least 1 bird ") and screen(app).contains("Queue (1)")
-    quit(app)
-  })
-}
-
-test "having no ring, or one with the code NA, makes a second bird" with scenarios {
-  with_new_review(red_ring_and(each("none", "NA")), app => {
-    expect screen(app).contains("At least 2 birds (1 by travel alone)")
-    expect screen(app).contains("Queue (0)")
-    quit(app)
-  })
-}
-
-fn two_watchers(first: Str = "", second: Str = "") -> List<Text> {
-  [
-    row("A", "2026-10-17 08:00", titchwell, accuracy: first),
-    row("B", "2026-10-17 08:00", hide, accuracy: second),
-  ]
 }
 
 test "two watchers saw two birds if their margins don't meet" with scenarios {
@@ -633,20 +378,18 @@ test "the default accuracy doesn't apply to a report that gives its own, even 0"
   })
 }
 
-const a_is_b = saved.SavedAnswer { a: "A", b: "B", verdict: :same }
-
 test "the default accuracy is saved, and lowering it makes answers stale" with scenarios {
   with_new_review(two_watchers(), "--accuracy 100", app => {
     expect screen(app).count("±100 m") == 3  // It's beside the speed, and on both cards.
     press(app, "s", "Saved: A and B")
     quit(app)
     expect visit().screen.contains("2 reports · 40 km/h · ±100 m")
-    expect on_disk().answers == [a_is_b] and on_disk().default_accuracy_metres == 100
+    expect saved_review().answers == [a_is_b] and saved_review().default_accuracy_metres == 100
 
     said = refusal("--accuracy {each(50, 0)}")
     expect said.contains("no longer hold:\n  A and B (same): ") and not said.contains("edited")
     expect visit("--accuracy 50 --drop-stale").screen.contains("At least 2 birds")
-    expect on_disk().answers.is_empty() and on_disk().default_accuracy_metres == 50
+    expect saved_review().answers.is_empty() and saved_review().default_accuracy_metres == 50
     expect not visit("--accuracy 0").screen.contains("±")
   })
 }
@@ -654,20 +397,8 @@ test "the default accuracy is saved, and lowering it makes answers stale" with s
 test "changing the speed or taking back an answer keeps the default accuracy" with scenarios {
   with_new_review(two_watchers(), "--accuracy 100000", app => {
     press(app, "szv50\r", "50 km/h · ±100000 m")
-    expect on_disk().default_accuracy_metres == 100_000
+    expect saved_review().default_accuracy_metres == 100_000
   })
-}
-
-test "--accuracy takes only whole metres up to 100 km" with scenarios {
-  with_reports(three_reports, () => {
-    accuracy = each("100001", "-1", "12.5", "100m", "")
-    expect run_command("in.csv out.json --speed 40 --accuracy {accuracy}").exit_code == 2
-    expect read_file("out.json") is none
-  })
-}
-
-fn titchwell_and_cley(time: Str, accuracy: Str = "") -> List<Text> {
-  [row("A", "2026-10-17 08:00", titchwell), row("B", time, cley, accuracy: accuracy)]
 }
 
 test "a span is in reach if any of its moments is, and is listed by its start" with scenarios {
@@ -708,7 +439,7 @@ test "a bird seen at Titchwell every hour can't also be that morning's Cley bird
     press(app, "s", "Journeys (1)")
     press(app, "v59\r", "Refused: C has no moment that fits")
     quit(app)
-    expect on_disk().speed_kmh == 60 and saved_journeys() == [["A", "C", "B"]]
+    expect saved_review().speed_kmh == 60 and saved_journeys() == [["A", "C", "B"]]
     expect refusal("--speed 59").contains("A and C (same): C has no moment that fits")
   })
 }
@@ -775,43 +506,9 @@ test "a review from before margins and spans has none of either" with scenarios 
 
     write_reports(titchwell_and_cley("2026-10-17 12:00"))
     expect not visit().screen.contains("±")
-    expect on_disk().answers == [a_is_b] and on_disk().default_accuracy_metres == 0
+    expect saved_review().answers == [a_is_b] and saved_review().default_accuracy_metres == 0
   })
 }
-
-test "a bad accuracy or span stops the program at its line" with scenarios {
-  (time, accuracy) = if each(false, true) {
-    ("2026-10-17 08:00", each("-1", "12.5", "100m", "100001"))
-  } else {
-    (
-      each(
-        "2026-10-17 22:00 to 02:00",
-        "2026-10-18 to 2026-10-17",
-        "2026-10-17 to 11:00",
-        "2026-10-17 07:00+01:00 to 11:00",
-        "2026-10-17 07:00-11:00",
-      ),
-      "",
-    )
-  }
-
-  with_reports([row("A", time, titchwell, accuracy: accuracy)], () => {
-    expect refusal("--speed 40").starts_with("birds: in.csv: line 2: ")
-  })
-}
-
-test "the widest margin, a night's watch and a span with offsets all load" with scenarios {
-  time = each("2026-10-17 22:00 to 2026-10-18 02:00", "2026-10-17 07:00+01:00 to 11:00+01:00")
-  with_new_review([row("A", time, titchwell, accuracy: "100000")], app => press(app, "2", time))
-}
-
-const stay_and_flight: List<Text> = [
-  row("A", "2026-10-17 08:00", titchwell),
-  row("B", "2026-10-17 09:00", titchwell),
-  row("C", "2026-10-17 11:00", titchwell),
-  row("D", "2026-10-17 15:00", titchwell),
-  row("E", "2026-10-17 18:00", cley),
-]
 
 const two_stays: List<Text> = [
   row("A", "2026-10-17 08:00", titchwell),
@@ -819,8 +516,6 @@ const two_stays: List<Text> = [
   row("C", "2026-10-17 08:00", cley),
   row("D", "2026-10-17 08:30", cley),
 ]
-
-fn saved_answers() -> Text { on_disk().answers.map(answer => answer.text()).join(", ") }
 
 test "p joins a bird that stayed put, whichever row is selected, and leaves its flight"
     with scenarios {
@@ -926,7 +621,7 @@ test "p is saved whole or not at all, despite a kill, a power cut or a failing d
 
     was_accepted = screen(app).contains("Saved: joined 3 links.")
     scenarios.power_loss()
-    count = on_disk().answers.size
+    count = saved_review().answers.size
     expect count == 3 or (not was_accepted and count == 0)
   })
 }
@@ -956,7 +651,7 @@ test "p is one step for z, even after another answer" with scenarios {
   with_new_review(stay_and_flight, app => {
     press(app, "psz", "Withdrawn: D and E are the same bird.")
     press(app, "z", "Withdrawn: 3 answers.")
-    expect on_disk().answers.is_empty()
+    expect saved_review().answers.is_empty()
   })
 }
 
@@ -983,7 +678,7 @@ test "z restores the speed, and keeps the answer before it" with scenarios {
   with_new_review(stay_and_flight, app => {
     press(app, "sv50\r", "Saved: the speed is 50 km/h.")
     press(app, "z", "Restored: the speed is 40 km/h.")
-    expect on_disk().speed_kmh == 40 and saved_answers() == "A and B (same)"
+    expect saved_review().speed_kmh == 40 and saved_answers() == "A and B (same)"
     press(app, "z", "Withdrawn: A and B are the same bird.")
     press(app, "z", "There's no answer to undo.")
   })
@@ -995,7 +690,7 @@ test "on reopening, z withdraws the latest answer, and the speed stays" with sce
     quit(app)
     (options, speed) = each(("", "50.000"), ("--speed 60", "60.000"))
     press(open(options), "z", "Withdrawn: A and B are the same bird.")
-    expect "{on_disk().speed_kmh}" == speed and on_disk().answers.is_empty()
+    expect "{saved_review().speed_kmh}" == speed and saved_review().answers.is_empty()
   })
 }
 
@@ -1005,7 +700,7 @@ test "p is one step for z, even after one of its answers was withdrawn" with sce
     press(app, "z", "Restored: B and C are the same bird.")
     expect saved_answers() == "A and B (same), B and C (same), C and D (same)"
     press(app, "z", "Withdrawn: 3 answers.")
-    expect on_disk().answers.is_empty()
+    expect saved_review().answers.is_empty()
   })
 }
 
@@ -1047,32 +742,6 @@ test "p takes a margin of up to 1,000 m, and a span of up to 24 hours" with scen
   with_new_review(rows, options, app => {
     press(app, "p", if is_joined { "Saved: joined 1 link." } else { "There's nothing to join." })
   })
-}
-
-test "a heading that's nearly accuracy is named and refused" with scenarios {
-  with_reports(three_reports, () => {
-    if each(false, true) { join_a_and_b() }
-    heading = each("accuracy (m)", "Accuracy_m", "GPS accuracy")
-    write_reports(two_watchers("100", "100"), last_headings: "{heading},notes")
-    expect refusal("--speed 40 --drop-stale")
-      == `birds: in.csv: there's no column named accuracy. If "`
-        + heading
-        + `" has the accuracies, call it accuracy`
-        + "\n"
-  })
-}
-
-test "other headings are ignored beside accuracy, or if they don't have that word" with scenarios {
-  (last_headings, count) = each(
-    ("Accuracy,notes", "At least 1 bird (1 by travel alone)"),
-    ("Accuracy,accuracy notes", "At least 1 bird (1 by travel alone)"),
-    ("precision,notes", "At least 2 birds (2 by travel alone)"),
-  )
-  rows = [
-    row("A", "2026-10-17 08:00", titchwell, accuracy: "100", notes: "100"),
-    row("B", "2026-10-17 08:00", hide, accuracy: "100", notes: "100"),
-  ]
-  with_reports(rows, last_headings, () => { expect visit("--speed 40").screen.contains(count) })
 }
 
 test "p can raise the count, if a report could be either of two birds" with scenarios {
