@@ -5,6 +5,9 @@ pub const end_key = "\x1b[F"
 pub const escape = "\x1b"
 pub const ctrl_c = "\x03"
 
+// What the program sends the terminal as it ends.
+pub const leave_full_screen = "\x1b[?1049l"
+
 // The lines that have the page's list on the left, and the map on the right.
 fn lines_beside_map(screen: Str) -> List<Str> {
   screen.lines().filter(line => line.contains("│") and not line.starts_with("│"))

@@ -10,6 +10,7 @@ import os
 import pty
 import random
 import select
+import signal
 import struct
 import subprocess
 import termios
@@ -108,8 +109,11 @@ def check_edits(command, saved):
     assert json.loads(review_file.read_text())["answers"] == []
 
 
-def type_keys(command, steps):
-    """Waits for each step's text after typing its key. Returns the seconds to open, and for each step."""
+def type_keys(command, steps, stop_signal=None):
+    """Waits for each step's text after typing its key, and then quits or sends the signal.
+
+    Returns the seconds to open, and for each step.
+    """
     terminal, device = pty.openpty()
     fcntl.ioctl(device, termios.TIOCSWINSZ, struct.pack("4H", 24, 80, 0, 0))
     mode = termios.tcgetattr(device)
@@ -119,9 +123,12 @@ def type_keys(command, steps):
         for key, text in steps:
             os.write(terminal, key)
             times.append(wait_for(terminal, text))
-        os.write(terminal, b"q")
+        if stop_signal:
+            child.send_signal(stop_signal)
+        else:
+            os.write(terminal, b"q")
         wait_for(terminal, b"\x1b[?1049l")  # It leaves the full screen.
-        assert child.wait(60) == 0
+        assert child.wait(60) == (-stop_signal if stop_signal else 0)
     finally:
         child.kill()
 
@@ -170,6 +177,16 @@ def join_stays(name, markings, birds):
     assert max(joining, undoing) < 3, "it should take a second or so, even on a busy machine"
 
 
+def terminate():
+    """SIGTERM has to put the terminal back, end the program by that signal, and leave the answer saved."""
+    write_reports(12, is_rough=False)
+    command = [os.environ["PROGRAM"], "reports.csv", "terminated.json", "--speed", "40"]
+    type_keys(command, [(b"s", b"Saved:")], signal.SIGTERM)
+    [answer] = json.loads(Path("terminated.json").read_text())["answers"]
+    assert answer["verdict"] == "same"
+
+
+terminate()
 review(60)
 review(1000)
 review(500, is_rough=True)

@@ -1,7 +1,8 @@
 // Reopening a review after its reports have been edited.
 import server/scenarios { read_file, run_command, write_file }
 import ../main {
-  Visit, a_is_b, open, press, quit, refusal, saved_review, visit, with_new_review, with_reports,
+  Visit, a_is_b, open, press, quit, refusal, saved_answers, saved_review, visit, with_new_review,
+  with_reports,
 }
 import ../samples { Age }
 import ../saved { SavedAnswer }
@@ -113,6 +114,28 @@ test "answers that are kept still have to pass the rules" with scenarios {
     expect refusal("--drop-stale").ends_with(both_choices)
     expect visit("--edited keep --drop-stale").output.contains("1 and 2 (same): the flight")
     expect saved_review().answers == [two_is_not_three]
+  })
+}
+
+test "a correction can cost an answer about two other reports" with scenarios {
+  others = [
+    row("B", "2026-10-17 09:00", titchwell),
+    row("C", "2026-10-17 11:00", titchwell, "age=juvenile"),
+  ]
+  with_new_review([row("A", "2026-10-17 08:00", titchwell)] + others, app => {
+    press(app, "ss", "Saved: B and C are the same bird.")
+    quit(app)
+
+    write_reports([row("A", "2026-10-17 08:00", titchwell, "age=adult")] + others)
+    reopened = visit("--edited keep --drop-stale")
+    expect reopened.output.replace("\r", "").starts_with(
+      edited_heading
+        + "  report A: the definite markings were blank and are (age=adult)\n"
+        + "These saved answers no longer hold:\n"
+        + "  B and C (same): A and C differ in age\n"
+    )
+    expect saved_answers() == "A and B (same)"
+    expect reopened.screen.contains("At least 2 birds (1 by travel alone)")
   })
 }
 

@@ -1,7 +1,8 @@
 // How the program takes its command line and the CSV, and what it says about mistakes in them.
 import server/scenarios { CommandResult, read_file, run_command }
 import ../main {
-  join_a_and_b, press, quit, refusal, saved_journeys, screen, visit, with_new_review, with_reports,
+  join_a_and_b, press, quit, refusal, saved_journeys, saved_review, screen, visit, with_new_review,
+  with_reports,
 }
 import ./sheets { hide, replace_b, row, three_reports, titchwell, two_watchers, write_reports }
 
@@ -63,6 +64,37 @@ test "a bad accuracy or span stops the program at its line" with scenarios {
 test "the widest margin, a night's watch and a span with offsets all load" with scenarios {
   time = each("2026-10-17 22:00 to 2026-10-18 02:00", "2026-10-17 07:00+01:00 to 11:00+01:00")
   with_new_review([row("A", time, titchwell, accuracy: "100000")], app => press(app, "2", time))
+}
+
+test "a time with no colon anywhere is refused, even if it has minutes" with scenarios {
+  time = each("20261017T0700", "20261017T0700Z", "20261017T0700+0100")
+  with_reports([row("A", time, titchwell)], () => {
+    expect refusal("--speed 40") == "birds: in.csv: line 2: write the time like 2026-10-17 08:30\n"
+  })
+}
+
+test "a date with no dashes loads alone, or with a time whose offset has a colon" with scenarios {
+  midnight = 1_792_195_200s  // 2026-10-17 began this long after 1970 did, in UTC.
+  (time, start, length) =
+    each(("20261017T0700+01:00", midnight + 6h, 0s), ("20261017", midnight, 24h))
+  with_new_review([row("A", time, titchwell)], _ => {
+    [report] = saved_review().reports else panic("there's one row")
+    expect report.time_micros == start.micros() and report.span_micros == length.micros()
+  })
+}
+
+test "two columns with one heading are refused, even if they'd be ignored" with scenarios {
+  with_reports(three_reports, each("notes,Notes", "observer,observer"), () => {
+    expect refusal("--speed 40") == "birds: in.csv: line 1: two columns have the same name\n"
+  })
+}
+
+test "two headings that are nearly accuracy are both named" with scenarios {
+  with_reports(three_reports, "accuracy (m),GPS accuracy", () => {
+    expect refusal("--speed 40")
+      == "birds: in.csv: there's no column named accuracy. "
+        + "If \"accuracy (m)\" or \"GPS accuracy\" has the accuracies, call it accuracy\n"
+  })
 }
 
 test "a heading that's nearly accuracy is named and refused" with scenarios {

@@ -1,11 +1,12 @@
 // Carrying on with a saved review, and the answers that have gone stale since.
 import server/scenarios { CommandResult, read_file, run_command, write_file }
 import ../main {
-  join_a_and_b, open, press, quit, saved_journeys, saved_review, screen, with_reports,
+  join_a_and_b, open, press, quit, saved_journeys, saved_review, screen, with_new_review,
+  with_reports,
 }
 import ../saved { SavedAnswer }
 import ../screens { ctrl_c }
-import ./sheets { replace_b, row, three_reports, write_reports }
+import ./sheets { replace_b, row, stay_and_flight, three_reports, write_reports }
 
 // It's 11.12 km from b to c, with an hour to fly it.
 fn join_all_three() {
@@ -129,5 +130,22 @@ test "a review that's cut short or can't be read isn't taken for a new one" with
     result = run_command("in.csv out.json --speed 30 --drop-stale")
     expect result.exit_code == 1 and result.stderr.contains("isn't a saved review")
     expect read_file("out.json") == part
+  })
+}
+
+test "deleting a report drops its answer of different, so p can join the rest" with scenarios {
+  [a, b, c, ..] = stay_and_flight else panic("it has five reports")
+  with_new_review([a, b, c], first => {
+    press(first, "sd", "Saved: B and C are different birds.")
+    quit(first)
+
+    write_reports([a, c])
+    app = open("--drop-stale")
+    press(app, "", "At least 1 bird (1 by travel alone)")
+    expect app.terminal_output().contains("A and B (same): there's no report B")
+    expect app.terminal_output().contains("B and C (different): there's no report B")
+    press(app, "z", "There's no answer to undo.")
+    press(app, "p", "Saved: joined 1 link.")
+    expect saved_journeys() == [["A", "C"]]
   })
 }

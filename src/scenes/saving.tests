@@ -1,8 +1,9 @@
 // Saves that meet a crash, a failing disk or a second copy of the program.
 import sim
 import server/scenarios
-import ../main { open, press, saved_journeys, screen, with_reports }
-import ./sheets { three_reports }
+import ../main { open, press, saved_answers, saved_journeys, screen, with_new_review, with_reports }
+import ../screens { leave_full_screen }
+import ./sheets { stay_and_flight, three_reports }
 
 test "an accepted answer survives a kill, a power cut or a failing disk" with scenarios {
   with_reports(three_reports, () => {
@@ -57,5 +58,16 @@ test "a copy that waits too long for its turn gives up, and erases nothing" with
     expect screen(first).contains("Saved: a and b are the same bird.")
     expect screen(second).contains(`Not saved: "out.json": it's busy.`)
     expect saved_journeys() == [["a", "b"], ["c"]]
+  })
+}
+
+// test/run.py checks that it's the signal that ends the built program, and not an exit code.
+test "SIGTERM leaves the full screen, and the answer before it is saved" with scenarios {
+  with_new_review(stay_and_flight, app => {
+    press(app, "s", "Saved: A and B are the same bird.")
+    app.signal(:term)
+    expect app.wait_for_exit(5s) == 128 + 15
+    expect app.terminal_output().contains(leave_full_screen)
+    expect saved_answers() == "A and B (same)"
   })
 }

@@ -174,3 +174,21 @@ test "p is saved whole or not at all, despite a kill, a power cut or a failing d
     expect count == 3 or (not was_accepted and count == 0)
   })
 }
+
+test "five reports that conflict in a ring count as two birds, and after p as three"
+    with scenarios {
+  rows = [
+    row("A", "2026-10-17 08:00", titchwell, "a=1; e=2"),
+    row("B", "2026-10-17 09:00", titchwell, "a=2; b=1"),
+    row("C", "2026-10-17 10:00", titchwell, "b=2; c=1"),
+    row("D", "2026-10-17 11:00", titchwell, "c=2; d=1"),
+    row("E", "2026-10-17 12:00", titchwell, "d=2; e=1"),
+  ]
+  with_new_review(rows, app => {
+    expect screen(app).contains("At least 2 birds (1 by travel alone)")
+    expect screen(app).contains("Queue (5)")
+    press(app, "p", "No uncertain links are left.")
+    expect saved_answers() == "A and C (same), B and D (same)"
+    expect screen(app).contains("At least 3 birds (1 by travel alone)")
+  })
+}

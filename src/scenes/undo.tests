@@ -1,7 +1,7 @@
 // The key z, which undoes the latest change.
 import server/scenarios { read_file }
 import ../main { open, press, quit, saved_answers, saved_review, screen, with_new_review }
-import ../screens { down, end_key }
+import ../screens { down, end_key, list_rows }
 import ./sheets { stay_and_flight }
 
 // The answers page has the newest first, so this withdraws the oldest.
@@ -79,5 +79,38 @@ test "p is one step for z, even after one of its answers was withdrawn" with sce
     expect saved_answers() == "A and B (same), B and C (same), C and D (same)"
     press(app, "z", "Withdrawn: 3 answers.")
     expect saved_review().answers.is_empty()
+  })
+}
+
+test "z undoes a speed that only just fits a flight, and not one that was refused" with scenarios {
+  with_new_review(stay_and_flight, app => {
+    press(app, "ps", "Saved: D and E are the same bird.")
+    earlier = read_file("out.json")
+    press(app, "v9.962\r", "Refused: the flight between D and E would be too fast.")
+    expect screen(app).words().list().join(" ").contains("too fast. Split that journey first.")
+    expect read_file("out.json") == earlier
+
+    press(app, "v9.963\r", "Saved: the speed is 9.963 km/h.")
+    press(app, "z", "Restored: the speed is 40 km/h.")
+    press(app, "z", "Withdrawn: D and E are the same bird.")
+  })
+}
+
+test "z restores a withdrawn answer of different, and the count with it" with scenarios {
+  with_new_review(stay_and_flight, app => {
+    press(app, "d3x", "Withdrawn: A and B are different birds.")
+    press(app, "z", "Restored: A and B are different birds.")
+    expect screen(app).contains("At least 2 birds (1 by travel alone)")
+    expect screen(app).contains("Queue (9)")
+  })
+}
+
+test "z restores a withdrawn answer of unknown, which sends its link to the back" with scenarios {
+  with_new_review(stay_and_flight, app => {
+    press(app, "u3x", "Withdrawn: A and B may or may not be one bird.")
+    press(app, "z", "Restored: A and B may or may not be one bird.")
+    press(app, "1", "? A and B")
+    links = list_rows(screen(app))
+    expect screen(app).contains("Queue (10)") and links[9..] == ["? A and B 0 m 1 h 00"]
   })
 }
