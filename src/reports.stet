@@ -2,6 +2,8 @@
 import csv
 import unicode
 import zone
+import ./cells { BadCell, looks_empty, spelling }
+import ./markings
 import ./position { Degrees, Latitude, Longitude, Position }
 import ./sighting { Accuracy, Sighting }
 import ./span { Span }
@@ -23,7 +25,7 @@ pub fn parse(text: Str) -> List<Sighting> fails BadReports {
 
   claim if succeeds {
     every report in result {
-      has_definite_markings(report.definite, report.written_markings)
+      markings.are_definite_in(report.definite, report.written_markings)
     }
   }
 
@@ -39,7 +41,7 @@ fn parse_rows(text: Str) -> List<Sighting> {
   claim if succeeds { result.all_distinct(report => report.id) }
   claim if succeeds {
     every report in result {
-      has_definite_markings(report.definite, report.written_markings)
+      markings.are_definite_in(report.definite, report.written_markings)
     }
   }
 
@@ -69,7 +71,7 @@ fn parse_rows(text: Str) -> List<Sighting> {
     position = read_position(reader)
     accuracy = read_accuracy(reader)
     written_markings = cell(reader, "markings")
-    definite = definite_markings(written_markings) catch e { fail bad_row(reader, e.problem) }
+    definite = markings.read_definite(written_markings) catch e { fail bad_row(reader, e.problem) }
     sightings.push(Sighting {
       id,
       time,
@@ -118,27 +120,12 @@ fn required_columns_found(text: Str, separator: csv.Separator) -> Int {
   reader.row.count(heading => required_columns.has(spelling(heading)))
 }
 
-// Headings and markings are compared in this form, which leaves out how they happened to be typed.
-fn spelling(words: Str) -> Text {
-  var visible = ""
-  for char in words.chars {
-    if unicode.is_default_ignorable(char) { continue }
-    visible.push_char(if unicode.category(char) is :dash_punctuation { '-' } else { char })
-  }
-
-  unicode.name_key(unicode.words(visible).join(" "))
-}
-
-fn looks_empty(text: Str) -> Bool { spelling(text).is_empty() }
-
 // An optional column that isn't there reads as blank.
 fn cell(reader: csv.Reader, column: Str) -> Text { unicode.trim(reader.get(column) else "") }
 
 fn bad_row(reader: csv.Reader, problem: Str) -> BadReports {
   BadReports { message: "line {reader.line}: {problem}" }
 }
-
-type BadTime { problem: Text }
 
 const offset_advice = "give a UTC offset for every time, or for none"
 
@@ -163,15 +150,15 @@ fn parse_span(text: Str) -> (Span, Bool) {
     (none, none) => {
       (start, has_offset) = read_time(from)
       (end, end_has_offset) = read_time(with_date(to, from))
-      if has_offset != end_has_offset { fail BadTime { problem: offset_advice } }
+      if has_offset != end_has_offset { fail BadCell { problem: offset_advice } }
       (span_between(start, end), has_offset)
     }
-    else => fail BadTime { problem: "write both ends of the span as dates, or both as times" }
+    else => fail BadCell { problem: "write both ends of the span as dates, or both as times" }
   }
 }
 
 fn span_between(start: Moment, end: Moment) -> Span {
-  if end < start { fail BadTime { problem: "the span ends before it starts" } }
+  if end < start { fail BadCell { problem: "the span ends before it starts" } }
   Span { start, end }
 }
 
@@ -195,8 +182,8 @@ fn with_date(end: Str, start: Str) -> Text {
 }
 
 fn read_time(text: Str) -> (Moment, Bool) {
-  if looks_like_span(text) { fail BadTime { problem: span_advice } }
-  parse_time(text) else fail BadTime { problem: "write the time like 2026-10-17 08:30" }
+  if looks_like_span(text) { fail BadCell { problem: span_advice } }
+  parse_time(text) else fail BadCell { problem: "write the time like 2026-10-17 08:30" }
 }
 
 // "2026-10-17 07:00-11:00" is more likely a morning's watch than a time 11 hours behind UTC. This
@@ -258,63 +245,3 @@ fn read_accuracy(reader: csv.Reader) -> Accuracy? {
 }
 
 fn parse_accuracy(text: Str) -> Accuracy? { Accuracy.of(try text.parse_digits(10)) }
-
-// "none" isn't one, since it means seen to be absent, and nor is "na", which can be a ring's code.
-const unseen_values: [Str] = ["", "unknown", "n/a", "not seen", "not known", "-"]
-
-// Markings look like "age=adult; sex=male?". Those that are in doubt are left out.
-fn definite_markings(written: Str) -> Map<Text, Text> fails BadMarkings {
-  claim if succeeds { has_definite_markings(result, written) }
-
-  var definite = Map<Text, Text>()
-  spec var done = List<Str>()
-  for marking in written.split(';') {
-    invariant written.parts(';') == done + _rest.remaining()
-    invariant every earlier in done {
-      if sure_of(earlier) is some((feature, value)) { definite.get(feature) == value }
-    }
-
-    invariant every feature, value in definite {
-      any earlier in done { sure_of(earlier) == (feature, value) }
-    }
-
-    spec done = done + [marking]
-    (feature, value) = parse_marking(marking) else {
-      if looks_empty(marking) { continue }
-      fail BadMarkings { problem: "write the markings like age=adult; sex=male?" }
-    }
-
-    if marking.contains("?") or unseen_values.has(value) { continue }
-    if definite.get_or_insert(feature, value) != value {
-      fail BadMarkings { problem: "the markings give {feature} two values" }
-    }
-  }
-
-  definite
-}
-
-type BadMarkings { problem: Text }
-
-// Whether `definite` has every marking that the observer was sure of, and no other.
-spec fn has_definite_markings(definite: Map<Text, Text>, written: Str) -> Bool {
-  has_all = every marking in written.split(';') {
-    if sure_of(marking) is some((feature, value)) { definite.get(feature) == value }
-  }
-
-  has_all and every feature, value in definite {
-    any marking in written.split(';') { sure_of(marking) == (feature, value) }
-  }
-}
-
-spec fn sure_of(marking: Str) -> (Text, Text)? {
-  opaque
-  if marking.contains("?") { return none }
-  (feature, value) = try parse_marking(marking)
-  is_unseen = value is "" | "unknown" | "n/a" | "not seen" | "not known" | "-"
-  if is_unseen { none } else { (feature, value) }
-}
-
-fn parse_marking(text: Str) -> (Text, Text)? {
-  [feature, value] = text.split('=').map(part => spelling(part)) else return none
-  if feature.is_empty() { none } else { (feature, value) }
-}
