@@ -1,9 +1,10 @@
-// Reads the recorder's reports from CSV.
+// Reads the recorder's reports from the headings and rows of a CSV file. Times and markings have
+// modules of their own.
 import csv
 import unicode
 import ./cells { BadCell, looks_empty, spelling }
 import ./markings
-import ./position { Degrees, Latitude, Longitude, Position }
+import ./position { Degrees, Position }
 import ./sighting { Accuracy, Sighting }
 import ./times
 
@@ -56,36 +57,73 @@ fn parse_rows(text: Str) -> List<Sighting> {
     // Spreadsheets often end with rows of empty cells.
     if reader.row.all(value => looks_empty(value)) { continue }
 
-    id = cell(reader, "id")
-    if id.is_empty() { fail bad_row(reader, "the id is blank") }
-    if not ids.add(id) { fail bad_row(reader, "the id {id} is used twice") }
-
-    written_time = cell(reader, "time")
-    (time, has_offset) = times.read_span(written_time) catch e { fail bad_row(reader, e.problem) }
-    if uses_offsets is some(expected) and has_offset != expected {
-      fail bad_row(reader, times.offset_advice)
+    report = read_row(reader, edit ids, edit uses_offsets) catch e {
+      fail BadReports { message: "line {reader.line}: {e.problem}" }
     }
 
-    uses_offsets = has_offset
-    position = read_position(reader)
-    accuracy = read_accuracy(reader)
-    written_markings = cell(reader, "markings")
-    definite = markings.read_definite(written_markings) catch e { fail bad_row(reader, e.problem) }
-    sightings.push(Sighting {
-      id,
-      time,
-      position,
-      accuracy,
-      definite,
-      written_time,
-      written_markings,
-      place: cell(reader, "place"),
-      notes: cell(reader, "notes"),
-    })
+    sightings.push(report)
   }
 
   sightings
 }
+
+// `ids` and `uses_offsets` describe the earlier rows, and this brings them up to date.
+fn read_row(reader: csv.Reader, edit ids: Set<Text>, edit uses_offsets: Bool?) -> Sighting
+    fails BadCell {
+  claim if succeeds {
+    not (old ids).has(result.id) and ids.has(result.id) and ids.has_all(old ids)
+  }
+
+  claim if succeeds {
+    markings.are_definite_in(result.definite, result.written_markings)
+  }
+
+  id = cell(reader, "id")
+  if id.is_empty() { fail BadCell { problem: "the id is blank" } }
+  if not ids.add(id) { fail BadCell { problem: "the id {id} is used twice" } }
+
+  written_time = cell(reader, "time")
+  time = times.read_span(written_time)
+  if uses_offsets is some(expected) and time.has_offsets != expected { fail times.mixed_offsets }
+  uses_offsets = time.has_offsets
+
+  written_markings = cell(reader, "markings")
+  Sighting {
+    id,
+    time: time.span,
+    position: read_position(cell(reader, "latitude"), cell(reader, "longitude")),
+    accuracy: read_accuracy(cell(reader, "accuracy")),
+    definite: markings.read_definite(written_markings),
+    written_time,
+    written_markings,
+    place: cell(reader, "place"),
+    notes: cell(reader, "notes"),
+  }
+}
+
+// An optional column that isn't there reads as blank.
+fn cell(reader: csv.Reader, column: Str) -> Text { unicode.trim(reader.get(column) else "") }
+
+fn read_position(written_latitude: Str, written_longitude: Str) -> Position fails BadCell {
+  latitude = parse_degrees(written_latitude, 90.0)
+    else fail BadCell { problem: "the latitude must be a number from -90 to 90" }
+  longitude = parse_degrees(written_longitude, 180.0)
+    else fail BadCell { problem: "the longitude must be a number from -180 to 180" }
+  Position { latitude, longitude }
+}
+
+fn parse_degrees(text: Str, limit: F64) -> Degrees? {
+  number = try text.to_float()
+  if number.abs() <= limit { Degrees.from_float(number, :half_even) } else { none }
+}
+
+fn read_accuracy(written: Str) -> Accuracy? fails BadCell {
+  if looks_empty(written) { return none }
+  parse_accuracy(written)
+    else fail BadCell { problem: "the accuracy must be a whole number of metres from 0 to 100000" }
+}
+
+fn parse_accuracy(text: Str) -> Accuracy? { Accuracy.of(try text.parse_digits(10)) }
 
 fn check_headings(headings: [Text]) {
   names = headings.map(heading => spelling(heading))
@@ -118,32 +156,3 @@ fn required_columns_found(text: Str, separator: csv.Separator) -> Int {
   _ = reader.next() catch _ { return 0 }  // The wrong separator can put a quote inside a cell.
   reader.row.count(heading => required_columns.has(spelling(heading)))
 }
-
-// An optional column that isn't there reads as blank.
-fn cell(reader: csv.Reader, column: Str) -> Text { unicode.trim(reader.get(column) else "") }
-
-fn bad_row(reader: csv.Reader, problem: Str) -> BadReports {
-  BadReports { message: "line {reader.line}: {problem}" }
-}
-
-fn read_position(reader: csv.Reader) -> Position {
-  latitude = parse_degrees(cell(reader, "latitude"), 90.0)
-    else fail bad_row(reader, "the latitude must be a number from -90 to 90")
-  longitude = parse_degrees(cell(reader, "longitude"), 180.0)
-    else fail bad_row(reader, "the longitude must be a number from -180 to 180")
-  Position { latitude, longitude }
-}
-
-fn parse_degrees(text: Str, limit: F64) -> Degrees? {
-  number = try text.to_float()
-  if number.abs() <= limit { Degrees.from_float(number, :half_even) } else { none }
-}
-
-fn read_accuracy(reader: csv.Reader) -> Accuracy? {
-  written = cell(reader, "accuracy")
-  if looks_empty(written) { return none }
-  parse_accuracy(written)
-    else fail bad_row(reader, "the accuracy must be a whole number of metres from 0 to 100000")
-}
-
-fn parse_accuracy(text: Str) -> Accuracy? { Accuracy.of(try text.parse_digits(10)) }

@@ -41,6 +41,22 @@ test "a mistake is reported with its line" {
   }
 }
 
+test "a row with several mistakes is refused for the first, in the order of these columns" {
+  cells = [(" ", "a"), ("noon", "2026-10-17"), ("91", "0"), ("181", "0"), ("-1", ""), ("adult", "")]
+  (first_bad, subject) = each(
+    (0, "id"),
+    (1, "time"),
+    (2, "latitude"),
+    (3, "longitude"),
+    (4, "accuracy"),
+    (5, "markings"),
+  )
+  row = List.filled_by(cells.size, at => "{if at < first_bad { cells[at].1 } else { cells[at].0 }}")
+  expect parse("id,time,latitude,longitude,accuracy,markings\n{row.join(",")}") fails BadReports {
+    message,
+  } and message.contains("the {subject} ")
+}
+
 test "a damaged file is read or refused without a panic" (at: u8, inserted: Text) {
   var text = header
     + "a,2026-10-17 08:00+01:00,52.9,1.1,age=adult; sex=male?\n"
