@@ -58,7 +58,7 @@ pub spec fn reaches_bird(
 
 // Whether a report has one moment in its span from which all the reports of birds a and b are in
 // reach.
-pub spec fn has_one(
+pub spec fn has_moment_if_joined(
   from: Sighting,
   a: Int,
   b: Int,
@@ -74,16 +74,28 @@ pub spec fn has_one(
   }
 }
 
+// Whether a report has one moment in its span from which all the reports of this bird are in reach.
+// That's the rule above with nothing added, since joining a bird to itself changes nothing.
+pub spec fn has_moment(
+  from: Sighting,
+  bird: Int,
+  birds: [Int],
+  sightings: [Sighting],
+  settings: Settings,
+) -> Bool {
+  has_moment_if_joined(from, bird, bird, birds, sightings, settings)
+}
+
 // Whether each report has a moment that fits its own bird.
-pub spec fn all_have_one(birds: [Int], sightings: [Sighting], settings: Settings) -> Bool {
+pub spec fn all_have_moments(birds: [Int], sightings: [Sighting], settings: Settings) -> Bool {
   opaque
   birds.size == sightings.size and every report, from in sightings {
-    has_one(from, birds[report], birds[report], birds, sightings, settings)
+    has_moment(from, birds[report], birds, sightings, settings)
   }
 }
 
 // Whether each report of birds a and b would have a moment if those were one bird.
-pub spec fn all_keep_one(
+pub spec fn join_leaves_moments(
   a: Int,
   b: Int,
   birds: [Int],
@@ -92,7 +104,9 @@ pub spec fn all_keep_one(
 ) -> Bool {
   opaque
   birds.size == sightings.size and every report, from in sightings {
-    if birds[report] == a or birds[report] == b { has_one(from, a, b, birds, sightings, settings) }
+    if birds[report] == a or birds[report] == b {
+      has_moment_if_joined(from, a, b, birds, sightings, settings)
+    }
   }
 }
 

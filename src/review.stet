@@ -40,7 +40,7 @@ pub type Review {
     }
   }
   // Each report has one moment from which the rest of its journey is in reach.
-  claim moments.all_have_one(@journey_of, @sightings, @settings)
+  claim moments.all_have_moments(@journey_of, @sightings, @settings)
   claim are_moments_left(@moments_of, @journey_of, @sightings, @settings)
   claim keeps_together(@journey_of, @answers)
   claim keeps_apart(@journey_of, @answers)
@@ -119,7 +119,7 @@ pub spec fn Review.could_match(self, a: Int, b: Int) -> Bool {
 
 // Whether every report would still have a moment, if the journeys with these labels were joined.
 pub spec fn Review.leaves_moments(self, a: Int, b: Int) -> Bool {
-  moments.all_keep_one(a, b, @journey_of, @sightings, @settings)
+  moments.join_leaves_moments(a, b, @journey_of, @sightings, @settings)
 }
 
 // Whether this report is in one of those journeys, and would have none.
@@ -127,7 +127,14 @@ pub spec fn Review.strands(self, a: Int, b: Int, report: Int) -> Bool {
   opaque
   0 <= report < @sightings.size
     and (@journey_of.get(report) == a or @journey_of.get(report) == b)
-    and not moments.has_one(@sightings[report], a, b, @journey_of, @sightings, @settings)
+    and not moments.has_moment_if_joined(
+      @sightings[report],
+      a,
+      b,
+      @journey_of,
+      @sightings,
+      @settings,
+    )
 }
 
 // Whether no report of one journey clashes with one of the other.
@@ -229,7 +236,7 @@ pub spec fn Review.fits(self, birds: List<Int>) -> Bool {
   birds.size == @sightings.size
     and keeps_together(birds, @answers)
     and keeps_apart(birds, @answers)
-    and moments.all_have_one(birds, @sightings, @settings)
+    and moments.all_have_moments(birds, @sightings, @settings)
     and every a in 0..birds.size {
       every b in 0..birds.size {
         if birds[a] == birds[b] { @could_match(a, b) }
@@ -248,7 +255,7 @@ pub proof fn Review.allows_what_fits(self, link: Link, birds: List<Int>) {
 
   if birds[link.a] == birds[link.b] {
     (a, b) = (@journey_of[link.a], @journey_of[link.b])
-    moments.parts_keep_one(a, b, @journey_of, birds[link.a], birds, @sightings, @settings)
+    moments.parts_keep_moments(a, b, @journey_of, birds[link.a], birds, @sightings, @settings)
   }
 }
 
@@ -327,7 +334,7 @@ fn Review.rebuild(edit self, answers: [Answer]) {
 
 pub spec fn Review.allows_speed(self, speed: Speed) -> Bool {
   settings = Settings { ..@settings, speed }
-  moments.all_have_one(@journey_of, @sightings, settings) and every a in 0..@sightings.size {
+  moments.all_have_moments(@journey_of, @sightings, settings) and every a in 0..@sightings.size {
     every b in 0..@sightings.size {
       if @is_joined(a, b) { not is_too_fast(@sightings[a], @sightings[b], settings) }
     }

@@ -77,7 +77,7 @@ fn Review.stranded_by(self, journey: [Size], others: [Size]) -> Size? {
 fn Review.keeps_moment(self, report: Size, others: [Size]) -> Bool {
   proved require report < @sightings.size and @is_whole_journey(others)
   proved require every other in others { @could_match(report, other) }
-  claim result == moments.has_one(
+  claim result == moments.has_moment_if_joined(
     @sightings[report],
     @journey_of[report],
     @journey_of[others[0]],
@@ -125,7 +125,7 @@ fn Review.moments_with(self, settings: Settings) -> List<Moments> {
     }
   }
 
-  claim succeeds == moments.all_have_one(@journey_of, @sightings, settings)
+  claim succeeds == moments.all_have_moments(@journey_of, @sightings, settings)
   claim if succeeds { are_moments_left(result, @journey_of, @sightings, settings) }
 
   var moments_of = List<Moments>()
@@ -133,7 +133,7 @@ fn Review.moments_with(self, settings: Settings) -> List<Moments> {
     invariant moments_of.size == report
     invariant every earlier, left in moments_of {
       (from, label) = (@sightings[earlier], @journey_of[earlier])
-      moments.has_one(from, label, label, @journey_of, @sightings, settings)
+      moments.has_moment(from, label, @journey_of, @sightings, settings)
         and are_moments_of(left, from, label, @journey_of, @sightings, settings)
     }
 
@@ -151,7 +151,7 @@ fn Review.fitting_moments(self, report: Size, settings: Settings) -> Moments? {
   }
 
   claim (result is not none)
-    == moments.has_one(@sightings[report], label, label, @journey_of, @sightings, settings)
+    == moments.has_moment(@sightings[report], label, @journey_of, @sightings, settings)
   claim if result is some(left) {
     are_moments_of(left, @sightings[report], label, @journey_of, @sightings, settings)
   }
@@ -160,15 +160,7 @@ fn Review.fitting_moments(self, report: Size, settings: Settings) -> Moments? {
   whole_span = Moments.during(from, settings)
   if from.time.is_exact() {
     proof moments.exact_reaches_bird(from, label, @journey_of, @sightings, settings)
-    proof moments.is_one(
-      moments.first_tick(from, settings),
-      from,
-      label,
-      label,
-      @journey_of,
-      @sightings,
-      settings,
-    )
+    proof moments.start_is_moment(from, label, @journey_of, @sightings, settings)
     return whole_span
   }
 

@@ -1,13 +1,6 @@
 // Lemmas about which moments fit.
 part of moments
 
-pub fn first_tick(report: Sighting, settings: Settings) -> Tick {
-  claim never panics
-  claim is_during(result, report, settings)
-
-  i128(settings.speed.units) * report.time.start.micros()
-}
-
 proof fn reaches_itself(tick: Tick, report: Sighting, settings: Settings) {
   claim if is_during(tick, report, settings) { is_in_reach(tick, report, report, settings) }
 }
@@ -25,37 +18,32 @@ pub proof fn alone_keeps_all(birds: [Int], sightings: [Sighting], settings: Sett
     reaches_itself(tick, from, settings)
   }
 
-  claim all_have_one(birds, sightings, settings) by {
+  claim all_have_moments(birds, sightings, settings) by {
     prove every report, from in sightings {
-      has_one(from, birds[report], birds[report], birds, sightings, settings)
+      has_moment(from, birds[report], birds, sightings, settings)
     } by {
-      is_one(
-        first_tick(from, settings),
-        from,
-        birds[report],
-        birds[report],
-        birds,
-        sightings,
-        settings,
-      )
+      start_is_moment(from, birds[report], birds, sightings, settings)
     }
   }
 }
 
-pub proof fn is_one(
-  tick: Tick,
+// If a report's whole span fits its bird, its start shows that it has a moment.
+pub proof fn start_is_moment(
   from: Sighting,
-  a: Int,
-  b: Int,
+  bird: Int,
   birds: [Int],
   sightings: [Sighting],
   settings: Settings,
 ) {
-  claim if is_during(tick, from, settings)
-      and reaches_bird(tick, from, a, birds, sightings, settings)
-      and reaches_bird(tick, from, b, birds, sightings, settings) {
-    has_one(from, a, b, birds, sightings, settings)
+  require every tick: Tick {
+    if is_during(tick, from, settings) {
+      reaches_bird(tick, from, bird, birds, sightings, settings)
+    }
   }
+
+  claim has_moment(from, bird, birds, sightings, settings)
+
+  prove is_during(whole_span(from, settings).first, from, settings)
 }
 
 // An exact report has only one moment, so it's enough to try the others one at a time.
@@ -107,16 +95,16 @@ pub proof fn order_is_ignored(
   settings: Settings,
 ) {
   claim every from in sightings {
-    has_one(from, a, b, birds, sightings, settings)
-      == has_one(from, b, a, birds, sightings, settings)
+    has_moment_if_joined(from, a, b, birds, sightings, settings)
+      == has_moment_if_joined(from, b, a, birds, sightings, settings)
   }
 
-  claim all_keep_one(a, b, birds, sightings, settings)
-    == all_keep_one(b, a, birds, sightings, settings)
+  claim join_leaves_moments(a, b, birds, sightings, settings)
+    == join_leaves_moments(b, a, birds, sightings, settings)
 }
 
 // A moment that fits a whole bird fits any two parts of it.
-pub proof fn parts_keep_one(
+pub proof fn parts_keep_moments(
   a: Int,
   b: Int,
   labels: [Int],
@@ -125,14 +113,14 @@ pub proof fn parts_keep_one(
   sightings: [Sighting],
   settings: Settings,
 ) {
-  require all_have_one(birds, sightings, settings),
+  require all_have_moments(birds, sightings, settings),
     labels.size == sightings.size,
     birds.size == sightings.size
   require every report, label in labels {
     if label == a or label == b { birds[report] == bird }
   }
 
-  claim all_keep_one(a, b, labels, sightings, settings)
+  claim join_leaves_moments(a, b, labels, sightings, settings)
 }
 
 // Whether `joined` is `birds`, with all of b's reports given to a.
@@ -174,8 +162,9 @@ pub proof fn merger_has_moments(
   settings: Settings,
 ) {
   require birds.size == sightings.size, is_merger(joined, a, b, birds)
-  require all_have_one(birds, sightings, settings), all_keep_one(a, b, birds, sightings, settings)
-  claim all_have_one(joined, sightings, settings)
+  require all_have_moments(birds, sightings, settings),
+    join_leaves_moments(a, b, birds, sightings, settings)
+  claim all_have_moments(joined, sightings, settings)
 }
 
 // The same moment at another speed, rounded down to a whole tick.
@@ -217,7 +206,7 @@ proof fn faster_is_during(tick: Tick, from: Sighting, slow: Settings, fast: Sett
   rescaling_keeps_time(tick, slow.speed.units, fast.speed.units, from.time.end.micros(), 0)
 }
 
-proof fn faster_has_one(
+proof fn faster_keeps_moment(
   from: Sighting,
   bird: Int,
   birds: [Int],
@@ -225,12 +214,12 @@ proof fn faster_has_one(
   slow: Settings,
   fast: Settings,
 ) {
-  require is_faster(fast, slow), has_one(from, bird, bird, birds, sightings, slow)
-  claim has_one(from, bird, bird, birds, sightings, fast)
+  require is_faster(fast, slow), has_moment(from, bird, birds, sightings, slow)
+  claim has_moment(from, bird, birds, sightings, fast)
 
   prove every tick: Tick {
     if is_during(tick, from, slow) and reaches_bird(tick, from, bird, birds, sightings, slow) {
-      has_one(from, bird, bird, birds, sightings, fast)
+      has_moment(from, bird, birds, sightings, fast)
     }
   } by {
     same_moment = rescaled(tick, slow.speed.units, fast.speed.units)
@@ -250,12 +239,12 @@ pub proof fn faster_keeps_moments(
   slow: Settings,
   fast: Settings,
 ) {
-  require birds.size == sightings.size, all_have_one(birds, sightings, slow)
-  claim if is_faster(fast, slow) { all_have_one(birds, sightings, fast) } by {
+  require birds.size == sightings.size, all_have_moments(birds, sightings, slow)
+  claim if is_faster(fast, slow) { all_have_moments(birds, sightings, fast) } by {
     prove every report, from in sightings {
-      has_one(from, birds[report], birds[report], birds, sightings, fast)
+      has_moment(from, birds[report], birds, sightings, fast)
     } by {
-      faster_has_one(from, birds[report], birds, sightings, slow, fast)
+      faster_keeps_moment(from, birds[report], birds, sightings, slow, fast)
     }
   }
 }

@@ -53,7 +53,7 @@ proof fn answers_open_no_link(now: Review, was: Review, link: Link) {
   birds = now.journey_of.map(label => if label == merged { kept } else { label })
   moments.merger_has_moments(birds, kept, merged, now.journey_of, now.sightings, now.settings)
   (a, b) = (was.journey_of[link.a], was.journey_of[link.b])
-  moments.parts_keep_one(a, b, was.journey_of, kept, birds, was.sightings, was.settings)
+  moments.parts_keep_moments(a, b, was.journey_of, kept, birds, was.sightings, was.settings)
 }
 
 proof fn links_stay_settled(now: Review, was: Review) {

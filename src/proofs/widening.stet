@@ -31,7 +31,7 @@ proof fn looser_matches(wide: Review, narrow: Review) {
 }
 
 // The two lists of labels may differ, so long as they group the reports alike.
-proof fn looser_has_one(
+proof fn looser_keeps_moment(
   wide: Review,
   narrow: Review,
   report: Int,
@@ -45,7 +45,7 @@ proof fn looser_has_one(
     0 <= a < now.size,
     0 <= b < now.size,
     review.is_no_coarser(now, was)
-  require moments.has_one(
+  require moments.has_moment_if_joined(
     narrow.sightings[report],
     was[a],
     was[b],
@@ -53,7 +53,14 @@ proof fn looser_has_one(
     narrow.sightings,
     narrow.settings,
   )
-  claim moments.has_one(wide.sightings[report], now[a], now[b], now, wide.sightings, wide.settings)
+  claim moments.has_moment_if_joined(
+    wide.sightings[report],
+    now[a],
+    now[b],
+    now,
+    wide.sightings,
+    wide.settings,
+  )
 
   looser_reaches(wide, narrow, report, a, now, was)
   looser_reaches(wide, narrow, report, b, now, was)
@@ -83,9 +90,9 @@ proof fn looser_fits(wide: Review, narrow: Review, birds: List<Int>) {
 
   looser_matches(wide, narrow)
   prove every report, from in wide.sightings {
-    moments.has_one(from, birds[report], birds[report], birds, wide.sightings, wide.settings)
+    moments.has_moment(from, birds[report], birds, wide.sightings, wide.settings)
   } by {
-    looser_has_one(wide, narrow, report, report, report, birds, birds)
+    looser_keeps_moment(wide, narrow, report, report, report, birds, birds)
   }
 }
 
@@ -104,9 +111,16 @@ proof fn looser_could_join(wide: Review, narrow: Review, link: review.Link) {
   now = wide.journey_of
   prove every report, from in wide.sightings {
     if now[report] == now[link.a] or now[report] == now[link.b] {
-      moments.has_one(from, now[link.a], now[link.b], now, wide.sightings, wide.settings)
+      moments.has_moment_if_joined(
+        from,
+        now[link.a],
+        now[link.b],
+        now,
+        wide.sightings,
+        wide.settings,
+      )
     }
   } by {
-    looser_has_one(wide, narrow, report, link.a, link.b, now, narrow.journey_of)
+    looser_keeps_moment(wide, narrow, report, link.a, link.b, now, narrow.journey_of)
   }
 }
