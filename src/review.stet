@@ -269,19 +269,11 @@ pub fn Review.record(edit self, answer: Answer) {
   match answer.verdict {
     :same => {
       if @obstacle(link) is some(refusal) { fail refusal }
-      (kept, merged) = (@journey_of[link.a], @journey_of[link.b])
-      proof sighting.order_is_ignored_in(@sightings, @settings)
       (first, second) = (@journey_with(link.a), @journey_with(link.b))
-      spec (labels, unnarrowed) = (@journey_of, @moments_of)
-      narrow(edit @moments_of, first, second, @sightings, @settings)
-      spec halfway = @moments_of
-      narrow(edit @moments_of, second, first, @sightings, @settings)
+      (kept, merged) = (@journey_of[link.a], @journey_of[link.b])
       @journey_of = @journey_of.map(label => if label == merged { kept } else { label })
-      proof moments.merger_has_moments(@journey_of, kept, merged, labels, @sightings, @settings)
-      proof narrowing_fits_merger(
-        unnarrowed, halfway, @moments_of, first, second, kept, merged, labels, @journey_of,
-        @sightings, @settings,
-      )
+      narrow_both(edit @moments_of, first, second, @sightings, @settings)
+      proof join_keeps_rules(old self, link, first, second, @journey_of, @moments_of)
     }
     :different => if @is_joined(link.a, link.b) { fail Refusal.already_joined(link) }
     :unknown => {}

@@ -98,6 +98,22 @@ fn Review.keeps_moment(self, report: Size, others: [Size]) -> Bool {
   not @moments_of[report].reaching(from, others, @sightings, @settings).is_empty()
 }
 
+// When two journeys are joined, each span has to fit the other journey too.
+fn narrow_both(
+  edit moments_of: List<Moments>,
+  first: [Size],
+  second: [Size],
+  sightings: [Sighting],
+  settings: Settings,
+) {
+  proved require moments_of.size == sightings.size
+  proved require (first + second).all(report => report < sightings.size)
+  claim are_both_narrowed(moments_of, old moments_of, first, second, sightings, settings)
+
+  narrow(edit moments_of, first, second, sightings, settings)
+  narrow(edit moments_of, second, first, sightings, settings)
+}
+
 // Leaves each span of the journey with just those moments from which the others are in reach.
 fn narrow(
   edit moments_of: List<Moments>,

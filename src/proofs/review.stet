@@ -21,9 +21,58 @@ spec fn are_narrowed(
   }
 }
 
+// Whether each of two journeys has been narrowed by the other, in turn.
+spec fn are_both_narrowed(
+  now: [Moments],
+  was: [Moments],
+  first: [Size],
+  second: [Size],
+  sightings: [Sighting],
+  settings: Settings,
+) -> Bool {
+  any halfway: List<Moments> {
+    are_narrowed(halfway, was, first, second, sightings, settings)
+      and are_narrowed(now, halfway, second, first, sightings, settings)
+  }
+}
+
+// What a Review claims of its journeys and moments is still so after an allowed join.
+proof fn join_keeps_rules(
+  was: Review,
+  link: Link,
+  first: [Size],
+  second: [Size],
+  joined: [Int],
+  moments_of: [Moments],
+) {
+  require link.is_within(was.sightings.size), was.could_join(link)
+
+  spec (sightings, settings, labels) = (was.sightings, was.settings, was.journey_of)
+  spec (kept, merged) = (labels[link.a], labels[link.b])
+
+  require moments.are_reports_of(first, kept, labels),
+    moments.are_reports_of(second, merged, labels)
+  require moments.is_merger(joined, kept, merged, labels)
+  require are_both_narrowed(moments_of, was.moments_of, first, second, sightings, settings)
+
+  claim every a, from in sightings {
+    every b, to in sightings {
+      if joined[a] == joined[b] { could_be_one_bird(from, to, settings) }
+    }
+  }
+
+  claim moments.all_have_moments(joined, sightings, settings)
+  claim are_moments_left(moments_of, joined, sightings, settings)
+
+  sighting.order_is_ignored_in(sightings, settings)
+  moments.merger_has_moments(joined, kept, merged, labels, sightings, settings)
+  narrowing_fits_merger(
+    was.moments_of, moments_of, first, second, kept, merged, labels, joined, sightings, settings,
+  )
+}
+
 proof fn narrowing_fits_merger(
   was: [Moments],
-  halfway: [Moments],
   now: [Moments],
   first: [Size],
   second: [Size],
@@ -37,8 +86,7 @@ proof fn narrowing_fits_merger(
   require labels.size == sightings.size, are_moments_left(was, labels, sightings, settings)
   require moments.are_reports_of(first, a, labels), moments.are_reports_of(second, b, labels)
   require moments.is_merger(joined, a, b, labels)
-  require are_narrowed(halfway, was, first, second, sightings, settings)
-  require are_narrowed(now, halfway, second, first, sightings, settings)
+  require are_both_narrowed(now, was, first, second, sightings, settings)
   claim are_moments_left(now, joined, sightings, settings)
 
   prove every report, from in sightings {
