@@ -44,11 +44,8 @@ pub fn Desk.answer(edit self, answer: Answer) -> Outcome {
   claim @remembers(old self, result)
 
   var review = copy @findings.review
-  review.record(answer) catch reason {
-    return :refused("Refused: {wording.refusal(review, reason)}.")
-  }
-
-  @make(:answered, review, "Saved: {wording.answer(review, answer)}.")
+  review.record(answer) catch reason { return :refused(wording.refused_answer(review, reason)) }
+  @make(:answered(answer), review)
 }
 
 pub fn Desk.join_stays(edit self) -> Outcome {
@@ -70,8 +67,8 @@ pub fn Desk.join_stays(edit self) -> Outcome {
   var review = copy @findings.review
   stays.join_all(edit review, @findings.queue)
   added = review.answers.size - @findings.review.answers.size
-  if added == 0 { return :refused("There's nothing to join.") }
-  outcome = @make(:joined(added), review, "Saved: joined {added.with_noun("link", "links")}.")
+  if added == 0 { return :refused(wording.nothing_to_join) }
+  outcome = @make(:joined(added), review)
   if outcome is :done(_) {
     proof stays.none_is_asked_about(@findings.review, @findings.queue, was, (old @findings).queue)
   }
@@ -96,7 +93,7 @@ pub fn Desk.withdraw(edit self, index: Size) -> Outcome {
   var review = copy @findings.review
   answer = review.answers[index]
   review.withdraw(index)
-  @make(:withdrew(index, answer), review, "Withdrawn: {wording.answer(review, answer)}.")
+  @make(:withdrew(index, answer), review)
 }
 
 // Undoes the latest change of this run that's left, or else takes back the latest answer.
@@ -114,12 +111,12 @@ pub fn Desk.undo(edit self) -> Outcome {
   claim if earlier.size > 0 or was.answers.size > 0 { ReviewFile.save called }
 
   if @history.is_empty() and @findings.review.answers.is_empty() {
-    return :refused("There's no answer to undo.")
+    return :refused(wording.nothing_to_undo)
   }
 
   var review = copy @findings.review, history = copy @history
-  message = history.undo(edit review)
-  @commit(review, history, message)
+  change = history.undo(edit review)
+  @commit(review, history, wording.undone(review, change))
 }
 
 pub fn Desk.set_speed(edit self, speed: Speed) -> Outcome {
@@ -137,12 +134,8 @@ pub fn Desk.set_speed(edit self, speed: Speed) -> Outcome {
   claim @remembers(old self, result)
 
   var review = copy @findings.review
-  review.set_speed(speed) catch reason {
-    return :refused("Refused: {wording.refusal(review, reason)}. Split that journey first.")
-  }
-
-  change = Change.replaced_speed(@findings.review.settings.speed)
-  @make(change, review, "Saved: the speed is {wording.speed(speed)}.")
+  review.set_speed(speed) catch reason { return :refused(wording.refused_speed(review, reason)) }
+  @make(:replaced_speed(@findings.review.settings.speed), review)
 }
 
 // Whether undo now goes back to the review as it was, or if nothing was done, wherever it did
@@ -155,7 +148,7 @@ spec fn Desk.remembers(self, was: Desk, outcome: Outcome) -> Bool {
   }
 }
 
-fn Desk.make(edit self, change: Change, review: Review, message: Str) -> Outcome {
+fn Desk.make(edit self, change: Change, review: Review) -> Outcome {
   proved require change.leads(@findings.review, review)
   claim ReviewFile.save called and (result is :done(_)) == (ReviewFile.save returned _)
   claim @remembers(old self, result)
@@ -165,7 +158,7 @@ fn Desk.make(edit self, change: Change, review: Review, message: Str) -> Outcome
     identical(@findings, old @findings)
   }
 
-  @commit(review, @history.followed_by(change, @findings.review), message)
+  @commit(review, @history.followed_by(change, @findings.review), wording.made(review, change))
 }
 
 fn Desk.commit(edit self, review: Review, take history: History, message: Str) -> Outcome {
@@ -178,7 +171,7 @@ fn Desk.commit(edit self, review: Review, take history: History, message: Str) -
   }
 
   findings = Findings.new(review)
-  @file.save(saved.encode(findings)) catch e { return :refused("Not saved: {e}.") }
+  @file.save(saved.encode(findings)) catch e { return :refused(wording.not_saved("{e}")) }
   @findings = Frozen.of(findings)
   @history = history
   :done(message)

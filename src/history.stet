@@ -1,11 +1,10 @@
 // The changes of this run that haven't been undone, and how to undo them.
 import ./review { Answer, Review }
 import ./sighting { Settings, Speed }
-import ./wording
 
 // Each case has just what it takes to undo it, since a copy of a review can be large.
 pub type Change =
-  | answered
+  | answered(Answer)
   | joined(count: Size)
   | withdrew(index: Size, answer: Answer)
   | replaced_speed(Speed)
@@ -24,7 +23,7 @@ pub spec fn is_same_review(a: Review, b: Review) -> Bool {
 // Whether this change, and nothing else, made `now` from `was`.
 pub spec fn Change.leads(self, was: Review, now: Review) -> Bool {
   identical(now.sightings, was.sightings) and match self {
-    :answered => has_added(1, was, now)
+    :answered(answer) => now.settings == was.settings and now.answers == was.answers + [answer]
     :joined(count) => has_added(count, was, now)
     :withdrew(index, answer) => now.settings == was.settings
       and was.answers.get(index) == answer
@@ -69,32 +68,24 @@ pub spec fn History.undoes(self, was: Review, now: Review) -> Bool {
   }
 }
 
-// Returns a sentence for the recorder. An undo isn't itself a change that can be undone.
-pub fn History.undo(edit self, edit review: Review) -> Text {
+// Returns the change that it undid. An undo isn't itself a change that can be undone.
+pub fn History.undo(edit self, edit review: Review) -> Change {
   proved require @leads_to(review) and not (@is_empty() and review.answers.is_empty())
   claim (old self).undoes(old review, review) and @leads_to(review)
+  claim result.leads(review, old review)
   claim identical(@earlier, (old @earlier)[..max((old @earlier).size - 1, 0)])
 
   // Once this run's changes are used up, each earlier answer counts as one.
-  change = @changes.pop() else :answered
+  change = @changes.pop() else :answered(review.answers[review.answers.size - 1])
   @earlier = proof_only(@earlier[..@changes.size])
   match change {
-    :answered => {
-      latest = review.answers[review.answers.size - 1]
-      review.withdraw_latest(1)
-      "Withdrawn: {wording.answer(review, latest)}."
-    }
-    :joined(count) => {
-      review.withdraw_latest(count)
-      "Withdrawn: {count.with_noun("answer", "answers")}."
-    }
-    :withdrew(index, answer) => {
-      review.put_back(index, answer)
-      "Restored: {wording.answer(review, answer)}."
-    }
-    :replaced_speed(speed) => {
-      review.set_speed(speed) catch _ { panic("these answers held at that speed") }
-      "Restored: the speed is {wording.speed(speed)}."
+    :answered(_) => review.withdraw_latest(1)
+    :joined(count) => review.withdraw_latest(count)
+    :withdrew(index, answer) => review.put_back(index, answer)
+    :replaced_speed(speed) => review.set_speed(speed) catch _ {
+      panic("these answers held at that speed")
     }
   }
+
+  change
 }

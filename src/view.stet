@@ -381,6 +381,6 @@ fn App.enter_speed(edit self, typed: Str) {
   @last_outcome = if parse_speed(typed) is some(speed) {
     @desk.set_speed(speed)
   } else {
-    :refused("Refused: the speed must be a number above 0, with up to three decimals.")
+    :refused(wording.not_a_speed)
   }
 }

@@ -1,4 +1,5 @@
 // How things are put to the recorder.
+import ./history { Change }
 import ./position { Metres }
 import ./review { Answer, Link, Refusal, Review }
 import ./sighting { Accuracy, Speed }
@@ -33,6 +34,42 @@ pub fn answer(review: Review, given: Answer) -> Text {
     :unknown => "{reports} may or may not be one bird"
   }
 }
+
+// The status line after a change, which `review` already has.
+pub fn made(review: Review, change: Change) -> Text {
+  match change {
+    :answered(given) => "Saved: {answer(review, given)}."
+    :joined(count) => "Saved: joined {count.with_noun("link", "links")}."
+    :withdrew(_, given) => withdrawn(answer(review, given))
+    :replaced_speed(_) => "Saved: the speed is {speed(review.settings.speed)}."
+  }
+}
+
+// The status line after that change has been undone.
+pub fn undone(review: Review, change: Change) -> Text {
+  match change {
+    :answered(given) => withdrawn(answer(review, given))
+    :joined(count) => withdrawn(count.with_noun("answer", "answers"))
+    :withdrew(_, given) => "Restored: {answer(review, given)}."
+    :replaced_speed(earlier) => "Restored: the speed is {speed(earlier)}."
+  }
+}
+
+fn withdrawn(what: Str) -> Text { "Withdrawn: {what}." }
+
+pub fn refused_answer(review: Review, reason: Refusal) -> Text {
+  "Refused: {refusal(review, reason)}."
+}
+
+pub fn refused_speed(review: Review, reason: Refusal) -> Text {
+  "Refused: {refusal(review, reason)}. Split that journey first."
+}
+
+pub fn not_saved(reason: Str) -> Text { "Not saved: {reason}." }
+
+pub const not_a_speed = "Refused: the speed must be a number above 0, with up to three decimals."
+pub const nothing_to_join = "There's nothing to join."
+pub const nothing_to_undo = "There's no answer to undo."
 
 pub fn distance(metres: Metres) -> Text {
   claim if metres < 1000 { result == "{metres} m" }
