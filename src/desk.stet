@@ -14,7 +14,7 @@ pub type Desk { pub readonly findings: Frozen<Findings>, history: History, file:
   // What the screen is drawn from is what was last saved.
   claim saved.holds(@file.last_seen, @findings)
   // No change can be made that undo wouldn't know how to reverse.
-  claim @history.leads_to(@findings.review)
+  claim @history.ends_at(@findings.review)
 
 // Each case has a sentence for the recorder.
 pub type Outcome = done(Text) | refused(Text)
@@ -45,7 +45,7 @@ pub fn Desk.answer(edit self, answer: Answer) -> Outcome {
 
   var review = copy @findings.review
   review.record(answer) catch reason { return :refused(wording.refused_answer(review, reason)) }
-  @make(:answered(answer), review)
+  @make_change(:answered(answer), review)
 }
 
 pub fn Desk.join_stays(edit self) -> Outcome {
@@ -68,7 +68,7 @@ pub fn Desk.join_stays(edit self) -> Outcome {
   stays.join_all(edit review, @findings.queue)
   added = review.answers.size - @findings.review.answers.size
   if added == 0 { return :refused(wording.nothing_to_join) }
-  outcome = @make(:joined(added), review)
+  outcome = @make_change(:joined(added), review)
   if outcome is :done(_) {
     proof stays.none_is_asked_about(@findings.review, @findings.queue, was, (old @findings).queue)
   }
@@ -93,7 +93,7 @@ pub fn Desk.withdraw(edit self, index: Size) -> Outcome {
   var review = copy @findings.review
   answer = review.answers[index]
   review.withdraw(index)
-  @make(:withdrew(index, answer), review)
+  @make_change(:withdrew(index, answer), review)
 }
 
 // Undoes the latest change of this run that's left, or else takes back the latest answer.
@@ -116,7 +116,7 @@ pub fn Desk.undo(edit self) -> Outcome {
 
   var review = copy @findings.review, history = copy @history
   change = history.undo(edit review)
-  @commit(review, history, wording.undone(review, change))
+  @save_and_adopt(review, history, wording.undone(review, change))
 }
 
 pub fn Desk.set_speed(edit self, speed: Speed) -> Outcome {
@@ -135,7 +135,7 @@ pub fn Desk.set_speed(edit self, speed: Speed) -> Outcome {
 
   var review = copy @findings.review
   review.set_speed(speed) catch reason { return :refused(wording.refused_speed(review, reason)) }
-  @make(:replaced_speed(@findings.review.settings.speed), review)
+  @make_change(:replaced_speed(@findings.review.settings.speed), review)
 }
 
 // Whether undo now goes back to the review as it was, or if nothing was done, wherever it did
@@ -148,8 +148,9 @@ spec fn Desk.remembers(self, was: Desk, outcome: Outcome) -> Bool {
   }
 }
 
-fn Desk.make(edit self, change: Change, review: Review) -> Outcome {
-  proved require change.leads(@findings.review, review)
+// Saves the changed review, and adds the change to the history. That's what undo will reverse.
+fn Desk.make_change(edit self, change: Change, review: Review) -> Outcome {
+  proved require change.is_difference(@findings.review, review)
   claim ReviewFile.save called and (result is :done(_)) == (ReviewFile.save returned _)
   claim @remembers(old self, result)
   claim if result is :done(_) {
@@ -158,11 +159,17 @@ fn Desk.make(edit self, change: Change, review: Review) -> Outcome {
     identical(@findings, old @findings)
   }
 
-  @commit(review, @history.followed_by(change, @findings.review), wording.made(review, change))
+  @save_and_adopt(
+    review,
+    @history.followed_by(change, @findings.review),
+    wording.made(review, change),
+  )
 }
 
-fn Desk.commit(edit self, review: Review, take history: History, message: Str) -> Outcome {
-  proved require history.leads_to(review)
+// Saves the review, and only then makes it and this history the desk's own. Undo comes straight
+// here, since it shortens the history and isn't a change.
+fn Desk.save_and_adopt(edit self, review: Review, take history: History, message: Str) -> Outcome {
+  proved require history.ends_at(review)
   claim ReviewFile.save called and (result is :done(_)) == (ReviewFile.save returned _)
   claim if result is :done(_) {
     identical(@findings.review, review) and identical(@history, old history)

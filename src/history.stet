@@ -1,4 +1,5 @@
-// The changes of this run that haven't been undone, and how to undo them.
+// The changes of this run that haven't been undone, and how to undo them. A History saves nothing:
+// the desk undoes a change on copies, and keeps them only once the review has been saved.
 import ./review { Answer, Review }
 import ./sighting { Settings, Speed }
 
@@ -20,11 +21,11 @@ pub spec fn is_same_review(a: Review, b: Review) -> Bool {
   identical(a.sightings, b.sightings) and a.settings == b.settings and a.answers == b.answers
 }
 
-// Whether this change, and nothing else, made `now` from `was`.
-pub spec fn Change.leads(self, was: Review, now: Review) -> Bool {
+// Whether this change, and nothing else, is the difference between `was` and `now`.
+pub spec fn Change.is_difference(self, was: Review, now: Review) -> Bool {
   identical(now.sightings, was.sightings) and match self {
-    :answered(answer) => now.settings == was.settings and now.answers == was.answers + [answer]
-    :joined(count) => has_added(count, was, now)
+    :answered(answer) => now.extends(was) and now.answers[was.answers.size..] == [answer]
+    :joined(count) => now.extends(was) and now.answers.size == was.answers.size + count
     :withdrew(index, answer) => now.settings == was.settings
       and was.answers.get(index) == answer
       and now.answers == was.answers.without(index)
@@ -33,16 +34,10 @@ pub spec fn Change.leads(self, was: Review, now: Review) -> Bool {
   }
 }
 
-spec fn has_added(count: Size, was: Review, now: Review) -> Bool {
-  now.settings == was.settings
-    and now.answers.size == was.answers.size + count
-    and now.answers[..was.answers.size] == was.answers
-}
-
-// Whether each change leads from its earlier review to the next, and the latest to this one.
-pub spec fn History.leads_to(self, review: Review) -> Bool {
+// Whether the changes, made in turn, go through each earlier review and end at this one.
+pub spec fn History.ends_at(self, review: Review) -> Bool {
   @changes.size == @earlier.size and every i, change in @changes {
-    change.leads(@earlier[i], if i + 1 < @earlier.size { @earlier[i + 1] } else { review })
+    change.is_difference(@earlier[i], if i + 1 < @earlier.size { @earlier[i + 1] } else { review })
   }
 }
 
@@ -53,7 +48,7 @@ pub fn History.is_empty(self) -> Bool { @changes.is_empty() }
 pub fn History.followed_by(self, change: Change, was: Review) -> History {
   claim identical(result.earlier, @earlier + [was])
   claim every now: Review {
-    if @leads_to(was) and change.leads(was, now) { result.leads_to(now) }
+    if @ends_at(was) and change.is_difference(was, now) { result.ends_at(now) }
   }
 
   History { changes: @changes + [change], earlier: proof_only(@earlier + [was]) }
@@ -64,15 +59,15 @@ pub spec fn History.undoes(self, was: Review, now: Review) -> Bool {
   if @earlier.last() is some(earlier) {
     is_same_review(now, earlier)
   } else {
-    has_added(1, now, was)
+    was.extends(now) and was.answers.size == now.answers.size + 1
   }
 }
 
 // Returns the change that it undid. An undo isn't itself a change that can be undone.
 pub fn History.undo(edit self, edit review: Review) -> Change {
-  proved require @leads_to(review) and not (@is_empty() and review.answers.is_empty())
-  claim (old self).undoes(old review, review) and @leads_to(review)
-  claim result.leads(review, old review)
+  proved require @ends_at(review) and not (@is_empty() and review.answers.is_empty())
+  claim (old self).undoes(old review, review) and @ends_at(review)
+  claim result.is_difference(review, old review)
   claim identical(@earlier, (old @earlier)[..max((old @earlier).size - 1, 0)])
 
   // Once this run's changes are used up, each earlier answer counts as one.

@@ -36,7 +36,7 @@ Options is cli.Cli {
 
 // Only a desk writes a file, so its claim covers all that's saved.
 claim never uses files except [files.read, review_file.ReviewFile.save]
-claim never uses review_file.ReviewFile.save except [Desk.open, Desk.commit]
+claim never uses review_file.ReviewFile.save except [Desk.open, Desk.save_and_adopt]
 
 // How long the program has to finish after a signal such as SIGTERM.
 const time_to_stop = 5s

@@ -86,6 +86,14 @@ pub fn Review.new(take sightings: List<Sighting>, settings: Settings) -> Review 
   Review { sightings, settings, answers: [], journey_of, moments_of }
 }
 
+// Whether this is `was` with any number of further answers, and nothing else changed.
+pub spec fn Review.extends(self, was: Review) -> Bool {
+  identical(@sightings, was.sightings)
+    and @settings == was.settings
+    and @answers.size >= was.answers.size
+    and @answers[..was.answers.size] == was.answers
+}
+
 pub fn Review.is_joined(self, a: Size, b: Size) -> Bool { @journey_of[a] == @journey_of[b] }
 
 // The reports that are in the same journey as this one, including itself.

@@ -54,7 +54,7 @@ pub spec fn has_open_stay(review: Review, queue: [Question]) -> Bool {
 
 // Whether all that has changed is that some stays were answered "same".
 pub spec fn only_adds_stays(now: Review, was: Review) -> Bool {
-  follows(now, was) and every answer in now.answers[was.answers.size..] {
+  now.extends(was) and every answer in now.answers[was.answers.size..] {
     answer.verdict is :same and stayed_put(was, answer.link)
   }
 }
@@ -62,7 +62,7 @@ pub spec fn only_adds_stays(now: Review, was: Review) -> Bool {
 // Whether each added answer is a short step, going by the positions as they were written, and by
 // the furthest ends of the spans.
 pub spec fn only_adds_short_steps(now: Review, was: Review) -> Bool {
-  follows(now, was) and every answer in now.answers[was.answers.size..] {
+  now.extends(was) and every answer in now.answers[was.answers.size..] {
     (a, b) = (now.sightings[answer.link.a], now.sightings[answer.link.b])
     position.great_circle(a.position, b.position) <= 2000
       and a.time.end.micros() - b.time.start.micros() <= 72h.micros()
@@ -136,7 +136,7 @@ fn try_join(edit review: Review, link: Link) -> Bool {
   }
 
   claim if result { is_merged_by(review, was, link) }
-  claim follows(review, was) and keeps_unknowns(review, was)
+  claim review.extends(was) and keeps_unknowns(review, was)
   claim is_settled(review, link) and keeps_settled(review, was) by {
     links_stay_settled(review, was)
   }

@@ -1,14 +1,6 @@
 // Terms and lemmas which show that one pass over the queue leaves no stay open.
 part of stays
 
-// Whether `now` is `was` with any number of further answers.
-pub spec fn follows(now: Review, was: Review) -> Bool {
-  identical(now.sightings, was.sightings)
-    and now.settings == was.settings
-    and now.answers.size >= was.answers.size
-    and now.answers[..was.answers.size] == was.answers
-}
-
 pub spec fn is_queue_of(review: Review, queue: [Question]) -> Bool {
   questions.is_complete(review, queue) and every question in queue { is_fair(review, question) }
 }
@@ -46,7 +38,7 @@ spec fn keeps_settled(now: Review, was: Review) -> Bool {
 }
 
 proof fn answers_open_no_link(now: Review, was: Review, link: Link) {
-  require follows(now, was), link.is_within(now.sightings.size), now.could_join(link)
+  require now.extends(was), link.is_within(now.sightings.size), now.could_join(link)
   claim was.could_join(link)
 
   (kept, merged) = (now.journey_of[link.a], now.journey_of[link.b])
@@ -57,7 +49,7 @@ proof fn answers_open_no_link(now: Review, was: Review, link: Link) {
 }
 
 proof fn links_stay_settled(now: Review, was: Review) {
-  require follows(now, was)
+  require now.extends(was)
   claim keeps_settled(now, was)
 
   prove every link: Link {
@@ -132,7 +124,7 @@ proof fn question_matches_link(review: Review, question: Question) {
 }
 
 proof fn settling_closes_stays(now: Review, was: Review, queue: [Question]) {
-  require follows(now, was), is_queue_of(was, queue)
+  require now.extends(was), is_queue_of(was, queue)
   require every question in queue {
     if stayed_put(was, question.link) { is_settled(now, question.link) }
   }
@@ -143,12 +135,12 @@ proof fn settling_closes_stays(now: Review, was: Review, queue: [Question]) {
 
 // The closest pair of two journeys was also the closest of the smaller ones that it was in.
 proof fn closest_stays_closest(now: Review, was: Review, question: Question, earlier: Question) {
-  require follows(now, was), is_fair(now, question), is_fair(was, earlier)
+  require now.extends(was), is_fair(now, question), is_fair(was, earlier)
   claim if was.is_parallel(question.link, earlier.link) { question.link == earlier.link }
 }
 
 proof fn was_asked_about(now: Review, was: Review, question: Question, queue: [Question]) {
-  require follows(now, was), is_fair(now, question), is_queue_of(was, queue)
+  require now.extends(was), is_fair(now, question), is_queue_of(was, queue)
   claim any earlier in queue { earlier.link == question.link }
 
   answers_open_no_link(now, was, question.link)
@@ -160,7 +152,7 @@ proof fn was_asked_about(now: Review, was: Review, question: Question, queue: [Q
 }
 
 pub proof fn none_is_asked_about(now: Review, queue: [Question], was: Review, earlier: [Question]) {
-  require follows(now, was), is_queue_of(now, queue), is_queue_of(was, earlier)
+  require now.extends(was), is_queue_of(now, queue), is_queue_of(was, earlier)
   require are_all_settled(now, earlier)
   claim not has_open_stay(now, queue)
 
