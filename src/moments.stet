@@ -20,7 +20,8 @@ pub spec fn is_in_reach(tick: Int, from: Sighting, to: Sighting, settings: Setti
   speed * to.time.start.micros() + flight <= tick or tick + flight <= speed * to.time.end.micros()
 }
 
-// Trying the two ends of the other span is as good as trying all of its moments.
+// The rule for a journey asks for the other report to be in reach at some moment of its span. This
+// checks that `is_in_reach`, which only tries the two ends, says the same.
 pub proof fn ends_are_enough(tick: Tick, from: Sighting, to: Sighting, settings: Settings) {
   claim is_in_reach(tick, from, to, settings) == any there: Tick {
     is_during(there, to, settings)

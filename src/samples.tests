@@ -6,12 +6,14 @@ import ./span { Span }
 
 pub fn kmh(speed: Speed) -> Settings { Settings { speed } }
 
+pub fn exactly(moment: Moment) -> Span { Span { start: moment, end: moment } }
+
 // A sighting that's a little under `km` kilometres north of the equator.
 pub fn seen(id: Str, minute: Int, km: Int, age: Str = "") -> Sighting {
   var definite = Map<Text, Text>()
   if not age.is_empty() { definite["age"] = age }
   position = Position { latitude: Degrees.units(km * 8993), longitude: 0 }
-  Sighting { id, time: Span.at(Moment.epoch() + 1m * minute), position, definite }
+  Sighting { id, time: exactly(Moment.epoch() + 1m * minute), position, definite }
 }
 
 pub fn lasting(take report: Sighting, minutes: Int) -> Sighting {

@@ -102,6 +102,7 @@ pub spec fn could_be_one_bird(a: Sighting, b: Sighting, settings: Settings) -> B
   not needs_more_speed(a, b, settings) and markings_agree(a, b)
 }
 
+// Neither the rule about speed nor the one about markings depends on which report is named first.
 pub proof fn order_is_ignored(a: Sighting, b: Sighting, settings: Settings) {
   claim is_too_fast(a, b, settings) == is_too_fast(b, a, settings)
   claim markings_agree(a, b) == markings_agree(b, a)

@@ -1,8 +1,6 @@
 // When a bird was seen: at some moment from the start to the end, both included.
 pub data Span { start: Moment, end: Moment } where start <= end
 
-pub fn Span.at(moment: Moment) -> Span { Span { start: moment, end: moment } }
-
 pub fn Span.is_exact(self) -> Bool { @start == @end }
 
 pub fn Span.length(self) -> Duration { @end - @start }

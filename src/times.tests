@@ -1,5 +1,6 @@
 // These go through a whole file, so that they cover the rule that all rows have offsets or none do.
 import ./reports { header, parse, problem_with }
+import ./samples { exactly }
 
 const span_on_line_2 = "line 2: this looks like a span of time. Give one time, write a span like "
   + "2026-10-17 07:00 to 11:00, or write a true UTC offset with a T after the date, like "
@@ -72,7 +73,7 @@ test "an offset counts exactly if some clock could have it, and is otherwise ref
   offset = "{sign}{(minutes.abs() / 60).zero_pad(2)}:{(minutes.abs() % 60).zero_pad(2)}"
   row = "a,1970-01-02T00:00{offset},0,0,"
   if -12 * 60 <= minutes <= 14 * 60 {
-    expect parse(header + row)[0].time == Span.at(Moment.epoch() + 24h - 1m * minutes)
+    expect parse(header + row)[0].time == exactly(Moment.epoch() + 24h - 1m * minutes)
   } else {
     expect problem_with(row) == "line 2: write the time like 2026-10-17 08:30"
   }
@@ -141,7 +142,7 @@ test "a time is refused just if it could be a span, and otherwise its offset cou
     expect problem_with("a,{time},0,0,") == span_on_line_2
   } else {
     utc = if sign == "-" { start + offset } else { start - offset }
-    expect parse("{header}a,{time},0,0,")[0].time == Span.at(Moment.epoch() + 1m * utc)
+    expect parse("{header}a,{time},0,0,")[0].time == exactly(Moment.epoch() + 1m * utc)
   }
 }
 

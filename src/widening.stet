@@ -12,7 +12,7 @@ import ./travel_bound
 part proofs/widening
 
 // Whether `wide` has the same markings, and all of the moments of `narrow`.
-spec fn covers(wide: Sighting, narrow: Sighting) -> Bool {
+spec fn encloses(wide: Sighting, narrow: Sighting) -> Bool {
   identical(wide.definite, narrow.definite)
     and wide.time.start <= narrow.time.start
     and narrow.time.end <= wide.time.end
@@ -27,7 +27,7 @@ pub spec fn is_widened(wide: Review, narrow: Review) -> Bool {
       was = narrow.sightings[report]
       now.id == was.id
         and now.position == was.position
-        and covers(now, was)
+        and encloses(now, was)
         and now.margin(wide.settings) >= was.margin(narrow.settings)
     }
 }
@@ -65,7 +65,7 @@ pub spec fn could_be_truth(truth: Review, rough: Review) -> Bool {
       real = truth.sightings[report]
       real.time.is_exact()
         and real.margin(truth.settings) == 0
-        and covers(given, real)
+        and encloses(given, real)
         and great_circle(given.position, real.position) <= given.margin(rough.settings)
     }
 }

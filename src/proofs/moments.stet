@@ -67,7 +67,7 @@ pub proof fn exact_reaches_bird(
 }
 
 // Whether these are all of the reports that `birds` gives to this bird.
-pub spec fn are_reports_of(reports: [Size], bird: Int, birds: [Int]) -> Bool {
+pub spec fn is_whole_bird(reports: [Size], bird: Int, birds: [Int]) -> Bool {
   reports.all(report => report < birds.size)
     and every report in 0..birds.size { reports.has(report) == (birds[report] == bird) }
 }
@@ -80,27 +80,11 @@ pub proof fn reaches_all_of_bird(
   sightings: [Sighting],
   settings: Settings,
 ) {
-  require birds.size == sightings.size, are_reports_of(reports, bird, birds)
+  require birds.size == sightings.size, is_whole_bird(reports, bird, birds)
   claim every tick: Tick {
     reaches_all(tick, from, reports, sightings, settings)
       == reaches_bird(tick, from, bird, birds, sightings, settings)
   }
-}
-
-pub proof fn order_is_ignored(
-  a: Int,
-  b: Int,
-  birds: [Int],
-  sightings: [Sighting],
-  settings: Settings,
-) {
-  claim every from in sightings {
-    has_moment_if_joined(from, a, b, birds, sightings, settings)
-      == has_moment_if_joined(from, b, a, birds, sightings, settings)
-  }
-
-  claim join_leaves_moments(a, b, birds, sightings, settings)
-    == join_leaves_moments(b, a, birds, sightings, settings)
 }
 
 // A moment that fits a whole bird fits any two parts of it.

@@ -50,8 +50,7 @@ proof fn join_keeps_rules(
   spec (sightings, settings, labels) = (was.sightings, was.settings, was.journey_of)
   spec (kept, merged) = (labels[link.a], labels[link.b])
 
-  require moments.are_reports_of(first, kept, labels),
-    moments.are_reports_of(second, merged, labels)
+  require moments.is_whole_bird(first, kept, labels), moments.is_whole_bird(second, merged, labels)
   require moments.is_merger(joined, kept, merged, labels)
   require are_both_narrowed(moments_of, was.moments_of, first, second, sightings, settings)
 
@@ -84,7 +83,7 @@ proof fn narrowing_fits_merger(
   settings: Settings,
 ) {
   require labels.size == sightings.size, are_moments_left(was, labels, sightings, settings)
-  require moments.are_reports_of(first, a, labels), moments.are_reports_of(second, b, labels)
+  require moments.is_whole_bird(first, a, labels), moments.is_whole_bird(second, b, labels)
   require moments.is_merger(joined, a, b, labels)
   require are_both_narrowed(now, was, first, second, sightings, settings)
   claim are_moments_left(now, joined, sightings, settings)

@@ -6,7 +6,7 @@ spec fn is_looser(wide: Review, narrow: Review) -> Bool {
   wide.settings.speed == narrow.settings.speed
     and wide.sightings.size == narrow.sightings.size
     and every a, from in wide.sightings {
-      covers(from, narrow.sightings[a]) and every b, to in wide.sightings {
+      encloses(from, narrow.sightings[a]) and every b, to in wide.sightings {
         shortest_flight(from, to, wide.settings)
           <= shortest_flight(narrow.sightings[a], narrow.sightings[b], narrow.settings)
       }
