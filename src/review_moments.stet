@@ -175,7 +175,6 @@ fn Review.fitting_moments(self, report: Size, settings: Settings) -> Moments? {
   from = @sightings[report]
   whole_span = Moments.during(from, settings)
   if from.time.is_exact() {
-    proof moments.exact_reaches_bird(from, label, @journey_of, @sightings, settings)
     proof moments.start_is_moment(from, label, @journey_of, @sightings, settings)
     return whole_span
   }

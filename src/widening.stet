@@ -1,12 +1,12 @@
 // Proofs that allowing for rough places and times does no harm: it never costs the recorder an
 // answer, and never counts a bird too many. There's no code here.
 import ./findings { Findings }
-import ./moments { Tick, is_during, is_in_reach, reaches_bird }
+import ./moments { Tick, reaches_bird }
 import ./overall_bound
 import ./position { great_circle }
 import ./review { Answer, Review }
 import ./saved { SavedAnswer }
-import ./sighting { Settings, Sighting, could_be_one_bird, needs_more_speed, shortest_flight }
+import ./sighting { Sighting, needs_more_speed, shortest_flight }
 import ./travel_bound
 
 part proofs/widening

@@ -4,7 +4,7 @@ import ./samples { Sample }
 import ./span { Span }
 
 // Moves a report and stretches its span, with a margin that just covers where it could have been.
-fn blurred(report: Sighting, settings: Settings, edit rng: random.Rng) -> Sighting {
+fn blurred(report: Sighting, settings: sighting.Settings, edit rng: random.Rng) -> Sighting {
   var rough = copy report
   rough.position.latitude += Degrees.units(rng.below(3) * (rng.below(40_000) - 20_000))
   rough.position.longitude += Degrees.units(rng.below(3) * (rng.below(40_000) - 20_000))

@@ -1,10 +1,6 @@
 // Lemmas about which moments fit.
 part of moments
 
-proof fn reaches_itself(tick: Tick, report: Sighting, settings: Settings) {
-  claim if is_during(tick, report, settings) { is_in_reach(tick, report, report, settings) }
-}
-
 // A report that's alone in its journey keeps every moment.
 pub proof fn alone_keeps_all(birds: [Int], sightings: [Sighting], settings: Settings) {
   require birds.size == sightings.size, every report, bird in birds { bird == report }
@@ -14,8 +10,6 @@ pub proof fn alone_keeps_all(birds: [Int], sightings: [Sighting], settings: Sett
         reaches_bird(tick, from, birds[report], birds, sightings, settings)
       }
     }
-  } by {
-    reaches_itself(tick, from, settings)
   }
 
   claim all_have_moments(birds, sightings, settings) by {
