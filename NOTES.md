@@ -45,7 +45,8 @@ README.md gives most of the rules. These are the ones that it leaves out.
 - If two journeys have several pairs of reports that are equally close, the queue shows the pair with the
   earliest report.
 - An unknown link is marked `?`, and can be answered later.
-- The queue rounds a time down to minutes from a minute, and to days from 48 hours, so 71 hours is "2 days".
+- The queue rounds a time down to seconds, to minutes from a minute, and to days from 48 hours, so 71 hours
+  is "2 days".
 - A margin is shown in whole metres however large it is, and a margin of 0 isn't shown.
 - The search for the overall bound has a limit on its work, so with hundreds of reports it may settle for
   less than the best.
@@ -56,8 +57,8 @@ README.md gives most of the rules. These are the ones that it leaves out.
   another of its reports, and a vague link between the same two journeys then leaves the queue.
 - `v` refuses a speed that's too low for a confirmed journey. Any other is a change for `z` to undo, even
   if it's the same speed.
-- A change that can't be saved doesn't take effect. If the disk failed late in the save, the next run
-  may still find it, and this run takes no other change until that one is made again.
+- If a save failed after it had reached the file, this run takes no other change until that one is made
+  again.
 
 ### Opening and closing
 - `--speed`, `--accuracy`, `--drop-stale` and `--edited` are saved as the review opens, even if there

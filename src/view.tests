@@ -31,6 +31,25 @@ test "the first screen has the bounds, and both reports of the closest link" {
   expect text.contains("Came in off the sea") and text.contains("Feeding on the golf course")
 }
 
+const readme: [u8] = embed "../README.md"
+
+test "the example in README.md runs as shown" {
+  var screen = Screen.new()
+  page = readme.utf8_lossy()
+  expect page.contains(hoopoe.utf8_lossy().lines()[..4].join("\n"))
+  expect page.contains(screen.after("s".repeat(7)).lines().map(line => line.trim_end()).join("\n"))
+
+  text = screen.after("ss")
+  expect text.contains("No uncertain links are left.")
+  expect text.contains("At least 3 birds (2 by travel alone)")
+
+  excerpt = page.lines().filter(line => line.starts_with(`"`) and line.contains(`": `))
+  expect excerpt.size == 3
+  expect without_spaces(bytes_on_disk().utf8_lossy()).contains(without_spaces(excerpt.join("")))
+}
+
+fn without_spaces(text: Str) -> Text { text.words().list().join("") }
+
 test "each row of the queue has its link's distance and time" {
   var screen = Screen.new("""
     id,time,latitude,longitude,markings
